@@ -1,0 +1,24 @@
+# Notes
+
+## Open questions
+
+- **Do drones and projects share one coordinate system?** SPEC.md names no map projections. We take
+  a grid to be an affine transform (any shift, scale, rotation or shear) of the same map
+  coordinates. A drone that works in degrees has to convert its transform to the project's units.
+- **Which file format do the drones write?** SPEC.md names none. A tile is one band of raw 32-bit
+  floats, with its grid in the upload's address. Each band of a colour picture is a tile of its own.
+- **Who states the threshold?** Each project does, and there is no default.
+- **What about a neighbour past the tile's edge?** It counts as nodata. So a high threshold also trims
+  up to half a pixel from each edge, which can leave a seam between tiles that don't overlap.
+- **May crews on one project see each other's tiles?** We assume not. They share only the grid.
+
+## Rules that must always hold
+
+1. A nodata pixel in my tile never contributes to an output pixel.
+2. An output pixel is valid only when its valid neighbours' weight reaches the project's threshold.
+3. A valid pixel is the weighted mean of its valid neighbours, so it is never below the smallest or
+   above the largest of them.
+4. A pixel whose source point is outside my tile is nodata.
+5. Once my tile is accepted, it's kept as I sent it and gets its result, even if the server crashes.
+6. Only my crew's drones can upload for us, and only my crew can see or delete our tiles.
+7. Another crew's large flight doesn't hold up mine.
