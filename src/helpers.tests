@@ -1,0 +1,26 @@
+// Steps that the scenes share. A scene runs the real server on a simulated network, disk and clock.
+import server/scenarios { Reply, TestClient, anonymous, as_user }
+import ./main
+
+pub fn with_server(scene: fn()) { scenarios.run(main.main, scene) }
+
+pub fn sign_up(name: Str) -> TestClient { enter("/join", name) }
+
+pub fn log_in(name: Str) -> TestClient { enter("/login", name) }
+
+fn enter(path: Str, name: Str) -> TestClient {
+  as_user(name).with_login(anonymous().post(path, "name={name}&password={name}+password", :form))
+}
+
+// By default, the grid is north up, with pixels of 1 m and its corner at (100, 200).
+pub fn post_project(
+  crew: TestClient,
+  transform: Str = "100,1,0,200,0,-1",
+  threshold: Str = "0.5",
+) -> Reply {
+  name = "{crew.name} quarry"
+  crew.post(
+    "/projects",
+    "\{\"name\":\"{name}\",\"transform\":[{transform}],\"threshold\":{threshold}}",
+  )
+}
