@@ -2,8 +2,9 @@
 import json { Json }
 import server/http { Created, Reply, Request, Response, SignedIn }
 import server/verbs { Verbs }
+import ./bilinear { Threshold }
 import ./grid { Transform }
-import ./state { database, Name, Project, Threshold }
+import ./state { database, Name, Project }
 
 pub fn add_routes(edit router: http.Router<Text>) { router.write("POST /projects", create) }
 

@@ -2,12 +2,10 @@
 // member's id.
 import server/saved_state { Tx }
 import server/store
+import ./bilinear { Threshold }
 import ./grid { Transform }
 
 pub type Name = Text where 1 <= it.char_count() <= 100
-
-// The share of a pixel's weight that has to come from valid neighbours.
-pub type Threshold = F64 where 0.0 < it <= 1.0, "must be above 0 and at most 1"
 
 // A common grid. `crew` created it, and any crew that is given its id may fly for it.
 pub data Project { crew: Text, name: Name, transform: Transform, threshold: Threshold }
