@@ -16,3 +16,78 @@ fn is_invertible(numbers: [F64; 6]) -> Bool {
     and area >= F64.smallest_normal()
     and area >= 1e-9 * straight.abs()
 }
+
+// Takes a position in one grid's pixels to the same place in another's. Its numbers are in a
+// Transform's order.
+pub type Mapping { numbers: [F64; 6] }
+
+pub fn Mapping.new(from: Transform, to: Transform) -> Mapping {
+  // Map coordinates are large, so subtract the corners before anything is rounded.
+  (x, y) = in_pixels(to, from[0] - to[0], from[3] - to[3])
+  (x_per_column, y_per_column) = in_pixels(to, from[1], from[4])
+  (x_per_row, y_per_row) = in_pixels(to, from[2], from[5])
+  Mapping { numbers: [x, x_per_column, x_per_row, y, y_per_column, y_per_row] }
+}
+
+pub fn Mapping.apply(self, column: F64, row: F64) -> (F64, F64) { locate(@numbers, column, row) }
+
+fn locate(numbers: [F64; 6], column: F64, row: F64) -> (F64, F64) {
+  x = numbers[0] + column * numbers[1] + row * numbers[2]
+  y = numbers[3] + column * numbers[4] + row * numbers[5]
+  (x, y)
+}
+
+// Returns the columns and rows that make up a move of `x` and `y` on the map.
+fn in_pixels(transform: Transform, x: F64, y: F64) -> (F64, F64) {
+  area = transform[1] * transform[5] - transform[2] * transform[4]
+  ((x * transform[5] - y * transform[2]) / area, (y * transform[1] - x * transform[4]) / area)
+}
+
+// That's 512 MiB, and room for the largest tile at half its pixel size.
+const max_window_pixels = 1 << 27
+
+// Much further from a grid's corner, floats couldn't place a point precisely within its pixel.
+const max_offset = 1 << 36
+
+pub type Offset = Int where -max_offset <= it <= max_offset
+pub type Span = Int where 1 <= it <= max_window_pixels
+
+// A rectangle of a project's pixels, whose top left one is at `column` and `row`. `transform` is
+// the project's, moved to that corner.
+pub data Window { column: Offset, row: Offset, width: Span, height: Span, transform: Transform }
+  where width * height <= max_window_pixels
+
+pub type Misfit = too_far | too_large
+
+// Returns a window that has every pixel of `project` whose centre is in the tile.
+pub fn window_around(tile: Transform, width: Int, height: Int, project: Transform) -> Window {
+  mapping = Mapping(tile, project)
+  corners = [(0, 0), (width, 0), (0, height), (width, height)].map(
+    ((column, row)) => mapping.apply(F64(column), F64(row))
+  )
+  (column, columns) = pixels_across(corners.map(corner => corner.0))
+  (row, rows) = pixels_across(corners.map(corner => corner.1))
+  if columns * rows > max_window_pixels { fail Misfit.too_large }
+
+  (x, y) = locate(project, F64(column), F64(row))
+  moved = [x, project[1], project[2], y, project[4], project[5]]
+  transform = Transform.of(moved) else fail Misfit.too_far
+  Window { column, row, width: columns, height: rows, transform }
+}
+
+// Along one axis, returns the first pixel that the corners reach into and how many they do, which
+// is at least one. Less than a quarter of a pixel doesn't count: that is well short of its centre,
+// and so rounding doesn't give a tile that lines up with the grid a border of nodata.
+fn pixels_across(corners: [F64]) -> (Offset, Span) {
+  var first = max_offset, end = -max_offset
+  for corner in corners {
+    first = min(first, offset_of((corner + 0.25).floor()))
+    end = max(end, offset_of((corner - 0.25).ceil()))
+  }
+
+  (first, Span.of(max(end - first, 1)) else fail Misfit.too_large)
+}
+
+fn offset_of(position: F64) -> Offset {
+  position.to_int(-max_offset, max_offset) else fail Misfit.too_far
+}
