@@ -14,7 +14,7 @@ fn set_up_crew(name: Str) -> Customer {
 
 test "each route keeps crews apart" {
   set_time_limit(5m)
-  access_test.run(with_server, set_up_crew)
+  access_test.run(with_server, set_up_crew, [:shared_input("GET /projects/:id", "id")])
 }
 
 test "no sequence of requests breaks a rule" (seed: request_search.Seed) {

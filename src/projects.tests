@@ -27,3 +27,24 @@ test "a project needs a usable grid and threshold" {
     expect post_project(ann, threshold: "1").status() == 201
   })
 }
+
+test "a crew lists its own projects, a page at a time" {
+  with_server(() => {
+    (ann, bo) = (sign_up("ann"), sign_up("bo"))
+    ids = List.filled_by(3, _ => post_project(ann).text_at("id"))
+    first = ann.get("/projects?limit=2")
+    expect first.int_at("projects.size") == 2 and first.text_at("projects.0.id") == ids[0]
+    expect ann.get("/projects?from={first.text_at("next")}").text_at("projects.0.id") == ids[2]
+    expect bo.get("/projects").int_at("projects.size") == 0
+  })
+}
+
+test "another crew that's given a project's id sees its grid" {
+  with_server(() => {
+    (ann, bo) = (sign_up("ann"), sign_up("bo"))
+    created = post_project(ann)
+    expect bo.get("/projects/{created.text_at("id")}").body == created.body
+    expect bo.get("/projects/nothing").status() == 404
+    expect anonymous().get("/projects/{created.text_at("id")}").status() == 401
+  })
+}
