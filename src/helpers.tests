@@ -1,4 +1,5 @@
 // Steps that the scenes share. A scene runs the real server on a simulated network, disk and clock.
+import json
 import server/scenarios { Reply, TestClient, anonymous, as_user }
 import ./main
 
@@ -23,4 +24,13 @@ pub fn post_project(
     "/projects",
     "\{\"name\":\"{name}\",\"transform\":[{transform}],\"threshold\":{threshold}}",
   )
+}
+
+pub data TestDrone { id: Text, client: TestClient }
+
+pub fn new_drone(crew: TestClient) -> TestDrone {
+  name = "{crew.name} drone"
+  reply = crew.post("/drones", json.object().put("name", name).finish())
+  client = as_user(name).with_header("authorization", "Bearer {reply.text_at("key")}")
+  TestDrone { id: reply.text_at("id"), client }
 }

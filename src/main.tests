@@ -2,13 +2,14 @@
 import server/access_test { Customer }
 import server/request_search
 import server/scenarios
-import ./helpers { log_in, post_project, sign_up, with_server }
+import ./helpers { log_in, new_drone, post_project, sign_up, with_server }
 
 with scenarios
 
 fn set_up_crew(name: Str) -> Customer {
   (crew, spare) = (sign_up(name), log_in(name))
   _ = post_project(crew)
+  _ = new_drone(crew)
   Customer { people: [crew], leavers: [(spare, spare.new_request("POST", "/logout", ""))] }
 }
 
