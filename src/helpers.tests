@@ -34,3 +34,18 @@ pub fn new_drone(crew: TestClient) -> TestDrone {
   client = as_user(name).with_header("authorization", "Bearer {reply.text_at("key")}")
   TestDrone { id: reply.text_at("id"), client }
 }
+
+pub fn post_flight(drone: TestClient, project: Str) -> Reply {
+  body = json.object().put("name", "{drone.name} flight").put("project", project)
+  drone.post("/flights", body.finish())
+}
+
+// A new crew whose drone has started a flight for the default project. `path` is the flight's.
+pub data Survey { crew: TestClient, drone: TestClient, drone_id: Text, project: Text, path: Text }
+
+pub fn start_survey(name: Str) -> Survey {
+  crew = sign_up(name)
+  (drone, project) = (new_drone(crew), post_project(crew).text_at("id"))
+  path = "/flights/{post_flight(drone.client, project).text_at("id")}"
+  Survey { crew, drone: drone.client, drone_id: drone.id, project, path }
+}

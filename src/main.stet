@@ -8,16 +8,23 @@ import server/auth
 import server/config
 import server/http
 import server/members
+import server/private_rows
 import server/saved_state
+import ./access
 import ./accounts
 import ./drones
+import ./flights
 import ./projects
 import ./state { database }
+
+// Nothing but these functions can open a crew's rows, and each has a claim about whose it opens.
+claim never uses private_rows.read_as except [access.crew_for, access.drone_for]
 
 fn add_routes(edit router: http.Router<Text>) {
   accounts.add_routes(edit router)
   projects.add_routes(edit router)
   drones.add_routes(edit router)
+  flights.add_routes(edit router)
   router.health("/healthz", () => true)
 }
 

@@ -2,20 +2,31 @@
 import server/access_test { Customer }
 import server/request_search
 import server/scenarios
-import ./helpers { log_in, new_drone, post_project, sign_up, with_server }
+import ./helpers { log_in, new_drone, post_flight, post_project, sign_up, with_server }
 
 with scenarios
 
 fn set_up_crew(name: Str) -> Customer {
   (crew, spare) = (sign_up(name), log_in(name))
-  _ = post_project(crew)
-  _ = new_drone(crew)
-  Customer { people: [crew], leavers: [(spare, spare.new_request("POST", "/logout", ""))] }
+  (drone, lost_drone) = (new_drone(crew), new_drone(crew))
+  _ = post_flight(drone.client, post_project(crew).text_at("id"))
+  Customer {
+    people: [crew, drone.client],
+    leavers: [
+      (spare, spare.new_request("POST", "/logout", "")),
+      (lost_drone.client, crew.new_request("DELETE", "/drones/{lost_drone.id}", "")),
+    ],
+  }
 }
 
 test "each route keeps crews apart" {
   set_time_limit(5m)
-  access_test.run(with_server, set_up_crew, [:shared_input("GET /projects/:id", "id")])
+
+  // Any crew that's given a project's id may see its grid, and fly for it.
+  access_test.run(with_server, set_up_crew, [
+    :shared_input("GET /projects/:id", "id"),
+    :shared_input("POST /flights", "project"),
+  ])
 }
 
 test "no sequence of requests breaks a rule" (seed: request_search.Seed) {

@@ -13,7 +13,16 @@ fn broken_rule(user_id: Str, make_edit: fn(edit State)) -> Text? {
 fn sample_state() -> State {
   var state = State {}
   state.projects.put("quarry", project_of("ann"))
+  state.flights.put(("ann", "dawn"), flight_of("ann"))
   state
+}
+
+// These changes have no drone's key, and the rule about that comes last. So this is the answer for
+// an edit that a drone may make.
+const needs_a_drone = "only a crew's drones upload for it"
+
+fn flight_of(crew: Str, name: Name = "Dawn") -> Private<Flight> {
+  Private(crew, Flight { name, project: "quarry", drone: "hawk", started_at: Moment.epoch() })
 }
 
 fn project_of(crew: Str) -> Project {
@@ -41,4 +50,34 @@ test "a crew has at most 1,000 projects" {
   expect broken_rule("bo", state => add_projects(edit state, 1000)) is none
   expect broken_rule("bo", state => add_projects(edit state, 1001))
     == "Your crew has too many projects."
+}
+
+test "only a crew's drones start its flights" {
+  user_id = each("ann", "bo", "key:unknown", "")
+  expect broken_rule(user_id, state => state.flights.put(("ann", "dusk"), flight_of("ann")))
+    == needs_a_drone
+}
+
+test "a flight is never altered, and only its crew removes it" {
+  expect broken_rule("ann", state => state.flights.put(("ann", "dawn"), flight_of("ann", "Dusk")))
+    == "what a crew has stored is never altered"
+  expect broken_rule("ann", state => state.flights.remove(("ann", "dawn"))) is none
+  expect broken_rule(each("bo", ""), state => state.flights.remove(("ann", "dawn")))
+    == "only a crew removes what it has stored"
+}
+
+test "a flight is stored under the crew that owns it" {
+  expect broken_rule("bo", state => state.flights.put(("ann", "dusk"), flight_of("bo")))
+    == "a row is stored under the crew that owns it"
+}
+
+fn add_flights(edit state: State, count: Int) {
+  for i in 0..count { state.flights.put(("bo", "{i}"), flight_of("bo")) }
+}
+
+test "a crew has at most 100,000 flights" {
+  set_time_limit(120s)
+  expect broken_rule("", state => add_flights(edit state, 100_000)) == needs_a_drone
+  expect broken_rule("", state => add_flights(edit state, 100_001))
+    == "Your crew has too many flights."
 }

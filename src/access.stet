@@ -1,0 +1,44 @@
+// Who may do what. Handlers look inside flights and tiles only through these functions.
+//
+// A crew may read and delete whatever its drones have sent. A drone may start a flight and add
+// tiles to it, but reads nothing back, so one that's lost gives nothing away.
+import error
+import server/api_keys
+import server/http { SignedIn }
+import server/members { Members }
+import server/private_rows { Private, Reader }
+import ./state { Flight, State }
+
+// The routes that take these options accept a drone's key and nothing else. No other route does.
+pub const for_drones = http.Options { caller_kinds: ["team_key"] }
+
+pub check Crew { reader: Reader }
+
+pub fn crew_for(caller: SignedIn<Text>) -> Crew {
+  claim result.reader.owner == caller.id
+
+  Crew { reader: private_rows.read_as(caller.id) }
+}
+
+pub fn Crew.id(self) -> Str { @reader.owner }
+
+// Returns none for another crew's row.
+pub fn Crew.read<T: Copy + Owned>(self, stored: Private<T>) -> T? { stored.read(@reader) }
+
+// Another crew's flight gets 404, as if it didn't exist.
+pub fn Crew.flight(self, state: State, id: Str) -> Flight {
+  error.found(@read(error.found(state.flights.get((@id(), id)))))
+}
+
+pub check Drone { pub readonly id: Text, crew: Crew }
+
+pub fn drone_for(accounts: Members, caller: SignedIn<Text>) -> Drone {
+  claim if succeeds {
+    api_keys.team_of(accounts, caller) == result.crew.reader.owner
+  }
+
+  crew = api_keys.team_of(accounts, caller) else fail error.forbidden()
+  Drone { id: caller.id.trim_prefix("key:"), crew: Crew { reader: private_rows.read_as(crew) } }
+}
+
+pub fn Drone.crew_id(self) -> Str { @crew.id() }

@@ -1,0 +1,63 @@
+// The routes for flights. A flight is the tiles that one drone brings back for one project.
+import error
+import json { Json }
+import server/http { Created, Reply, Request, Response, SignedIn }
+import server/private_rows { Private }
+import server/verbs { Verbs }
+import ./access
+import ./paging { Paging }
+import ./state { database, Flight, Name }
+
+pub fn add_routes(edit router: http.Router<Text>) {
+  router.with(access.for_drones, group => group.write("POST /flights", start))
+  router.read("GET /flights", list)
+  router.read("GET /flights/:id", show)
+  router.write("DELETE /flights/:id", delete)
+}
+
+data NewFlight is Json { name: Name, project: Text }
+data FlightView is Json { id: Text, name: Text, project: Text, drone: Text, started_at: Moment }
+data FlightPage is Json { flights: List<FlightView>, next: Text? }
+
+fn view(id: Str, flight: Flight) -> FlightView {
+  Flight { name, project, drone, started_at } = flight
+  FlightView { id, name, project, drone, started_at }
+}
+
+fn start(caller: SignedIn<Text>, request: Request, new: NewFlight) -> Response {
+  database.write(request, caller, (state, tx) => {
+    drone = access.drone_for(tx.members, caller)
+    if not state.projects.has(new.project) { fail error.not_found("there is no such project") }
+
+    id = tx.new_id()
+    flight = Flight { name: new.name, project: new.project, drone: drone.id, started_at: tx.now }
+    state.flights.insert((drone.crew_id(), id), Private(drone.crew_id(), flight))
+    Created(view(id, flight)).respond()
+  })
+}
+
+// The newest is first.
+fn list(caller: SignedIn<Text>, request: Request, paging: Paging) -> FlightPage {
+  database.read(request, state => {
+    crew = access.crew_for(caller)
+    rows = state.flights.all().under(crew.id()).reversed()
+    page = rows.page(paging.from, paging.limit, ((_, id), stored) => {
+      some(view(id, try crew.read(stored)))
+    })
+
+    FlightPage { flights: page.items, next: page.next }
+  })
+}
+
+fn show(caller: SignedIn<Text>, request: Request, id: Str) -> FlightView {
+  database.read(request, state => view(id, access.crew_for(caller).flight(state, id)))
+}
+
+fn delete(caller: SignedIn<Text>, request: Request, id: Str) -> Response {
+  database.write(request, caller, (state, _) => {
+    crew = access.crew_for(caller)
+    _ = crew.flight(state, id)  // This fails unless the crew has such a flight.
+    state.flights.remove((crew.id(), id))
+    http.empty(204)
+  })
+}
