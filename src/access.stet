@@ -7,7 +7,7 @@ import server/api_keys
 import server/http { SignedIn }
 import server/members { Members }
 import server/private_rows { Private, Reader }
-import ./state { Flight, State }
+import ./state { Flight, State, Tile }
 
 // The routes that take these options accept a drone's key and nothing else. No other route does.
 pub const for_drones = http.Options { caller_kinds: ["team_key"] }
@@ -30,6 +30,10 @@ pub fn Crew.flight(self, state: State, id: Str) -> Flight {
   error.found(@read(error.found(state.flights.get((@id(), id)))))
 }
 
+pub fn Crew.tile(self, state: State, flight_id: Str, name: Str) -> Tile {
+  error.found(@read(error.found(state.tiles.get((@id(), flight_id, name)))))
+}
+
 pub check Drone { pub readonly id: Text, crew: Crew }
 
 pub fn drone_for(accounts: Members, caller: SignedIn<Text>) -> Drone {
@@ -42,3 +46,18 @@ pub fn drone_for(accounts: Members, caller: SignedIn<Text>) -> Drone {
 }
 
 pub fn Drone.crew_id(self) -> Str { @crew.id() }
+
+// Another drone's flight gets 404, even if they have the same crew.
+pub fn Drone.flight(self, state: State, id: Str) -> Flight {
+  claim if succeeds { result.drone == @id }
+
+  flight = @crew.flight(state, id)
+  if flight.drone != @id { fail error.not_found() }
+  flight
+}
+
+// Returns the tile, if any, that this drone has already uploaded under that name.
+pub fn Drone.tile(self, state: State, flight_id: Str, name: Str) -> Tile? {
+  _ = @flight(state, flight_id)
+  @crew.read(try state.tiles.get((@crew_id(), flight_id, name)))
+}

@@ -2,6 +2,7 @@
 import json
 import server/scenarios { Reply, TestClient, anonymous, as_user }
 import ./main
+import ./pixels
 
 pub fn with_server(scene: fn()) { scenarios.run(main.main, scene) }
 
@@ -48,4 +49,12 @@ pub fn start_survey(name: Str) -> Survey {
   (drone, project) = (new_drone(crew), post_project(crew).text_at("id"))
   path = "/flights/{post_flight(drone.client, project).text_at("id")}"
   Survey { crew, drone: drone.client, drone_id: drone.id, project, path }
+}
+
+// Four pixels in a row, half a pixel east of the default project's corner.
+pub const strip_layout = "width=4&height=1&transform=100.5,1,0,200,0,-1&nodata=-9999"
+pub const strip: List<F32> = [10.0, 20.0, -9999.0, 40.0]
+
+pub fn Survey.upload(self, name: Str, layout: Str = strip_layout, values: [F32] = strip) -> Reply {
+  @drone.call_with_bytes("PUT", "{@path}/tiles/{name}?{layout}", pixels.encode(values))
 }

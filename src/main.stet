@@ -16,6 +16,8 @@ import ./drones
 import ./flights
 import ./projects
 import ./state { database }
+import ./tiles
+import ./uploads
 
 // Nothing but these functions can open a crew's rows, and each has a claim about whose it opens.
 claim never uses private_rows.read_as except [access.crew_for, access.drone_for]
@@ -25,6 +27,8 @@ fn add_routes(edit router: http.Router<Text>) {
   projects.add_routes(edit router)
   drones.add_routes(edit router)
   flights.add_routes(edit router)
+  uploads.add_routes(edit router)
+  tiles.add_routes(edit router)
   router.health("/healthz", () => true)
 }
 

@@ -9,7 +9,17 @@ with scenarios
 fn set_up_crew(name: Str) -> Customer {
   (crew, spare) = (sign_up(name), log_in(name))
   (drone, lost_drone) = (new_drone(crew), new_drone(crew))
-  _ = post_flight(drone.client, post_project(crew).text_at("id"))
+  project = post_project(crew).text_at("id")
+
+  // The tile's four bytes a pixel are the crew's name, so that a leak of them is noticed.
+  for pilot in [drone.client, lost_drone.client] {
+    flight = post_flight(pilot, project).text_at("id")
+    layout = "width={name.size}&height=1&transform=100,1,0,200,0,-1&nodata=0"
+    path = "/flights/{flight}/tiles/{name}-tile"
+    expect pilot.call_with_bytes("PUT", "{path}?{layout}", name.repeat(4)).status() == 201
+    expect crew.get("{path}/original").status() == 200
+  }
+
   Customer {
     people: [crew, drone.client],
     leavers: [

@@ -1,11 +1,13 @@
 // The stored data, and the rules that it follows. A crew is one account, so a crew's id is a
 // member's id.
 import server/api_keys
+import server/attachments
 import server/private_rows { Private }
 import server/saved_state { Tx }
 import server/store
 import ./bilinear { Threshold }
-import ./grid { Transform }
+import ./grid { Transform, Window }
+import ./raster { bytes_per_pixel, Side }
 
 pub type Name = Text where 1 <= it.char_count() <= 100
 
@@ -20,28 +22,52 @@ pub ProjectIndexes is store.Indexes<Text, Project> {
 
 pub data Flight { name: Name, project: Text, drone: Text, started_at: Moment }
 
+const name_characters =
+  ascii_set_where(c => c is 'a'..='z' | 'A'..='Z' | '0'..='9' | '.' | '-' | '_')
+
+pub type TileName = Text where 1 <= it.size <= 100 and it.bytes.all(c => name_characters.has(c))
+
+// What a drone says about a tile's bytes.
+pub data Layout { width: Side, height: Side, transform: Transform, nodata: F32? }
+
+pub fn Layout.byte_count(self) -> Size { @width * @height * bytes_per_pixel }
+
+// `window` is the part of the project's grid that the tile's result covers.
+pub data Tile { layout: Layout, window: Window, original: attachments.File, uploaded_at: Moment }
+
+// A crew's id, a flight's id and a tile's name.
+pub type TileKey = (Text, Text, Text)
+
 // A `Private` row belongs to a crew, and can only be looked into through access.stet.
 pub type State {
   pub projects: store.Table<Text, Project, store.InMemory, ProjectIndexes> = store.Table(),
   pub flights: store.Table<(Text, Text), Private<Flight>> = store.Table(),  // by crew and id
+  pub tiles: store.Table<TileKey, Private<Tile>> = store.Table(),
 }
 
 pub State is store.Tables
 
 pub const database = saved_state.Database<State>.new()
 
+pub fn State.project_of(self, flight: Flight) -> Project {
+  @projects.get(flight.project) else panic("a project is never removed")
+}
+
 const max_projects_per_crew = 1000
 const max_flights_per_crew = 100_000
 
 pub State is saved_state.Stored {
   keeps_members = true
+  keeps_files = true
 
   // This runs after every change, whichever route or job made it. If a rule is broken, nothing is
   // saved. A rule with a message is one that a request may break, and gets 409.
   fn rules(before: State, after: State, edit tx: Tx) {
-    State { projects: _, flights: _ } = after  // A new table won't compile until it's listed here.
+    // A new table won't compile until it's listed here.
+    State { projects: _, flights: _, tiles: _ } = after
     guard_projects(before, after, edit tx)
     guard_flights(before, after, edit tx)
+    guard_tiles(before, after, edit tx)
     guard_uploaders(before, after, edit tx)
   }
 }
@@ -75,6 +101,21 @@ fn guard_flights(before: State, after: State, edit tx: Tx) {
   )
 }
 
+fn guard_tiles(before: State, after: State, edit tx: Tx) {
+  guard_crew_rows(before.tiles, after.tiles, key => key.0, edit tx)
+
+  // So a tile is never removed alone, and its name never comes to mean another tile.
+  follow_flight = after.tiles.all_changes(before.tiles, ((crew, flight, _), _, row) => {
+    (row is not none) == after.flights.has((crew, flight))
+  })
+
+  none_left_behind = after.flights.all_changes(before.flights, (key, _, row) => {
+    row is not none or after.tiles.count_under(key) == 0
+  })
+
+  tx.guard_rule("a tile is kept for just as long as its flight", follow_flight and none_left_behind)
+}
+
 // The rules for every table of `Private` rows. `crew_in` finds the crew in a row's key.
 fn guard_crew_rows<K: store.SavedKey, V: Copy + Owned + Equal>(
   before: store.Table<K, Private<V>>,
@@ -94,11 +135,15 @@ fn guard_crew_rows<K: store.SavedKey, V: Copy + Owned + Equal>(
 }
 
 fn guard_uploaders(before: State, after: State, edit tx: Tx) {
-  by_own_drone = after.flights.all_changes(before.flights, ((crew, _), _, row) => {
+  own_flights = after.flights.all_changes(before.flights, ((crew, _), _, row) => {
     row is none or is_by_drone_of(tx, crew)
   })
 
-  tx.guard_rule("only a crew's drones upload for it", by_own_drone)
+  own_tiles = after.tiles.all_changes(before.tiles, ((crew, _, _), _, row) => {
+    row is none or is_by_drone_of(tx, crew)
+  })
+
+  tx.guard_rule("only a crew's drones upload for it", own_flights and own_tiles)
 }
 
 fn is_by_drone_of(tx: Tx, crew: Str) -> Bool {

@@ -14,6 +14,7 @@ fn sample_state() -> State {
   var state = State {}
   state.projects.put("quarry", project_of("ann"))
   state.flights.put(("ann", "dawn"), flight_of("ann"))
+  state.tiles.put(("ann", "dawn", "t1"), tile_of("ann"))
   state
 }
 
@@ -27,6 +28,21 @@ fn flight_of(crew: Str, name: Name = "Dawn") -> Private<Flight> {
 
 fn project_of(crew: Str) -> Project {
   Project { crew, name: "Quarry", transform: [0.0, 1.0, 0.0, 0.0, 0.0, -1.0], threshold: 0.5 }
+}
+
+fn tile_of(crew: Str, contents: Str = "abcd") -> Private<Tile> {
+  transform = project_of(crew).transform
+  Private(crew, Tile {
+    layout: Layout { width: 1, height: 1, transform, nodata: none },
+    window: Window { column: 0, row: 0, width: 1, height: 1, transform },
+    original: attachments.fake_file(contents),
+    uploaded_at: Moment.epoch(),
+  })
+}
+
+fn remove_flight(edit state: State) {
+  state.flights.remove(("ann", "dawn"))
+  state.tiles.remove(("ann", "dawn", "t1"))
 }
 
 test "a project is never changed or removed" {
@@ -61,8 +77,8 @@ test "only a crew's drones start its flights" {
 test "a flight is never altered, and only its crew removes it" {
   expect broken_rule("ann", state => state.flights.put(("ann", "dawn"), flight_of("ann", "Dusk")))
     == "what a crew has stored is never altered"
-  expect broken_rule("ann", state => state.flights.remove(("ann", "dawn"))) is none
-  expect broken_rule(each("bo", ""), state => state.flights.remove(("ann", "dawn")))
+  expect broken_rule("ann", state => remove_flight(edit state)) is none
+  expect broken_rule(each("bo", ""), state => remove_flight(edit state))
     == "only a crew removes what it has stored"
 }
 
@@ -80,4 +96,18 @@ test "a crew has at most 100,000 flights" {
   expect broken_rule("", state => add_flights(edit state, 100_000)) == needs_a_drone
   expect broken_rule("", state => add_flights(edit state, 100_001))
     == "Your crew has too many flights."
+}
+
+test "only a crew's drones add its tiles, and nobody alters one" {
+  expect broken_rule("ann", state => state.tiles.put(("ann", "dawn", "t2"), tile_of("ann")))
+    == needs_a_drone
+  expect broken_rule("ann", state => state.tiles.put(("ann", "dawn", "t1"), tile_of("ann", "wxyz")))
+    == "what a crew has stored is never altered"
+}
+
+test "a tile is kept for just as long as its flight" {
+  rule = "a tile is kept for just as long as its flight"
+  expect broken_rule("ann", state => state.tiles.remove(("ann", "dawn", "t1"))) == rule
+  expect broken_rule("ann", state => state.flights.remove(("ann", "dawn"))) == rule
+  expect broken_rule("ann", state => state.tiles.put(("ann", "dusk", "t1"), tile_of("ann"))) == rule
 }

@@ -1,0 +1,55 @@
+// The routes by which a crew looks at a flight's tiles, and downloads them.
+import json { Json }
+import server/attachments
+import server/http { Request, SignedIn }
+import server/verbs { Verbs }
+import ./access
+import ./grid { Transform, Window }
+import ./state { database, Tile }
+
+pub fn add_routes(edit router: http.Router<Text>) {
+  router.stream("GET /flights/:id/tiles/:name/original", download_original)
+}
+
+data OriginalView { width: Int, height: Int, transform: Transform, nodata: F32?, sha256: Text }
+data ResultView { column: Int, row: Int, width: Int, height: Int, transform: Transform }
+
+pub data TileView {
+  name: Text,
+  uploaded_at: Moment,
+  original: OriginalView,
+  reprojected: ResultView,
+}
+
+pub TileView is Json
+
+pub fn view(name: Str, tile: Tile) -> TileView {
+  (layout, window) = (tile.layout, tile.window)
+  original = OriginalView {
+    width: layout.width,
+    height: layout.height,
+    transform: layout.transform,
+    nodata: layout.nodata,
+    sha256: tile.original.sha256,
+  }
+
+  Window { column, row, width, height, transform } = window
+  reprojected = ResultView { column, row, width, height, transform }
+  TileView { name, uploaded_at: tile.uploaded_at, original, reprojected }
+}
+
+fn download_original(
+  caller: SignedIn<Text>,
+  edit out: http.Stream,
+  request: Request,
+  id: Str,
+  name: Str,
+) {
+  tile = database.read(request, state => access.crew_for(caller).tile(state, id, name))
+  send(request, tile.original, "{name}.f32", edit out)
+}
+
+fn send(request: Request, file: attachments.File, file_name: Str, edit out: http.Stream) {
+  folder = database.upload_folder()
+  attachments.send(request, folder, file, "application/octet-stream", file_name, edit out)
+}

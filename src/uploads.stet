@@ -1,0 +1,112 @@
+// The route by which a drone uploads a tile. Its pixels are the body, and its grid is in the query.
+import error
+import server/attachments
+import server/http { Request, SignedIn }
+import server/private_rows { Private }
+import server/rules
+import server/verbs { Verbs }
+import ./access
+import ./grid { Transform }
+import ./raster { bytes_per_pixel, max_pixels, Side }
+import ./state { database, Layout, State, Tile, TileName }
+import ./tiles
+
+pub fn add_routes(edit router: http.Router<Text>) {
+  large_bodies = http.Options { max_body: max_pixels * bytes_per_pixel, stream_body: true }
+  router.with(access.for_drones, drones => {
+    drones.with(large_bodies, group => group.write_stream("PUT /flights/:id/tiles/:name", upload))
+  })
+}
+
+// `transform` is six numbers with commas between them.
+data SentLayout is http.Query { width: Side, height: Side, transform: Text, nodata: F32? }
+
+fn SentLayout.checked(self) -> Layout {
+  error.check(@width * @height <= max_pixels, "a tile has at most 33,554,432 pixels", "too_large")
+  transform = error.check_field(
+    "transform",
+    parse_transform(@transform),
+    "must be six numbers that give pixels an area",
+  )
+  Layout { width: @width, height: @height, transform, nodata: @nodata }
+}
+
+fn parse_transform(text: Str) -> Transform? {
+  parts = text.split(',').list()
+  if parts.size != 6 { return none }
+
+  var numbers = [0.0; 6]
+  for i, part in parts { numbers[i] = try part.to_float() }
+  Transform.of(numbers)
+}
+
+fn upload(
+  caller: SignedIn<Text>,
+  edit out: http.Stream,
+  request: Request,
+  id: Str,
+  name: Str,
+  sent: SentLayout,
+) {
+  tile_name = error.check_field(
+    "name",
+    TileName.of(name),
+    "must be 1 to 100 letters, digits, dots, dashes or underscores",
+  )
+  layout = sent.checked()
+
+  attachments.receive(
+    request,
+    rules.caller(caller),
+    database.upload_folder(),
+    layout.byte_count(),
+    edit out,
+    database,
+    // This runs before the body is read, so a tile that can't be placed costs no upload.
+    (state, tx) => {
+      drone = access.drone_for(tx.members, caller)
+      _ = place(state, drone, id, layout)
+      drone.crew_id()
+    },
+    (state, tx, file) => {
+      error.check(file.blob.size == layout.byte_count(), "the body is too short", "wrong_size")
+      drone = access.drone_for(tx.members, caller)
+      window = place(state, drone, id, layout)
+      tile = Tile { layout, window, original: file, uploaded_at: tx.now }
+      save(edit state, drone, id, tile_name, tile)
+    },
+  )
+}
+
+// Returns where a tile of this flight lies on its project's grid.
+fn place(state: State, drone: access.Drone, flight_id: Str, layout: Layout) -> grid.Window {
+  project = state.project_of(drone.flight(state, flight_id))
+  grid.window_around(
+    layout.transform, layout.width, layout.height, project.transform,
+  ) catch misfit {
+    fail match misfit {
+      :too_far => error.new(422, "the tile is too far from the project's grid", "too_far")
+      :too_large => error.new(422, "the result would have over 134,217,728 pixels", "too_large")
+    }
+  }
+}
+
+// A drone that got no answer sends the same tile again, which changes nothing.
+fn save(
+  edit state: State,
+  drone: access.Drone,
+  flight_id: Str,
+  name: TileName,
+  tile: Tile,
+) -> http.Response {
+  if drone.tile(state, flight_id, name) is some(earlier) {
+    if earlier.layout != tile.layout or earlier.original.sha256 != tile.original.sha256 {
+      fail error.conflict("the flight has a different tile of that name", "name_in_use")
+    }
+
+    return http.json_of(200, tiles.view(name, earlier))
+  }
+
+  state.tiles.insert((drone.crew_id(), flight_id, name), Private(drone.crew_id(), tile))
+  http.json_of(201, tiles.view(name, tile))
+}

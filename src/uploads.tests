@@ -1,0 +1,96 @@
+import tasks
+import server/scenarios { count_files_containing, becomes_true }
+import ./helpers { new_drone, start_survey, strip, strip_layout, Survey, with_server }
+import ./pixels
+
+with scenarios
+
+test "an uploaded tile is placed on the project's grid, and can be downloaded as it was sent" {
+  with_server(() => {
+    ann = start_survey("ann")
+    reply = ann.upload("t1", "width=2&height=2&transform=103,2,0,205,0,-2")
+    expect reply.status() == 201
+    expect (reply.int_at("reprojected.column"), reply.int_at("reprojected.row")) == (3, -5)
+    expect (reply.int_at("reprojected.width"), reply.int_at("reprojected.height")) == (4, 4)
+    expect reply.json_at("reprojected.transform") == "[103,1,0,205,0,-1]"
+    expect ann.crew.get("{ann.path}/tiles/t1/original").bytes() == pixels.encode(strip)
+  })
+}
+
+test "a tile that doesn't make sense is refused, and nothing is kept" {
+  with_server(() => {
+    ann = start_survey("ann")
+    for (layout, status) in [
+      ("width=5&height=1&transform=100,1,0,200,0,-1", 400),  // The body is too short.
+      ("width=3&height=1&transform=100,1,0,200,0,-1", 413),
+      ("width=0&height=1&transform=100,1,0,200,0,-1", 400),
+      ("width=8192&height=4097&transform=100,1,0,200,0,-1", 400),
+      ("width=4&height=1", 400),
+      ("width=4&height=1&transform=100,1,0,200,0", 400),
+      ("width=4&height=1&transform=100,1,0,200,0,-1,", 400),
+      ("width=4&height=1&transform=100,1,2,200,2,4", 400),
+      ("width=4&height=1&transform=nan,1,0,200,0,-1", 400),
+      ("width=4&height=1&transform=100,1,0,200,0,-1&nodata=none", 400),
+      ("width=4&height=1&transform=100,1,0,200,0,-1&nodata=nan", 400),
+      ("width=4&height=1&transform=100,1,0,200,0,-1&nodata=1e39", 400),
+      ("width=4&height=1&transform=1e300,1,0,200,0,-1", 422),
+      ("width=4&height=1&transform=100,1e5,0,200,0,-1e5", 422),
+    ] {
+      expect (layout, ann.upload("t1", layout).status()) == (layout, status)
+    }
+
+    for name in ["a%20b", "a".repeat(101)] { expect ann.upload(name).text_at("field") == "name" }
+    expect ann.crew.get("{ann.path}/tiles/t1/original").status() == 404
+  })
+}
+
+test "a tile may be sent again, but never replaced" {
+  with_server(() => {
+    ann = start_survey("ann")
+    first = ann.upload("t1")
+    again = ann.upload("t1")
+    expect again.status() == 200 and again.json_at("uploaded_at") == first.json_at("uploaded_at")
+    expect ann.upload("t1", values: [1.0, 2.0, 3.0, 4.0]).status() == 409
+    expect ann.upload("t1", strip_layout.replace("-9999", "0")).status() == 409
+    expect ann.crew.get("{ann.path}/tiles/t1/original").bytes() == pixels.encode(strip)
+  })
+}
+
+test "when two tiles arrive under one name at once, the one that's accepted is kept" {
+  with_server(() => {
+    ann = start_survey("ann")
+    rivals = [List.filled(4, F32(1.0)), List.filled(4, F32(2.0))]
+    statuses = simulate(
+      only: [],
+      () => tasks.map(rivals, values => ann.upload("t1", values: values).status()),
+    )
+    expect statuses.sorted() == [201, 409]
+    winner = rivals[if statuses[0] == 201 { 0 } else { 1 }]
+    expect ann.crew.get("{ann.path}/tiles/t1/original").bytes() == pixels.encode(winner)
+  })
+}
+
+test "only the drone that started a flight uploads to it, until it's revoked" {
+  with_server(() => {
+    (ann, bo) = (start_survey("ann"), start_survey("bo"))
+    expect Survey { ..ann, drone: bo.drone }.upload("t1").status() == 404
+    expect Survey { ..ann, drone: new_drone(ann.crew).client }.upload("t1").status() == 404
+    expect Survey { ..ann, drone: ann.crew }.upload("t1").status() == 401
+
+    expect ann.crew.delete("/drones/{ann.drone_id}").status() == 204
+    expect ann.upload("t1").status() == 401
+  })
+}
+
+test "deleting a flight deletes its tiles' files" {
+  with_server(() => {
+    ann = start_survey("ann")
+    path = "{ann.path}/tiles/t1?{strip_layout}"
+    expect ann.drone.call_with_bytes("PUT", path, "sixteen bytes :)").status() == 201
+    expect count_files_containing("sixteen bytes") > 0
+
+    expect ann.crew.delete(ann.path).status() == 204
+    expect ann.crew.get("{ann.path}/tiles/t1/original").status() == 404
+    expect becomes_true(5m, () => count_files_containing("sixteen bytes") == 0)
+  })
+}
