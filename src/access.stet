@@ -4,10 +4,12 @@
 // tiles to it, but reads nothing back, so one that's lost gives nothing away.
 import error
 import server/api_keys
+import server/attachments
 import server/http { SignedIn }
+import server/jobs
 import server/members { Members }
 import server/private_rows { Private, Reader }
-import ./state { Flight, State, Tile }
+import ./state { Flight, Project, State, Tile, TileJob }
 
 // The routes that take these options accept a drone's key and nothing else. No other route does.
 pub const for_drones = http.Options { caller_kinds: ["team_key"] }
@@ -32,6 +34,12 @@ pub fn Crew.flight(self, state: State, id: Str) -> Flight {
 
 pub fn Crew.tile(self, state: State, flight_id: Str, name: Str) -> Tile {
   error.found(@read(error.found(state.tiles.get((@id(), flight_id, name)))))
+}
+
+// Returns none while the tile is waiting to be reprojected.
+pub fn Crew.result_of(self, state: State, flight_id: Str, name: Str) -> attachments.File? {
+  _ = @tile(state, flight_id, name)
+  @read(try state.results.get((@id(), flight_id, name)))
 }
 
 pub check Drone { pub readonly id: Text, crew: Crew }
@@ -60,4 +68,14 @@ pub fn Drone.flight(self, state: State, id: Str) -> Flight {
 pub fn Drone.tile(self, state: State, flight_id: Str, name: Str) -> Tile? {
   _ = @flight(state, flight_id)
   @crew.read(try state.tiles.get((@crew_id(), flight_id, name)))
+}
+
+// Returns the one tile that a job is for, with its project, or none if there's nothing left to do.
+pub fn work_for(state: State, job: jobs.Job<TileJob>) -> (Tile, Project)? {
+  claim before private_rows.read_as(owner) { owner == job.value.crew }
+
+  if not state.awaits_result(job.value.key()) { return none }
+  crew = Crew { reader: private_rows.read_as(job.value.crew) }
+  flight = crew.flight(state, job.value.flight)
+  (crew.tile(state, job.value.flight, job.value.name), state.project_of(flight))
 }

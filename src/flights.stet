@@ -59,6 +59,7 @@ fn delete(caller: SignedIn<Text>, request: Request, id: Str) -> Response {
     _ = crew.flight(state, id)  // This fails unless the crew has such a flight.
     state.flights.remove((crew.id(), id))
     _ = state.tiles.remove_range(:under((crew.id(), id)))
+    _ = state.results.remove_range(:under((crew.id(), id)))
     http.empty(204)
   })
 }

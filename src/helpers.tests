@@ -1,6 +1,6 @@
 // Steps that the scenes share. A scene runs the real server on a simulated network, disk and clock.
 import json
-import server/scenarios { Reply, TestClient, anonymous, as_user }
+import server/scenarios { Reply, TestClient, anonymous, as_user, becomes_true }
 import ./main
 import ./pixels
 
@@ -57,4 +57,13 @@ pub const strip: List<F32> = [10.0, 20.0, -9999.0, 40.0]
 
 pub fn Survey.upload(self, name: Str, layout: Str = strip_layout, values: [F32] = strip) -> Reply {
   @drone.call_with_bytes("PUT", "{@path}/tiles/{name}?{layout}", pixels.encode(values))
+}
+
+pub const reprojected_strip: List<F32?> = [10.0, 15.0, 20.0, 40.0, none]
+
+// Waits for a tile to be reprojected, and returns its pixels.
+pub fn Survey.result_of(self, name: Str) -> List<F32?> {
+  path = "{@path}/tiles/{name}/reprojected"
+  expect becomes_true(15m, () => @crew.get(path).status() == 200)
+  pixels.decode(@crew.get(path).bytes())
 }

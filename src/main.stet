@@ -18,9 +18,10 @@ import ./projects
 import ./state { database }
 import ./tiles
 import ./uploads
+import ./worker
 
 // Nothing but these functions can open a crew's rows, and each has a claim about whose it opens.
-claim never uses private_rows.read_as except [access.crew_for, access.drone_for]
+claim never uses private_rows.read_as except [access.crew_for, access.drone_for, access.work_for]
 
 fn add_routes(edit router: http.Router<Text>) {
   accounts.add_routes(edit router)
@@ -29,6 +30,7 @@ fn add_routes(edit router: http.Router<Text>) {
   flights.add_routes(edit router)
   uploads.add_routes(edit router)
   tiles.add_routes(edit router)
+  worker.start(edit router)
   router.health("/healthz", () => true)
 }
 

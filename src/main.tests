@@ -1,23 +1,30 @@
 // Tests of the whole server, which find each route by themselves.
 import server/access_test { Customer }
 import server/request_search
-import server/scenarios
+import server/scenarios { becomes_true, TestClient }
 import ./helpers { log_in, new_drone, post_flight, post_project, sign_up, with_server }
 
 with scenarios
+
+fn add_tile(crew: TestClient, drone: TestClient, path: Str, text: Str) {
+  layout = "width=4&height=1&transform=100,1,0,200,0,-1&nodata=0"
+  expect drone.call_with_bytes("PUT", "{path}?{layout}", text.pad_end(16)).status() == 201
+  expect crew.get("{path}/original").status() == 200
+  expect becomes_true(1m, () => crew.get("{path}/reprojected").status() == 200)
+}
 
 fn set_up_crew(name: Str) -> Customer {
   (crew, spare) = (sign_up(name), log_in(name))
   (drone, lost_drone) = (new_drone(crew), new_drone(crew))
   project = post_project(crew).text_at("id")
 
-  // The tile's four bytes a pixel are the crew's name, so that a leak of them is noticed.
   for pilot in [drone.client, lost_drone.client] {
-    flight = post_flight(pilot, project).text_at("id")
-    layout = "width={name.size}&height=1&transform=100,1,0,200,0,-1&nodata=0"
-    path = "/flights/{flight}/tiles/{name}-tile"
-    expect pilot.call_with_bytes("PUT", "{path}?{layout}", name.repeat(4)).status() == 201
-    expect crew.get("{path}/original").status() == 200
+    tiles = "/flights/{post_flight(pilot, project).text_at("id")}/tiles"
+
+    // The other crew's drone will be made to send a copy of the first upload, so its bytes are
+    // nobody's. The second's spell this crew's name, so that a leak of them is noticed.
+    add_tile(crew, pilot, "{tiles}/plain", "")
+    add_tile(crew, pilot, "{tiles}/{name}-tile", name)
   }
 
   Customer {

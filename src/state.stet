@@ -1,5 +1,6 @@
 // The stored data, and the rules that it follows. A crew is one account, so a crew's id is a
 // member's id.
+import json { Json }
 import server/api_keys
 import server/attachments
 import server/private_rows { Private }
@@ -38,11 +39,18 @@ pub data Tile { layout: Layout, window: Window, original: attachments.File, uplo
 // A crew's id, a flight's id and a tile's name.
 pub type TileKey = (Text, Text, Text)
 
+// The job of reprojecting one tile.
+pub data TileJob { crew: Text, flight: Text, name: Text }
+pub TileJob is Json { is_saved = true }
+
+pub fn TileJob.key(self) -> TileKey { (@crew, @flight, @name) }
+
 // A `Private` row belongs to a crew, and can only be looked into through access.stet.
 pub type State {
   pub projects: store.Table<Text, Project, store.InMemory, ProjectIndexes> = store.Table(),
   pub flights: store.Table<(Text, Text), Private<Flight>> = store.Table(),  // by crew and id
   pub tiles: store.Table<TileKey, Private<Tile>> = store.Table(),
+  pub results: store.Table<TileKey, Private<attachments.File>> = store.Table(),
 }
 
 pub State is store.Tables
@@ -53,21 +61,25 @@ pub fn State.project_of(self, flight: Flight) -> Project {
   @projects.get(flight.project) else panic("a project is never removed")
 }
 
+pub fn State.awaits_result(self, key: TileKey) -> Bool { @tiles.has(key) and not @results.has(key) }
+
 const max_projects_per_crew = 1000
 const max_flights_per_crew = 100_000
 
 pub State is saved_state.Stored {
   keeps_members = true
   keeps_files = true
+  keeps_jobs = true
 
   // This runs after every change, whichever route or job made it. If a rule is broken, nothing is
   // saved. A rule with a message is one that a request may break, and gets 409.
   fn rules(before: State, after: State, edit tx: Tx) {
     // A new table won't compile until it's listed here.
-    State { projects: _, flights: _, tiles: _ } = after
+    State { projects: _, flights: _, tiles: _, results: _ } = after
     guard_projects(before, after, edit tx)
     guard_flights(before, after, edit tx)
     guard_tiles(before, after, edit tx)
+    guard_results(before, after, edit tx)
     guard_uploaders(before, after, edit tx)
   }
 }
@@ -114,6 +126,18 @@ fn guard_tiles(before: State, after: State, edit tx: Tx) {
   })
 
   tx.guard_rule("a tile is kept for just as long as its flight", follow_flight and none_left_behind)
+}
+
+fn guard_results(before: State, after: State, edit tx: Tx) {
+  guard_crew_rows(before.results, after.results, key => key.0, edit tx)
+
+  follow_tile = after.results.all_changes(before.results, (key, _, row) => {
+    (row is not none) == after.tiles.has(key)
+  })
+
+  none_left_behind =
+    after.tiles.all_changes(before.tiles, (key, _, _) => not after.results.has(key))
+  tx.guard_rule("a result is kept for just as long as its tile", follow_tile and none_left_behind)
 }
 
 // The rules for every table of `Private` rows. `crew_in` finds the crew in a row's key.

@@ -15,6 +15,7 @@ fn sample_state() -> State {
   state.projects.put("quarry", project_of("ann"))
   state.flights.put(("ann", "dawn"), flight_of("ann"))
   state.tiles.put(("ann", "dawn", "t1"), tile_of("ann"))
+  state.results.put(("ann", "dawn", "t1"), result_of("ann"))
   state
 }
 
@@ -40,7 +41,12 @@ fn tile_of(crew: Str, contents: Str = "abcd") -> Private<Tile> {
   })
 }
 
+fn result_of(crew: Str, contents: Str = "efgh") -> Private<attachments.File> {
+  Private(crew, attachments.fake_file(contents))
+}
+
 fn remove_flight(edit state: State) {
+  state.results.remove(("ann", "dawn", "t1"))
   state.flights.remove(("ann", "dawn"))
   state.tiles.remove(("ann", "dawn", "t1"))
 }
@@ -110,4 +116,18 @@ test "a tile is kept for just as long as its flight" {
   expect broken_rule("ann", state => state.tiles.remove(("ann", "dawn", "t1"))) == rule
   expect broken_rule("ann", state => state.flights.remove(("ann", "dawn"))) == rule
   expect broken_rule("ann", state => state.tiles.put(("ann", "dusk", "t1"), tile_of("ann"))) == rule
+}
+
+test "a result is never altered, and is kept for just as long as its tile" {
+  key: TileKey = ("ann", "dawn", "t1")
+  rule = "a result is kept for just as long as its tile"
+  expect broken_rule("ann", state => state.results.put(key, result_of("ann", "wxyz")))
+    == "what a crew has stored is never altered"
+  expect broken_rule("ann", state => state.results.remove(key)) == rule
+  expect broken_rule("", state => state.results.put(("ann", "dawn", "t2"), result_of("ann")))
+    == rule
+  expect broken_rule("ann", state => {
+    remove_flight(edit state)
+    state.results.put(key, result_of("ann"))
+  }) == rule
 }

@@ -1,4 +1,5 @@
 // The routes by which a crew looks at a flight's tiles, and downloads them.
+import error
 import json { Json }
 import server/attachments
 import server/http { Request, SignedIn }
@@ -9,6 +10,7 @@ import ./state { database, Tile }
 
 pub fn add_routes(edit router: http.Router<Text>) {
   router.stream("GET /flights/:id/tiles/:name/original", download_original)
+  router.stream("GET /flights/:id/tiles/:name/reprojected", download_result)
 }
 
 data OriginalView { width: Int, height: Int, transform: Transform, nodata: F32?, sha256: Text }
@@ -47,6 +49,18 @@ fn download_original(
 ) {
   tile = database.read(request, state => access.crew_for(caller).tile(state, id, name))
   send(request, tile.original, "{name}.f32", edit out)
+}
+
+fn download_result(
+  caller: SignedIn<Text>,
+  edit out: http.Stream,
+  request: Request,
+  id: Str,
+  name: Str,
+) {
+  found = database.read(request, state => access.crew_for(caller).result_of(state, id, name))
+  file = found else fail error.conflict("the tile hasn't been reprojected yet", "not_ready")
+  send(request, file, "{name}.reprojected.f32", edit out)
 }
 
 fn send(request: Request, file: attachments.File, file_name: Str, edit out: http.Stream) {

@@ -4,12 +4,14 @@ import server/attachments
 import server/http { Request, SignedIn }
 import server/private_rows { Private }
 import server/rules
+import server/saved_state { Tx }
 import server/verbs { Verbs }
 import ./access
 import ./grid { Transform }
 import ./raster { bytes_per_pixel, max_pixels, Side }
-import ./state { database, Layout, State, Tile, TileName }
+import ./state { database, Layout, State, Tile, TileJob, TileName }
 import ./tiles
+import ./worker
 
 pub fn add_routes(edit router: http.Router<Text>) {
   large_bodies = http.Options { max_body: max_pixels * bytes_per_pixel, stream_body: true }
@@ -73,7 +75,7 @@ fn upload(
       drone = access.drone_for(tx.members, caller)
       window = place(state, drone, id, layout)
       tile = Tile { layout, window, original: file, uploaded_at: tx.now }
-      save(edit state, drone, id, tile_name, tile)
+      save(edit state, edit tx, drone, id, tile_name, tile)
     },
   )
 }
@@ -94,6 +96,7 @@ fn place(state: State, drone: access.Drone, flight_id: Str, layout: Layout) -> g
 // A drone that got no answer sends the same tile again, which changes nothing.
 fn save(
   edit state: State,
+  edit tx: Tx,
   drone: access.Drone,
   flight_id: Str,
   name: TileName,
@@ -107,6 +110,8 @@ fn save(
     return http.json_of(200, tiles.view(name, earlier))
   }
 
-  state.tiles.insert((drone.crew_id(), flight_id, name), Private(drone.crew_id(), tile))
+  job = TileJob { crew: drone.crew_id(), flight: flight_id, name }
+  state.tiles.insert(job.key(), Private(job.crew, tile))
+  worker.add_job(edit tx, job)
   http.json_of(201, tiles.view(name, tile))
 }

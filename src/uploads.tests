@@ -85,9 +85,10 @@ test "only the drone that started a flight uploads to it, until it's revoked" {
 test "deleting a flight deletes its tiles' files" {
   with_server(() => {
     ann = start_survey("ann")
-    path = "{ann.path}/tiles/t1?{strip_layout}"
+    path = "{ann.path}/tiles/t1?width=4&height=1&transform=100,1,0,200,0,-1"
     expect ann.drone.call_with_bytes("PUT", path, "sixteen bytes :)").status() == 201
-    expect count_files_containing("sixteen bytes") > 0
+    _ = ann.result_of("t1")
+    expect count_files_containing("sixteen bytes") == 2  // It lines up, so its result is the same.
 
     expect ann.crew.delete(ann.path).status() == 204
     expect ann.crew.get("{ann.path}/tiles/t1/original").status() == 404
