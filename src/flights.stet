@@ -6,7 +6,7 @@ import server/private_rows { Private }
 import server/verbs { Verbs }
 import ./access
 import ./paging { Paging }
-import ./state { database, Flight, Name }
+import ./state { database, Flight, Name, State }
 
 pub fn add_routes(edit router: http.Router<Text>) {
   router.with(access.for_drones, group => group.write("POST /flights", start))
@@ -16,12 +16,24 @@ pub fn add_routes(edit router: http.Router<Text>) {
 }
 
 data NewFlight is Json { name: Name, project: Text }
-data FlightView is Json { id: Text, name: Text, project: Text, drone: Text, started_at: Moment }
+
+data FlightView is Json {
+  id: Text,
+  name: Text,
+  project: Text,
+  drone: Text,
+  started_at: Moment,
+  tiles: Int,
+  tiles_done: Int,
+}
+
 data FlightPage is Json { flights: List<FlightView>, next: Text? }
 
-fn view(id: Str, flight: Flight) -> FlightView {
+fn view(state: State, crew: Str, id: Str, flight: Flight) -> FlightView {
   Flight { name, project, drone, started_at } = flight
-  FlightView { id, name, project, drone, started_at }
+  tiles = state.tiles.count_under((crew, id))
+  tiles_done = state.results.count_under((crew, id))
+  FlightView { id, name, project, drone, started_at, tiles, tiles_done }
 }
 
 fn start(caller: SignedIn<Text>, request: Request, new: NewFlight) -> Response {
@@ -32,7 +44,7 @@ fn start(caller: SignedIn<Text>, request: Request, new: NewFlight) -> Response {
     id = tx.new_id()
     flight = Flight { name: new.name, project: new.project, drone: drone.id, started_at: tx.now }
     state.flights.insert((drone.crew_id(), id), Private(drone.crew_id(), flight))
-    Created(view(id, flight)).respond()
+    Created(view(state, drone.crew_id(), id, flight)).respond()
   })
 }
 
@@ -42,7 +54,7 @@ fn list(caller: SignedIn<Text>, request: Request, paging: Paging) -> FlightPage 
     crew = access.crew_for(caller)
     rows = state.flights.all().under(crew.id()).reversed()
     page = rows.page(paging.from, paging.limit, ((_, id), stored) => {
-      some(view(id, try crew.read(stored)))
+      some(view(state, crew.id(), id, try crew.read(stored)))
     })
 
     FlightPage { flights: page.items, next: page.next }
@@ -50,7 +62,10 @@ fn list(caller: SignedIn<Text>, request: Request, paging: Paging) -> FlightPage 
 }
 
 fn show(caller: SignedIn<Text>, request: Request, id: Str) -> FlightView {
-  database.read(request, state => view(id, access.crew_for(caller).flight(state, id)))
+  database.read(request, state => {
+    crew = access.crew_for(caller)
+    view(state, crew.id(), id, crew.flight(state, id))
+  })
 }
 
 fn delete(caller: SignedIn<Text>, request: Request, id: Str) -> Response {

@@ -67,3 +67,5 @@ pub fn Survey.result_of(self, name: Str) -> List<F32?> {
   expect becomes_true(15m, () => @crew.get(path).status() == 200)
   pixels.decode(@crew.get(path).bytes())
 }
+
+pub fn Survey.tiles_done(self) -> Int { @crew.get(@path).int_at("tiles_done") }

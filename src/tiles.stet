@@ -6,18 +6,24 @@ import server/http { Request, SignedIn }
 import server/verbs { Verbs }
 import ./access
 import ./grid { Transform, Window }
-import ./state { database, Tile }
+import ./paging { Paging }
+import ./state { database, State, Tile, TileKey }
 
 pub fn add_routes(edit router: http.Router<Text>) {
+  router.read("GET /flights/:id/tiles", list)
+  router.read("GET /flights/:id/tiles/:name", show)
   router.stream("GET /flights/:id/tiles/:name/original", download_original)
   router.stream("GET /flights/:id/tiles/:name/reprojected", download_result)
 }
+
+type Status = waiting | done
 
 data OriginalView { width: Int, height: Int, transform: Transform, nodata: F32?, sha256: Text }
 data ResultView { column: Int, row: Int, width: Int, height: Int, transform: Transform }
 
 pub data TileView {
   name: Text,
+  status: Status,
   uploaded_at: Moment,
   original: OriginalView,
   reprojected: ResultView,
@@ -25,7 +31,10 @@ pub data TileView {
 
 pub TileView is Json
 
-pub fn view(name: Str, tile: Tile) -> TileView {
+data TilePage is Json { tiles: List<TileView>, next: Text? }
+
+pub fn view(state: State, key: TileKey, tile: Tile) -> TileView {
+  status: Status = if state.results.has(key) { :done } else { :waiting }
   (layout, window) = (tile.layout, tile.window)
   original = OriginalView {
     width: layout.width,
@@ -37,7 +46,27 @@ pub fn view(name: Str, tile: Tile) -> TileView {
 
   Window { column, row, width, height, transform } = window
   reprojected = ResultView { column, row, width, height, transform }
-  TileView { name, uploaded_at: tile.uploaded_at, original, reprojected }
+  TileView { name: key.2, status, uploaded_at: tile.uploaded_at, original, reprojected }
+}
+
+fn list(caller: SignedIn<Text>, request: Request, id: Str, paging: Paging) -> TilePage {
+  database.read(request, state => {
+    crew = access.crew_for(caller)
+    _ = crew.flight(state, id)  // This fails unless the crew has such a flight.
+    rows = state.tiles.all().under((crew.id(), id))
+    page = rows.page(paging.from, paging.limit, (key, stored) => {
+      some(view(state, key, try crew.read(stored)))
+    })
+
+    TilePage { tiles: page.items, next: page.next }
+  })
+}
+
+fn show(caller: SignedIn<Text>, request: Request, id: Str, name: Str) -> TileView {
+  database.read(request, state => {
+    crew = access.crew_for(caller)
+    view(state, (crew.id(), id, name), crew.tile(state, id, name))
+  })
 }
 
 fn download_original(

@@ -102,16 +102,16 @@ fn save(
   name: TileName,
   tile: Tile,
 ) -> http.Response {
+  job = TileJob { crew: drone.crew_id(), flight: flight_id, name }
   if drone.tile(state, flight_id, name) is some(earlier) {
     if earlier.layout != tile.layout or earlier.original.sha256 != tile.original.sha256 {
       fail error.conflict("the flight has a different tile of that name", "name_in_use")
     }
 
-    return http.json_of(200, tiles.view(name, earlier))
+    return http.json_of(200, tiles.view(state, job.key(), earlier))
   }
 
-  job = TileJob { crew: drone.crew_id(), flight: flight_id, name }
   state.tiles.insert(job.key(), Private(job.crew, tile))
   worker.add_job(edit tx, job)
-  http.json_of(201, tiles.view(name, tile))
+  http.json_of(201, tiles.view(state, job.key(), tile))
 }
