@@ -1,5 +1,11 @@
-import server/scenarios { set_disk_fault }
-import ./helpers { post_flight, post_project, reprojected_strip, start_survey, Survey, with_server }
+import tasks
+import server/scenarios {
+  becomes_true, checkpoint, count_files_containing, day, power_loss, set_disk_fault, wait,
+}
+import ./pixels
+import ./helpers {
+  post_flight, post_project, reprojected_strip, start_survey, strip, Survey, with_server,
+}
 
 with scenarios
 
@@ -32,5 +38,97 @@ test "a result of several pieces is whole" {
     layout = "width=300&height=300&transform=100,1,0,200,0,-1"
     expect ann.upload("t1", layout, values).status() == 201
     expect ann.result_of("t1") == values.map(value => some(value))
+  })
+}
+
+// Each run has a different fault: a crash, a power loss, a full disk or a failed sync.
+test "whatever fails, an accepted tile is kept and gets its result" {
+  set_time_limit(5m)
+  with_server(() => {
+    ann = start_survey("ann")
+    replies = simulate(() => {
+      sent = tasks.map_index(2, i => ann.upload("t{i}"))
+      wait(2s)  // so that faults reach the jobs too
+      sent
+    })
+
+    for i, reply in replies {
+      // A drone that isn't told that its tile was accepted sends it again.
+      if reply.end is not :status(201) { expect ann.upload("t{i}").status() is 200 | 201 }
+      expect ann.result_of("t{i}") == reprojected_strip
+      expect ann.crew.get("{ann.path}/tiles/t{i}/original").bytes() == pixels.encode(strip)
+    }
+
+    expect ann.crew.get(ann.path).int_at("tiles") == 2
+  })
+}
+
+test "a tile outlasts a disk that's full for a week" {
+  with_server(() => {
+    ann = start_survey("ann")
+    set_disk_fault(:slow(1s))
+    expect ann.upload("t1").status() == 201
+    set_disk_fault(:full)
+    since = checkpoint()
+    wait(day * 7)
+    expect ann.tiles_done() == 0 and since.was_logged("reprojections")
+
+    set_disk_fault(:ok)
+    expect ann.result_of("t1") == reprojected_strip
+  })
+}
+
+fn upload_backlog(survey: Survey, count: Int) {
+  replies = tasks.map_index(count, i => survey.upload("t{i}"))
+  expect replies.all(reply => reply.status() == 201)
+}
+
+test "a small flight doesn't wait for other crews' large ones, even after a restart" {
+  is_restarted = each(false, true)
+  with_server(() => {
+    busy = ["ann", "bo", "cy"].map(name => start_survey(name))
+    late = start_survey("di")
+    set_disk_fault(:slow(100ms))  // so that tiles arrive much faster than they're reprojected
+    tasks.each_index(busy.size, i => upload_backlog(busy[i], 30))
+    upload_backlog(late, 3)
+    if is_restarted {
+      power_loss()
+      scenarios.start([])
+    }
+
+    expect becomes_true(5m, () => late.tiles_done() == 3)
+    for survey in busy { expect 2 <= survey.tiles_done() <= 10 }
+    expect becomes_true(5m, () => busy.all(survey => survey.tiles_done() == 30))
+  })
+}
+
+test "a flight that's deleted while its tiles arrive and are reprojected leaves nothing behind" {
+  set_time_limit(5m)
+  with_server(() => {
+    ann = start_survey("ann")
+    (layout, text) = ("width=4&height=1&transform=100,1,0,200,0,-1", "sixteen bytes :)")
+    delay = each(0ms, 250ms, 450ms, 650ms, 850ms)
+    set_disk_fault(:slow(100ms))
+    (statuses, deleted) = simulate(
+      only: [],
+      () => tasks.all(
+        () => tasks.map_index(2, i => {
+          ann.drone.call_with_bytes("PUT", "{ann.path}/tiles/t{i}?{layout}", text).status()
+        }),
+        () => {
+          wait(delay)
+          ann.crew.delete(ann.path).status()
+        },
+      ),
+    )
+
+    expect deleted == 204 and statuses.all(status => status is 201 | 404)
+    wait(1m)
+    expect count_files_containing(text) == 0
+
+    // No job is left to fail again and again.
+    since = checkpoint()
+    wait(30m)
+    expect not since.was_logged("reprojections")
   })
 }
