@@ -15,7 +15,7 @@ import ./accounts
 import ./drones
 import ./flights
 import ./projects
-import ./state { database }
+import ./state { database, store_options }
 import ./tiles
 import ./uploads
 import ./worker
@@ -47,7 +47,7 @@ fn main() {
 
   // Check the settings first, since opening the data may upgrade it, and that can't be undone.
   http_config.validate(host)
-  with saved_state.Store = database.open() {
+  with saved_state.Store = database.open(store_options) {
     cores.each(config.core_count(port), _ => {
       http.serve(
         host,

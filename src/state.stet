@@ -39,6 +39,19 @@ pub data Tile { layout: Layout, window: Window, original: attachments.File, uplo
 // A crew's id, a flight's id and a tile's name.
 pub type TileKey = (Text, Text, Text)
 
+// A tile's result counts from the moment of its upload, so there's always room for it in the quota.
+fn Tile.stored_bytes(self) -> Size {
+  @layout.byte_count() + @window.width * @window.height * bytes_per_pixel
+}
+
+pub data TileIndexes { bytes_by_crew: store.Index<Text> }
+
+pub TileIndexes is store.Indexes<TileKey, Private<Tile>> {
+  fn add_keys(edit self, key: TileKey, stored: Private<Tile>) {
+    @bytes_by_crew.add_amount(key.0, stored.read_for_index(@bytes_by_crew).stored_bytes())
+  }
+}
+
 // The job of reprojecting one tile.
 pub data TileJob { crew: Text, flight: Text, name: Text }
 pub TileJob is Json { is_saved = true }
@@ -49,7 +62,7 @@ pub fn TileJob.key(self) -> TileKey { (@crew, @flight, @name) }
 pub type State {
   pub projects: store.Table<Text, Project, store.InMemory, ProjectIndexes> = store.Table(),
   pub flights: store.Table<(Text, Text), Private<Flight>> = store.Table(),  // by crew and id
-  pub tiles: store.Table<TileKey, Private<Tile>> = store.Table(),
+  pub tiles: store.Table<TileKey, Private<Tile>, store.InMemory, TileIndexes> = store.Table(),
   pub results: store.Table<TileKey, Private<attachments.File>> = store.Table(),
 }
 
@@ -65,6 +78,17 @@ pub fn State.awaits_result(self, key: TileKey) -> Bool { @tiles.has(key) and not
 
 const max_projects_per_crew = 1000
 const max_flights_per_crew = 100_000
+const max_tiles_per_flight = 10_000  // so that one change can delete a flight
+const max_tiles_per_crew = 100_000
+const max_bytes_per_crew = 100 << 30
+
+// The library's limits on files are never tighter than the quotas above.
+pub const store_options = saved_state.Options {
+  files: attachments.Options {
+    max_bytes_per_owner: max_bytes_per_crew,
+    max_files_per_owner: 2 * max_tiles_per_crew,
+  },
+}
 
 pub State is saved_state.Stored {
   keeps_members = true
@@ -79,6 +103,7 @@ pub State is saved_state.Stored {
     guard_projects(before, after, edit tx)
     guard_flights(before, after, edit tx)
     guard_tiles(before, after, edit tx)
+    guard_tile_quotas(before, after, edit tx)
     guard_results(before, after, edit tx)
     guard_uploaders(before, after, edit tx)
   }
@@ -128,6 +153,30 @@ fn guard_tiles(before: State, after: State, edit tx: Tx) {
   tx.guard_rule("a tile is kept for just as long as its flight", follow_flight and none_left_behind)
 }
 
+fn guard_tile_quotas(before: State, after: State, edit tx: Tx) {
+  fit_flight = after.tiles.all_changes(before.tiles, ((crew, flight, _), _, row) => {
+    row is none or after.tiles.count_under((crew, flight)) <= max_tiles_per_flight
+  })
+
+  tx.guard_rule(
+    "a flight has at most 10,000 tiles",
+    fit_flight,
+    message: "The flight has too many tiles.",
+  )
+
+  fit_crew = after.tiles.all_changes(before.tiles, ((crew, _, _), _, row) => {
+    row is none
+      or (after.tiles.count_under(crew) <= max_tiles_per_crew
+        and after.tiles.sum_by(it => it.bytes_by_crew, crew) <= max_bytes_per_crew)
+  })
+
+  tx.guard_rule(
+    "a crew stores at most 100,000 tiles and 100 GiB",
+    fit_crew,
+    message: "Your crew's storage is full. Delete a flight to make room.",
+  )
+}
+
 fn guard_results(before: State, after: State, edit tx: Tx) {
   guard_crew_rows(before.results, after.results, key => key.0, edit tx)
 
@@ -141,9 +190,9 @@ fn guard_results(before: State, after: State, edit tx: Tx) {
 }
 
 // The rules for every table of `Private` rows. `crew_in` finds the crew in a row's key.
-fn guard_crew_rows<K: store.SavedKey, V: Copy + Owned + Equal>(
-  before: store.Table<K, Private<V>>,
-  after: store.Table<K, Private<V>>,
+fn guard_crew_rows<K: store.SavedKey, V: Copy + Owned + Equal, By: store.Indexes<K, Private<V>>>(
+  before: store.Table<K, Private<V>, store.InMemory, By>,
+  after: store.Table<K, Private<V>, store.InMemory, By>,
   crew_in: fn(K) -> Text,
   edit tx: Tx,
 ) {

@@ -131,3 +131,33 @@ test "a result is never altered, and is kept for just as long as its tile" {
     state.results.put(key, result_of("ann"))
   }) == rule
 }
+
+fn add_tiles(edit state: State, flights: Int, tiles_each: Int, tile: Private<Tile>) {
+  add_flights(edit state, flights)
+  for flight in 0..flights {
+    for i in 0..tiles_each { state.tiles.put(("bo", "{flight}", "{i}"), tile) }
+  }
+}
+
+const storage_is_full = "Your crew's storage is full. Delete a flight to make room."
+
+test "a flight has at most 10,000 tiles, and a crew 100,000" {
+  set_time_limit(120s)
+  tile = tile_of("bo")
+  expect broken_rule("", state => add_tiles(edit state, 10, 10_000, tile)) == needs_a_drone
+  expect broken_rule("", state => add_tiles(edit state, 1, 10_001, tile))
+    == "The flight has too many tiles."
+  expect broken_rule("", state => add_tiles(edit state, 11, 9091, tile)) == storage_is_full
+}
+
+test "a crew's 100 GiB includes the results that it's waiting for" {
+  small = tile_of("bo").read(private_rows.read_as("bo")) else panic("it's Bo's")
+  half_a_gib = Private("bo", Tile {
+    ..small,
+    layout: Layout { ..small.layout, width: 1 << 25 },
+    window: Window { ..small.window, width: 3 << 25 },
+  })
+
+  expect broken_rule("", state => add_tiles(edit state, 1, 200, half_a_gib)) == needs_a_drone
+  expect broken_rule("", state => add_tiles(edit state, 1, 201, half_a_gib)) == storage_is_full
+}
