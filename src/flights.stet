@@ -12,7 +12,10 @@ pub fn add_routes(edit router: http.Router<Text>) {
   router.with(access.for_drones, group => group.write("POST /flights", start))
   router.read("GET /flights", list)
   router.read("GET /flights/:id", show)
-  router.write("DELETE /flights/:id", delete)
+
+  // Without a time limit of its own, a change gets a second, and the largest flight takes half
+  // that.
+  router.with(http.Options { time_limit: 2m }, group => group.write("DELETE /flights/:id", delete))
 }
 
 data NewFlight is Json { name: Name, project: Text }

@@ -1,0 +1,35 @@
+#!/usr/bin/env python3
+"""Uploads, reprojects and deletes a flight of 10,000 tiles, which can take minutes on a slow disk.
+
+Run it in an empty folder, with the built server in PROGRAM, a free port in PORT and its address in URL.
+"""
+import pathlib
+import sys
+import urllib.error
+from concurrent.futures import ThreadPoolExecutor
+
+sys.path.insert(0, str(pathlib.Path(__file__).resolve().parent.parent / "test"))
+from client import Survey, call, floats, request, start_server
+
+TILES = 10_000
+
+server = start_server()
+try:
+    survey = Survey("long")
+    with ThreadPoolExecutor(16) as pool:
+        list(pool.map(lambda i: survey.upload(i, 1, 1, floats([i])), range(TILES)))
+
+    try:
+        survey.upload("extra", 1, 1, floats([0]))
+        raise AssertionError("the flight took a tile too many")
+    except urllib.error.HTTPError as refusal:
+        assert refusal.code == 409
+
+    survey.wait_until_done()
+    for i in range(TILES):
+        assert survey.download(i, "reprojected").read() == floats([i] * 4), f"tile {i} is wrong"
+
+    assert request("DELETE", survey.flight, survey.crew).status == 204
+    assert call("GET", "/flights", survey.crew)["flights"] == []
+finally:
+    server.kill()

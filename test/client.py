@@ -1,0 +1,61 @@
+"""Starts the built server that PROGRAM names, and calls it at URL, for the scripts."""
+import json
+import os
+import struct
+import subprocess
+import time
+import urllib.request
+
+NODATA = -9999
+opener = urllib.request.build_opener(urllib.request.ProxyHandler({}))
+
+
+def start_server():
+    server = subprocess.Popen([os.environ["PROGRAM"]], stdout=subprocess.PIPE)
+    assert server.stdout.readline(), "the server didn't start"
+    return server
+
+
+def request(method, path, token=None, body=None):
+    headers = {"Authorization": f"Bearer {token}"} if token else {}
+    if isinstance(body, dict):
+        body, headers["Content-Type"] = json.dumps(body).encode(), "application/json"
+    call = urllib.request.Request(os.environ["URL"] + path, body, headers, method=method)
+    return opener.open(call, timeout=120)
+
+
+def call(*args):
+    return json.load(request(*args))
+
+
+class Survey:
+    """A new crew, whose drone has started a flight for a grid of half-metre pixels."""
+
+    def __init__(self, name):
+        self.crew = call("POST", "/join", None, {"name": name, "password": "a long password"})["token"]
+        grid = {"name": name, "transform": [500000, 0.5, 0, 4100000, 0, -0.5], "threshold": 0.5}
+        project = call("POST", "/projects", self.crew, grid)["id"]
+        self.drone = call("POST", "/drones", self.crew, {"name": name})["key"]
+        flight = call("POST", "/flights", self.drone, {"name": name, "project": project})["id"]
+        self.flight = f"/flights/{flight}"
+
+    def upload(self, name, width, height, pixels):
+        layout = f"width={width}&height={height}&transform=500000,1,0,4100000,0,-1&nodata={NODATA}"
+        return call("PUT", f"{self.flight}/tiles/{name}?{layout}", self.drone, pixels)
+
+    def is_done(self):
+        flight = call("GET", self.flight, self.crew)
+        return flight["tiles_done"] == flight["tiles"]
+
+    def download(self, name, which):
+        return request("GET", f"{self.flight}/tiles/{name}/{which}", self.crew)
+
+    def wait_until_done(self):
+        deadline = time.monotonic() + 300
+        while not self.is_done():
+            assert time.monotonic() < deadline, "the flight wasn't reprojected"
+            time.sleep(0.02)
+
+
+def floats(values):
+    return struct.pack(f"<{len(values)}f", *values)
