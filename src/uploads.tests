@@ -1,5 +1,5 @@
 import tasks
-import server/scenarios { count_files_containing, becomes_true }
+import server/scenarios { count_files_containing, becomes_true, wait }
 import ./helpers { new_drone, start_survey, strip, strip_layout, Survey, with_server }
 import ./pixels
 
@@ -79,6 +79,23 @@ test "only the drone that started a flight uploads to it, until it's revoked" {
 
     expect ann.crew.delete("/drones/{ann.drone_id}").status() == 204
     expect ann.upload("t1").status() == 401
+  })
+}
+
+test "a drone that's revoked in the middle of an upload stores nothing" {
+  with_server(() => {
+    ann = start_survey("ann")
+    slow = Survey { ..ann, drone: ann.drone.with_slow_body(10s) }
+    (upload, revoked) = tasks.all(
+      () => slow.upload("t1"),
+      () => {
+        wait(5s)
+        ann.crew.delete("/drones/{ann.drone_id}")
+      },
+    )
+
+    expect revoked.status() == 204 and upload.status() == 401
+    expect ann.crew.get(ann.path).int_at("tiles") == 0
   })
 }
 
