@@ -22,3 +22,17 @@
 5. Once my tile is accepted, it's kept as I sent it and gets its result, even if the server crashes.
 6. Only my crew's drones can upload for us, and only my crew can see or delete our tiles.
 7. Another crew's large flight doesn't hold up mine.
+
+## Other rules
+
+- Anyone who can reach the server may sign up as a crew. A crew has one account, which can't be deleted.
+- A project can't be changed or deleted, so all of its results line up.
+- A tile can't be replaced, or deleted apart from its flight. Send a corrected one under a new name.
+- A drone uploads only to flights that it started. A new key is a new drone, and starts a new flight.
+- Revoking a drone keeps its flights, and refuses an upload that's under way.
+- Every tile is reprojected in the background, however small its flight. One that fails, as on a full
+  disk, stays `waiting` and is tried again for as long as it takes.
+- A source point on a tile's top or left edge is inside it, and one on its bottom or right edge isn't.
+- A tile that's smaller than a project's pixel still gets a result of at least one pixel, which may be
+  nodata. Nothing is averaged beyond the four neighbours, however coarse the project's grid is.
+- A tile more than 2^36 pixels from its project's corner is refused with 422.
