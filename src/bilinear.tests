@@ -1,7 +1,11 @@
-import arrays
-
 fn with_equal_weights(values: [Value?; 4]) -> [Neighbour; 4] {
-  arrays.map(values, value => Neighbour { value, weight: full_weight / 4 })
+  weight = full_weight / 4
+  [
+    Neighbour { value: values[0], weight },
+    Neighbour { value: values[1], weight },
+    Neighbour { value: values[2], weight },
+    Neighbour { value: values[3], weight },
+  ]
 }
 
 test "four valid neighbours give their mean" {

@@ -51,6 +51,7 @@ fn reproject(job: jobs.Job<TileJob>) {
   })
 }
 
+// server/attachments keeps its files in server/blobs, and has no call of its own to read one back.
 fn load(tile: Tile) -> Raster {
   layout = tile.layout
   var bytes = List<u8>()
