@@ -102,6 +102,30 @@ test "a small flight doesn't wait for other crews' large ones, even after a rest
   })
 }
 
+// Uploads tiles of one pixel, all at once, whose results are `side` pixels square.
+fn upload_squares(survey: Survey, count: Int, side: Int) {
+  layout = "width=1&height=1&transform=100,{side},0,200,0,-{side}"
+  replies = tasks.map_index(count, i => survey.upload("t{i}", layout, [7.5]))
+  expect replies.all(reply => reply.status() == 201)
+}
+
+test "a flight of small tiles doesn't wait for one of each busy crew's large tiles at every turn" {
+  set_time_limit(120s)
+  with_server(() => {
+    busy = ["ann", "bo"].map(name => start_survey(name))
+    late = start_survey("di")
+    set_disk_fault(:slow(100ms))
+    tasks.each_index(busy.size, i => upload_squares(busy[i], 20, 1000))
+    upload_squares(late, 12, 1)
+
+    before = busy.map(survey => survey.tiles_done())
+    expect becomes_true(5m, () => late.tiles_done() == 12)
+    for i, survey in busy {
+      expect before[i] <= 10 and survey.tiles_done() - before[i] <= 4
+    }
+  })
+}
+
 test "a flight that's deleted while its tiles arrive and are reprojected leaves nothing behind" {
   set_time_limit(5m)
   with_server(() => {
