@@ -4,7 +4,7 @@ import server/scenarios {
 }
 import ./pixels
 import ./helpers {
-  post_flight, post_project, reprojected_strip, start_survey, strip, Survey, with_server,
+  new_drone, post_flight, post_project, reprojected_strip, start_survey, strip, Survey, with_server,
 }
 
 with scenarios
@@ -122,6 +122,56 @@ test "a flight of small tiles doesn't wait for one of each busy crew's large til
     expect becomes_true(5m, () => late.tiles_done() == 12)
     for i, survey in busy {
       expect before[i] <= 10 and survey.tiles_done() - before[i] <= 4
+    }
+  })
+}
+
+// A result's side, and about how much work its tile is, counting the smallest as 1.
+table Square | side: Int | work: Int {
+  tiny       | 1         | 1
+  medium     | 256       | 2
+  large      | 512       | 5
+}
+
+// A crew's tiles, which it may spread over two drones.
+data Backlog { square: Square, has_two_drones: Bool }
+
+const work_per_backlog = 40
+
+fn upload_spread(survey: Survey, backlog: Backlog) {
+  var flights: List<Survey> = [survey]
+  if backlog.has_two_drones {
+    drone = new_drone(survey.crew).client
+    path = "/flights/{post_flight(drone, survey.project).text_at("id")}"
+    flights.push(Survey { ..survey, drone, path })
+  }
+
+  count = work_per_backlog / backlog.square.work / flights.size
+  tasks.each_index(flights.size, i => upload_squares(flights[i], count, backlog.square.side))
+}
+
+fn work_done(survey: Survey, backlog: Backlog) -> Int {
+  reply = survey.crew.get("/flights")
+  tiles = List.filled_by(reply.int_at("flights.size"), i => reply.int_at("flights.{i}.tiles_done"))
+  tiles.sum() * backlog.square.work
+}
+
+type Backlogs = List<Backlog> where 2 <= it.size <= 4
+
+test "crews that have tiles waiting get about equal shares of the work" (backlogs: Backlogs) {
+  set_time_limit(5m)
+  with_server(() => {
+    surveys = List.filled_by(backlogs.size, i => start_survey("crew{i}"))
+    set_disk_fault(:slow(100ms))
+    tasks.each_index(surveys.size, i => upload_spread(surveys[i], backlogs[i]))
+
+    var done = tasks.map_index(surveys.size, i => work_done(surveys[i], backlogs[i]))
+    before = copy done
+    while done.all(work => work < work_per_backlog) {
+      shares = List.filled_by(done.size, i => done[i] - before[i])
+      expect shares.all(one => shares.all(other => one - other <= 3 * Square.large.work))
+      wait(1s)
+      done = tasks.map_index(surveys.size, i => work_done(surveys[i], backlogs[i]))
     }
   })
 }
