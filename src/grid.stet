@@ -44,7 +44,7 @@ fn in_pixels(transform: Transform, x: F64, y: F64) -> (F64, F64) {
 }
 
 // That's 512 MiB, and room for the largest tile at half its pixel size.
-const max_window_pixels = 1 << 27
+pub const max_window_pixels = 1 << 27
 
 // Much further from a grid's corner, floats couldn't place a point precisely within its pixel.
 const max_offset = 1 << 36

@@ -1,0 +1,77 @@
+// Decides whose tile is reprojected next, so that crews get equal shares of the work.
+//
+// A crew that starts a tile has a debt of that tile's work, and the waiting crew with the least
+// debt goes next. When it does, what it owed is taken off every debt, since the others have all
+// waited that long. No debt goes below zero, so a crew can't save up a share by being idle.
+must only panic explicitly  // The worker shares a Line, so a panic here would end the server.
+
+import ./grid { max_window_pixels }
+import ./raster { max_pixels }
+import ./state { Tile, TileJob }
+
+// Work is counted in pixels of a result. As measured, loading 16 of a tile's own pixels takes about
+// as long as making one of those, and saving a result, however small, as making tens of thousands.
+const loaded_per_work = 16
+const work_to_save = 1 << 16
+const max_work = max_window_pixels + max_pixels / loaded_per_work + work_to_save
+
+pub type Work = Int where 0 <= it <= max_work
+
+pub fn work_of(tile: Tile) -> Work {
+  loaded = tile.layout.width * tile.layout.height
+  work = tile.window.width * tile.window.height + loaded / loaded_per_work + work_to_save
+  Work.of(work) else panic("an upload's size is checked")
+}
+
+// A tile in the line. `failures` counts the tries at it that have failed.
+pub data Turn { job: TileJob, work: Work, failures: Int = 0 }
+
+data Crew { turns: Deque<Turn> = Deque(), debt: Work = 0, is_running: Bool = false }
+
+// The crews are in the order that they came, which settles a tie.
+pub type Line { crews: Map<Text, Crew> = Map() }
+
+pub fn Line.new() -> Line { Line {} }
+
+pub fn Line.add(edit self, take turn: Turn) {
+  edit crew = @crews.get_or_insert(turn.job.crew, Crew {})
+  crew.turns.push_back(turn)
+}
+
+// Starts the next turn, which `finish` or `withdraw` has to end. A crew has one at a time, so one
+// that's alone leaves room for another to start at once. While the crew with the least debt has one
+// running, nobody starts, or they would get ahead of it by a large tile for each of its small ones.
+pub fn Line.start(edit self) -> Turn? {
+  (name, waited) = try @next_crew()
+  for _, edit crew in @crews { crew.debt = max(crew.debt - waited, 0) }
+
+  edit next = @crews.get(name) else panic("it was just found")
+  turn = next.turns.pop_front() else panic("it has a tile waiting")
+  next.debt = turn.work
+  next.is_running = true
+  @crews.retain((_, crew) => crew.is_busy() or crew.debt > 0)
+  turn
+}
+
+// Returns the name and debt of the crew that may start a tile now.
+fn Line.next_crew(self) -> (Text, Work)? {
+  waiting = @crews.filter_map((name, crew) => {
+    if crew.turns.is_empty() { none } else { (crew.debt, crew.is_running, name[..]) }
+  })
+
+  (debt, is_running, name) = try waiting.min_by(((debt, is_running, _)) => (debt, is_running))
+  if is_running { none } else { (name, debt) }
+}
+
+pub fn Line.finish(edit self, name: Str) {
+  if edit @crews.get(name) is some(crew) { crew.is_running = false }
+  if not @crews.any((_, crew) => crew.is_busy()) { @crews.clear() }
+}
+
+// Ends a turn that had nothing to do, as for a deleted tile, and so costs its crew nothing.
+pub fn Line.withdraw(edit self, name: Str) {
+  if edit @crews.get(name) is some(crew) { crew.debt = 0 }
+  @finish(name)
+}
+
+fn Crew.is_busy(self) -> Bool { @is_running or not @turns.is_empty() }
