@@ -2,15 +2,7 @@
 
 ## Open questions
 
-- **Do drones and projects share one coordinate system?** SPEC.md names no map projections. We take
-  a grid to be an affine transform (any shift, scale, rotation or shear) of the same map
-  coordinates. A drone that works in degrees has to convert its transform to the project's units.
-- **Which file format do the drones write?** SPEC.md names none. A tile is one band of raw 32-bit
-  floats, with its grid in the upload's address. Each band of a colour picture is a tile of its own.
-- **Who states the threshold?** Each project does, and there is no default.
-- **What about a neighbour past the tile's edge?** It counts as nodata. So a high threshold also trims
-  up to half a pixel from each edge, which can leave a seam between tiles that don't overlap.
-- **May crews on one project see each other's tiles?** We assume not. They share only the grid.
+None.
 
 ## Rules that must always hold
 
@@ -19,19 +11,31 @@
 3. A valid pixel is the weighted mean of its valid neighbours, so it is never below the smallest or
    above the largest of them.
 4. A pixel whose source point is outside my tile is nodata.
-5. Once my tile is accepted, it's kept as I sent it and gets its result, even if the server crashes.
+5. Once my tile is accepted, it's kept as I sent it and gets its result, even if the server crashes,
+   and even if other crews never stop uploading.
 6. Only my crew's drones can upload for us, and only my crew can see or delete our tiles.
-7. Another crew's large flight doesn't hold up mine.
+7. Other crews' large flights don't hold up my small one, however many of them there are. Nor do their
+   many small tiles hold up my large one.
+8. Crews that have tiles waiting get about equal shares of the work. A crew earns no more by having
+   been idle, or by spreading its tiles over more flights or drones.
 
 ## Other rules
 
+- A grid is an affine transform (any shift, scale, rotation or shear) of one set of map coordinates.
+  A drone that works in degrees has to convert its transform to the project's units.
+- A tile is one band of raw 32-bit floats. Each band of a colour picture is a tile of its own.
+- Each project states its threshold, and there is no default.
+- A neighbour past the tile's edge is nodata. So a high threshold also trims up to half a pixel from
+  each edge, which can leave a seam between tiles that don't overlap.
+- No crew sees another's tiles, even on the same project. They share only the grid.
 - Anyone who can reach the server may sign up as a crew. A crew has one account, which can't be deleted.
 - A project can't be changed or deleted, so all of its results line up.
 - A tile can't be replaced, or deleted apart from its flight. Send a corrected one under a new name.
 - A drone uploads only to flights that it started. A new key is a new drone, and starts a new flight.
 - Revoking a drone keeps its flights, and refuses an upload that's under way.
 - Every tile is reprojected in the background, however small its flight. One that fails, as on a full
-  disk, stays `waiting` and is tried again for as long as it takes.
+  disk, stays `waiting` and is tried again for as long as it takes. Each try counts toward its crew's
+  share, and a tile that's deleted before its turn doesn't.
 - A source point on a tile's top or left edge is inside it, and one on its bottom or right edge isn't.
 - A tile that's smaller than a project's pixel still gets a result of at least one pixel, which may be
   nodata. Nothing is averaged beyond the four neighbours, however coarse the project's grid is.

@@ -6,7 +6,6 @@ import error
 import server/api_keys
 import server/attachments
 import server/http { SignedIn }
-import server/jobs
 import server/members { Members }
 import server/private_rows { Private, Reader }
 import ./state { Flight, Project, State, Tile, TileJob }
@@ -71,11 +70,12 @@ pub fn Drone.tile(self, state: State, flight_id: Str, name: Str) -> Tile? {
 }
 
 // Returns the one tile that a job is for, with its project, or none if there's nothing left to do.
-pub fn work_for(state: State, job: jobs.Job<TileJob>) -> (Tile, Project)? {
-  claim before private_rows.read_as(owner) { owner == job.value.crew }
+// Any module can make a TileJob, so package.stet lets only the worker call this.
+pub fn work_for(state: State, job: TileJob) -> (Tile, Project)? {
+  claim before private_rows.read_as(owner) { owner == job.crew }
 
-  if not state.awaits_result(job.value.key()) { return none }
-  crew = Crew { reader: private_rows.read_as(job.value.crew) }
-  flight = crew.flight(state, job.value.flight)
-  (crew.tile(state, job.value.flight, job.value.name), state.project_of(flight))
+  if not state.awaits_result(job.key()) { return none }
+  crew = Crew { reader: private_rows.read_as(job.crew) }
+  flight = crew.flight(state, job.flight)
+  (crew.tile(state, job.flight, job.name), state.project_of(flight))
 }

@@ -1,5 +1,9 @@
-// Reprojects tiles in the background. Each tile's job is saved with the tile, so it survives a
-// restart, which a job in server/work_queue wouldn't.
+// Reprojects tiles in the background, in the order that turns.stet gives.
+//
+// The line is in memory. A stored tile without a result is one that's waiting, so every start puts
+// those back in line, and after that each upload's job brings its tile. The jobs don't do the work
+// themselves: server/jobs would give crews a tile each, whatever its size, and a job that waited
+// for a fairer turn would take memory for every busy crew.
 import error
 import tasks
 import server/attachments
@@ -13,7 +17,9 @@ import ./access
 import ./grid { Mapping }
 import ./raster { bytes_per_pixel, Raster }
 import ./reprojection { Reprojection }
+import ./retries
 import ./state { database, State, Tile, TileJob }
+import ./turns { Turn }
 
 data Reprojections {}
 
@@ -22,28 +28,83 @@ Reprojections is jobs.Queue {
   Value = TileJob
 }
 
-// Call this in the change that adds the tile. The crew owns the job, and owners take turns.
+// Call this in the change that adds the tile.
 pub fn add_job(edit tx: Tx, job: TileJob) { Reprojections {}.add(edit tx, job.crew, job) }
 
-// Jobs share one core, so more at once would only take more memory. No crew gets both places, so a
-// second crew starts at once. Whatever could be wrong with a tile was refused at its upload. A
-// failure here is the machine's, such as a full disk, and so a job is never given up.
-pub fn start(edit router: http.Router<Text>) {
-  options = jobs.Options {
-    max_concurrent: 2,
-    max_concurrent_per_owner: 1,
-    give_up: :not_ever,
-    try_timeout: 30m,
-    limits: tasks.Limits { cpu: :total(10m) },
-  }
+shared port Line = turns.Line { add, start, finish, withdraw }
+shared port Retries = retries.Retries { add, time_to_next, take_due }
 
-  router.background(() => Reprojections {}.run_calls(database, :exact, reproject, options))
+const line_moved = tasks.Notify.new()
+const tile_failed = tasks.Notify.new()
+
+// Tiles share one core, so more at once would only take more memory.
+const places = 2
+
+pub fn start(edit router: http.Router<Text>) {
+  options = jobs.Options { max_concurrent: 8, give_up: :not_ever }
+  router.background(() => {
+    with Line = turns.Line(), Retries = retries.Retries() {
+      line_up_stored_tiles()
+      _ = tasks.all(
+        () => Reprojections {}.run_calls(database, :exact, job => line_up(job.value), options),
+        () => tasks.each_index(places, _ => take_turns()),
+        line_up_retries,
+      )
+    }
+  })
 }
 
-// This may run again after a crash, or find that the flight has been deleted.
-fn reproject(job: jobs.Job<TileJob>) {
+fn line_up_stored_tiles() {
+  for flight in database.state().flights.all().keys() {
+    if not tasks.yield_now() { return }
+    for (crew, id, name) in database.state().waiting_tiles(flight) {
+      line_up(TileJob { crew, flight: id, name })
+    }
+  }
+}
+
+fn line_up(job: TileJob) {
+  (tile, _) = access.work_for(database.state(), job) else return
+  Line.add(Turn { job, work: turns.work_of(tile) })
+  line_moved.wake_all()
+}
+
+fn line_up_retries() {
+  while tile_failed.wait(Retries.time_to_next(Clock.monotonic())) is not :canceled {
+    while Retries.take_due(Clock.monotonic()) is some(turn) { Line.add(turn) }
+    line_moved.wake_all()
+  }
+}
+
+fn take_turns() {
+  while tasks.may_wait() and line_moved.wait_for_item(() => Line.start()) is :ok(turn) {
+    // The flight may have been deleted, or a start and a job may both have brought this tile.
+    if database.state().awaits_result(turn.job.key()) {
+      try_tile(turn)
+      Line.finish(turn.job.crew)
+    } else {
+      Line.withdraw(turn.job.crew)
+    }
+
+    line_moved.wake_all()
+  }
+}
+
+// Whatever could be wrong with a tile was refused at its upload. A failure here is the machine's,
+// such as a full disk, and so a tile is never given up.
+fn try_tile(turn: Turn) {
+  limits = tasks.Limits { cpu: :total(10m) }
+  tasks.isolated(limits, () => tasks.limit_waits(30m, () => reproject(turn.job))) catch failure {
+    if tasks.is_canceled() { return }
+    Log.line("reprojections: a tile of flight {turn.job.flight} will be tried again: {failure}")
+    Retries.add(turn, Clock.monotonic())
+    tile_failed.wake_all()
+  }
+}
+
+fn reproject(job: TileJob) {
   (tile, project) = access.work_for(database.state(), job) else return
-  save(job.value, Reprojection {
+  save(job, Reprojection {
     source: load(tile),
     to_source: Mapping(from: project.transform, to: tile.layout.transform),
     window: tile.window,
@@ -62,7 +123,7 @@ fn load(tile: Tile) -> Raster {
 }
 
 // A result is written a piece at a time, so it's never in memory whole, and requests and the other
-// job get the core between pieces.
+// tile get the core between pieces.
 const pixels_per_piece = 1 << 16
 
 fn save(job: TileJob, work: Reprojection) {
