@@ -26,7 +26,13 @@ pub fn work_of(tile: Tile) -> Work {
 // A tile in the line. `failures` counts the tries at it that have failed.
 pub data Turn { job: TileJob, work: Work, failures: Int = 0 }
 
-data Crew { turns: Deque<Turn> = Deque(), debt: Work = 0, is_running: Bool = false }
+// `let_by` is the work that newcomers have brought ahead of this crew since its last turn.
+data Crew {
+  turns: Deque<Turn> = Deque(),
+  debt: Work = 0,
+  let_by: Work = 0,
+  is_running: Bool = false,
+}
 
 // The crews are in the order that they came, which settles a tie.
 pub type Line { crews: Map<Text, Crew> = Map() }
@@ -34,8 +40,27 @@ pub type Line { crews: Map<Text, Crew> = Map() }
 pub fn Line.new() -> Line { Line {} }
 
 pub fn Line.add(edit self, take turn: Turn) {
-  edit crew = @crews.get_or_insert(turn.job.crew, Crew {})
+  if not @crews.has(turn.job.crew) { @admit(turn.job.crew, turn.work) }
+  edit crew = @crews.get(turn.job.crew) else panic("it has been admitted")
   crew.turns.push_back(turn)
+}
+
+// A newcomer has no debt, and so goes ahead of the crews that do. An endless stream of newcomers
+// would keep those waiting forever, so once a crew has let the largest tile's work by, the next
+// ones take on its debt, and go behind it.
+fn Line.admit(edit self, name: Str, work: Work) {
+  var debt: Work = 0
+  for _, crew in @crews {
+    if crew.let_by == max_work { debt = max(debt, crew.debt) }
+  }
+
+  for _, edit crew in @crews {
+    if crew.debt > debt and not crew.turns.is_empty() {
+      crew.let_by = min(crew.let_by + work, max_work)
+    }
+  }
+
+  @crews[name] = Crew { debt }
 }
 
 // Starts the next turn, which `finish` or `withdraw` has to end. A crew has one at a time, so one
@@ -48,6 +73,7 @@ pub fn Line.start(edit self) -> Turn? {
   edit next = @crews.get(name) else panic("it was just found")
   turn = next.turns.pop_front() else panic("it has a tile waiting")
   next.debt = turn.work
+  next.let_by = 0
   next.is_running = true
   @crews.retain((_, crew) => crew.is_busy() or crew.debt > 0)
   turn

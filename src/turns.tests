@@ -68,6 +68,22 @@ test "a deleted flight's tiles cost their crew nothing" {
   expect line.run(2) == "ab"
 }
 
+test "a crew gets its turn even if new crews keep arriving faster than they're served" {
+  work = each(small, large, max_work)
+  var line = Line()
+  line.add_tiles("a", 2, max_work)
+  expect line.run(1) == "a"
+
+  var newcomers = 0
+  for round in 0..1000 {
+    for i in 0..3 { line.add_tiles("{round}.{i}", 1, work) }
+    if line.run(1) == "a" { break }
+    newcomers += 1
+  }
+
+  expect 1 <= newcomers <= max_work / work + 1
+}
+
 type CrewNumber = Int where 0 <= it < 4
 type Count = Int where 1 <= it <= 12
 
