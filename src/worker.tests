@@ -109,20 +109,60 @@ fn upload_squares(survey: Survey, count: Int, side: Int) {
   expect replies.all(reply => reply.status() == 201)
 }
 
+// Expects all of a crew's tiles to be done while the busy crews, which still have over half of
+// their own to do, get at most `most` each.
+fn expect_done_beside(late: Survey, count: Int, busy: [Survey], backlog: Int, most: Int) {
+  before = busy.map(survey => survey.tiles_done())
+  expect becomes_true(5m, () => late.tiles_done() == count)
+  for i, survey in busy {
+    expect before[i] <= backlog / 2 and survey.tiles_done() - before[i] <= most
+  }
+}
+
 test "a flight of small tiles doesn't wait for one of each busy crew's large tiles at every turn" {
+  set_time_limit(5m)
+  (crew_count, is_restarted) = each((2, false), (5, false), (2, true))
+  with_server(() => {
+    busy = List.filled_by(crew_count, i => start_survey("busy{i}"))
+    late = start_survey("di")
+    set_disk_fault(:slow(100ms))
+    tasks.each_index(busy.size, i => upload_squares(busy[i], 20, 1000))
+    upload_squares(late, 12, 1)
+    if is_restarted {
+      scenarios.kill()
+      scenarios.start([])
+    }
+
+    expect_done_beside(late, 12, busy, backlog: 20, most: 4)
+    for i in 0..12 { expect late.result_of("t{i}") == [7.5] }
+  })
+}
+
+test "a large tile doesn't wait for other crews' many small ones" {
   set_time_limit(120s)
   with_server(() => {
     busy = ["ann", "bo"].map(name => start_survey(name))
     late = start_survey("di")
     set_disk_fault(:slow(100ms))
-    tasks.each_index(busy.size, i => upload_squares(busy[i], 20, 1000))
-    upload_squares(late, 12, 1)
+    tasks.each_index(busy.size, i => upload_squares(busy[i], 60, 1))
+    upload_squares(late, 1, 1000)
+    expect_done_beside(late, 1, busy, backlog: 60, most: 4)
+  })
+}
 
-    before = busy.map(survey => survey.tiles_done())
-    expect becomes_true(5m, () => late.tiles_done() == 12)
-    for i, survey in busy {
-      expect before[i] <= 10 and survey.tiles_done() - before[i] <= 4
-    }
+test "the others go on when a busy crew deletes its flight, and its next one isn't held up" {
+  set_time_limit(120s)
+  with_server(() => {
+    (ann, bo, di) = (start_survey("ann"), start_survey("bo"), start_survey("di"))
+    set_disk_fault(:slow(100ms))
+    _ = tasks.all(() => upload_squares(ann, 20, 1000), () => upload_squares(bo, 20, 512))
+    upload_squares(di, 12, 1)
+    expect ann.crew.delete(ann.path).status() == 204
+
+    next = Survey { ..ann, path: "/flights/{post_flight(ann.drone, ann.project).text_at("id")}" }
+    upload_squares(next, 1, 1)
+    expect_done_beside(next, 1, [bo], backlog: 20, most: 4)
+    expect becomes_true(5m, () => bo.tiles_done() == 20 and di.tiles_done() == 12)
   })
 }
 
