@@ -26,16 +26,20 @@ pub fn work_of(tile: Tile) -> Work {
 // A tile in the line. `failures` counts the tries at it that have failed.
 pub data Turn { job: TileJob, work: Work, failures: Int = 0 }
 
-// `let_by` is the work that newcomers have brought ahead of this crew since its last turn.
+// That's about a minute's work.
+const max_let_by = 8 * max_work
+
+// `arrival` settles a tie between debts. `let_by` is the work that newcomers have brought ahead of
+// this crew since its last turn.
 data Crew {
+  arrival: Int,
   turns: Deque<Turn> = Deque(),
   debt: Work = 0,
-  let_by: Work = 0,
+  let_by: Size = 0,
   is_running: Bool = false,
-}
+} where let_by <= max_let_by
 
-// The crews are in the order that they came, which settles a tie.
-pub type Line { crews: Map<Text, Crew> = Map() }
+pub type Line { crews: Map<Text, Crew> = Map(), arrivals: Int = 0 }
 
 pub fn Line.new() -> Line { Line {} }
 
@@ -46,21 +50,20 @@ pub fn Line.add(edit self, take turn: Turn) {
 }
 
 // A newcomer has no debt, and so goes ahead of the crews that do. An endless stream of newcomers
-// would keep those waiting forever, so once a crew has let the largest tile's work by, the next
-// ones take on its debt, and go behind it.
+// would keep those waiting forever, so a crew that has let enough by counts as a newcomer itself.
 fn Line.admit(edit self, name: Str, work: Work) {
-  var debt: Work = 0
-  for _, crew in @crews {
-    if crew.let_by == max_work { debt = max(debt, crew.debt) }
-  }
-
+  @arrivals += 1
   for _, edit crew in @crews {
-    if crew.debt > debt and not crew.turns.is_empty() {
-      crew.let_by = min(crew.let_by + work, max_work)
+    if crew.debt == 0 or crew.turns.is_empty() { continue }
+    if crew.let_by + work <= max_let_by {
+      crew.let_by += work
+    } else {
+      crew.debt = 0
+      crew.arrival = @arrivals
     }
   }
 
-  @crews[name] = Crew { debt }
+  @crews[name] = Crew { arrival: @arrivals }
 }
 
 // Starts the next turn, which `finish` or `withdraw` has to end. A crew has one at a time, so one
@@ -82,10 +85,10 @@ pub fn Line.start(edit self) -> Turn? {
 // Returns the name and debt of the crew that may start a tile now.
 fn Line.next_crew(self) -> (Text, Work)? {
   waiting = @crews.filter_map((name, crew) => {
-    if crew.turns.is_empty() { none } else { (crew.debt, crew.is_running, name[..]) }
+    if crew.turns.is_empty() { none } else { (crew.debt, crew.is_running, crew.arrival, name[..]) }
   })
 
-  (debt, is_running, name) = try waiting.min_by(((debt, is_running, _)) => (debt, is_running))
+  (debt, is_running, _, name) = try waiting.min()
   if is_running { none } else { (name, debt) }
 }
 

@@ -75,13 +75,23 @@ test "a crew gets its turn even if new crews keep arriving faster than they're s
   expect line.run(1) == "a"
 
   var newcomers = 0
-  for round in 0..1000 {
-    for i in 0..3 { line.add_tiles("{round}.{i}", 1, work) }
+  for round in 0..3000 {
+    for i in 0..2 { line.add_tiles("{round}.{i}", 1, work) }
     if line.run(1) == "a" { break }
     newcomers += 1
   }
 
-  expect 1 <= newcomers <= max_work / work + 1
+  expect 1 <= newcomers <= max_let_by / work + 1
+}
+
+test "a new crew waits for at most one tile of each other's, however many came just before it" {
+  others = each(3, 10, 100)
+  var line = Line()
+  line.add_tiles("a", 5, max_work)
+  expect line.run(1) == "a"
+  for i in 0..others { line.add_tiles("{i}", 5, large) }
+  line.add_tiles("z", 1, small)
+  expect line.run(others + 2).has('z')
 }
 
 type CrewNumber = Int where 0 <= it < 4
