@@ -23,12 +23,13 @@ class Crew:
     def __init__(self, name, drones=1):
         self.token = call("POST", "/join", None, {"name": name, "password": "a long password"})["token"]
         grid = {"name": name, "transform": [0, 1, 0, 0, 0, -1], "threshold": 0.5}
-        project = call("POST", "/projects", self.token, grid)["id"]
+        self.project = call("POST", "/projects", self.token, grid)["id"]
         self.keys = [call("POST", "/drones", self.token, {"name": name})["key"] for _ in range(drones)]
-        self.flights = [
-            "/flights/" + call("POST", "/flights", key, {"name": name, "project": project})["id"]
-            for key in self.keys
-        ]
+        self.start_flights()
+
+    def start_flights(self):
+        flight = {"name": "flight", "project": self.project}
+        self.flights = ["/flights/" + call("POST", "/flights", key, flight)["id"] for key in self.keys]
 
     def upload(self, count, tile):
         width, height, scale = tile
@@ -103,6 +104,24 @@ def deletion():
     staying.wait_for(25)
 
 
+def freeing():
+    """The longest flight's files take seconds to free, and its crew has another under way."""
+    leaving, staying = Crew("leaving"), Crew("staying")
+    longest = leaving.flights[0]
+    for i in range(10_000):
+        call("PUT", f"{longest}/tiles/{i}?width=1&height=1&transform=0,1,0,0,0,-1", leaving.keys[0], floats([i]))
+    leaving.wait_for(10_000)
+
+    leaving.start_flights()
+    for crew in leaving, staying:
+        crew.upload(200, MEDIUM)
+    assert request("DELETE", longest, leaving.token).status == 204
+    for _ in range(8):
+        before = staying.done()
+        time.sleep(1)
+        assert staying.done() > before, "the other crew was held up"
+
+
 CASES = {
     "two_crews": small_flight,
     "five_crews": lambda: small_flight(crews=5),
@@ -111,6 +130,7 @@ CASES = {
     "five_drones": lambda: small_flight(drones=5),
     "large_tile": large_tile,
     "deletion": deletion,
+    "freeing": freeing,
 }
 
 for name in sys.argv[1:] or CASES:

@@ -130,7 +130,9 @@ fn save(job: TileJob, work: Reprojection) {
   var done: Size = 0
   attachments.create(
     rules.no_caller(),
-    job.crew,
+    // A file waits until its owner's deleted ones have been freed. If that were the crew, deleting
+    // a long flight would stall its next tile, and with it every crew that's behind it in the line.
+    job.flight,
     database.upload_folder(),
     work.pixel_count() * bytes_per_pixel,
     () => {
