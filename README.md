@@ -2,7 +2,7 @@
 
 An HTTP service that puts drones' raster tiles on a project's common grid. A crew gives each drone a
 key, and the drone uploads its tiles as it lands. They're resampled bilinearly in the background, with
-turns between crews, and the crew downloads each result beside its original.
+equal shares for crews, and the crew downloads each result beside its original.
 
 ## Running it
 
@@ -10,7 +10,8 @@ turns between crews, and the crew downloads each result beside its original.
     tmp/main
 
 It listens on `HOST` and `PORT` (127.0.0.1:8080), and keeps its data in the folder `DATA` (data/).
-Allow it about 300 MB of memory to work on the largest tiles. With curl and Python, in another shell:
+Allow it about 300 MB of memory to work on the largest tiles, however many crews are busy. With curl and
+Python, in another shell:
 
     URL=127.0.0.1:8080
     field() { python3 -c "import json, sys; print(json.load(sys.stdin)['$1'])"; }
@@ -44,6 +45,24 @@ Allow it about 300 MB of memory to work on the largest tiles. With curl and Pyth
 - Source points are rounded to 1/65,536 of a pixel, and values to 32-bit floats.
 - A result is the rectangle of the project's grid around the tile. The tile's JSON gives its `column`,
   `row`, `width`, `height` and `transform` under `reprojected`, so results stitch by whole pixels.
+
+## How long a crew waits
+
+Crews that have tiles waiting get about equal shares of the work, however many flights or drones they
+have. A tile's work is its result's pixels, plus a sixteenth of its own, plus 65,536 for saving it. On our
+test machine, a million of those take about 50 ms, and the largest tile 5 to 7 s. Two tiles are worked on
+at a time, and never two of one crew's.
+
+- **Your first tile** waits for the two that are under way, and for at most one more of each other crew's.
+  If only one other crew is busy, it starts at once.
+- **Each later tile** waits while each other crew does at most as much work as your last tile was, and one
+  tile more. That holds even if you paused in between, until the others have caught up or run out of tiles.
+- **So a whole flight** waits while each other crew does about as much work as the flight is, and two tiles
+  more. Beside five busy crews, a flight that takes a second alone takes at most about six, plus the time of
+  two tiles for each of them.
+
+Crews that arrive while you wait may go ahead of you too, but only until their first tiles add up to about
+a minute's work. After that, your next tile waits like a first one. After a restart, every crew's does.
 
 ## Routes
 
@@ -84,7 +103,7 @@ projects, 1,000 drones, 100,000 flights, 100,000 tiles, and 100 GiB of tiles and
   by their weight, in floats, unless rounding would take that out of their range. Nodata is in neither.
 
 It's also proved that a stored flight or tile is opened only for the crew that's signed in, the crew of
-the drone that's signed in, or the crew that a background job is for. That trusts the sign-in, and
+the drone that's signed in, or the crew whose tile the worker is handling. That trusts the sign-in, and
 leaves out the index that adds up tiles' sizes for the quota.
 
 **Checked on every change to the data:** only a crew's drones add its flights and tiles, only the crew
@@ -92,6 +111,6 @@ removes them, nothing that's stored is altered, and a crew's projects, flights a
 limits above.
 
 **Only tested:** finding each target pixel's source point and the rectangle around a tile (against a plain
-model), writing the result, that an accepted tile gets its result through crashes and disk faults, that
-crews take turns, and that each route keeps crews apart. test/largest.py runs the largest tile through the
-built server, and slow/longest_flight.py the longest flight.
+model), writing the result, that an accepted tile gets its result through crashes and disk faults, the
+crews' shares and waits, and that each route keeps crews apart. test/largest.py runs the largest tile through
+the built server, slow/longest_flight.py the longest flight, and slow/shares.py small flights beside large ones.
