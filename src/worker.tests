@@ -177,6 +177,7 @@ table Square | side: Int | work: Int {
 data Backlog { square: Square, has_two_drones: Bool }
 
 const work_per_backlog = 40
+const max_lead = 3 * Square.large.work
 
 fn upload_spread(survey: Survey, backlog: Backlog) {
   var flights: List<Survey> = [survey]
@@ -196,24 +197,41 @@ fn work_done(survey: Survey, backlog: Backlog) -> Int {
   tiles.sum() * backlog.square.work
 }
 
-type Backlogs = List<Backlog> where 2 <= it.size <= 4
-
-test "crews that have tiles waiting get about equal shares of the work" (backlogs: Backlogs) {
-  set_time_limit(5m)
+// Compares the crews' shares once a second, from the end of the uploads until one crew is done.
+fn expect_equal_shares(backlogs: [Backlog]) {
   with_server(() => {
     surveys = List.filled_by(backlogs.size, i => start_survey("crew{i}"))
     set_disk_fault(:slow(100ms))
     tasks.each_index(surveys.size, i => upload_spread(surveys[i], backlogs[i]))
 
     var done = tasks.map_index(surveys.size, i => work_done(surveys[i], backlogs[i]))
+    var shares = List<Int>()
     before = copy done
     while done.all(work => work < work_per_backlog) {
       shares = List.filled_by(done.size, i => done[i] - before[i])
-      expect shares.all(one => shares.all(other => one - other <= 3 * Square.large.work))
+      expect shares.all(one => shares.all(other => one - other <= max_lead))
       wait(1s)
       done = tasks.map_index(surveys.size, i => work_done(surveys[i], backlogs[i]))
     }
+
+    // Otherwise too little was seen for any shares to be unequal, as when a crew was done early.
+    expect shares.any(share => share > max_lead)
   })
+}
+
+type Backlogs = List<Backlog> where 2 <= it.size <= 4
+
+test "crews that have tiles waiting get about equal shares of the work" (backlogs: Backlogs) {
+  set_time_limit(5m)
+  expect_equal_shares(backlogs)
+}
+
+test "a crew's share doesn't grow with the size of its tiles or the number of its drones" {
+  set_time_limit(120s)
+  expect_equal_shares([
+    Backlog { square: :tiny, has_two_drones: false },
+    Backlog { square: each(Square.tiny, Square.large), has_two_drones: true },
+  ])
 }
 
 test "a flight that's deleted while its tiles arrive and are reprojected leaves nothing behind" {
