@@ -39,4 +39,6 @@ None.
 - A source point on a tile's top or left edge is inside it, and one on its bottom or right edge isn't.
 - A tile that's smaller than a project's pixel still gets a result of at least one pixel, which may be
   nodata. Nothing is averaged beyond the four neighbours, however coarse the project's grid is.
-- A tile more than 2^36 pixels from its project's corner is refused with 422.
+- A tile more than 2^36 pixels from its project's corner is refused with 422. So is a nearer one that
+  floats can't place to a fifth of a pixel, as when a grid's axes are nearly parallel, or the tile's pixels
+  are so small that the corner is over 10^22 of them away.

@@ -1,4 +1,5 @@
 // Georeferenced grids, which say where on the map each pixel lies.
+import ./round_trip
 
 // The six numbers of a grid, in the order of GDAL's geotransform. The point that is `column` pixels
 // across and `row` pixels down from the grid's top left corner is on the map at
@@ -17,23 +18,35 @@ fn is_invertible(numbers: [F64; 6]) -> Bool {
     and area >= 1e-9 * straight.abs()
 }
 
-// Takes a position in one grid's pixels to the same place in another's. Its numbers are in a
-// Transform's order.
-pub type Mapping { numbers: [F64; 6] }
+// How one coordinate depends on a position in a grid's pixels.
+pub data Axis { start: F64, per_column: F64, per_row: F64 }
+
+pub fn Axis.at(self, column: F64, row: F64) -> F64 {
+  @start + column * @per_column + row * @per_row
+}
+
+// Takes a position in one grid's pixels to the same place in another's.
+pub type Mapping { pub readonly x: Axis, pub readonly y: Axis }
 
 pub fn Mapping.new(from: Transform, to: Transform) -> Mapping {
   // Map coordinates are large, so subtract the corners before anything is rounded.
   (x, y) = in_pixels(to, from[0] - to[0], from[3] - to[3])
   (x_per_column, y_per_column) = in_pixels(to, from[1], from[4])
   (x_per_row, y_per_row) = in_pixels(to, from[2], from[5])
-  Mapping { numbers: [x, x_per_column, x_per_row, y, y_per_column, y_per_row] }
+  Mapping {
+    x: Axis { start: x, per_column: x_per_column, per_row: x_per_row },
+    y: Axis { start: y, per_column: y_per_column, per_row: y_per_row },
+  }
 }
 
-pub fn Mapping.apply(self, column: F64, row: F64) -> (F64, F64) { locate(@numbers, column, row) }
+pub fn Mapping.apply(self, column: F64, row: F64) -> (F64, F64) {
+  (@x.at(column, row), @y.at(column, row))
+}
 
-fn locate(numbers: [F64; 6], column: F64, row: F64) -> (F64, F64) {
-  x = numbers[0] + column * numbers[1] + row * numbers[2]
-  y = numbers[3] + column * numbers[4] + row * numbers[5]
+// Returns where a position in a grid's pixels is on the map.
+fn locate(transform: Transform, column: F64, row: F64) -> (F64, F64) {
+  x = transform[0] + column * transform[1] + row * transform[2]
+  y = transform[3] + column * transform[4] + row * transform[5]
   (x, y)
 }
 
@@ -68,6 +81,13 @@ pub fn window_around(tile: Transform, width: Int, height: Int, project: Transfor
   (column, columns) = pixels_across(corners.map(corner => corner.0))
   (row, rows) = pixels_across(corners.map(corner => corner.1))
   if columns * rows > max_window_pixels { fail Misfit.too_large }
+
+  // The window comes from one mapping, and its pixels from the opposite one. Far out on a grid
+  // whose axes are nearly parallel, rounding can make the two disagree by many pixels.
+  (across, down) = (F64(column.abs() + columns), F64(row.abs() + rows))
+  if not round_trip.is_precise(Mapping(project, tile), mapping, across, down) {
+    fail Misfit.too_far
+  }
 
   (x, y) = locate(project, F64(column), F64(row))
   moved = [x, project[1], project[2], y, project[4], project[5]]

@@ -1,3 +1,5 @@
+import math
+
 test "a grid may be north up, rotated or mirrored" {
   expect is_invertible([500_000.0, 0.05, 0.0, 4_100_000.0, 0.0, -0.05])
   expect is_invertible([0.0, 0.0, 1.0, 0.0, 1.0, 0.0])
@@ -55,4 +57,47 @@ test "a window can't be too large or too far away" {
 test "any two grids give a window or a misfit" (tile: [F64; 6], project: [F64; 6], width: u16) {
   if not (is_invertible(tile) and is_invertible(project)) { return }
   _ = window_around(tile, Int(width) + 1, 3, project) catch _ { return }
+}
+
+test "a tile is refused where rounding would put its window beside its pixels" {
+  // These axes are nearly parallel. The window began at column 77,415,155, and left out 24 pixels.
+  project: Transform = [0.0, 1.0, 1.0, 0.0, 1.0, 1.000000002]
+  tile: Transform = [77_415_159.0, 3.0, 3.0, 77_415_159.0, 3.0, 3.0000000059999996]
+  expect window_around(tile, 4, 4, project) fails :too_far
+
+  // Near the project's corner, floats are precise enough even for these.
+  near: Transform = [10.0, 3.0, 3.0, 10.0, 3.0, 3.0000000059999996]
+  expect window_around(near, 4, 4, project).column == 10
+}
+
+type Hundredths = Int where -100 <= it <= 100
+
+// A grid at any angle, whose pixels may be stretched ten to one, and sheared by up to 63 degrees.
+data Shape { turn: u8, stretch: Hundredths, shear: Hundredths }
+
+fn Shape.at(self, x: F64, y: F64, size: F64) -> Transform {
+  angle = F64(@turn) * math.tau / 256.0
+  (cos, sin) = (size * angle.cos(), size * angle.sin())
+  (height, shear) = (F64(10.0).pow(F64(@stretch) / 100.0), F64(@shear) / 50.0)
+  [x, cos, height * (shear * cos - sin), y, sin, height * (shear * sin + cos)]
+}
+
+test "a likely tile is accepted, even a billion pixels from its project's corner" (
+  tile_shape: Shape,
+  project_shape: Shape,
+  scale: Hundredths,
+  column: Hundredths,
+  row: Hundredths,
+) {
+  project = project_shape.at(0.0, 0.0, 0.01)
+  (x, y) = locate(project, F64(column) * 1e7, F64(row) * 1e7)
+  tile = tile_shape.at(x, y, F64(10.0).pow(F64(scale) / 50.0 - 3.0))
+  expect window_around(tile, 1, 1, project) succeeds
+}
+
+test "a turned tile is accepted right up to the limit of 2^36 pixels" {
+  far = F64(max_offset - 100)
+  tile =
+    Shape { turn: each(u8(0), 13, 32), stretch: 0, shear: 0 }.at(far, -far, each(1e-6, 0.3, 7.0))
+  expect window_around(tile, 4, 3, [0.0, 1.0, 0.0, 0.0, 0.0, -1.0]) succeeds
 }

@@ -34,6 +34,7 @@ test "a tile that doesn't make sense is refused, and nothing is kept" {
       ("width=4&height=1&transform=100,1,0,200,0,-1&nodata=nan", 400),
       ("width=4&height=1&transform=100,1,0,200,0,-1&nodata=1e39", 400),
       ("width=4&height=1&transform=1e300,1,0,200,0,-1", 422),
+      ("width=4&height=1&transform=6e10,1,1,200,1,1.000001", 422),  // It can't be placed precisely.
       ("width=4&height=1&transform=100,1e5,0,200,0,-1e5", 422),
     ] {
       expect (layout, ann.upload("t1", layout).status()) == (layout, status)
