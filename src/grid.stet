@@ -1,4 +1,7 @@
 // Georeferenced grids, which say where on the map each pixel lies.
+part proofs/grid
+
+import ./raster { Side }
 import ./round_trip
 
 // The six numbers of a grid, in the order of GDAL's geotransform. The point that is `column` pixels
@@ -73,13 +76,19 @@ pub data Window { column: Offset, row: Offset, width: Span, height: Span, transf
 pub type Misfit = too_far | too_large
 
 // Returns a window that has every pixel of `project` whose centre is in the tile.
-pub fn window_around(tile: Transform, width: Int, height: Int, project: Transform) -> Window {
+pub fn window_around(tile: Transform, width: Side, height: Side, project: Transform) -> Window {
+  // No pixel whose source point is in the tile is left out.
+  claim if succeeds {
+    every column: Offset, row: Offset {
+      if is_in_tile(Mapping(project, tile), column, row, width, height) { result.has(column, row) }
+    }
+  } by {
+    leaves_none_out(Mapping(project, tile), Mapping(tile, project), width, height, result)
+  }
+
   mapping = Mapping(tile, project)
-  corners = [(0, 0), (width, 0), (0, height), (width, height)].map(
-    ((column, row)) => mapping.apply(F64(column), F64(row))
-  )
-  (column, columns) = pixels_across(corners.map(corner => corner.0))
-  (row, rows) = pixels_across(corners.map(corner => corner.1))
+  (column, columns) = pixels_across(mapping.x, F64(width), F64(height))
+  (row, rows) = pixels_across(mapping.y, F64(width), F64(height))
   if columns * rows > max_window_pixels { fail Misfit.too_large }
 
   // The window comes from one mapping, and its pixels from the opposite one. Far out on a grid
@@ -98,16 +107,62 @@ pub fn window_around(tile: Transform, width: Int, height: Int, project: Transfor
 // Along one axis, returns the first pixel that the corners reach into and how many they do, which
 // is at least one. Less than a quarter of a pixel doesn't count: that is well short of its centre,
 // and so rounding doesn't give a tile that lines up with the grid a border of nodata.
-fn pixels_across(corners: [F64]) -> (Offset, Span) {
-  var first = max_offset, end = -max_offset
-  for corner in corners {
-    first = min(first, offset_of((corner + 0.25).floor()))
-    end = max(end, offset_of((corner - 0.25).ceil()))
-  }
+fn pixels_across(axis: Axis, width: F64, height: F64) -> (Offset, Span) {
+  claim if succeeds { has_corners(axis, width, height, result.0, result.1) }
 
-  (first, Span.of(max(end - first, 1)) else fail Misfit.too_large)
+  (a, b) = (axis.at(0.0, 0.0), axis.at(width, 0.0))
+  (c, d) = (axis.at(0.0, height), axis.at(width, height))
+  first = min(min(edge_before(a), edge_before(b)), min(edge_before(c), edge_before(d)))
+  end = max(max(edge_after(a), edge_after(b)), max(edge_after(c), edge_after(d)))
+  count = Span.of(max(end - first, 1)) else fail Misfit.too_large
+  proof span_has_corner(a, edge_before(a), edge_after(a), first, count)
+  proof span_has_corner(b, edge_before(b), edge_after(b), first, count)
+  proof span_has_corner(c, edge_before(c), edge_after(c), first, count)
+  proof span_has_corner(d, edge_before(d), edge_after(d), first, count)
+  (first, count)
+}
+
+fn edge_before(corner: F64) -> Offset {
+  claim if succeeds { F64(result) - 0.26 <= corner }
+
+  offset_of((corner + 0.25).floor())
+}
+
+fn edge_after(corner: F64) -> Offset {
+  claim if succeeds { corner <= F64(result) + 0.26 }
+
+  offset_of((corner - 0.25).ceil())
 }
 
 fn offset_of(position: F64) -> Offset {
   position.to_int(-max_offset, max_offset) else fail Misfit.too_far
+}
+
+// The terms that the claims use.
+
+// Whether `to_source` takes the centre of a project's pixel into a tile, or onto its edge.
+spec fn is_in_tile(
+  to_source: Mapping,
+  column: Offset,
+  row: Offset,
+  width: Side,
+  height: Side,
+) -> Bool {
+  (x, y) = to_source.apply(F64(column) + 0.5, F64(row) + 0.5)
+  0.0 <= x <= F64(width) and 0.0 <= y <= F64(height)
+}
+
+spec fn Window.has(self, column: Int, row: Int) -> Bool {
+  @column <= column < @column + @width and @row <= row < @row + @height
+}
+
+spec fn has_corners(axis: Axis, width: F64, height: F64, first: Offset, count: Span) -> Bool {
+  is_near_span(axis.at(0.0, 0.0), first, count)
+    and is_near_span(axis.at(width, 0.0), first, count)
+    and is_near_span(axis.at(0.0, height), first, count)
+    and is_near_span(axis.at(width, height), first, count)
+}
+
+spec fn is_near_span(position: F64, first: Offset, count: Span) -> Bool {
+  F64(first) - 0.26 <= position <= F64(first + count) + 0.26
 }

@@ -21,7 +21,7 @@ fn is_slight(x: Axis, y: Axis, across: F64, down: F64) -> Bool {
 }
 
 // The bounds don't allow for overflow.
-fn is_moderate(axis: Axis) -> Bool { is_within(axis, 1e22) }
+pub fn is_moderate(axis: Axis) -> Bool { is_within(axis, 1e22) }
 
 fn is_within(axis: Axis, limit: F64) -> Bool {
   axis.start.abs() <= limit and axis.per_column.abs() <= limit and axis.per_row.abs() <= limit
