@@ -122,10 +122,7 @@ fn load(tile: Tile) -> Raster {
   Raster { width: layout.width, height: layout.height, nodata: layout.nodata, bytes }
 }
 
-// A result is written a piece at a time, so it's never in memory whole, and requests and the other
-// tile get the core between pieces.
-const pixels_per_piece = 1 << 16
-
+// Requests and the other tile get the core between a result's pieces.
 fn save(job: TileJob, work: Reprojection) {
   var done: Size = 0
   attachments.create(
@@ -136,11 +133,9 @@ fn save(job: TileJob, work: Reprojection) {
     database.upload_folder(),
     work.pixel_count() * bytes_per_pixel,
     () => {
-      if done == work.pixel_count() { return none }
+      piece = try work.next_piece(edit done)
       if not tasks.yield_now() { fail error.unavailable("the reprojection was interrupted") }
-      first = done
-      done = min(first + pixels_per_piece, work.pixel_count())
-      some(work.render(first, done))
+      some(piece)
     },
     database,
     (state, _, file) => {
