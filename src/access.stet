@@ -8,7 +8,8 @@ import server/attachments
 import server/http { SignedIn }
 import server/members { Members }
 import server/private_rows { Private, Reader }
-import ./state { Flight, Project, State, Tile, TileJob }
+import ./assignments { Assignment }
+import ./state { Flight, Project, State, Tile }
 
 // The routes that take these options accept a drone's key and nothing else. No other route does.
 pub const for_drones = http.Options { caller_kinds: ["team_key"] }
@@ -69,10 +70,13 @@ pub fn Drone.tile(self, state: State, flight_id: Str, name: Str) -> Tile? {
   @crew.read(try state.tiles.get((@crew_id(), flight_id, name)))
 }
 
-// Returns the one tile that a job is for, with its project, or none if there's nothing left to do.
-// Any module can make a TileJob, so package.stet lets only the worker call this.
-pub fn work_for(state: State, job: TileJob) -> (Tile, Project)? {
+// Returns the one tile that's assigned, with its project, or none if there's nothing left to do.
+pub fn work_for(state: State, job: Assignment) -> (Tile, Project)? {
   claim before private_rows.read_as(owner) { owner == job.crew }
+  claim before Crew.tile(_, _, flight_id, name) { flight_id == job.flight and name == job.name }
+  claim if succeeds and result is none {
+    state.tiles.row(job.key()) is none or state.results.row(job.key()) is not none
+  }
 
   if not state.awaits_result(job.key()) { return none }
   crew = Crew { reader: private_rows.read_as(job.crew) }

@@ -12,6 +12,7 @@ import server/private_rows
 import server/saved_state
 import ./access
 import ./accounts
+import ./assignments
 import ./drones
 import ./flights
 import ./projects
@@ -22,6 +23,11 @@ import ./worker
 
 // Nothing but these functions can open a crew's rows, and each has a claim about whose it opens.
 claim never uses private_rows.read_as except [access.crew_for, access.drone_for, access.work_for]
+
+// No route reaches `work_for`, even through the worker's module. It also takes an Assignment, and
+// only the worker's start gets those without a job from the queue.
+claim never uses access.work_for except [worker.run]
+claim never uses assignments.left_waiting except [worker.line_up_stored_tiles]
 
 fn add_routes(edit router: http.Router<Text>) {
   accounts.add_routes(edit router)

@@ -1,7 +1,7 @@
-import ./state { TileJob }
+import ./assignments { fake_assignment }
 
 fn turn_for(name: Str, failures: Int = 0) -> Turn {
-  Turn { job: TileJob { crew: "ann", flight: "dawn", name }, work: 1, failures }
+  Turn { job: fake_assignment("ann", name), work: 1, failures }
 }
 
 test "a tile's wait doubles from a second to ten minutes" {

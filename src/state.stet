@@ -76,11 +76,6 @@ pub fn State.project_of(self, flight: Flight) -> Project {
 
 pub fn State.awaits_result(self, key: TileKey) -> Bool { @tiles.has(key) and not @results.has(key) }
 
-pub fn State.waiting_tiles(self, flight: (Text, Text)) -> List<TileKey> {
-  if @tiles.count_under(flight) == @results.count_under(flight) { return [] }
-  @tiles.all().under(flight).keys().filter(key => @awaits_result(key))
-}
-
 const max_projects_per_crew = 1000
 const max_flights_per_crew = 100_000
 const max_tiles_per_flight = 10_000  // so that one change can delete a flight

@@ -5,9 +5,10 @@
 // waited that long. No debt goes below zero, so a crew can't save up a share by being idle.
 must only panic explicitly  // The worker shares a Line, so a panic here would end the server.
 
+import ./assignments { Assignment }
 import ./grid { max_window_pixels }
 import ./raster { max_pixels }
-import ./state { Tile, TileJob }
+import ./state { Tile }
 
 // Work is counted in pixels of a result. As measured, loading 16 of a tile's own pixels takes about
 // as long as making one of those, and saving a result, however small, as making tens of thousands.
@@ -24,7 +25,7 @@ pub fn work_of(tile: Tile) -> Work {
 }
 
 // A tile in the line. `failures` counts the tries at it that have failed.
-pub data Turn { job: TileJob, work: Work, failures: Int = 0 }
+pub data Turn { job: Assignment, work: Work, failures: Int = 0 }
 
 // That's about a minute's work.
 const max_let_by = 8 * max_work

@@ -1,10 +1,10 @@
+import ./assignments { fake_assignment }
+
 const large = 36_000_000
 const small = 400_000
 
 fn Line.add_tiles(edit self, crew: Str, count: Int, work: Work) {
-  for i in 0..count {
-    @add(Turn { job: TileJob { crew, flight: "dawn", name: "t{i}" }, work })
-  }
+  for i in 0..count { @add(Turn { job: fake_assignment(crew, "t{i}"), work }) }
 }
 
 // Does `count` tiles, one at a time, and returns their crews' names, which are a letter each.

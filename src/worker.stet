@@ -14,11 +14,12 @@ import server/private_rows { Private }
 import server/rules
 import server/saved_state { Tx }
 import ./access
+import ./assignments { Assignment }
 import ./grid { Mapping }
 import ./raster { bytes_per_pixel, Raster }
 import ./reprojection { Reprojection }
 import ./retries
-import ./state { database, State, Tile, TileJob }
+import ./state { database, Tile, TileJob }
 import ./turns { Turn }
 
 data Reprojections {}
@@ -40,30 +41,33 @@ const tile_failed = tasks.Notify.new()
 // Tiles share one core, so more at once would only take more memory.
 const places = 2
 
-pub fn start(edit router: http.Router<Text>) {
+pub fn start(edit router: http.Router<Text>) { router.background(run) }
+
+fn run() {
   options = jobs.Options { max_concurrent: 8, give_up: :not_ever }
-  router.background(() => {
-    with Line = turns.Line(), Retries = retries.Retries() {
-      line_up_stored_tiles()
-      _ = tasks.all(
-        () => Reprojections {}.run_calls(database, :exact, job => line_up(job.value), options),
-        () => tasks.each_index(places, _ => take_turns()),
-        line_up_retries,
-      )
-    }
-  })
+  with Line = turns.Line(), Retries = retries.Retries() {
+    line_up_stored_tiles()
+    _ = tasks.all(
+      () => Reprojections {}.run_calls(
+        database,
+        :exact,
+        job => line_up(assignments.for_job(job)),
+        options,
+      ),
+      () => tasks.each_index(places, _ => take_turns()),
+      line_up_retries,
+    )
+  }
 }
 
 fn line_up_stored_tiles() {
   for flight in database.state().flights.all().keys() {
     if not tasks.yield_now() { return }
-    for (crew, id, name) in database.state().waiting_tiles(flight) {
-      line_up(TileJob { crew, flight: id, name })
-    }
+    for job in assignments.left_waiting(database.state(), flight) { line_up(job) }
   }
 }
 
-fn line_up(job: TileJob) {
+fn line_up(job: Assignment) {
   (tile, _) = access.work_for(database.state(), job) else return
   Line.add(Turn { job, work: turns.work_of(tile) })
   line_moved.wake_all()
@@ -102,7 +106,7 @@ fn try_tile(turn: Turn) {
   }
 }
 
-fn reproject(job: TileJob) {
+fn reproject(job: Assignment) {
   (tile, project) = access.work_for(database.state(), job) else return
   save(job, Reprojection {
     source: load(tile),
@@ -123,7 +127,7 @@ fn load(tile: Tile) -> Raster {
 }
 
 // Requests and the other tile get the core between a result's pieces.
-fn save(job: TileJob, work: Reprojection) {
+fn save(job: Assignment, work: Reprojection) {
   var done: Size = 0
   attachments.create(
     rules.no_caller(),

@@ -1,0 +1,48 @@
+// The worker's right to open one tile. Only this module can make an Assignment: from a job that the
+// queue has really handed out, or at the start, for a tile that's still waiting.
+import server/jobs
+import ./state { State, TileJob, TileKey }
+
+pub type Assignment { pub readonly crew: Text, pub readonly flight: Text, pub readonly name: Text }
+
+pub fn Assignment.key(self) -> TileKey { (@crew, @flight, @name) }
+
+pub fn for_job(job: jobs.Job<TileJob>) -> Assignment {
+  claim result.crew == job.value.crew
+    and result.flight == job.value.flight
+    and result.name == job.value.name
+
+  TileJob { crew, flight, name } = job.value
+  Assignment { crew, flight, name }
+}
+
+// Returns one for each of a flight's tiles that has no result. Their jobs may have ended before a
+// restart, so this needs none, and a claim in main.stet keeps it to the worker's start.
+pub fn left_waiting(state: State, flight: (Text, Text)) -> List<Assignment> {
+  claim every tile in result {
+    (tile.crew, tile.flight) == flight and is_waiting(state, tile.key())
+  }
+
+  claim if state.tiles.count_in(:under(flight)) != state.results.count_in(:under(flight)) {
+    every name: Text {
+      if is_waiting(state, (flight.0, flight.1, name)) { result.any(tile => tile.name == name) }
+    }
+  }
+
+  // A result is kept only with its tile, so equal counts mean that all are done.
+  if state.tiles.count_under(flight) == state.results.count_under(flight) { return [] }
+
+  stored = state.tiles.all().under(flight).keys()
+  prove every key in stored { state.tiles.has(key) }
+  prove every key in stored { key.0 == flight.0 and key.1 == flight.1 }
+  prove every name: Text {
+    if state.tiles.has((flight.0, flight.1, name)) { stored.has((flight.0, flight.1, name)) }
+  }
+
+  keys = stored.filter(key => state.awaits_result(key))
+  keys.map(((crew, id, name)) => Assignment { crew, flight: id, name })
+}
+
+spec fn is_waiting(state: State, key: TileKey) -> Bool {
+  state.tiles.row(key) is not none and state.results.row(key) is none
+}
