@@ -3,7 +3,9 @@
 // A crew that starts a tile has a debt of that tile's work, and the waiting crew with the least
 // debt goes next. When it does, what it owed is taken off every debt, since the others have all
 // waited that long. No debt goes below zero, so a crew can't save up a share by being idle.
-must only panic explicitly  // The worker shares a Line, so a panic here would end the server.
+//
+// The worker shares a Line, so a panic in one of its methods would end the server.
+must only panic explicitly
 
 import ./assignments { Assignment }
 import ./grid { max_window_pixels }
@@ -41,10 +43,26 @@ data Crew {
 } where let_by <= max_let_by
 
 pub type Line { crews: Map<Text, Crew> = Map(), arrivals: Int = 0 }
+  claim every name, crew in @crews {
+    every turn in crew.turns.items() { turn.job.crew == name }
+  }
 
-pub fn Line.new() -> Line { Line {} }
+pub fn Line.new() -> Line {
+  claim every name: Text {
+    result.waiting(name).is_empty() and not result.is_running(name)
+  }
+
+  Line {}
+}
 
 pub fn Line.add(edit self, take turn: Turn) {
+  claim never panics
+  claim every name: Text {
+    @waiting(name) == (old self).waiting(name) + if name == turn.job.crew { [turn] } else { [] }
+  }
+
+  claim every name: Text { @is_running(name) == (old self).is_running(name) }
+
   if not @crews.has(turn.job.crew) { @admit(turn.job.crew, turn.work) }
   edit crew = @crews.get(turn.job.crew) else panic("it has been admitted")
   crew.turns.push_back(turn)
@@ -53,7 +71,14 @@ pub fn Line.add(edit self, take turn: Turn) {
 // A newcomer has no debt, and so goes ahead of the crews that do. An endless stream of newcomers
 // would keep those waiting forever, so a crew that has let enough by counts as a newcomer itself.
 fn Line.admit(edit self, name: Str, work: Work) {
-  @arrivals += 1
+  proved require not @crews.has(name)
+  claim @crews.has(name)
+  claim every other: Text {
+    @waiting(other) == (old self).waiting(other)
+      and @is_running(other) == (old self).is_running(other)
+  }
+
+  @arrivals +%= 1  // It only settles ties, so it may wrap.
   for _, edit crew in @crews {
     if crew.debt == 0 or crew.turns.is_empty() { continue }
     if crew.let_by + work <= max_let_by {
@@ -71,6 +96,25 @@ fn Line.admit(edit self, name: Str, work: Work) {
 // that's alone leaves room for another to start at once. While the crew with the least debt has one
 // running, nobody starts, or they would get ahead of it by a large tile for each of its small ones.
 pub fn Line.start(edit self) -> Turn? {
+  claim never panics
+
+  // A tile leaves the line only as the result, and it's the first of its crew's.
+  claim every name: Text {
+    if result is some(turn) and name == turn.job.crew {
+      (old self).waiting(name) == [turn] + @waiting(name)
+        and not (old self).is_running(name)
+        and @is_running(name)
+    } else {
+      (old self).waiting(name) == @waiting(name)
+        and @is_running(name) == (old self).is_running(name)
+    }
+  }
+
+  // The line never stands still with a tile waiting and none running.
+  claim if result is none and (every name: Text { not @is_running(name) }) {
+    every name: Text { @waiting(name).is_empty() }
+  }
+
   (name, waited) = try @next_crew()
   for _, edit crew in @crews { crew.debt = max(crew.debt - waited, 0) }
 
@@ -85,6 +129,15 @@ pub fn Line.start(edit self) -> Turn? {
 
 // Returns the name and debt of the crew that may start a tile now.
 fn Line.next_crew(self) -> (Text, Work)? {
+  claim if result is some((name, debt)) {
+    @crews.get(name) is some(crew)
+      and not crew.turns.is_empty()
+      and not crew.is_running
+      and crew.debt == debt
+  } else {
+    (every _, crew in @crews { crew.turns.is_empty() }) or any _, crew in @crews { crew.is_running }
+  }
+
   waiting = @crews.filter_map((name, crew) => {
     if crew.turns.is_empty() { none } else { (crew.debt, crew.is_running, crew.arrival, name[..]) }
   })
@@ -94,14 +147,37 @@ fn Line.next_crew(self) -> (Text, Work)? {
 }
 
 pub fn Line.finish(edit self, name: Str) {
+  claim never panics
+  claim every other: Text {
+    @waiting(other) == (old self).waiting(other)
+      and @is_running(other) == (other != name and (old self).is_running(other))
+  }
+
   if edit @crews.get(name) is some(crew) { crew.is_running = false }
   if not @crews.any((_, crew) => crew.is_busy()) { @crews.clear() }
 }
 
 // Ends a turn that had nothing to do, as for a deleted tile, and so costs its crew nothing.
 pub fn Line.withdraw(edit self, name: Str) {
+  claim never panics
+  claim every other: Text {
+    @waiting(other) == (old self).waiting(other)
+      and @is_running(other) == (other != name and (old self).is_running(other))
+  }
+
   if edit @crews.get(name) is some(crew) { crew.debt = 0 }
   @finish(name)
 }
 
 fn Crew.is_busy(self) -> Bool { @is_running or not @turns.is_empty() }
+
+// The terms that the claims use.
+
+// A crew's tiles in the line, in order.
+spec fn Line.waiting(self, name: Str) -> [Turn] {
+  if @crews.get(name) is some(crew) { crew.turns.items() } else { [] }
+}
+
+spec fn Line.is_running(self, name: Str) -> Bool {
+  @crews.get(name) is some(crew) and crew.is_running
+}
