@@ -102,6 +102,16 @@ fn save(
   name: TileName,
   tile: Tile,
 ) -> http.Response {
+  spec key = TileJob { crew: drone.crew_id(), flight: flight_id, name }.key()
+
+  // A tile whose name is new is stored, with its job. Nothing else is.
+  claim if succeeds and (old state).tiles.row(key) is none {
+    identical(state.tiles.row(key), some(Private(key.0, tile)))
+      and any worker.add_job(_, job) returned _ { job.key() == key }
+  }
+
+  claim state.tiles.differs_only_at(old state.tiles, key)
+
   job = TileJob { crew: drone.crew_id(), flight: flight_id, name }
   if drone.tile(state, flight_id, name) is some(earlier) {
     if earlier.layout != tile.layout or earlier.original.sha256 != tile.original.sha256 {

@@ -19,7 +19,7 @@ import ./grid { Mapping }
 import ./raster { bytes_per_pixel, Raster }
 import ./reprojection { Reprojection }
 import ./retries
-import ./state { database, Tile, TileJob }
+import ./state { State, database, Tile, TileJob }
 import ./turns { Turn }
 
 data Reprojections {}
@@ -63,17 +63,35 @@ fn run() {
 fn line_up_stored_tiles() {
   for flight in database.state().flights.all().keys() {
     if not tasks.yield_now() { return }
-    for job in assignments.left_waiting(database.state(), flight) { line_up(job) }
+    line_up_all(assignments.left_waiting(database.state(), flight))
+  }
+}
+
+fn line_up_all(waiting: [Assignment]) {
+  claim if succeeds {
+    every job in waiting { line_up(job) called }
+  }
+
+  for done, job in waiting {
+    invariant every i in 0..done { line_up(waiting[i]) called }
+
+    line_up(job)
   }
 }
 
 fn line_up(job: Assignment) {
+  claim if succeeds {
+    access.work_for(_, job) returned none or any Line.add(turn) returned _ { turn.job == job }
+  }
+
   (tile, _) = access.work_for(database.state(), job) else return
   Line.add(Turn { job, work: turns.work_of(tile) })
   line_moved.wake_all()
 }
 
 fn line_up_retries() {
+  claim after Retries.take_due(_) returned some(turn) { Line.add(turn) called }
+
   while tile_failed.wait(Retries.time_to_next(Clock.monotonic())) is not :canceled {
     while Retries.take_due(Clock.monotonic()) is some(turn) { Line.add(turn) }
     line_moved.wake_all()
@@ -81,32 +99,53 @@ fn line_up_retries() {
 }
 
 fn take_turns() {
-  while tasks.may_wait() and line_moved.wait_for_item(() => Line.start()) is :ok(turn) {
-    // The flight may have been deleted, or a start and a job may both have brought this tile.
-    if database.state().awaits_result(turn.job.key()) {
-      try_tile(turn)
-      Line.finish(turn.job.crew)
-    } else {
-      Line.withdraw(turn.job.crew)
-    }
+  claim after Line.start() returned some(turn) { take_turn(turn) called }
 
-    line_moved.wake_all()
+  while tasks.may_wait() {
+    if Line.start() is some(turn) {
+      take_turn(turn)
+      line_moved.wake_all()
+    } else if line_moved.wait(forever) is :canceled {
+      return
+    }
+  }
+}
+
+fn take_turn(turn: Turn) {
+  claim try_tile(turn) called or State.awaits_result(_, turn.job.key()) returned false
+  claim Line.finish(turn.job.crew) called or Line.withdraw(turn.job.crew) called
+
+  // The flight may have been deleted, or a start and a job may both have brought this tile.
+  if database.state().awaits_result(turn.job.key()) {
+    try_tile(turn)
+    Line.finish(turn.job.crew)
+  } else {
+    Line.withdraw(turn.job.crew)
   }
 }
 
 // Whatever could be wrong with a tile was refused at its upload. A failure here is the machine's,
 // such as a full disk, and so a tile is never given up.
 fn try_tile(turn: Turn) {
+  claim reproject(turn.job) returned _ or Retries.add(turn, _) called or is_stopping returned true
+
   limits = tasks.Limits { cpu: :total(10m) }
   tasks.isolated(limits, () => tasks.limit_waits(30m, () => reproject(turn.job))) catch failure {
-    if tasks.is_canceled() { return }
+    if is_stopping() { return }
     Log.line("reprojections: a tile of flight {turn.job.flight} will be tried again: {failure}")
     Retries.add(turn, Clock.monotonic())
     tile_failed.wake_all()
   }
 }
 
+// The next start lines up whatever is left.
+fn is_stopping() -> Bool { tasks.is_canceled() }
+
 fn reproject(job: Assignment) {
+  claim if succeeds {
+    access.work_for(_, job) returned none or save(job, _) returned _
+  }
+
   (tile, project) = access.work_for(database.state(), job) else return
   save(job, Reprojection {
     source: load(tile),
@@ -128,6 +167,8 @@ fn load(tile: Tile) -> Raster {
 
 // Requests and the other tile get the core between a result's pieces.
 fn save(job: Assignment, work: Reprojection) {
+  claim if succeeds { attachments.create returned _ }
+
   var done: Size = 0
   attachments.create(
     rules.no_caller(),
@@ -142,8 +183,12 @@ fn save(job: Assignment, work: Reprojection) {
       some(piece)
     },
     database,
-    (state, _, file) => {
-      if state.awaits_result(job.key()) { state.results.insert(job.key(), Private(job.crew, file)) }
-    },
+    (state, _, file) => keep_result(edit state, job, file),
   )
+}
+
+fn keep_result(edit state: State, job: Assignment, file: attachments.File) {
+  claim state.tiles.row(job.key()) is none or state.results.row(job.key()) is not none
+
+  if state.awaits_result(job.key()) { state.results.insert(job.key(), Private(job.crew, file)) }
 }
