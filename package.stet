@@ -6,4 +6,5 @@ limits src/main.stet
   may read $BACKUP_SENT
   // `including` lets an operator link a subfolder to another disk, which they name in MORE_DATA.
   may edit ($DATA or data) including $MORE_DATA
+  nobody may use saved_state.Tx.skip_proof, saved_state.Tx.act_for
   only src/worker may use src/access.work_for

@@ -8,8 +8,9 @@ import server/attachments
 import server/http { SignedIn }
 import server/members { Members }
 import server/private_rows { Private, Reader }
+import server/saved_state { Tx }
 import ./assignments { Assignment }
-import ./state { Flight, Project, State, Tile }
+import ./state { Flight, is_drone_of, Project, State, Tile }
 
 // The routes that take these options accept a drone's key and nothing else. No other route does.
 pub const for_drones = http.Options { caller_kinds: ["team_key"] }
@@ -20,6 +21,13 @@ pub fn crew_for(caller: SignedIn<Text>) -> Crew {
   claim result.reader.owner == caller.id
 
   Crew { reader: private_rows.read_as(caller.id) }
+}
+
+// Inside a change, the crew is the one that the rules will hold it to.
+pub fn writer_for(tx: Tx) -> Crew {
+  claim result.reader.owner == tx.user_id
+
+  Crew { reader: private_rows.read_as(tx.user_id) }
 }
 
 pub fn Crew.id(self) -> Str { @reader.owner }
@@ -51,6 +59,18 @@ pub fn drone_for(accounts: Members, caller: SignedIn<Text>) -> Drone {
 
   crew = api_keys.team_of(accounts, caller) else fail error.forbidden()
   Drone { id: caller.id.trim_prefix("key:"), crew: Crew { reader: private_rows.read_as(crew) } }
+}
+
+// For a change that stores something. The rules go by `tx.user_id`, and a proof doesn't know that
+// it's the caller's, so this checks it too.
+pub fn uploader_for(tx: Tx, caller: SignedIn<Text>) -> Drone {
+  claim if succeeds {
+    is_drone_of(tx.members, tx.user_id, result.crew.reader.owner)
+  }
+
+  drone = drone_for(tx.members, caller)
+  if not is_drone_of(tx.members, tx.user_id, drone.crew_id()) { fail error.forbidden() }
+  drone
 }
 
 pub fn Drone.crew_id(self) -> Str { @crew.id() }

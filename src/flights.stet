@@ -41,7 +41,7 @@ fn view(state: State, crew: Str, id: Str, flight: Flight) -> FlightView {
 
 fn start(caller: SignedIn<Text>, request: Request, new: NewFlight) -> Response {
   database.write(request, caller, (state, tx) => {
-    drone = access.drone_for(tx.members, caller)
+    drone = access.uploader_for(tx, caller)
     if not state.projects.has(new.project) { fail error.not_found("there is no such project") }
 
     id = tx.new_id()
@@ -72,8 +72,8 @@ fn show(caller: SignedIn<Text>, request: Request, id: Str) -> FlightView {
 }
 
 fn delete(caller: SignedIn<Text>, request: Request, id: Str) -> Response {
-  database.write(request, caller, (state, _) => {
-    crew = access.crew_for(caller)
+  database.write(request, caller, (state, tx) => {
+    crew = access.writer_for(tx)
     _ = crew.flight(state, id)  // This fails unless the crew has such a flight.
     state.flights.remove((crew.id(), id))
     _ = state.tiles.remove_range(:under((crew.id(), id)))

@@ -22,7 +22,12 @@ import ./uploads
 import ./worker
 
 // Nothing but these functions can open a crew's rows, and each has a claim about whose it opens.
-claim never uses private_rows.read_as except [access.crew_for, access.drone_for, access.work_for]
+claim never uses private_rows.read_as except [
+  access.crew_for,
+  access.writer_for,
+  access.drone_for,
+  access.work_for,
+]
 
 // No route reaches `work_for`, even through the worker's module. It also takes an Assignment, and
 // only the worker's start gets those without a job from the queue.

@@ -3,6 +3,7 @@
 import json { Json }
 import server/api_keys
 import server/attachments
+import server/members { Members }
 import server/private_rows { Private }
 import server/saved_state { Tx }
 import server/store
@@ -96,36 +97,139 @@ pub State is saved_state.Stored {
   keeps_jobs = true
 
   // This runs after every change, whichever route or job made it. If a rule is broken, nothing is
-  // saved. A rule with a message is one that a request may break, and gets 409.
+  // saved. It's also proved that no change breaks one, apart from the quotas.
   fn rules(before: State, after: State, edit tx: Tx) {
     // A new table won't compile until it's listed here.
-    State { projects: _, flights: _, tiles: _, results: _ } = after
-    guard_projects(before, after, edit tx)
-    guard_flights(before, after, edit tx)
-    guard_tiles(before, after, edit tx)
-    guard_tile_quotas(before, after, edit tx)
-    guard_results(before, after, edit tx)
-    guard_uploaders(before, after, edit tx)
+    State { projects, flights, tiles, results } = after
+
+    // Results from before and after a change of grid wouldn't line up.
+    are_fixed = projects.all_old_rows(before.projects, _ => false)
+    kept_are_fixed = tx.keeps_rule("a project is never changed or removed", are_fixed)
+    proved require kept_are_fixed
+
+    are_own = projects.all_new_values(before.projects, it => it.crew, id => id == tx.user_id)
+    kept_are_own = tx.keeps_rule("a project belongs to the crew that created it", are_own)
+    proved require kept_are_own
+
+    are_unaltered = is_unaltered(before.flights, flights)
+      and is_unaltered(before.tiles, tiles)
+      and is_unaltered(before.results, results)
+    kept_are_unaltered = tx.keeps_rule("what a crew has stored is never altered", are_unaltered)
+    proved require kept_are_unaltered
+
+    removed_by_owner = flights.all_old_rows(before.flights, row => row.owner == tx.user_id)
+      and tiles.all_old_rows(before.tiles, row => row.owner == tx.user_id)
+      and results.all_old_rows(before.results, row => row.owner == tx.user_id)
+    tx.guard_rule("only a crew removes what it has stored", removed_by_owner)
+
+    have_true_owner = flights.all_changes(before.flights, (key, _, row) => is_under(key.0, row))
+      and tiles.all_changes(before.tiles, (key, _, row) => is_under(key.0, row))
+      and results.all_changes(before.results, (key, _, row) => is_under(key.0, row))
+    kept_have_true_owner =
+      tx.keeps_rule("a row is stored under the crew that owns it", have_true_owner)
+    proved require kept_have_true_owner
+
+    tiles_follow = tiles_follow_flights(before, after)
+    kept_tiles_follow = tx.keeps_rule("a tile is kept for just as long as its flight", tiles_follow)
+    proved require kept_tiles_follow
+
+    results_follow = results_follow_tiles(before, after)
+    tx.guard_rule("a result is kept for just as long as its tile", results_follow)
+
+    guard_quotas(before, after, edit tx)
+
+    by_own_drone = is_uploaded_by_own_drone(before, after, tx)
+    kept_by_own_drone = tx.keeps_rule("only a crew's drones upload for it", by_own_drone)
+    proved require kept_by_own_drone
+
+    // Two of the rules above rest on what's true of the rows that a change doesn't read.
+    if not tx.skips_proof {
+      proved require if before.is_valid() { after.is_valid() }
+      proved require if before.is_valid() { removed_by_owner }
+      proved require if before.is_valid() { results_follow }
+    }
   }
 }
 
-fn guard_projects(before: State, after: State, edit tx: Tx) {
-  // Results from before and after a change of grid wouldn't line up.
-  are_fixed = after.projects.all_old_rows(before.projects, _ => false)
-  tx.guard_rule("a project is never changed or removed", are_fixed)
+// Each row belongs to the crew that it's stored under, each tile has its flight, and each result
+// has its tile.
+spec fn State.is_valid(self) -> Bool {
+  (every key: (Text, Text) {
+    if @flights.row(key) is some(flight) { flight.owner == key.0 }
+  })
+    and (every key: TileKey {
+      if @tiles.row(key) is some(tile) {
+        tile.owner == key.0 and @flights.row((key.0, key.1)) is not none
+      }
+    })
+    and (every key: TileKey {
+      if @results.row(key) is some(file) { file.owner == key.0 and @tiles.row(key) is not none }
+    })
+}
 
-  are_own = after.projects.all_new_values(before.projects, it => it.crew, id => id == tx.user_id)
-  tx.guard_rule("a project belongs to the crew that created it", are_own)
+pub proof fn new_state_is_valid() { claim State {}.is_valid() }
 
+fn is_unaltered<K: store.SavedKey, V: Copy + Owned + Equal, By: store.Indexes<K, Private<V>>>(
+  before: store.Table<K, Private<V>, store.InMemory, By>,
+  after: store.Table<K, Private<V>, store.InMemory, By>,
+) -> Bool {
+  after.all_changes(before, (_, old_row, new_row) => old_row is none or new_row is none)
+}
+
+fn is_under<V>(crew: Str, row: Private<V>?) -> Bool { row is none or row?.owner == crew }
+
+// So a tile is never removed alone, and its name never comes to mean another tile.
+fn tiles_follow_flights(before: State, after: State) -> Bool {
+  follow_flight = after.tiles.all_changes(before.tiles, ((crew, flight, _), _, row) => {
+    (row is not none) == after.flights.has((crew, flight))
+  })
+
+  none_left_behind = after.flights.all_changes(before.flights, (key, _, row) => {
+    row is not none or after.tiles.count_under(key) == 0
+  })
+
+  follow_flight and none_left_behind
+}
+
+fn results_follow_tiles(before: State, after: State) -> Bool {
+  follow_tile = after.results.all_changes(before.results, (key, _, row) => {
+    (row is not none) == after.tiles.has(key)
+  })
+
+  none_left_behind =
+    after.tiles.all_changes(before.tiles, (key, _, _) => not after.results.has(key))
+  follow_tile and none_left_behind
+}
+
+fn is_uploaded_by_own_drone(before: State, after: State, tx: Tx) -> Bool {
+  own_flights = after.flights.all_changes(before.flights, ((crew, _), _, row) => {
+    row is none or is_drone_of(tx.members, tx.user_id, crew)
+  })
+
+  own_tiles = after.tiles.all_changes(before.tiles, ((crew, _, _), _, row) => {
+    row is none or is_drone_of(tx.members, tx.user_id, crew)
+  })
+
+  own_flights and own_tiles
+}
+
+pub fn is_drone_of(accounts: Members, user_id: Str, crew: Str) -> Bool {
+  // The rules and the routes both call this, so neither would notice a mistake in it.
+  claim if result {
+    api_keys.list(accounts, :team(crew)).any(key => user_id == "key:{key.id}")
+  }
+
+  key_id = user_id.strip_prefix("key:") else return false
+  api_keys.list(accounts, :team(crew)).any(key => key.id == key_id)
+}
+
+// A request may go over a quota, and then gets 409 with the rule's message.
+fn guard_quotas(before: State, after: State, edit tx: Tx) {
   tx.guard_rule(
     "a crew has at most 1,000 projects",
     after.projects.count_by(it => it.crew, tx.user_id) <= max_projects_per_crew,
     message: "Your crew has too many projects.",
   )
-}
-
-fn guard_flights(before: State, after: State, edit tx: Tx) {
-  guard_crew_rows(before.flights, after.flights, key => key.0, edit tx)
 
   within_limit = after.flights.all_changes(before.flights, ((crew, _), _, _) => {
     after.flights.count_under(crew) <= max_flights_per_crew
@@ -136,24 +240,7 @@ fn guard_flights(before: State, after: State, edit tx: Tx) {
     within_limit,
     message: "Your crew has too many flights.",
   )
-}
 
-fn guard_tiles(before: State, after: State, edit tx: Tx) {
-  guard_crew_rows(before.tiles, after.tiles, key => key.0, edit tx)
-
-  // So a tile is never removed alone, and its name never comes to mean another tile.
-  follow_flight = after.tiles.all_changes(before.tiles, ((crew, flight, _), _, row) => {
-    (row is not none) == after.flights.has((crew, flight))
-  })
-
-  none_left_behind = after.flights.all_changes(before.flights, (key, _, row) => {
-    row is not none or after.tiles.count_under(key) == 0
-  })
-
-  tx.guard_rule("a tile is kept for just as long as its flight", follow_flight and none_left_behind)
-}
-
-fn guard_tile_quotas(before: State, after: State, edit tx: Tx) {
   fit_flight = after.tiles.all_changes(before.tiles, ((crew, flight, _), _, row) => {
     row is none or after.tiles.count_under((crew, flight)) <= max_tiles_per_flight
   })
@@ -175,51 +262,4 @@ fn guard_tile_quotas(before: State, after: State, edit tx: Tx) {
     fit_crew,
     message: "Your crew's storage is full. Delete a flight to make room.",
   )
-}
-
-fn guard_results(before: State, after: State, edit tx: Tx) {
-  guard_crew_rows(before.results, after.results, key => key.0, edit tx)
-
-  follow_tile = after.results.all_changes(before.results, (key, _, row) => {
-    (row is not none) == after.tiles.has(key)
-  })
-
-  none_left_behind =
-    after.tiles.all_changes(before.tiles, (key, _, _) => not after.results.has(key))
-  tx.guard_rule("a result is kept for just as long as its tile", follow_tile and none_left_behind)
-}
-
-// The rules for every table of `Private` rows. `crew_in` finds the crew in a row's key.
-fn guard_crew_rows<K: store.SavedKey, V: Copy + Owned + Equal, By: store.Indexes<K, Private<V>>>(
-  before: store.Table<K, Private<V>, store.InMemory, By>,
-  after: store.Table<K, Private<V>, store.InMemory, By>,
-  crew_in: fn(K) -> Text,
-  edit tx: Tx,
-) {
-  are_fixed = after.all_changes(before, (_, old_row, new_row) => old_row is none or new_row is none)
-  tx.guard_rule("what a crew has stored is never altered", are_fixed)
-
-  removed_by_owner = after.all_old_rows(before, row => row.owner == tx.user_id)
-  tx.guard_rule("only a crew removes what it has stored", removed_by_owner)
-
-  have_true_owner =
-    after.all_changes(before, (key, _, row) => row is none or row?.owner == crew_in(key))
-  tx.guard_rule("a row is stored under the crew that owns it", have_true_owner)
-}
-
-fn guard_uploaders(before: State, after: State, edit tx: Tx) {
-  own_flights = after.flights.all_changes(before.flights, ((crew, _), _, row) => {
-    row is none or is_by_drone_of(tx, crew)
-  })
-
-  own_tiles = after.tiles.all_changes(before.tiles, ((crew, _, _), _, row) => {
-    row is none or is_by_drone_of(tx, crew)
-  })
-
-  tx.guard_rule("only a crew's drones upload for it", own_flights and own_tiles)
-}
-
-fn is_by_drone_of(tx: Tx, crew: Str) -> Bool {
-  key_id = tx.user_id.strip_prefix("key:") else return false
-  api_keys.list(tx.members, :team(crew)).any(key => key.id == key_id)
 }

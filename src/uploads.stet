@@ -72,7 +72,7 @@ fn upload(
     },
     (state, tx, file) => {
       error.check(file.blob.size == layout.byte_count(), "the body is too short", "wrong_size")
-      drone = access.drone_for(tx.members, caller)
+      drone = access.uploader_for(tx, caller)
       window = place(state, drone, id, layout)
       tile = Tile { layout, window, original: file, uploaded_at: tx.now }
       save(edit state, edit tx, drone, id, tile_name, tile)
