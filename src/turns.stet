@@ -21,9 +21,12 @@ const max_work = max_window_pixels + max_pixels / loaded_per_work + work_to_save
 pub type Work = Int where 0 <= it <= max_work
 
 pub fn work_of(tile: Tile) -> Work {
-  loaded = tile.layout.width * tile.layout.height
-  work = tile.window.width * tile.window.height + loaded / loaded_per_work + work_to_save
-  Work.of(work) else panic("an upload's size is checked")
+  // Each start calls this for every waiting tile, so a panic would keep all crews waiting.
+  claim never panics
+
+  // No larger tile is accepted, but a Layout is saved, so its type can't be narrowed to say so.
+  loaded = min(tile.layout.width * tile.layout.height, max_pixels)
+  tile.window.width * tile.window.height + loaded / loaded_per_work + work_to_save
 }
 
 // A tile in the line. `failures` counts the tries at it that have failed.

@@ -1,4 +1,7 @@
+import server/attachments
 import ./assignments { fake_assignment }
+import ./grid { Transform, Window }
+import ./state { Layout }
 
 const large = 36_000_000
 const small = 400_000
@@ -17,6 +20,18 @@ fn Line.run(edit self, count: Int) -> Text {
   }
 
   names
+}
+
+test "a tile's work is its result's pixels, a sixteenth of its own, and 65,536 for saving it" {
+  transform: Transform = [0.0, 1.0, 0.0, 0.0, 0.0, -1.0]
+  tile = Tile {
+    layout: Layout { width: 8192, height: 4096, transform, nodata: none },
+    window: Window { column: 0, row: 0, width: 300, height: 20, transform },
+    original: attachments.fake_file(),
+    uploaded_at: Moment.epoch(),
+  }
+
+  expect work_of(tile) == 6000 + 2_097_152 + 65_536
 }
 
 test "a crew gets as much work in small tiles as another does in large ones" {
