@@ -1,8 +1,11 @@
 // Tests of the whole server, which find each route by themselves.
 import server/access_test { Customer }
 import server/request_search
-import server/scenarios { becomes_true, TestClient }
-import ./helpers { log_in, new_drone, post_flight, post_project, sign_up, with_server }
+import server/scenarios { anonymous, becomes_true, TestClient }
+import server/two_worlds
+import ./helpers {
+  log_in, new_drone, post_flight, post_project, sign_up, start_survey, Survey, with_server,
+}
 
 with scenarios
 
@@ -49,4 +52,24 @@ test "each route keeps crews apart" {
 test "no sequence of requests breaks a rule" (seed: request_search.Seed) {
   set_time_limit(120s)
   request_search.run(with_server, seed, set_up_crew)
+}
+
+test "another crew can't tell that a flight has been flown, even for its own project" {
+  set_time_limit(5m)
+  two_worlds.run(with_server, worlds => {
+    (ann, bo) = (start_survey("ann"), start_survey("bo"))
+    expect bo.upload("t1").status() == 201
+    _ = bo.result_of("t1")
+
+    flight = worlds.secretly(owner: ann.crew, outsiders: [bo.crew, bo.drone, anonymous()], () => {
+      started = post_flight(ann.drone, bo.project)
+      secret = Survey { ..ann, path: "/flights/{started.text_at("id")}" }
+      for name in ["t1", "t2"] { expect secret.upload(name).status() == 201 }
+      _ = secret.result_of("t2")
+      started
+    })
+
+    path = "/flights/{flight.text_at("id")}"
+    worlds.also_get(["/flights?limit=1", "{bo.path}/tiles?limit=1", "{path}/tiles/t2/reprojected"])
+  })
 }
