@@ -20,7 +20,7 @@ pub fn add_routes(edit router: http.Router<Text>) {
 
 data NewFlight is Json { name: Name, project: Text }
 
-data FlightView is Json {
+pub data FlightView is Json {
   id: Text,
   name: Text,
   project: Text,
@@ -65,10 +65,11 @@ fn list(caller: SignedIn<Text>, request: Request, paging: Paging) -> FlightPage 
 }
 
 fn show(caller: SignedIn<Text>, request: Request, id: Str) -> FlightView {
-  database.read(request, state => {
-    crew = access.crew_for(caller)
-    view(state, crew.id(), id, crew.flight(state, id))
-  })
+  database.read(request, state => find(state, access.crew_for(caller), id))
+}
+
+pub fn find(state: State, crew: access.Crew, id: Str) -> FlightView {
+  view(state, crew.id(), id, crew.flight(state, id))
 }
 
 fn delete(caller: SignedIn<Text>, request: Request, id: Str) -> Response {

@@ -15,6 +15,7 @@ import ./accounts
 import ./assignments
 import ./drones
 import ./flights
+import ./privacy
 import ./projects
 import ./state { database, store_options }
 import ./tiles

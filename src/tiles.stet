@@ -63,10 +63,11 @@ fn list(caller: SignedIn<Text>, request: Request, id: Str, paging: Paging) -> Ti
 }
 
 fn show(caller: SignedIn<Text>, request: Request, id: Str, name: Str) -> TileView {
-  database.read(request, state => {
-    crew = access.crew_for(caller)
-    view(state, (crew.id(), id, name), crew.tile(state, id, name))
-  })
+  database.read(request, state => find(state, access.crew_for(caller), id, name))
+}
+
+pub fn find(state: State, crew: access.Crew, id: Str, name: Str) -> TileView {
+  view(state, (crew.id(), id, name), crew.tile(state, id, name))
 }
 
 fn download_original(

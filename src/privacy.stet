@@ -1,0 +1,63 @@
+// Proves that what a crew is told about a flight or a tile, even in a refusal, doesn't depend on
+// any other crew's. Nothing calls this code.
+import error
+import server/attachments
+import server/private_rows { Private }
+import ./access { Crew }
+import ./flights { FlightView }
+import ./state { Flight, State, Tile }
+import ./tiles { TileView }
+
+// Each route that shows one flight or tile. The lists aren't here, since a proof can't follow
+// pages.
+pub type Get = flight | tile | original | reprojected
+
+type Reply = flight(FlightView) | tile(TileView) | file(attachments.File?) | refused(error.Error)
+
+fn reply_to(state: State, crew: Crew, get: Get, id: Str, name: Str) -> Reply {
+  {
+    match get {
+      :flight => Reply.flight(flights.find(state, crew, id))
+      :tile => Reply.tile(tiles.find(state, crew, id, name))
+      :original => Reply.file(crew.tile(state, id, name).original)
+      :reprojected => Reply.file(crew.result_of(state, id, name))
+    }
+  } catch refusal {
+    Reply.refused(refusal)
+  }
+}
+
+// Puts a row under some crew, or removes it if it's none.
+pub type Edit =
+  | flight(id: Text, row: Private<Flight>?)
+  | tile(id: Text, name: Text, row: Private<Tile>?)
+  | result(id: Text, name: Text, row: Private<attachments.File>?)
+
+fn apply(edit state: State, crew: Str, change: Edit) {
+  match change {
+    :flight(id, some(row)) => state.flights.put((crew, id), row)
+    :flight(id, none) => state.flights.remove((crew, id))
+    :tile(id, name, some(row)) => state.tiles.put((crew, id, name), row)
+    :tile(id, name, none) => state.tiles.remove((crew, id, name))
+    :result(id, name, some(row)) => state.results.put((crew, id, name), row)
+    :result(id, name, none) => state.results.remove((crew, id, name))
+  }
+}
+
+pub fn ignores_other_crews(
+  edit state: State,
+  crew: Crew,
+  get: Get,
+  id: Str,
+  name: Str,
+  other_crew: Str,
+  change: Edit,
+) -> ProofOnly<Bool> fails nothing {
+  claim result
+
+  if other_crew == crew.id() { return proof_only(true) }
+  before = reply_to(state, crew, get, id, name)
+  apply(edit state, other_crew, change)
+  after = reply_to(state, crew, get, id, name)
+  proof_only(identical(before, after))
+}
