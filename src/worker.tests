@@ -83,6 +83,23 @@ fn upload_backlog(survey: Survey, count: Int) {
   expect replies.all(reply => reply.status() == 201)
 }
 
+test "a server that's told to stop in the middle of a tile does, and finishes it after a start" {
+  set_time_limit(120s)
+  with_server(() => {
+    ann = start_survey("ann")
+    set_disk_fault(:slow(100ms))
+    upload_squares(ann, 20, 1000)
+    since = checkpoint()
+    scenarios.send_sigterm()
+    expect becomes_true(1m, () => since.exit_codes() == [0])
+    expect not since.was_logged("will be tried again")
+
+    scenarios.start([])
+    expect ann.tiles_done() < 20
+    expect becomes_true(5m, () => ann.tiles_done() == 20)
+  })
+}
+
 test "a small flight doesn't wait for other crews' large ones, even after a restart" {
   is_restarted = each(false, true)
   with_server(() => {
