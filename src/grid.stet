@@ -115,6 +115,8 @@ fn pixels_across(axis: Axis, width: F64, height: F64) -> (Offset, Span) {
   first = min(min(edge_before(a), edge_before(b)), min(edge_before(c), edge_before(d)))
   end = max(max(edge_after(a), edge_after(b)), max(edge_after(c), edge_after(d)))
   count = Span.of(max(end - first, 1)) else fail Misfit.too_large
+
+  // Each corner is between its own two edges, and the span has both of those.
   proof span_has_corner(a, edge_before(a), edge_after(a), first, count)
   proof span_has_corner(b, edge_before(b), edge_after(b), first, count)
   proof span_has_corner(c, edge_before(c), edge_after(c), first, count)

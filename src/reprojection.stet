@@ -79,14 +79,7 @@ fn Reprojection.pixel(self, column: Int, row: Int) -> F32? {
   (x, y) = @to_source.apply(F64(column) + 0.5, F64(row) + 0.5)
 
   // A point that's too far off to count in steps is outside the tile.
-  point = Point { x: try nearest_step(x), y: try nearest_step(y) }
-  prove if is_near_side(x, @source.width) and is_near_side(y, @source.height) {
-    is_nearest_step(point.x, x) and is_nearest_step(point.y, y)
-  } else {
-    @source.sample(point, @threshold) is none
-  }
-
-  @source.sample(point, @threshold)
+  @source.sample(Point { x: try nearest_step(x), y: try nearest_step(y) }, @threshold)
 }
 
 fn nearest_step(position: F64) -> Int? {

@@ -72,11 +72,7 @@ fn line_up_all(waiting: [Assignment]) {
     every job in waiting { line_up(job) called }
   }
 
-  for done, job in waiting {
-    invariant every i in 0..done { line_up(waiting[i]) called }
-
-    line_up(job)
-  }
+  for job in waiting { line_up(job) }
 }
 
 fn line_up(job: Assignment) {

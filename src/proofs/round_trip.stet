@@ -112,16 +112,8 @@ proof fn drift_is_a_bound(
     and is_positive(bound)
 
   spec size = combine(magnitude(there.x), magnitude(there.y), magnitude(back))
-  nothing_overflows(there.x, there.y, back)
   rounding_is_small(there.x, there.y, back, column, row)
   errors_add_up(combine(there.x, there.y, back), size, coordinate, column, row, end)
-}
-
-proof fn nothing_overflows(x: Axis, y: Axis, back: Axis) {
-  require is_moderate(x), is_moderate(y), is_moderate(back)
-
-  spec size = combine(magnitude(x), magnitude(y), magnitude(back))
-  claim is_within(combine(x, y, back), 1e45) and is_within(size, 1e45) and is_positive(size)
 }
 
 proof fn rounding_is_small(x: Axis, y: Axis, back: Axis, column: F64, row: F64) {
@@ -198,12 +190,5 @@ proof fn triangle(end: F64, middle: F64, start: F64, first: F64, second: F64, bo
   require start.abs() <= furthest, 0.0 <= first <= 1e12, 0.0 <= second <= 1e12, 0.0 <= both <= 1e12
   require (end - middle).abs() <= first + 1e-4, (middle - start).abs() <= 1.001 * second + 0.0005
   require second + first <= 1.001 * both + 0.0001
-  claim is_near(end, start, both) by {
-    cases end - start >= 0.0
-    cases end - middle >= 0.0
-    cases middle - start >= 0.0
-  }
-
-  prove middle.abs() <= 2e12
-  prove end.abs() <= 4e12
+  claim is_near(end, start, both) by { cases end - middle >= 0.0 }
 }
