@@ -94,23 +94,82 @@ projects, 1,000 drones, 100,000 flights, 100,000 tiles, and 100 GiB of tiles and
 
 ## What's proved, and what isn't
 
-**Proved,** for every tile, threshold and source point:
+### Pixels
 
-- A source point outside the tile gives nodata.
+**Proved,** for every tile, threshold and grid:
+
+- A result's bytes are its rectangle's pixels in reading order, in pieces that follow one another to the
+  end. Nodata is NaN, and a valid pixel never is.
+- Each pixel is sampled at its centre's source point, rounded to the nearest 1/65,536 of a pixel. If that
+  is outside the tile, it's nodata.
 - Inside it, the neighbours are the four pixels around the point, with their bilinear weights.
 - The pixel is valid exactly when the weight of the neighbours that aren't nodata reaches the threshold.
 - Its value is between the smallest and the largest of those neighbours. It's their weighted sum divided
   by their weight, in floats, unless rounding would take that out of their range. Nodata is in neither.
+- An accepted tile's rectangle has every pixel whose source point, before it's rounded, is in the tile.
+  That covers the pixels within 2^36 of the project's corner, and allows for the floats' own error. It
+  rests on a check at each upload, which refuses a tile if that error could be over a fifth of a pixel.
 
-It's also proved that a stored flight or tile is opened only for the crew that's signed in, the crew of
-the drone that's signed in, or the crew whose tile the worker is handling. That trusts the sign-in, and
-leaves out the index that adds up tiles' sizes for the quota.
+**Only tested:** the formula that turns two transforms into a source point (against a plain model), that
+a rectangle is no larger than it needs to be and has the right `transform`, that likely tiles pass the
+check, and that the worker gives the proved code the right tile, grid and threshold, and saves its pieces.
 
-**Checked on every change to the data:** only a crew's drones add its flights and tiles, only the crew
-removes them, nothing that's stored is altered, and a crew's projects, flights and tiles are within the
-limits above.
+### Stored data
 
-**Only tested:** finding each target pixel's source point and the rectangle around a tile (against a plain
-model), writing the result, that an accepted tile gets its result through crashes and disk faults, the
-crews' shares and waits, and that each route keeps crews apart. test/largest.py runs the largest tile through
-the built server, slow/longest_flight.py the longest flight, and slow/shares.py small flights beside large ones.
+**Proved** for every route and job, and also checked at every change:
+
+- Nothing that's stored is altered, and a project is never removed.
+- Only a crew removes its flights, tiles and results. A tile stays for just as long as its flight, and a
+  result goes only with its tile.
+- A flight or a tile is added only by a caller whose key the change has just found among that crew's.
+
+These trust the store and server/api_keys. Two rest on each earlier row's being under its own crew, with
+its flight or tile, which is proved from an empty store on. No change may skip the proofs.
+
+**Only checked at run time:** the limits on a crew's projects, flights, tiles and bytes, and that a tile's
+bytes are as many as its size says. **Only tested:** that valid requests are accepted, and that files
+outlast crashes and disk faults.
+
+### Keeping crews apart
+
+**Proved,** if the sign-in is right:
+
+- A stored flight or tile is opened only for the crew that's signed in, the crew of the drone that's signed
+  in, or the crew whose tile the worker is assigned. That leaves out the index that adds up tiles' sizes
+  for the quota.
+- The worker opens a tile by `access.work_for`, which takes an `Assignment`. That can come only from a job
+  that the queue handed out, or from the worker's search for waiting tiles as it starts. The compiler
+  checks that nothing but the worker's background task reaches the search or `work_for`. The search needs
+  no job, so it rests on that check alone, and the worker's own code is trusted with every waiting tile.
+- What a crew is told about one flight or tile, and which file it downloads, doesn't depend on any other
+  crew's flights, tiles or results, even in a refusal. That trusts each handler to call the functions that
+  src/privacy.stet does. It says nothing of timing, and a crew can tell from its waits that others are busy.
+
+**Only tested:** that the lists and the writes give nothing away, and that each route keeps crews apart.
+
+### Getting a result
+
+**Proved,** a step at a time:
+
+- An upload that stores a tile adds its job in the same change. The search at a start finds each of a
+  flight's tiles that has no result, unless the flight has as many results as tiles.
+- The line gives each crew's tiles back once each and in order, with one of a crew's running at a time. If
+  a tile is waiting and none is running, it starts one.
+- The worker lines up each waiting tile that it's given, and tries each one that it starts, unless that
+  is done or deleted. A try that fails is put aside for later, unless the server is stopping. What's put
+  aside is never lost, and goes back in line when it's taken out.
+- Neither the line nor the tiles that are put aside can panic, which would end the server. That doesn't
+  cover running out of memory.
+
+**Only tested:** that those steps add up to a result in the end. That takes the queue's handing out each
+job, a start's searching every flight, the worker's waking up, and each crew's getting its turn. The crews'
+shares and waits are only tested too. test/largest.py runs the largest tile through the built server,
+slow/longest_flight.py the longest flight, and slow/shares.py small flights beside large ones.
+
+## One module from outside the kit
+
+The worker reads a stored tile with `blobs.read`, from server/blobs, which this copy of Stet has no
+documentation for, and `grade notes` says isn't part of it. server/attachments keeps its files there and
+says to read one by its `blob`, but its own calls only send a file to a client. The only other way is to
+guess the files' names on disk. package.stet keeps the module to src/worker.stet, where `load` has the one
+call, so check that when you upgrade Stet.
