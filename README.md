@@ -118,7 +118,7 @@ check, and that the worker gives the proved code the right tile, grid and thresh
 
 **Proved** for every route and job, and also checked at every change:
 
-- Nothing that's stored is altered, and a project is never removed.
+- No stored project, flight, tile or result is altered, and a project is never removed.
 - Only a crew removes its flights, tiles and results. A tile stays for just as long as its flight, and a
   result goes only with its tile.
 - A flight or a tile is added only by a caller whose key the change has just found among that crew's.
