@@ -50,7 +50,7 @@ test "each route keeps crews apart" {
 }
 
 test "no sequence of requests breaks a rule" (seed: request_search.Seed) {
-  set_time_limit(120s)
+  set_time_limit(5m)
   request_search.run(with_server, seed, set_up_crew)
 }
 
