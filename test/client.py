@@ -10,8 +10,8 @@ NODATA = -9999
 opener = urllib.request.build_opener(urllib.request.ProxyHandler({}))
 
 
-def start_server():
-    server = subprocess.Popen([os.environ["PROGRAM"]], stdout=subprocess.PIPE)
+def start_server(log=None, **settings):
+    server = subprocess.Popen([os.environ["PROGRAM"]], stdout=subprocess.PIPE, stderr=log, env=os.environ | settings)
     assert server.stdout.readline(), "the server didn't start"
     return server
 
@@ -39,8 +39,8 @@ class Survey:
         flight = call("POST", "/flights", self.drone, {"name": name, "project": project})["id"]
         self.flight = f"/flights/{flight}"
 
-    def upload(self, name, width, height, pixels):
-        layout = f"width={width}&height={height}&transform=500000,1,0,4100000,0,-1&nodata={NODATA}"
+    def upload(self, name, width, height, pixels, metres=1):
+        layout = f"width={width}&height={height}&transform=500000,{metres},0,4100000,0,-{metres}&nodata={NODATA}"
         return call("PUT", f"{self.flight}/tiles/{name}?{layout}", self.drone, pixels)
 
     def is_done(self):

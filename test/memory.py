@@ -1,0 +1,55 @@
+#!/usr/bin/env python3
+"""Runs the largest tiles through the built server, under a limit on its memory."""
+import contextlib
+import itertools
+import pathlib
+import shutil
+import time
+
+from client import Survey, floats, start_server
+
+WIDTH, HEIGHT = 8192, 4096
+PIXELS = floats(range(WIDTH)) * HEIGHT
+LOG = pathlib.Path("log")
+
+
+@contextlib.contextmanager
+def limited_to(memory):
+    with LOG.open("w") as log:
+        server = start_server(log, STET_MEMORY=memory)
+    try:
+        yield
+    finally:
+        server.kill()
+        server.wait()
+        shutil.rmtree("data")
+
+
+def upload_largest(survey):
+    """They line up with the grid, so each is its own result."""
+    for name in "a", "b":
+        survey.upload(name, WIDTH, HEIGHT, PIXELS, metres=0.5)
+
+
+def check_results(surveys):
+    """Each tile is done at its first try, while other crews sign up and upload small ones."""
+    deadline = time.monotonic() + 300
+    for i in itertools.count():
+        Survey(f"small{i}").upload("tile", 1, 1, floats([7]))
+        are_done = all(survey.is_done() for survey in surveys)
+        failures = [line for line in LOG.read_text().splitlines() if "will be tried again" in line]
+        assert not failures, failures[0]
+        if are_done:
+            break
+        assert time.monotonic() < deadline, "the tiles weren't reprojected"
+        time.sleep(0.5)
+
+    for survey in surveys:
+        assert survey.download("b", "reprojected").read() == PIXELS, "the result is wrong"
+
+
+# There's room for one tile, but not for a copy of it.
+with limited_to("300M"):
+    alone = Survey("alone")
+    upload_largest(alone)
+    check_results([alone])
