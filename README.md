@@ -10,8 +10,9 @@ equal shares for crews, and the crew downloads each result beside its original.
     tmp/main
 
 It listens on `HOST` and `PORT` (127.0.0.1:8080), and keeps its data in the folder `DATA` (data/).
-Allow it about 300 MB of memory to work on the largest tiles, however many crews are busy. With curl and
-Python, in another shell:
+Allow it 400 MB of memory to work on the largest tiles, however many crews are busy, and 2 KB more for
+each tile that's stored. That's the container's limit, or `STET_MEMORY`. With less, a large tile is still
+accepted, but stays `waiting` until a try finds room for it. With curl and Python, in another shell:
 
     URL=127.0.0.1:8080
     field() { python3 -c "import json, sys; print(json.load(sys.stdin)['$1'])"; }
@@ -164,7 +165,8 @@ outlast crashes and disk faults.
 **Only tested:** that those steps add up to a result in the end. That takes the queue's handing out each
 job, a start's searching every flight, the worker's waking up, and each crew's getting its turn. The crews'
 shares and waits are only tested too. test/largest.py runs the largest tile through the built server,
-slow/longest_flight.py the longest flight, and slow/shares.py small flights beside large ones.
+test/memory.py several of those in limited memory, slow/longest_flight.py the longest flight, and
+slow/shares.py small flights beside large ones.
 
 ## One module from outside the kit
 

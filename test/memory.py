@@ -5,6 +5,7 @@ import itertools
 import pathlib
 import shutil
 import time
+from concurrent.futures import ThreadPoolExecutor
 
 from client import Survey, floats, start_server
 
@@ -53,3 +54,10 @@ with limited_to("300M"):
     alone = Survey("alone")
     upload_largest(alone)
     check_results([alone])
+
+# README.md says that this is enough however many crews are busy, so there are more than can have a turn.
+with limited_to("400M"):
+    busy = [Survey(f"busy{i}") for i in range(4)]
+    with ThreadPoolExecutor(len(busy)) as pool:
+        list(pool.map(upload_largest, busy))
+    check_results(busy)
