@@ -143,12 +143,16 @@ fn reproject(job: Assignment) {
   }
 
   (tile, project) = access.work_for(database.state(), job) else return
-  save(job, Reprojection {
+  work = Reprojection {
     source: load(tile),
     to_source: Mapping(from: project.transform, to: tile.layout.transform),
     window: tile.window,
     threshold: project.threshold,
-  })
+  }
+
+  // A task can call the store only if there's room for a copy of all that it owns. So the one that
+  // saves the result just borrows the tile.
+  tasks.isolated(() => save(job, work)) catch tasks.StopReport(stop) { fail error.other("{stop}") }
 }
 
 // server/attachments keeps its files in server/blobs, and has no call of its own to read one back.
