@@ -65,11 +65,11 @@ def check_wait(crew, count, others, most):
     assert max(further) <= most, "the flight was held up"
 
 
-def restart():
+def restart(**settings):
     global server
     server.kill()
     server.wait()
-    server = start_server()
+    server = start_server(**settings)
 
 
 def small_flight(crews=2, tile=THERMAL, drones=1, is_restarted=False):
@@ -122,6 +122,26 @@ def freeing():
         assert staying.done() > before, "the other crew was held up"
 
 
+def uploading():
+    """On one core, every connection shares the worker's. On several, only some do."""
+    restart(STET_CORES="1")
+    late, pixels = Crew("late"), floats([7.5]) * (2000 * 2000)
+    layout = "width=2000&height=2000&transform=0,0.01,0,0,0,-0.01"
+
+    def time_uploads(prefix):
+        started = time.monotonic()
+        for i in range(40):
+            call("PUT", f"{late.flights[0]}/tiles/{prefix}{i}?{layout}", late.keys[0], pixels)
+        return time.monotonic() - started
+
+    alone = time_uploads("alone")
+    busy = busy_crews(2, 25, LARGE)
+    beside = time_uploads("beside")
+    print(f"  the uploads took {alone:.1f} s alone, and {beside:.1f} s beside busy crews")
+    assert all(crew.done() < 25 for crew in busy), "the others weren't busy"
+    assert beside <= 3 * alone, "the uploads were held up"
+
+
 CASES = {
     "two_crews": small_flight,
     "five_crews": lambda: small_flight(crews=5),
@@ -131,6 +151,7 @@ CASES = {
     "large_tile": large_tile,
     "deletion": deletion,
     "freeing": freeing,
+    "uploading": uploading,
 }
 
 for name in sys.argv[1:] or CASES:
