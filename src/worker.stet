@@ -4,6 +4,7 @@
 // those back in line, and after that each upload's job brings its tile. The jobs don't do the work
 // themselves: server/jobs would give crews a tile each, whatever its size, and a job that waited
 // for a fairer turn would take memory for every busy crew.
+import cores
 import error
 import tasks
 import server/attachments
@@ -38,7 +39,7 @@ shared port Retries = retries.Retries { add, time_to_next, take_due }
 const line_moved = tasks.Notify.new()
 const tile_failed = tasks.Notify.new()
 
-// Tiles share one core, so more at once would only take more memory.
+// Each place can hold the largest tile, and README.md's figure for memory allows for two.
 const places = 2
 
 pub fn start(edit router: http.Router<Text>) { router.background(run) }
@@ -165,7 +166,6 @@ fn load(tile: Tile) -> Raster {
   Raster { width: layout.width, height: layout.height, nodata: layout.nodata, bytes }
 }
 
-// Requests and the other tile get the core between a result's pieces.
 fn save(job: Assignment, work: Reprojection) {
   claim if succeeds { attachments.create returned _ }
 
@@ -177,14 +177,23 @@ fn save(job: Assignment, work: Reprojection) {
     job.flight,
     database.upload_folder(),
     work.pixel_count() * bytes_per_pixel,
-    () => {
-      piece = try work.next_piece(edit done)
-      if not tasks.yield_now() { fail error.unavailable("the reprojection was interrupted") }
-      some(piece)
-    },
+    () => compute_piece(work, edit done),
     database,
     (state, _, file) => keep_result(edit state, job, file),
   )
+}
+
+// This uses a helper thread. The worker's own core serves requests too, and there each read of an
+// upload would wait for a whole piece.
+fn compute_piece(work: Reprojection, edit done: Size) -> List<u8>? {
+  (piece, end) = cores.compute(() => {
+    var end = done
+    piece = work.next_piece(edit end)
+    (piece, end)
+  }) else fail error.unavailable("the reprojection was interrupted")
+
+  done = end
+  piece
 }
 
 fn keep_result(edit state: State, job: Assignment, file: attachments.File) {
