@@ -11,6 +11,7 @@ from client import Survey, floats, start_server
 
 WIDTH, HEIGHT = 8192, 4096
 PIXELS = floats(range(WIDTH)) * HEIGHT
+RESULT = floats([2 * column + 0.5 for column in range(WIDTH // 2)]) * (HEIGHT // 2)
 LOG = pathlib.Path("log")
 
 
@@ -27,9 +28,9 @@ def limited_to(memory):
 
 
 def upload_largest(survey):
-    """They line up with the grid, so each is its own result."""
+    """The grid's pixels are twice the size. A result is never in memory whole, so that only saves time."""
     for name in "a", "b":
-        survey.upload(name, WIDTH, HEIGHT, PIXELS, metres=0.5)
+        survey.upload(name, WIDTH, HEIGHT, PIXELS, metres=0.25)
 
 
 def check_results(surveys):
@@ -46,7 +47,7 @@ def check_results(surveys):
         time.sleep(0.5)
 
     for survey in surveys:
-        assert survey.download("b", "reprojected").read() == PIXELS, "the result is wrong"
+        assert survey.download("b", "reprojected").read() == RESULT, "the result is wrong"
 
 
 # There's room for one tile, but not for a copy of it.
