@@ -10,9 +10,9 @@ equal shares for crews, and the crew downloads each result beside its original.
     tmp/main
 
 It listens on `HOST` and `PORT` (127.0.0.1:8080), and keeps its data in the folder `DATA` (data/).
-Allow it 400 MB of memory to work on the largest tiles, however many crews are busy, and 2 KB more for
-each tile that's stored. That's the container's limit, or `STET_MEMORY`. With less, a large tile is still
-accepted, but stays `waiting` until a try finds room for it. With curl and Python, in another shell:
+Allow it 512 MB of memory, however many crews are busy, and 2 KB more for each tile that's stored. That's
+the container's limit, or `STET_MEMORY`. With less, a tile may be accepted and then stay `waiting` until
+there's room to work on it. With curl and Python, in another shell:
 
     URL=127.0.0.1:8080
     field() { python3 -c "import json, sys; print(json.load(sys.stdin)['$1'])"; }

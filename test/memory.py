@@ -56,7 +56,8 @@ with limited_to("300M"):
     upload_largest(alone)
     check_results([alone])
 
-# README.md says that this is enough however many crews are busy, so there are more than can have a turn.
+# There are more crews than can have a turn. README.md asks for 512 MB, so that there's also room to delete
+# the longest flight meanwhile.
 with limited_to("400M"):
     busy = [Survey(f"busy{i}") for i in range(4)]
     with ThreadPoolExecutor(len(busy)) as pool:
