@@ -2,7 +2,26 @@
 
 ## Open questions
 
-None.
+1. **Should anyone be able to sign up, with no limit on all crews together?** Today they can, and only each
+   crew has a quota. So a stranger can stop the service for everyone, which breaks rules 5 and 7:
+   - 265,000 one-pixel tiles from three new crews filled a server of 420 MB in about three minutes. The
+     worker then kept running out of memory, while another crew's tile was still accepted.
+   - 199 uploads of four bytes each are accepted for 100 GiB of results, whether or not the disk has room.
+   - One address may create 600 crews at once, and each gets a share of the work.
+
+   The alternative is sign-up by invitation, or limits on the whole server that fit its memory and disk.
+2. **Should a server with less memory than README.md asks for refuse to start?** Today it starts, since it
+   can still do small tiles. It accepts large ones too, which wait until it's given more.
+3. **Should an upload be more careful about `nodata`?** Today a misspelled parameter, such as `no_data`, is
+   ignored, and a marker has to be exact: the often printed -3.40282e38 isn't the lowest float,
+   -3.4028235e38. Either way the marked pixels are blended as data, with no warning. The alternative is to
+   refuse unknown parameters, and to take a marker that close to the lowest float as that float.
+4. **Should a weight that's just at the threshold always count as reaching it?** Today the rounding of the
+   source point decides: a weight of 0.8 reaches a threshold of 0.8, but 0.7 and 0.9 fall short of theirs.
+   Allowing for the rounding would also let in weights that are really up to 1/65,536 short.
+5. **Should a crew be told when a stored tile's file is lost or damaged?** Today its download gets 503, and
+   if it has no result yet, it stays `waiting` and only the log says why. Sending it again gets 200, and
+   doesn't mend it. The alternative is a status of `failed`, and to keep the copy that's sent again.
 
 ## Rules that must always hold
 
@@ -24,6 +43,8 @@ None.
 - A grid is an affine transform (any shift, scale, rotation or shear) of one set of map coordinates.
   A drone that works in degrees has to convert its transform to the project's units.
 - A tile is one band of raw 32-bit floats. Each band of a colour picture is a tile of its own.
+- `nodata` has to be finite, so a drone whose marker is NaN leaves it out. In a number such as `1e+38`, the
+  plus is sent as `%2B` or left out.
 - Each project states its threshold, and there is no default.
 - A neighbour past the tile's edge is nodata. So a high threshold also trims up to half a pixel from
   each edge, which can leave a seam between tiles that don't overlap.

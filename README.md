@@ -43,7 +43,8 @@ there's room to work on it. With curl and Python, in another shell:
   corner is at x = t0 + column·t1 + row·t2, y = t3 + column·t4 + row·t5. A pixel's value is at its
   centre. A tile and its project have to use the same map coordinates.
 - A project's `threshold` is the valid weight that an output pixel needs: above 0, and at most 1.
-- Source points are rounded to 1/65,536 of a pixel, and values to 32-bit floats.
+- Source points are rounded to 1/65,536 of a pixel, and values to 32-bit floats. So a pixel whose weight is
+  that close to the threshold may fall on either side of it.
 - A result is the rectangle of the project's grid around the tile. The tile's JSON gives its `column`,
   `row`, `width`, `height` and `transform` under `reprojected`, so results stitch by whole pixels.
 
@@ -51,8 +52,9 @@ there's room to work on it. With curl and Python, in another shell:
 
 Crews that have tiles waiting get about equal shares of the work, however many flights or drones they
 have. A tile's work is its result's pixels, plus a sixteenth of its own, plus 65,536 for saving it. On our
-test machine, a million of those take about 50 ms, and the largest tile 5 to 7 s. Two tiles are worked on
-at a time, and never two of one crew's.
+test machine, a million of those take about 50 ms, and the largest tile 5 to 7 s. A large tile that's
+at right angles to the grid takes twice as long, and doesn't count for more. Two tiles are worked on at a
+time, and never two of one crew's.
 
 - **Your first tile** waits for the two that are under way, and for at most one more of each other crew's.
   If only one other crew is busy, it starts at once.
