@@ -1,6 +1,8 @@
 import tasks
 import server/scenarios { count_files_containing, becomes_true, wait }
-import ./helpers { new_drone, start_survey, strip, strip_layout, Survey, with_server }
+import ./helpers {
+  new_drone, reprojected_strip, start_survey, strip, strip_layout, Survey, with_server,
+}
 import ./pixels
 
 with scenarios
@@ -42,6 +44,50 @@ test "a tile that doesn't make sense is refused, and nothing is kept" {
 
     for name in ["a%20b", "a".repeat(101)] { expect ann.upload(name).text_at("field") == "name" }
     expect ann.crew.get("{ann.path}/tiles/t1/original").status() == 404
+  })
+}
+
+const unmarked = "width=4&height=1&transform=100.5,1,0,200,0,-1"
+
+test "a marker that's misspelled or empty is refused by name, and nothing is kept" {
+  with_server(() => {
+    ann = start_survey("ann")
+    for (name, value) in [("no_data", "-9999"), ("NODATA", "-9999"), ("nodata", "")] {
+      reply = ann.upload("t1", "{unmarked}&{name}={value}")
+      expect reply.status() == 400 and reply.text_at("field") == name
+    }
+
+    expect ann.crew.get(ann.path).int_at("tiles") == 0
+    expect ann.upload("t1", "{unmarked}&nodata=-9999").status() == 201
+    expect ann.result_of("t1") == reprojected_strip
+  })
+}
+
+test "the lowest float is nodata under a marker that's rounded, and data under any other" {
+  with_server(() => {
+    ann = start_survey("ann")
+    values: List<F32> = [10.0, 20.0, -3.4028235e38, 40.0]
+    for marker in ["-3.40282e38", "-3.4e38"] {
+      expect ann.upload(marker, "{unmarked}&nodata={marker}", values).status() == 201
+      expect ann.result_of(marker) == reprojected_strip
+    }
+
+    for marker in ["3.40282e38", "-3.39e38"] {
+      expect ann.upload(marker, "{unmarked}&nodata={marker}", values).status() == 201
+      expect ann.result_of(marker) == [10.0, 15.0, -1.7014117e38, -1.7014117e38, none]
+    }
+  })
+}
+
+test "a marker of NaN is the same as none, even for a repeat" {
+  with_server(() => {
+    ann = start_survey("ann")
+    values = [10.0, 20.0, F32.nan(), 40.0]
+    expect ann.upload("t1", "{unmarked}&nodata=NaN", values).status() == 201
+    expect ann.result_of("t1") == reprojected_strip
+    for marker in ["", "&nodata=nan", "&nodata=NAN"] {
+      expect ann.upload("t1", "{unmarked}{marker}", values).status() == 200
+    }
   })
 }
 
