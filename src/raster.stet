@@ -84,7 +84,13 @@ spec fn is_valid(raster: Raster, column: Int, row: Int) -> Bool {
   0 <= column < raster.width
     and 0 <= row < raster.height
     and stored(raster, column, row).is_finite()
-    and not (raster.nodata is some(marker) and marker == stored(raster, column, row))
+    and not (raster.nodata is some(marker) and stands_for(marker, stored(raster, column, row)))
+}
+
+spec fn stands_for(marker: F32, value: F32) -> Bool {
+  marker == value
+    or (marker >= 3.4e38 and value >= 3.4e38)
+    or (marker <= -3.4e38 and value <= -3.4e38)
 }
 
 // Along one axis, the last pixel whose centre is at or before `position`.

@@ -33,6 +33,16 @@ test "the marker, NaN and the infinities are all nodata" {
   expect raster.sample(at(0.5, 0.5), 1.0) == 10.0
 }
 
+test "a marker of 3.4e38 or more stands for every such pixel, and the float below only for itself" {
+  sign = each(F32(1.0), F32(-1.0))
+  least: F32 = 3.4e38
+  sizes = [F32.from_bits(least.bits() - 1), least, F32.max_value()]
+  (marker, pixel) = (each(0..3), each(0..3))
+  raster = two_by_two([sign * sizes[pixel], -sign * sizes[pixel], 0.0, 0.0], sign * sizes[marker])
+  expect (raster.sample(at(0.5, 0.5), 1.0) is none) == ((marker == 0) == (pixel == 0))
+  expect raster.sample(at(1.5, 0.5), 1.0) == -sign * sizes[pixel]
+}
+
 test "a neighbour past the edge counts as nodata" {
   raster = two_by_two([10.0, 20.0, 30.0, 40.0])
   expect raster.sample(at(0.0, 1.0), 0.5) == 20.0

@@ -79,6 +79,24 @@ test "the lowest float is nodata under a marker that's rounded, and data under a
   })
 }
 
+// Whatever its name, and wherever it comes in the query, a marker is never just ignored.
+test "a marker is either refused by name or kept out of the result" (name: Text, is_first: Bool) {
+  set_time_limit(120s)
+  with_server(() => {
+    ann = start_survey("ann")
+    for i, sent_as in [name[..], "nodata{name}"] {
+      marker = "{sent_as.percent_encode()}=-9999"
+      reply =
+        ann.upload("t{i}", if is_first { "{marker}&{unmarked}" } else { "{unmarked}&{marker}" })
+      if sent_as == "nodata" {
+        expect ann.result_of("t{i}") == reprojected_strip
+      } else {
+        expect reply.status() == 400 and (sent_as == "" or reply.text_at("field") == sent_as)
+      }
+    }
+  })
+}
+
 test "a marker of NaN is the same as none, even for a repeat" {
   with_server(() => {
     ann = start_survey("ann")
