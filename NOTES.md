@@ -12,20 +12,10 @@
    The alternative is sign-up by invitation, or limits on the whole server that fit its memory and disk.
 2. **Should a server with less memory than README.md asks for refuse to start?** Today it starts, since it
    can still do small tiles. It accepts large ones too, which wait until it's given more.
-3. **Should an upload be more careful about `nodata`?** Today a misspelled parameter, such as `no_data`, is
-   ignored, and a marker has to be exact: the often printed -3.40282e38 isn't the lowest float,
-   -3.4028235e38. Either way the marked pixels are blended as data, with no warning. The alternative is to
-   refuse unknown parameters, and to take a marker that close to the lowest float as that float.
-4. **Should a weight that's just at the threshold always count as reaching it?** Today the rounding of the
-   source point decides: a weight of 0.8 reaches a threshold of 0.8, but 0.7 and 0.9 fall short of theirs.
-   Allowing for the rounding would also let in weights that are really up to 1/65,536 short.
-5. **Should a crew be told when a stored tile's file is lost or damaged?** Today its download gets 503, and
-   if it has no result yet, it stays `waiting` and only the log says why. Sending it again gets 200, and
-   doesn't mend it. The alternative is a status of `failed`, and to keep the copy that's sent again.
 
 ## Rules that must always hold
 
-1. A nodata pixel in my tile never contributes to an output pixel.
+1. A nodata pixel in my tile, such as one that my marker stands for, never contributes to an output pixel.
 2. An output pixel is valid only when its valid neighbours' weight reaches the project's threshold.
 3. A valid pixel is the weighted mean of its valid neighbours, so it is never below the smallest or
    above the largest of them.
@@ -43,8 +33,8 @@
 - A grid is an affine transform (any shift, scale, rotation or shear) of one set of map coordinates.
   A drone that works in degrees has to convert its transform to the project's units.
 - A tile is one band of raw 32-bit floats. Each band of a colour picture is a tile of its own.
-- `nodata` has to be finite, so a drone whose marker is NaN leaves it out. In a number such as `1e+38`, the
-  plus is sent as `%2B` or left out.
+- `nodata` has to be finite, or `nan` with no sign. In a number such as `1e+38`, the plus is sent as `%2B` or
+  left out. A repeat needs the same number, even where another would stand for the same pixels.
 - Each project states its threshold, and there is no default.
 - A neighbour past the tile's edge is nodata. So a high threshold also trims up to half a pixel from
   each edge, which can leave a seam between tiles that don't overlap.
@@ -57,6 +47,7 @@
 - Every tile is reprojected in the background, however small its flight. One that fails, as on a full
   disk, stays `waiting` and is tried again for as long as it takes. Each try counts toward its crew's
   share, and a tile that's deleted before its turn doesn't.
+- The rounded source point decides a weight that's just at the threshold: 0.8 reaches 0.8, but 0.9 misses 0.9.
 - A source point on a tile's top or left edge is inside it, and one on its bottom or right edge isn't.
 - A tile that's smaller than a project's pixel still gets a result of at least one pixel, which may be
   nodata. Nothing is averaged beyond the four neighbours, however coarse the project's grid is.

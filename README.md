@@ -39,6 +39,11 @@ there's room to work on it. With curl and Python, in another shell:
 - A tile is `width` × `height` little-endian 32-bit floats, row by row from the top. A pixel is nodata
   if it's NaN, infinite or equal to the optional `nodata`. A result has the same format, and its nodata
   is always NaN.
+- If `nodata` is 3.4e38 or more, it stands for every pixel of 3.4e38 or more, and likewise for -3.4e38 or
+  less, all as 32-bit floats. So -3.40282e38 marks the lowest float. `nodata=nan`, in any letter case, is the
+  same as leaving it out.
+- An upload with an empty `nodata`, or with any parameter but `width`, `height`, `transform` and `nodata`,
+  gets 400, whose `field` names it.
 - A `transform` is GDAL's six numbers. The point `column` pixels across and `row` down from the top left
   corner is at x = t0 + column·t1 + row·t2, y = t3 + column·t4 + row·t5. A pixel's value is at its
   centre. A tile and its project have to use the same map coordinates.
@@ -47,6 +52,10 @@ there's room to work on it. With curl and Python, in another shell:
   that close to the threshold may fall on either side of it.
 - A result is the rectangle of the project's grid around the tile. The tile's JSON gives its `column`,
   `row`, `width`, `height` and `transform` under `reprojected`, so results stitch by whole pixels.
+
+If a tile's file is lost or damaged on the server, its download gets 503, and if it has no result yet, it
+stays `waiting` and only the log says why. Sending it again under its name gets 200, and doesn't mend it.
+Send it in a new flight, or have the data restored from a backup.
 
 ## How long a crew waits
 
@@ -106,6 +115,7 @@ projects, 1,000 drones, 100,000 flights, 100,000 tiles, and 100 GiB of tiles and
 - Each pixel is sampled at its centre's source point, rounded to the nearest 1/65,536 of a pixel. If that
   is outside the tile, it's nodata.
 - Inside it, the neighbours are the four pixels around the point, with their bilinear weights.
+- A neighbour is nodata exactly when it's past the edge, isn't finite, or is one that the marker stands for.
 - The pixel is valid exactly when the weight of the neighbours that aren't nodata reaches the threshold.
 - Its value is between the smallest and the largest of those neighbours. It's their weighted sum divided
   by their weight, in floats, unless rounding would take that out of their range. Nodata is in neither.
@@ -113,9 +123,10 @@ projects, 1,000 drones, 100,000 flights, 100,000 tiles, and 100 GiB of tiles and
   That covers the pixels within 2^36 of the project's corner, and allows for the floats' own error. It
   rests on a check at each upload, which refuses a tile if that error could be over a fifth of a pixel.
 
-**Only tested:** the formula that turns two transforms into a source point (against a plain model), that
-a rectangle is no larger than it needs to be and has the right `transform`, that likely tiles pass the
-check, and that the worker gives the proved code the right tile, grid and threshold, and saves its pieces.
+**Only tested:** reading the marker from the query, the formula that turns two transforms into a source point
+(against a plain model), that a rectangle is no larger than it needs to be and has the right `transform`,
+that likely tiles pass the check, and that the worker gives the proved code the right tile, marker, grid and
+threshold, and saves its pieces.
 
 ### Stored data
 

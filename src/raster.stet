@@ -9,7 +9,7 @@ pub const max_pixels = 1 << 25
 
 pub type Side = Int where 1 <= it <= max_pixels
 
-// A pixel is nodata if it equals `nodata`, or isn't finite.
+// A pixel is nodata if the marker `nodata` stands for it, or it isn't finite.
 pub data Raster { width: Side, height: Side, nodata: F32?, bytes: List<u8> }
   where bytes.size == width * height * bytes_per_pixel
 
@@ -66,7 +66,16 @@ fn Raster.pixel(self, column: Int, row: Int) -> Value? {
   if not (0 <= column < @width and 0 <= row < @height) { return none }
   bits = @bytes.le32((row * @width + column) * bytes_per_pixel) else panic("the size is checked")
   value = F32.from_bits(bits)
-  if value.is_finite() and @nodata != value { value } else { none }
+  is_marked = @nodata is some(marker) and capped(marker) == capped(value)
+  if value.is_finite() and not is_marked { value } else { none }
+}
+
+// GIS tools mark nodata with the largest or the lowest float, and print it rounded in many ways. So
+// all the floats from here on count as one marker.
+const extreme: F32 = 3.4e38
+
+fn capped(value: F32) -> F32 {
+  if value > extreme { extreme } else if value < -extreme { -extreme } else { value }
 }
 
 // The terms that the claims use.

@@ -1,5 +1,6 @@
 // The route by which a drone uploads a tile. Its pixels are the body, and its grid is in the query.
 import error
+import url
 import server/attachments
 import server/http { Request, SignedIn }
 import server/private_rows { Private }
@@ -7,6 +8,7 @@ import server/rules
 import server/saved_state { Tx }
 import server/verbs { Verbs }
 import ./access
+import ./bilinear { Value }
 import ./grid { Transform }
 import ./raster { bytes_per_pixel, max_pixels, Side }
 import ./state { database, Layout, State, Tile, TileJob, TileName }
@@ -20,8 +22,20 @@ pub fn add_routes(edit router: http.Router<Text>) {
   })
 }
 
-// `transform` is six numbers with commas between them.
-data SentLayout is http.Query { width: Side, height: Side, transform: Text, nodata: F32? }
+// `transform` is six numbers with commas between them. An empty `nodata` isn't taken for none.
+data SentLayout { width: Side, height: Side, transform: Text, nodata: Text? }
+SentLayout is http.Query { null_is_none = false }
+
+// The library ignores a name that it doesn't know, which here could be a misspelled `nodata`.
+fn refuse_unknown_parameters(request: Request) {
+  (_, query) = request.target().cut('?')
+  for parameter in url.parse_query(query else "") {
+    if parameter.name is not "width" | "height" | "transform" | "nodata" {
+      refusal = error.bad_request("an upload takes only width, height, transform and nodata")
+      fail error.with_field(refusal, parameter.name)
+    }
+  }
+}
 
 fn SentLayout.checked(self) -> Layout {
   error.check(@width * @height <= max_pixels, "a tile has at most 33,554,432 pixels", "too_large")
@@ -30,8 +44,17 @@ fn SentLayout.checked(self) -> Layout {
     parse_transform(@transform),
     "must be six numbers that give pixels an area",
   )
-  Layout { width: @width, height: @height, transform, nodata: @nodata }
+  Layout { width: @width, height: @height, transform, nodata: @marker() }
 }
+
+// NaN is always nodata, so it needs no marker.
+fn SentLayout.marker(self) -> F32? {
+  text = try @nodata
+  if text.equals_no_case_ascii("nan") { return none }
+  error.check_field("nodata", parse_value(text), "must be a finite number, or nan")
+}
+
+fn parse_value(text: Str) -> Value? { Value.of(try text.to_f32()) }
 
 fn parse_transform(text: Str) -> Transform? {
   parts = text.split(',').list()
@@ -48,8 +71,10 @@ fn upload(
   request: Request,
   id: Str,
   name: Str,
-  sent: SentLayout,
+  query: http.Later<SentLayout>,
 ) {
+  refuse_unknown_parameters(request)
+  sent = query.read()
   tile_name = error.check_field(
     "name",
     TileName.of(name),

@@ -33,7 +33,9 @@ test "a tile that doesn't make sense is refused, and nothing is kept" {
       ("width=4&height=1&transform=100,1,2,200,2,4", 400),
       ("width=4&height=1&transform=nan,1,0,200,0,-1", 400),
       ("width=4&height=1&transform=100,1,0,200,0,-1&nodata=none", 400),
-      ("width=4&height=1&transform=100,1,0,200,0,-1&nodata=nan", 400),
+      ("width=4&height=1&transform=100,1,0,200,0,-1&nodata=inf", 400),
+      ("width=4&height=1&transform=100,1,0,200,0,-1&nodata", 400),
+      ("width=4&height=1&transform=100,1,0,200,0,-1&nodata=1&nodata=2", 400),
       ("width=4&height=1&transform=100,1,0,200,0,-1&nodata=1e39", 400),
       ("width=4&height=1&transform=1e300,1,0,200,0,-1", 422),
       ("width=4&height=1&transform=6e10,1,1,200,1,1.000001", 422),  // It can't be placed precisely.
@@ -57,6 +59,7 @@ test "a marker that's misspelled or empty is refused by name, and nothing is kep
       expect reply.status() == 400 and reply.text_at("field") == name
     }
 
+    expect ann.upload("t1", unmarked.replace("width", "wdth")).text_at("field") == "wdth"
     expect ann.crew.get(ann.path).int_at("tiles") == 0
     expect ann.upload("t1", "{unmarked}&nodata=-9999").status() == 201
     expect ann.result_of("t1") == reprojected_strip
