@@ -27,6 +27,7 @@
    many small tiles hold up my large one.
 8. Crews that have tiles waiting get about equal shares of the work. A crew earns no more by having
    been idle, or by spreading its tiles over more flights or drones.
+9. With a join code set, nobody becomes a crew without it.
 
 ## Other rules
 
@@ -39,7 +40,7 @@
 - A neighbour past the tile's edge is nodata. So a high threshold also trims up to half a pixel from
   each edge, which can leave a seam between tiles that don't overlap.
 - No crew sees another's tiles, even on the same project. They share only the grid.
-- Anyone who can reach the server may sign up as a crew. A crew has one account, which can't be deleted.
+- A crew has one account, which can't be deleted. Changing the join code shuts out no crew that has joined.
 - A project can't be changed or deleted, so all of its results line up.
 - A tile can't be replaced, or deleted apart from its flight. Send a corrected one under a new name.
 - A drone uploads only to flights that it started. A new key is a new drone, and starts a new flight.

@@ -12,7 +12,13 @@ equal shares for crews, and the crew downloads each result beside its original.
 It listens on `HOST` and `PORT` (127.0.0.1:8080), and keeps its data in the folder `DATA` (data/).
 Allow it 512 MB of memory, however many crews are busy, and 2 KB more for each tile that's stored. That's
 the container's limit, or `STET_MEMORY`. With less, a tile may be accepted and then stay `waiting` until
-there's room to work on it. With curl and Python, in another shell:
+there's room to work on it.
+
+**Set `JOIN_CODE` before strangers can reach the server,** or anyone can sign up and take its room. A crew
+then needs that code to join, but not to log in. With a code of under 16 characters, even an empty one, the
+server refuses to start.
+
+With curl and Python, in another shell:
 
     URL=127.0.0.1:8080
     field() { python3 -c "import json, sys; print(json.load(sys.stdin)['$1'])"; }
@@ -82,7 +88,7 @@ Send the crew's token or the drone's key as a bearer token.
 
 | Route | Caller | What it does |
 |-|-|-|
-| `POST /join`, `POST /login` | anyone | Takes `name` and `password`, and returns the crew's `token` |
+| `POST /join`, `POST /login` | anyone | Takes `name` and `password`, and returns the crew's `token`. With `JOIN_CODE` set, joining also needs that as `code`, or gets 403 |
 | `POST /logout` | crew | Ends the session |
 | `POST /projects` | crew | Creates a project from `name`, `transform` and `threshold` |
 | `GET /projects` | crew | Lists the projects that it created |
@@ -160,6 +166,12 @@ outlast crashes and disk faults.
   src/privacy.stet does. It says nothing of timing, and a crew can tell from its waits that others are busy.
 
 **Only tested:** that the lists and the writes give nothing away, and that each route keeps crews apart.
+
+### Joining
+
+**Proved:** with a join code set, `POST /join` signs a crew up only after the check of a code has passed, and
+that passes just for a code with the same SHA-256. **Only tested:** reading the setting and the request's
+`code`, and that no reply, log or file shows it.
 
 ### Getting a result
 

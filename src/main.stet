@@ -59,7 +59,8 @@ fn main() {
 
   // Check the settings first, since opening the data may upgrade it, and that can't be undone.
   http_config.validate(host)
-  with saved_state.Store = database.open(store_options) {
+  door = accounts.Door.from_settings()
+  with saved_state.Store = database.open(store_options), settings.Given = settings.give(door) {
     cores.each(config.core_count(port), _ => {
       http.serve(
         host,
