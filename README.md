@@ -82,6 +82,9 @@ time, and never two of one crew's.
 Crews that arrive while you wait may go ahead of you too, but only until their first tiles add up to about
 a minute's work. After that, your next tile waits like a first one. After a restart, every crew's does.
 
+Pixels are worked out on helper threads, so busy crews barely slow an upload, even with `STET_CORES=1`. That
+takes a second CPU. On a machine with only one, uploads beside two busy crews take about five times as long.
+
 ## Routes
 
 Send the crew's token or the drone's key as a bearer token.
@@ -191,7 +194,8 @@ that passes just for a code with the same SHA-256. **Only tested:** reading the 
 job, a start's searching every flight, the worker's waking up, and each crew's getting its turn. The crews'
 shares and waits are only tested too. test/largest.py runs the largest tile through the built server,
 test/memory.py several of those in limited memory, slow/longest_flight.py the longest flight, and
-slow/shares.py small flights beside large ones.
+slow/shares.py small flights beside large ones. test/busy_core.py checks that the pixels aren't worked out on
+the thread that serves uploads.
 
 ## One module from outside the kit
 
