@@ -1,12 +1,17 @@
 """Starts the built server that PROGRAM names, and calls it at URL, for the scripts."""
+import contextlib
 import json
 import os
+import pathlib
+import shutil
 import struct
 import subprocess
 import time
+import urllib.error
 import urllib.request
 
 NODATA = -9999
+LOG = pathlib.Path("log")
 opener = urllib.request.build_opener(urllib.request.ProxyHandler({}))
 
 
@@ -14,6 +19,23 @@ def start_server(log=None, **settings):
     server = subprocess.Popen([os.environ["PROGRAM"]], stdout=subprocess.PIPE, stderr=log, env=os.environ | settings)
     assert server.stdout.readline(), "the server didn't start"
     return server
+
+
+@contextlib.contextmanager
+def limited_to(memory):
+    with LOG.open("w") as log:
+        server = start_server(log, STET_MEMORY=memory)
+    try:
+        yield
+    finally:
+        server.kill()
+        server.wait()
+        shutil.rmtree("data")
+
+
+def check_no_try_failed():
+    failures = [line for line in LOG.read_text().splitlines() if "will be tried again" in line]
+    assert not failures, failures[0]
 
 
 def request(method, path, token=None, body=None):
@@ -28,15 +50,29 @@ def call(*args):
     return json.load(request(*args))
 
 
+def has_room(send, *args, **options):
+    """Returns whether the server took what `send` sends, or refused it with 507."""
+    try:
+        send(*args, **options)
+        return True
+    except urllib.error.HTTPError as refusal:
+        if refusal.code != 507:
+            raise
+        return False
+
+
 class Survey:
     """A new crew, whose drone has started a flight for a grid of half-metre pixels."""
 
     def __init__(self, name):
         self.crew = call("POST", "/join", None, {"name": name, "password": "a long password"})["token"]
         grid = {"name": name, "transform": [500000, 0.5, 0, 4100000, 0, -0.5], "threshold": 0.5}
-        project = call("POST", "/projects", self.crew, grid)["id"]
+        self.project = call("POST", "/projects", self.crew, grid)["id"]
         self.drone = call("POST", "/drones", self.crew, {"name": name})["key"]
-        flight = call("POST", "/flights", self.drone, {"name": name, "project": project})["id"]
+        self.start_flight(name)
+
+    def start_flight(self, name):
+        flight = call("POST", "/flights", self.drone, {"name": name, "project": self.project})["id"]
         self.flight = f"/flights/{flight}"
 
     def upload(self, name, width, height, pixels, metres=1):

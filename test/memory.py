@@ -1,30 +1,14 @@
 #!/usr/bin/env python3
 """Runs the largest tiles through the built server, under a limit on its memory."""
-import contextlib
 import itertools
-import pathlib
-import shutil
 import time
 from concurrent.futures import ThreadPoolExecutor
 
-from client import Survey, floats, start_server
+from client import Survey, check_no_try_failed, floats, limited_to
 
 WIDTH, HEIGHT = 8192, 4096
 PIXELS = floats(range(WIDTH)) * HEIGHT
 RESULT = floats([2 * column + 0.5 for column in range(WIDTH // 2)]) * (HEIGHT // 2)
-LOG = pathlib.Path("log")
-
-
-@contextlib.contextmanager
-def limited_to(memory):
-    with LOG.open("w") as log:
-        server = start_server(log, STET_MEMORY=memory)
-    try:
-        yield
-    finally:
-        server.kill()
-        server.wait()
-        shutil.rmtree("data")
 
 
 def upload_largest(survey):
@@ -39,8 +23,7 @@ def check_results(surveys):
     for i in itertools.count():
         Survey(f"small{i}").upload("tile", 1, 1, floats([7]))
         are_done = all(survey.is_done() for survey in surveys)
-        failures = [line for line in LOG.read_text().splitlines() if "will be tried again" in line]
-        assert not failures, failures[0]
+        check_no_try_failed()
         if are_done:
             break
         assert time.monotonic() < deadline, "the tiles weren't reprojected"

@@ -1,0 +1,49 @@
+#!/usr/bin/env python3
+"""Fills the built server's memory, and checks that it finishes what it has accepted and still serves its crews."""
+import itertools
+from concurrent.futures import ThreadPoolExecutor
+
+from client import NODATA, Survey, call, check_no_try_failed, floats, has_room, limited_to, request
+
+LARGEST = floats([7.5]) * (8192 * 4096)
+MEDIUM = floats([7.5]) * (2000 * 2000)
+
+
+def fill(survey, lane):
+    """The longest names take the most memory."""
+    for i in itertools.count():
+        if not has_room(survey.upload, f"{lane}-{i:098}", 1, 1, floats([i]), metres=0.5):
+            return
+
+
+with limited_to("128M"):
+    first = Survey("first")
+    assert not has_room(first.upload, "largest", 8192, 4096, LARGEST, metres=0.5), "the largest tile was accepted"
+    assert call("GET", f"{first.flight}/tiles", first.crew)["tiles"] == []
+    first.upload("small", 4, 1, floats([10, 20, NODATA, 40]), metres=0.5)
+    first.wait_until_done()
+
+    others = [Survey(f"other{i}") for i in range(2)]
+    first.upload("medium", 2000, 2000, MEDIUM, metres=0.5)
+    with ThreadPoolExecutor(8) as pool:
+        list(pool.map(fill, others * 4, range(8)))
+
+    assert not has_room(first.upload, "another", 2000, 2000, MEDIUM, metres=0.5)
+    first.crew = call("POST", "/login", None, {"name": "first", "password": "a long password"})["token"]
+    first.wait_until_done()
+    assert first.download("medium", "reprojected").read() == MEDIUM
+    assert first.upload("medium", 2000, 2000, MEDIUM, metres=0.5)["status"] == "done"
+
+    for survey in others:
+        survey.wait_until_done()
+        assert request("DELETE", survey.flight, survey.crew).status == 204
+    first.upload("another", 2000, 2000, MEDIUM, metres=0.5)
+    first.wait_until_done()
+    check_no_try_failed()
+
+# README.md asks for this much.
+with limited_to("512M"):
+    first = Survey("first")
+    first.upload("largest", 8192, 4096, LARGEST, metres=0.5)
+    first.wait_until_done()
+    assert first.download("largest", "reprojected").read() == LARGEST
