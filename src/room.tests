@@ -1,8 +1,9 @@
 import tasks
 import server/scenarios {
-  becomes_true, checkpoint, kill, main_host, Reply, set_disk_fault, start, wait,
+  anonymous, becomes_true, checkpoint, kill, main_host, Reply, served_routes, set_disk_fault, start,
+  wait,
 }
-import ./helpers { post_flight, start_survey, Survey, with_server }
+import ./helpers { post_flight, post_project, reprojected_strip, start_survey, Survey, with_server }
 
 with scenarios
 
@@ -36,5 +37,142 @@ test "a tile is refused if the disk can't hold its result too, until there's roo
     for survey in [ann, bo] { expect survey.crew.delete(survey.path).status() == 204 }
     wait(1m)
     expect upload_square(cy, "t1", 2895).status() == 201
+  })
+}
+
+table Square | side: Int {
+  large      | 850
+  medium     | 600
+  small      | 200
+  tiny       | 1
+}
+
+// A square tile that shrinks to one pixel, or the other way round.
+data Sent { by_bo: Bool, square: Square, shrinks: Bool, is_slow: Bool }
+type Step = send([Sent; 3]) | restart | delete(by_bo: Bool) | pause
+
+fn Sent.bytes(self) -> Int { 4 * (@square.side * @square.side + 1) }
+
+fn Sent.upload(self, survey: Survey, name: Str) -> Int {
+  sender = Survey { ..survey, drone: survey.drone.with_slow_body(if @is_slow { 5s } else { 0s }) }
+  if not @shrinks { return upload_square(sender, name, @square.side).status() }
+  layout = "width={@square.side}&height={@square.side}&transform=100,0.001,0,200,0,-0.001"
+  sender.upload(name, layout, List.filled(@square.side * @square.side, F32(7.5))).status()
+}
+
+// README.md says that 16 MiB are left free, and four times the store's files, which are about 1.3
+// MiB.
+const drawn_disk = 26 << 20
+const most_for_tiles = drawn_disk - (21 << 20)
+const least_for_tiles = drawn_disk - (23 << 20)
+
+fn expect_room_is_kept(steps: [Step]) {
+  with_server(() => {
+    var surveys = ["ann", "bo"].map(name => start_survey(name))
+    var (tiles, bytes) = ([0, 0], [0, 0])
+    set_free_bytes(drawn_disk)
+    set_disk_fault(:slow(100ms))
+    since = checkpoint()
+    for at, step in steps {
+      match step {
+        :send(burst) => {
+          asked = bytes.sum() + burst.sum(sent => sent.bytes())
+          statuses = tasks.map_index(burst.size, i => {
+            burst[i].upload(surveys[if burst[i].by_bo { 1 } else { 0 }], "t{at}-{i}")
+          })
+
+          for i, sent in burst {
+            if statuses[i] == 201 {
+              crew = if sent.by_bo { 1 } else { 0 }
+              tiles[crew] += 1
+              bytes[crew] += sent.bytes()
+            } else {
+              // What's being received counts twice until it has all arrived.
+              arriving = burst.sum(other => if other.shrinks { other.bytes() } else { 0 })
+              expect statuses[i] == 507 and asked + arriving > least_for_tiles
+            }
+          }
+
+          expect bytes.sum() <= most_for_tiles
+        }
+        :restart => {
+          kill()
+          start([])
+        }
+        :delete(by_bo) => {
+          crew = if by_bo { 1 } else { 0 }
+          edit survey = surveys[crew]
+          expect survey.crew.delete(survey.path).status() == 204
+          wait(10s)
+          survey.path = "/flights/{post_flight(survey.drone, survey.project).text_at("id")}"
+          tiles[crew] = 0
+          bytes[crew] = 0
+        }
+        :pause => wait(700ms)
+      }
+    }
+
+    for i, survey in surveys {
+      expect survey.crew.get(survey.path).int_at("tiles") == tiles[i]
+      expect becomes_true(5m, () => survey.tiles_done() == tiles[i])
+    }
+
+    expect not since.was_logged("will be tried again")
+  })
+}
+
+test "whatever crews send, what's accepted fits on the disk and what fits is accepted" (
+  steps: [Step; 8],
+) {
+  set_time_limit(5m)
+  expect_room_is_kept(steps)
+}
+
+test "what's owed counts while tiles arrive together, and after a restart" {
+  set_time_limit(120s)
+  sent = Sent {
+    by_bo: false,
+    square: :medium,
+    shrinks: each(false, true),
+    is_slow: each(false, true),
+  }
+
+  burst = Step.send([sent; 3])
+  expect_room_is_kept([burst, :restart, burst, :delete(false), burst, burst])
+}
+
+// A new route that writes has to be added here, so that it can't take the room unnoticed.
+test "a full server refuses each route that adds data, and serves the others" {
+  with_server(() => {
+    ann = start_survey("ann")
+    expect ann.upload("t1").status() == 201
+    _ = ann.result_of("t1")
+    set_free_bytes(10 << 20)
+
+    login = "name=ann&password=ann+password"
+    writes = [
+      ("POST /join", anonymous().post("/join", login.replace("ann", "bo"), :form), 507),
+      ("POST /projects", post_project(ann.crew), 507),
+      ("POST /drones", ann.crew.post("/drones", `{"name":"Hawk"}`), 507),
+      ("POST /flights", post_flight(ann.drone, ann.project), 507),
+      ("PUT /flights/:id/tiles/:name", ann.upload("t2"), 507),
+      ("PUT /flights/:id/tiles/:name", ann.upload("t1"), 200),
+      ("PUT /flights/:id/tiles/:name", ann.upload("t1", values: [1.0, 2.0, 3.0, 4.0]), 409),
+      ("POST /login", anonymous().post("/login", login, :form), 200),
+    ]
+
+    expect ann.result_of("t1") == reprojected_strip and ann.crew.get(ann.path).int_at("tiles") == 1
+    removals = [
+      ("DELETE /flights/:id", ann.crew.delete(ann.path), 204),
+      ("DELETE /drones/:id", ann.crew.delete("/drones/{ann.drone_id}"), 204),
+      ("POST /logout", ann.crew.post("/logout", ""), 204),
+    ]
+
+    for (route, reply, status) in writes { expect (route, reply.status()) == (route, status) }
+    for (route, reply, status) in removals { expect (route, reply.status()) == (route, status) }
+    for (method, path) in served_routes() {
+      route = "{method} {path}"
+      expect method == "GET" or writes.any(it => it.0 == route) or removals.any(it => it.0 == route)
+    }
   })
 }
