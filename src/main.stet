@@ -17,6 +17,7 @@ import ./drones
 import ./flights
 import ./privacy
 import ./projects
+import ./room
 import ./state { database, store_options }
 import ./tiles
 import ./uploads
@@ -61,6 +62,7 @@ fn main() {
   http_config.validate(host)
   door = accounts.Door.from_settings()
   with saved_state.Store = database.open(store_options), settings.Given = settings.give(door) {
+    room.count_what_is_owed()
     cores.each(config.core_count(port), _ => {
       http.serve(
         host,

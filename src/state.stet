@@ -40,16 +40,27 @@ pub data Tile { layout: Layout, window: Window, original: attachments.File, uplo
 // A crew's id, a flight's id and a tile's name.
 pub type TileKey = (Text, Text, Text)
 
+pub fn result_bytes(window: Window) -> Size { window.width * window.height * bytes_per_pixel }
+
 // A tile's result counts from the moment of its upload, so there's always room for it in the quota.
-fn Tile.stored_bytes(self) -> Size {
-  @layout.byte_count() + @window.width * @window.height * bytes_per_pixel
-}
+fn Tile.stored_bytes(self) -> Size { @layout.byte_count() + result_bytes(@window) }
 
 pub data TileIndexes { bytes_by_crew: store.Index<Text> }
 
 pub TileIndexes is store.Indexes<TileKey, Private<Tile>> {
   fn add_keys(edit self, key: TileKey, stored: Private<Tile>) {
     @bytes_by_crew.add_amount(key.0, stored.read_for_index(@bytes_by_crew).stored_bytes())
+  }
+}
+
+// `result_bytes` has only the key "", so that it adds up all crews' together.
+pub data OwedIndexes { tile_bytes: store.Index<Int>, result_bytes: store.Index<Text> }
+
+pub OwedIndexes is store.Indexes<TileKey, Private<Tile>> {
+  fn add_keys(edit self, _key: TileKey, stored: Private<Tile>) {
+    tile = stored.read_for_index(@tile_bytes)
+    @tile_bytes.add(tile.layout.byte_count())
+    @result_bytes.add_amount("", result_bytes(tile.window))
   }
 }
 
@@ -65,6 +76,9 @@ pub type State {
   pub flights: store.Table<(Text, Text), Private<Flight>> = store.Table(),  // by crew and id
   pub tiles: store.Table<TileKey, Private<Tile>, store.InMemory, TileIndexes> = store.Table(),
   pub results: store.Table<TileKey, Private<attachments.File>> = store.Table(),
+
+  // A copy of each tile that has no result yet, for the sake of its indexes. Each start refills it.
+  pub owed: store.Table<TileKey, Private<Tile>, store.Unsaved, OwedIndexes> = store.Table(),
 }
 
 pub State is store.Tables
@@ -77,9 +91,27 @@ pub fn State.project_of(self, flight: Flight) -> Project {
 
 pub fn State.awaits_result(self, key: TileKey) -> Bool { @tiles.has(key) and not @results.has(key) }
 
+// Returns the size of the largest tile that has no result yet, or 0.
+pub fn State.largest_owed_tile(self) -> Int {
+  @owed.all_by(it => it.tile_bytes).reversed().limit(1).map(row => row.walk_key()).first() else 0
+}
+
+pub fn State.owed_result_bytes(self) -> Size { @owed.sum_by(it => it.result_bytes, "") }
+
+// It's false only until a start has refilled `owed`, or if that had to stop short.
+pub fn State.knows_what_is_owed(self) -> Bool { @owed.size() == @tiles.size() - @results.size() }
+
+pub fn State.refill_owed(edit self, flight: (Text, Text)) {
+  for key in @tiles.all().under(flight).keys() {
+    if @awaits_result(key) {
+      @owed.put(key, @tiles.get(key) else panic("it was just listed"))
+    }
+  }
+}
+
 const max_projects_per_crew = 1000
 const max_flights_per_crew = 100_000
-const max_tiles_per_flight = 10_000  // so that one change can delete a flight
+pub const max_tiles_per_flight = 10_000  // so that one change can delete a flight
 const max_tiles_per_crew = 100_000
 const max_bytes_per_crew = 100 << 30
 
@@ -100,7 +132,7 @@ pub State is saved_state.Stored {
   // saved. It's also proved that no change breaks one, apart from the quotas.
   fn rules(before: State, after: State, edit tx: Tx) {
     // A new table won't compile until it's listed here.
-    State { projects, flights, tiles, results } = after
+    State { projects, flights, tiles, results, owed } = after
 
     // Results from before and after a change of grid wouldn't line up.
     are_fixed = projects.all_old_rows(before.projects, _ => false)
@@ -141,6 +173,11 @@ pub State is saved_state.Stored {
     by_own_drone = is_uploaded_by_own_drone(before, after, tx)
     kept_by_own_drone = tx.keeps_rule("only a crew's drones upload for it", by_own_drone)
     proved require kept_by_own_drone
+
+    is_counted = tiles.all_changes(before.tiles, (key, _, _) => is_owed_if_waiting(after, key))
+      and results.all_changes(before.results, (key, _, _) => is_owed_if_waiting(after, key))
+      and owed.all_changes(before.owed, (key, _, _) => is_owed_if_waiting(after, key))
+    tx.guard_rule("a tile is owed its room for just as long as it has no result", is_counted)
 
     // Two of the rules above rest on what's true of the rows that a change doesn't read.
     if not tx.skips_proof {
@@ -199,6 +236,10 @@ fn results_follow_tiles(before: State, after: State) -> Bool {
   none_left_behind =
     after.tiles.all_changes(before.tiles, (key, _, _) => not after.results.has(key))
   follow_tile and none_left_behind
+}
+
+fn is_owed_if_waiting(state: State, key: TileKey) -> Bool {
+  state.owed.has(key) == state.awaits_result(key)
 }
 
 fn is_uploaded_by_own_drone(before: State, after: State, tx: Tx) -> Bool {

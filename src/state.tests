@@ -1,9 +1,8 @@
 // These tests break each rule in `State.rules` on purpose. The routes never do, so nothing else
 // would notice if a rule were weakened or removed.
 
-// Returns the rule, if any, that stops `user_id` from making this edit to `sample_state()`.
-fn broken_rule(user_id: Str, make_edit: fn(edit State)) -> Text? {
-  before = sample_state()
+// Returns the rule, if any, that stops `user_id` from making this edit to `before`.
+fn broken_rule(user_id: Str, before: State = sample_state(), make_edit: fn(edit State)) -> Text? {
   var after = copy before, tx = saved_state.fake_tx(user_id, Moment.epoch())
   make_edit(edit after)
   saved_state.run_rules(before, after, edit tx)
@@ -19,8 +18,8 @@ fn sample_state() -> State {
   state
 }
 
-// These changes have no drone's key, and the rule about that comes last. So this is the answer for
-// an edit that a drone may make.
+// These changes have no drone's key, and the rule about that comes after the quotas. So this is the
+// answer for an edit that a drone may make.
 const needs_a_drone = "only a crew's drones upload for it"
 
 fn flight_of(crew: Str, name: Name = "Dawn") -> Private<Flight> {
@@ -130,6 +129,34 @@ test "a result is never altered, and is kept for just as long as its tile" {
     remove_flight(edit state)
     state.results.put(key, result_of("ann"))
   }) == rule
+}
+
+test "a tile is owed its room for just as long as it has no result" {
+  key: TileKey = ("ann", "dawn", "t1")
+  rule = "a tile is owed its room for just as long as it has no result"
+  expect broken_rule("", state => state.owed.put(key, tile_of("ann"))) == rule
+
+  var waiting = sample_state()
+  waiting.results.remove(key)
+  waiting.refill_owed(("ann", "dawn"))
+  expect broken_rule("", waiting, state => state.owed.remove(key)) == rule
+  expect broken_rule("", waiting, state => state.results.put(key, result_of("ann"))) == rule
+  expect broken_rule("ann", waiting, state => remove_flight(edit state)) == rule
+}
+
+test "what's owed is every crew's waiting results, and the largest of their tiles" {
+  small = tile_of("bo").read(private_rows.read_as("bo")) else panic("it's Bo's")
+  var state = sample_state()
+  for (crew, width) in [("bo", 300), ("cy", 2)] {
+    layout = Layout { ..small.layout, width: Side.of(width) else panic("it's in range") }
+    tile = Tile { ..small, layout, window: Window { ..small.window, width: 5 } }
+    state.tiles.put((crew, "dawn", "t1"), Private(crew, tile))
+  }
+
+  expect not state.knows_what_is_owed() and state.largest_owed_tile() == 0
+  for crew in ["ann", "bo", "cy"] { state.refill_owed((crew, "dawn")) }
+  expect state.knows_what_is_owed()
+  expect (state.largest_owed_tile(), state.owed_result_bytes()) == (1200, 40)
 }
 
 fn add_tiles(edit state: State, flights: Int, tiles_each: Int, tile: Private<Tile>) {

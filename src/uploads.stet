@@ -147,6 +147,7 @@ fn save(
   }
 
   state.tiles.insert(job.key(), Private(job.crew, tile))
+  state.owed.insert(job.key(), Private(job.crew, tile))
   worker.add_job(edit tx, job)
   http.json_of(201, tiles.view(state, job.key(), tile))
 }

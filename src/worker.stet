@@ -199,5 +199,7 @@ fn compute_piece(work: Reprojection, edit done: Size) -> List<u8>? {
 fn keep_result(edit state: State, job: Assignment, file: attachments.File) {
   claim state.tiles.row(job.key()) is none or state.results.row(job.key()) is not none
 
-  if state.awaits_result(job.key()) { state.results.insert(job.key(), Private(job.crew, file)) }
+  if not state.awaits_result(job.key()) { return }
+  state.results.insert(job.key(), Private(job.crew, file))
+  state.owed.remove(job.key())
 }
