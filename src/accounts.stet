@@ -6,6 +6,7 @@ import server/account
 import server/http { Anyone, NoLimit, Request, Response, SignedIn }
 import server/members
 import server/verbs { Verbs }
+import ./room
 import ./state { database }
 
 pub fn add_routes(edit router: http.Router<Text>) {
@@ -51,6 +52,7 @@ fn join(_: Anyone<NoLimit>, request: Request) -> Response {
     fail error.forbidden("the join code is missing or wrong", "bad_code")
   }
 
+  if room.refusal() is some(full) { fail full }
   members.sign_up_by_name(request, database)
 }
 

@@ -6,6 +6,7 @@ import server/api_keys
 import server/http { Request, Response, SignedIn }
 import server/members
 import server/verbs { Verbs }
+import ./room
 import ./state { database, Name }
 
 const max_drones_per_crew = 1000
@@ -32,6 +33,7 @@ fn view(key: api_keys.Key) -> DroneView {
 // The library adds the key to the response, and that's the only time it's shown. A key outlasts the
 // session, so ten minutes after logging in this takes the crew's password.
 fn register(caller: SignedIn<Text>, request: Request, new: NewDrone) -> Response {
+  refusal = room.refusal()
   api_keys.create(
     request,
     caller,
@@ -39,7 +41,10 @@ fn register(caller: SignedIn<Text>, request: Request, new: NewDrone) -> Response
     new.name,
     database,
     password_grace: 10m,
-    (_, _, key) => http.json_of(201, view(key)),
+    (_, _, key) => {
+      if refusal is some(full) { fail full }
+      http.json_of(201, view(key))
+    },
     rights: :team(caller.id),
     max_keys: max_drones_per_crew,
     prefix: "drone_",

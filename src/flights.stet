@@ -6,6 +6,7 @@ import server/private_rows { Private }
 import server/verbs { Verbs }
 import ./access
 import ./paging { Paging }
+import ./room
 import ./state { database, Flight, Name, State }
 
 pub fn add_routes(edit router: http.Router<Text>) {
@@ -40,9 +41,11 @@ fn view(state: State, crew: Str, id: Str, flight: Flight) -> FlightView {
 }
 
 fn start(caller: SignedIn<Text>, request: Request, new: NewFlight) -> Response {
+  refusal = room.refusal()
   database.write(request, caller, (state, tx) => {
     drone = access.uploader_for(tx, caller)
     if not state.projects.has(new.project) { fail error.not_found("there is no such project") }
+    if refusal is some(full) { fail full }
 
     id = tx.new_id()
     flight = Flight { name: new.name, project: new.project, drone: drone.id, started_at: tx.now }

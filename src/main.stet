@@ -20,6 +20,7 @@ import ./projects
 import ./room
 import ./state { database, store_options }
 import ./tiles
+import ./under_way
 import ./uploads
 import ./worker
 
@@ -61,7 +62,9 @@ fn main() {
   // Check the settings first, since opening the data may upgrade it, and that can't be undone.
   http_config.validate(host)
   door = accounts.Door.from_settings()
-  with saved_state.Store = database.open(store_options), settings.Given = settings.give(door) {
+  with saved_state.Store = database.open(store_options),
+      settings.Given = settings.give(door),
+      room.Pending = under_way.UnderWay() {
     room.count_what_is_owed()
     cores.each(config.core_count(port), _ => {
       http.serve(

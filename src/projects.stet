@@ -6,6 +6,7 @@ import server/verbs { Verbs }
 import ./bilinear { Threshold }
 import ./grid { Transform }
 import ./paging { Paging }
+import ./room
 import ./state { database, Name, Project }
 
 pub fn add_routes(edit router: http.Router<Text>) {
@@ -23,7 +24,9 @@ fn view(id: Str, project: Project) -> ProjectView {
 }
 
 fn create(caller: SignedIn<Text>, request: Request, new: NewProject) -> Response {
+  refusal = room.refusal()
   database.write(request, caller, (state, tx) => {
+    if refusal is some(full) { fail full }
     id = tx.new_id()
     NewProject { name, transform, threshold } = new
     project = Project { crew: tx.user_id, name, transform, threshold }

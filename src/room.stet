@@ -1,7 +1,17 @@
 // Keeps the memory and disk that accepted tiles need for their results.
+//
+// What's free is measured, and what's owed is worked out from the store and from what's under way.
+// A tile goes from arriving to owed to written, and those are read in that order, so one that moves
+// on meanwhile may be counted twice but is never missed.
+import error
+import io
+import unix { DiskSpace, FileInfo }
 import server/config
 import server/rules
-import ./state { database }
+import ./state { database, State, TileKey }
+import ./under_way { Need, UnderWay, Writing }
+
+pub locked port Pending = UnderWay { view, add_upload, end_upload, set_result, end_result }
 
 // Call this before serving. A store that has too little memory for it still has to start, so that
 // its crews can delete flights.
@@ -14,4 +24,110 @@ pub fn count_what_is_owed() {
       return Log.line("room: the waiting tiles couldn't all be counted: {failure}")
     }
   }
+}
+
+// Returns the 507 for a request that would add a row, if that could take what's owed. A change
+// can't measure anything, so call this first, and fail inside the change once nothing else is
+// wrong.
+pub fn refusal() -> error.Error? { shortage(Pending.view(), none) }
+
+// An upload's room, for both the tile and its result. It's given up when this is dropped, and by
+// then a tile that was accepted is in the store.
+pub unique type Hold { number: Int } cleanup Pending.end_upload(number)
+
+// Fails with 507 if there's no room.
+pub fn hold(need: Need) -> Hold {
+  claim if succeeds { last shortage(_, need) returned none }
+
+  loop {
+    seen = Pending.view()
+    if shortage(seen, need) is some(failure) { fail failure }
+    if Pending.add_upload(seen.admitted, need) { return Hold { number: seen.admitted } }
+  }
+}
+
+// A result that's being written. What's on the disk already is no longer owed.
+pub unique type Progress { key: TileKey, need: Need } cleanup Pending.end_result(key)
+
+pub fn begin_result(key: TileKey, need: Need) -> Progress {
+  progress = Progress { key, need }
+  progress.record(0)
+  progress
+}
+
+pub fn Progress.record(self, written_bytes: Size) {
+  Pending.set_result(@key, Writing { need: @need, written_bytes })
+}
+
+fn shortage(under_way: UnderWay, upload: Need?) -> error.Error? {
+  state = database.state()
+  if not state.knows_what_is_owed() {
+    return full("the start couldn't count all the waiting tiles")
+  }
+
+  var owed = owed_by(state, under_way)
+  if upload is some(need) { owed.add_upload(need) }
+  if not has_disk(owed) { return full("the disk is needed for accepted tiles") }
+  none
+}
+
+// The reason is only logged, so a crew learns nothing but that the server is full.
+fn full(take reason: error.Sentence) -> error.Error {
+  error.with_client_message(error.new(507, reason, "full"), "the server is full")
+}
+
+// What's still needed by the `tiles` that are arriving or have no result.
+data Owed { tiles: Int, bytes_to_write: Int }
+
+fn owed_by(state: State, under_way: UnderWay) -> Owed {
+  var owed = Owed { tiles: state.owed.size(), bytes_to_write: state.owed_result_bytes() }
+  for _, need in under_way.uploads { owed.add_upload(need) }
+  for key, writing in under_way.results {
+    // A result is written to its end even if its tile has been deleted.
+    if not state.owed.has(key) { owed.bytes_to_write += writing.need.result_bytes }
+    owed.bytes_to_write -= writing.written_bytes
+  }
+
+  owed
+}
+
+fn Owed.add_upload(edit self, need: Need) {
+  @tiles += 1
+  @bytes_to_write += need.tile_bytes + need.result_bytes
+}
+
+// For the last blocks of a tile's two files, and for its rows.
+const disk_per_tile = 16 << 10
+
+// server/attachments saves no file unless twice the store's size is left free. The store also needs
+// room to rewrite itself, and grows with each login and deletion, which aren't refused.
+const spare_stores = 4
+const spare_disk = 16 << 20
+const spare_files = 64
+
+fn has_disk(owed: Owed) -> Bool {
+  folder = database.upload_folder().path
+  store_bytes =
+    io.list(folder).sum(entry => if entry.stat.kind is :file { entry.stat.size } else { 0 })
+  spare = spare_disk + spare_stores * store_bytes
+
+  // The tiles' folder is made by the first upload, unless it's a link to another disk.
+  store_disk = space_at(folder) else fail error.unavailable("the data folder is missing")
+  tiles_disk = space_at("{folder}/blobs") else store_disk
+  bytes = owed.bytes_to_write + owed.tiles * disk_per_tile
+  has_space(store_disk, spare, spare_files)
+    and has_space(tiles_disk, spare + bytes, spare_files + 2 * owed.tiles)
+}
+
+fn space_at(folder: Path) -> DiskSpace? {
+  match FileInfo.disk_space(folder) {
+    :ok(space) => space
+    :failed(:missing) => none
+    :failed(why) => fail error.unavailable("the disk's free space couldn't be read: {why}")
+  }
+}
+
+// A total is 0 if the file system has no such limit.
+fn has_space(disk: DiskSpace, bytes: Int, files: Int) -> Bool {
+  (disk.total == 0 or bytes <= disk.available) and (disk.files == 0 or files <= disk.files_free)
 }

@@ -3,7 +3,10 @@ import server/scenarios {
   anonymous, becomes_true, checkpoint, kill, main_host, Reply, served_routes, set_disk_fault, start,
   wait,
 }
-import ./helpers { post_flight, post_project, reprojected_strip, start_survey, Survey, with_server }
+import ./helpers {
+  post_flight, post_project, reprojected_strip, start_survey, strip, strip_layout, Survey,
+  with_server,
+}
 
 with scenarios
 
@@ -139,6 +142,34 @@ test "what's owed counts while tiles arrive together, and after a restart" {
 
   burst = Step.send([sent; 3])
   expect_room_is_kept([burst, :restart, burst, :delete(false), burst, burst])
+}
+
+test "a repeat on a full disk is checked like any other, and writes nothing" {
+  with_server(() => {
+    (ann, bo) = (start_survey("ann"), start_survey("bo"))
+    first = ann.upload("t1")
+    _ = ann.result_of("t1")
+    set_disk_fault(:full)
+    again = ann.upload("t1")
+    expect again.status() == 200 and again.json_at("original") == first.json_at("original")
+    expect ann.upload("t1", strip_layout.replace("-9999", "0")).status() == 409
+    expect ann.upload("t1", values: strip[..3]).status() == 400
+    expect ann.upload("t1", values: strip + [50.0]).status() == 413
+    expect Survey { ..ann, drone: bo.drone }.upload("t1").status() == 404
+
+    set_disk_fault(:ok)
+    set_free_bytes(10 << 20)  // That's still full, but a revocation can be saved.
+    slow = Survey { ..ann, drone: ann.drone.with_slow_body(10s) }
+    (upload, revoked) = tasks.all(
+      () => slow.upload("t1"),
+      () => {
+        wait(5s)
+        ann.crew.delete("/drones/{ann.drone_id}")
+      },
+    )
+
+    expect revoked.status() == 204 and upload.status() == 401
+  })
 }
 
 // A new route that writes has to be added here, so that it can't take the room unnoticed.

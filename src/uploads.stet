@@ -1,5 +1,7 @@
 // The route by which a drone uploads a tile. Its pixels are the body, and its grid is in the query.
+import codec
 import error
+import sha256
 import url
 import server/attachments
 import server/http { Request, SignedIn }
@@ -11,8 +13,10 @@ import ./access
 import ./bilinear { Value }
 import ./grid { Transform }
 import ./raster { bytes_per_pixel, max_pixels, Side }
-import ./state { database, Layout, State, Tile, TileJob, TileName }
+import ./room
+import ./state { database, Layout, result_bytes, State, Tile, TileJob, TileKey, TileName }
 import ./tiles
+import ./under_way { Need }
 import ./worker
 
 pub fn add_routes(edit router: http.Router<Text>) {
@@ -73,6 +77,8 @@ fn upload(
   name: Str,
   query: http.Later<SentLayout>,
 ) {
+  claim before attachments.receive { room.hold returned _ }
+
   refuse_unknown_parameters(request)
   sent = query.read()
   tile_name = error.check_field(
@@ -82,6 +88,15 @@ fn upload(
   )
   layout = sent.checked()
 
+  // This is before the body is read, so a tile that can't be placed or doesn't fit costs no upload.
+  sender = access.drone_for(database.members(), caller)
+  planned = place(database.state(), sender, id, layout)
+  need = Need { tile_bytes: layout.byte_count(), result_bytes: result_bytes(planned) }
+  _hold = room.hold(need) catch full {
+    if sender.tile(database.state(), id, name) is none { fail full }
+    return answer_repeat(caller, edit out, request, id, name, layout)
+  }
+
   attachments.receive(
     request,
     rules.caller(caller),
@@ -89,20 +104,44 @@ fn upload(
     layout.byte_count(),
     edit out,
     database,
-    // This runs before the body is read, so a tile that can't be placed costs no upload.
-    (state, tx) => {
-      drone = access.drone_for(tx.members, caller)
-      _ = place(state, drone, id, layout)
-      drone.crew_id()
-    },
+    (_, tx) => access.drone_for(tx.members, caller).crew_id(),
     (state, tx, file) => {
-      error.check(file.blob.size == layout.byte_count(), "the body is too short", "wrong_size")
+      check_size(layout, file.blob.size)
       drone = access.uploader_for(tx, caller)
       window = place(state, drone, id, layout)
       tile = Tile { layout, window, original: file, uploaded_at: tx.now }
       save(edit state, edit tx, drone, id, tile_name, tile)
     },
   )
+}
+
+// Answers for a name that's in use without writing the body to disk, since there's no room for it.
+fn answer_repeat(
+  caller: SignedIn<Text>,
+  edit out: http.Stream,
+  request: Request,
+  id: Str,
+  name: Str,
+  layout: Layout,
+) {
+  var hash = sha256.Sha256()
+  out.reduce_body_limit(layout.byte_count())
+  out.each_chunk(request, chunk => hash.add(chunk))
+  check_size(layout, hash.size())
+
+  // This change edits nothing. It checks the drone's key again, as it would for any other upload.
+  digest = codec.hex(hash.digest())
+  response = database.change(caller, (state, tx) => {
+    drone = access.drone_for(tx.members, caller)
+    earlier = error.found(drone.tile(state, id, name))
+    repeat_of(state, (drone.crew_id(), id, name), earlier, layout, digest)
+  })
+
+  out.send(response)
+}
+
+fn check_size(layout: Layout, size: Int) {
+  error.check(size == layout.byte_count(), "the body is too short", "wrong_size")
 }
 
 // Returns where a tile of this flight lies on its project's grid.
@@ -118,7 +157,6 @@ fn place(state: State, drone: access.Drone, flight_id: Str, layout: Layout) -> g
   }
 }
 
-// A drone that got no answer sends the same tile again, which changes nothing.
 fn save(
   edit state: State,
   edit tx: Tx,
@@ -139,15 +177,26 @@ fn save(
 
   job = TileJob { crew: drone.crew_id(), flight: flight_id, name }
   if drone.tile(state, flight_id, name) is some(earlier) {
-    if earlier.layout != tile.layout or earlier.original.sha256 != tile.original.sha256 {
-      fail error.conflict("the flight has a different tile of that name", "name_in_use")
-    }
-
-    return http.json_of(200, tiles.view(state, job.key(), earlier))
+    return repeat_of(state, job.key(), earlier, tile.layout, tile.original.sha256)
   }
 
   state.tiles.insert(job.key(), Private(job.crew, tile))
   state.owed.insert(job.key(), Private(job.crew, tile))
   worker.add_job(edit tx, job)
   http.json_of(201, tiles.view(state, job.key(), tile))
+}
+
+// A drone that got no answer sends the same tile again, which changes nothing.
+fn repeat_of(
+  state: State,
+  key: TileKey,
+  earlier: Tile,
+  layout: Layout,
+  hash: Str,
+) -> http.Response {
+  if earlier.layout != layout or earlier.original.sha256 != hash {
+    fail error.conflict("the flight has a different tile of that name", "name_in_use")
+  }
+
+  http.json_of(200, tiles.view(state, key, earlier))
 }

@@ -20,8 +20,10 @@ import ./grid { Mapping }
 import ./raster { bytes_per_pixel, Raster }
 import ./reprojection { Reprojection }
 import ./retries
-import ./state { State, database, Tile, TileJob }
+import ./room
+import ./state { State, database, result_bytes, Tile, TileJob }
 import ./turns { Turn }
+import ./under_way { Need }
 
 data Reprojections {}
 
@@ -140,10 +142,12 @@ fn is_stopping() -> Bool { tasks.is_canceled() }
 
 fn reproject(job: Assignment) {
   claim if succeeds {
-    access.work_for(_, job) returned none or save(job, _) returned _
+    access.work_for(_, job) returned none or save(job, _, _) returned _
   }
 
   (tile, project) = access.work_for(database.state(), job) else return
+  need = Need { tile_bytes: tile.layout.byte_count(), result_bytes: result_bytes(tile.window) }
+  progress = room.begin_result(job.key(), need)
   work = Reprojection {
     source: load(tile),
     to_source: Mapping(from: project.transform, to: tile.layout.transform),
@@ -153,7 +157,9 @@ fn reproject(job: Assignment) {
 
   // A task can call the store only if there's room for a copy of all that it owns. So the one that
   // saves the result just borrows the tile.
-  tasks.isolated(() => save(job, work)) catch tasks.StopReport(stop) { fail error.other("{stop}") }
+  tasks.isolated(() => save(job, work, progress)) catch tasks.StopReport(stop) {
+    fail error.other("{stop}")
+  }
 }
 
 // server/attachments keeps its files in server/blobs, and has no call of its own to read one back.
@@ -166,7 +172,7 @@ fn load(tile: Tile) -> Raster {
   Raster { width: layout.width, height: layout.height, nodata: layout.nodata, bytes }
 }
 
-fn save(job: Assignment, work: Reprojection) {
+fn save(job: Assignment, work: Reprojection, progress: room.Progress) {
   claim if succeeds { attachments.create returned _ }
 
   var done: Size = 0
@@ -177,7 +183,10 @@ fn save(job: Assignment, work: Reprojection) {
     job.flight,
     database.upload_folder(),
     work.pixel_count() * bytes_per_pixel,
-    () => compute_piece(work, edit done),
+    () => {
+      progress.record(done * bytes_per_pixel)
+      compute_piece(work, edit done)
+    },
     database,
     (state, _, file) => keep_result(edit state, job, file),
   )
