@@ -5,21 +5,23 @@
 // on meanwhile may be counted twice but is never missed.
 import error
 import io
+import tasks
 import unix { DiskSpace, FileInfo }
 import server/config
 import server/rules
-import ./state { database, State, TileKey }
+import ./state { database, max_tiles_per_flight, State, TileKey }
 import ./under_way { Need, UnderWay, Writing }
 
 pub locked port Pending = UnderWay { view, add_upload, end_upload, set_result, end_result }
 
-// Call this before serving. A store that has too little memory for it still has to start, so that
-// its crews can delete flights.
+// Call this before serving. If there's no memory even for that, the server starts all the same, and
+// is full until the waiting tiles are done or deleted.
 pub fn count_what_is_owed() {
   state = database.state()
+  if not has_memory(state, state.tiles.size() - state.results.size(), 0) { return }
+
   for flight in state.flights.all().keys() {
     if state.tiles.count_under(flight) == state.results.count_under(flight) { continue }
-    if not config.has_memory_for_growth() { return }
     database.change(rules.no_caller(), (draft, _) => draft.refill_owed(flight)) catch failure {
       return Log.line("room: the waiting tiles couldn't all be counted: {failure}")
     }
@@ -47,12 +49,37 @@ pub fn hold(need: Need) -> Hold {
 }
 
 // A result that's being written. What's on the disk already is no longer owed.
-pub unique type Progress { key: TileKey, need: Need } cleanup Pending.end_result(key)
+pub unique type Progress { key: TileKey, need: Need } cleanup end_result(key)
 
+const result_ended = tasks.Notify.new()
+
+// Memory is kept for only one tile to be loaded. So this waits for those that were begun before it,
+// unless there's enough for them all.
 pub fn begin_result(key: TileKey, need: Need) -> Progress {
   progress = Progress { key, need }
   progress.record(0)
+  if not result_ended.wait_until(() => may_load(key, need)) {
+    fail error.unavailable("the wait for memory was interrupted")
+  }
+
   progress
+}
+
+fn may_load(key: TileKey, need: Need) -> Bool {
+  under_way = Pending.view()
+  var ahead = 0
+  for other, writing in under_way.results {
+    if other == key { break }
+    ahead += writing.need.tile_bytes
+  }
+
+  state = database.state()
+  ahead == 0 or has_memory(state, owed_by(state, under_way).tiles, ahead + need.tile_bytes)
+}
+
+fn end_result(key: TileKey) {
+  Pending.end_result(key)
+  result_ended.wake_all()
 }
 
 pub fn Progress.record(self, written_bytes: Size) {
@@ -67,6 +94,10 @@ fn shortage(under_way: UnderWay, upload: Need?) -> error.Error? {
 
   var owed = owed_by(state, under_way)
   if upload is some(need) { owed.add_upload(need) }
+  if not has_memory(state, owed.tiles, owed.largest_tile) {
+    return full("the memory is needed for accepted tiles")
+  }
+
   if not has_disk(owed) { return full("the disk is needed for accepted tiles") }
   none
 }
@@ -77,10 +108,15 @@ fn full(take reason: error.Sentence) -> error.Error {
 }
 
 // What's still needed by the `tiles` that are arriving or have no result.
-data Owed { tiles: Int, bytes_to_write: Int }
+data Owed { tiles: Int, bytes_to_write: Int, largest_tile: Int }
 
 fn owed_by(state: State, under_way: UnderWay) -> Owed {
-  var owed = Owed { tiles: state.owed.size(), bytes_to_write: state.owed_result_bytes() }
+  var owed = Owed {
+    tiles: state.owed.size(),
+    bytes_to_write: state.owed_result_bytes(),
+    largest_tile: state.largest_owed_tile(),
+  }
+
   for _, need in under_way.uploads { owed.add_upload(need) }
   for key, writing in under_way.results {
     // A result is written to its end even if its tile has been deleted.
@@ -94,6 +130,23 @@ fn owed_by(state: State, under_way: UnderWay) -> Owed {
 fn Owed.add_upload(edit self, need: Need) {
   @tiles += 1
   @bytes_to_write += need.tile_bytes + need.result_bytes
+  @largest_tile = max(@largest_tile, need.tile_bytes)
+}
+
+// For the rows that a tile has still to get, and its place in the line.
+const memory_per_tile = 1 << 10
+
+// A flight is deleted in one change, which as measured holds up to this much for each of its tiles.
+const memory_per_deleted_tile = 6 << 10
+
+// For the pieces of results, and for a password's hash.
+const spare_memory = 8 << 20
+
+// The library allows 70% of the limit. The rest is for requests, and the runtime stops work at 87%.
+fn has_memory(state: State, owed_tiles: Int, loaded_bytes: Int) -> Bool {
+  longest_flight = min(state.results.size() + owed_tiles, max_tiles_per_flight)
+  rows = owed_tiles * memory_per_tile + longest_flight * memory_per_deleted_tile
+  config.has_memory_for_growth(loaded_bytes + rows + spare_memory)
 }
 
 // For the last blocks of a tile's two files, and for its rows.

@@ -1,3 +1,4 @@
+import runtime
 import tasks
 import server/scenarios {
   anonymous, becomes_true, checkpoint, kill, main_host, Reply, served_routes, set_disk_fault, start,
@@ -142,6 +143,43 @@ test "what's owed counts while tiles arrive together, and after a restart" {
 
   burst = Step.send([sent; 3])
   expect_room_is_kept([burst, :restart, burst, :delete(false), burst, burst])
+}
+
+test "an upload holds its room while it arrives, and gives it up if it's dropped" {
+  with_server(() => {
+    (ann, bo) = (start_survey("ann"), start_survey("bo"))
+    set_free_bytes(drawn_disk)
+    slow = Survey { ..ann, drone: ann.drone.with_slow_body(20s).with_timeout(10s) }
+    (dropped, meanwhile) = tasks.all(
+      () => upload_square(slow, "t1", 900),
+      () => {
+        wait(2s)
+        upload_square(bo, "t1", 900)
+      },
+    )
+
+    expect dropped.end is not :status(201) and meanwhile.status() == 507
+    expect meanwhile.body == `{"error":"full","message":"the server is full"}`
+    wait(2m)
+    expect upload_square(bo, "t1", 900).status() == 201
+  })
+}
+
+test "a start with no memory to count the waiting tiles takes nothing until they're done" {
+  with_server(() => {
+    ann = start_survey("ann")
+    set_disk_fault(:slow(1s))
+    replies = tasks.map_index(6, i => ann.upload("t{i}"))
+    expect replies.all(reply => reply.status() == 201)
+
+    kill()
+    runtime.simulate_memory_shortage(true)
+    start([])
+    runtime.simulate_memory_shortage(false)
+    expect ann.upload("new").status() == 507
+    expect becomes_true(5m, () => ann.tiles_done() == 6)
+    expect ann.upload("new").status() == 201
+  })
 }
 
 test "a repeat on a full disk is checked like any other, and writes nothing" {

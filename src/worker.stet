@@ -41,7 +41,8 @@ shared port Retries = retries.Retries { add, time_to_next, take_due }
 const line_moved = tasks.Notify.new()
 const tile_failed = tasks.Notify.new()
 
-// Each place can hold the largest tile, and README.md's figure for memory allows for two.
+// README.md's figure for memory allows for the largest tile in each. With less, one waits for the
+// other.
 const places = 2
 
 pub fn start(edit router: http.Router<Text>) { router.background(run) }
@@ -148,6 +149,8 @@ fn reproject(job: Assignment) {
   (tile, project) = access.work_for(database.state(), job) else return
   need = Need { tile_bytes: tile.layout.byte_count(), result_bytes: result_bytes(tile.window) }
   progress = room.begin_result(job.key(), need)
+  if access.work_for(database.state(), job) is none { return }  // It was deleted during that wait.
+
   work = Reprojection {
     source: load(tile),
     to_source: Mapping(from: project.transform, to: tile.layout.transform),

@@ -22,7 +22,7 @@ def start_server(log=None, **settings):
 
 
 @contextlib.contextmanager
-def limited_to(memory):
+def limited_to(memory, keeps_data=False):
     with LOG.open("w") as log:
         server = start_server(log, STET_MEMORY=memory)
     try:
@@ -30,7 +30,8 @@ def limited_to(memory):
     finally:
         server.kill()
         server.wait()
-        shutil.rmtree("data")
+        if not keeps_data:
+            shutil.rmtree("data")
 
 
 def check_no_try_failed():

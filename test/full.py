@@ -1,5 +1,6 @@
 #!/usr/bin/env python3
 """Fills the built server's memory, and checks that it finishes what it has accepted and still serves its crews."""
+import copy
 import itertools
 from concurrent.futures import ThreadPoolExecutor
 
@@ -14,6 +15,11 @@ def fill(survey, lane):
     for i in itertools.count():
         if not has_room(survey.upload, f"{lane}-{i:098}", 1, 1, floats([i]), metres=0.5):
             return
+
+
+def fill_with_flights(survey):
+    while has_room(survey.start_flight, "\N{HELICOPTER}" * 100):
+        pass
 
 
 with limited_to("128M"):
@@ -39,6 +45,18 @@ with limited_to("128M"):
         assert request("DELETE", survey.flight, survey.crew).status == 204
     first.upload("another", 2000, 2000, MEDIUM, metres=0.5)
     first.wait_until_done()
+    check_no_try_failed()
+
+# The second tile is still waiting when other rows fill the server, and after a restart.
+with limited_to("128M", keeps_data=True):
+    first, other = Survey("first"), Survey("other")
+    for name in "a", "b":
+        first.upload(name, 8192, 2048, LARGEST[: len(LARGEST) // 2], metres=0.75)
+    with ThreadPoolExecutor(8) as pool:
+        list(pool.map(fill_with_flights, [copy.copy(other) for _ in range(8)]))
+with limited_to("128M"):
+    first.wait_until_done()
+    other.start_flight("after")
     check_no_try_failed()
 
 # README.md asks for this much.
