@@ -66,17 +66,18 @@ fn Raster.pixel(self, column: Int, row: Int) -> Value? {
   if not (0 <= column < @width and 0 <= row < @height) { return none }
   bits = @bytes.le32((row * @width + column) * bytes_per_pixel) else panic("the size is checked")
   value = F32.from_bits(bits)
-  is_marked = @nodata is some(marker) and capped(marker) == capped(value)
+  if value.abs() < extreme {
+    return if @nodata == value { none } else { value }
+  }
+
+  is_marked = @nodata is some(marker)
+    and if value > 0.0 { marker >= extreme } else { marker <= -extreme }
   if value.is_finite() and not is_marked { value } else { none }
 }
 
 // GIS tools mark nodata with the largest or the lowest float, and print it rounded in many ways. So
 // all the floats from here on count as one marker.
 const extreme: F32 = 3.4e38
-
-fn capped(value: F32) -> F32 {
-  if value > extreme { extreme } else if value < -extreme { -extreme } else { value }
-}
 
 // The terms that the claims use.
 
