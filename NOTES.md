@@ -2,16 +2,13 @@
 
 ## Open questions
 
-1. **Should anyone be able to sign up, with no limit on all crews together?** Today they can, and only each
-   crew has a quota. So a stranger can stop the service for everyone, which breaks rules 5 and 7:
-   - 265,000 one-pixel tiles from three new crews filled a server of 420 MB in about three minutes. The
-     worker then kept running out of memory, while another crew's tile was still accepted.
-   - 199 uploads of four bytes each are accepted for 100 GiB of results, whether or not the disk has room.
-   - One address may create 600 crews at once, and each gets a share of the work.
-
-   The alternative is sign-up by invitation, or limits on the whole server that fit its memory and disk.
-2. **Should a server with less memory than README.md asks for refuse to start?** Today it starts, since it
-   can still do small tiles. It accepts large ones too, which wait until it's given more.
+1. **Should a server take small tiles while one that it accepted earlier can't fit?** That happens after a
+   restart with less memory, or with a tile from before there was a check. Today it doesn't, since it can't
+   finish every accepted tile. So all crews get 507 until it has more memory, or that flight is deleted. The
+   alternative is to leave such a tile out of the count.
+2. **Should each crew have only a share of the room?** Today it's first come, first served, up to each crew's
+   quota. So one crew can fill a small server, even with slow uploads that it never finishes. Accepted tiles
+   are safe, but other crews' new ones get 507.
 
 ## Rules that must always hold
 
@@ -21,7 +18,7 @@
    above the largest of them.
 4. A pixel whose source point is outside my tile is nodata.
 5. Once my tile is accepted, it's kept as I sent it and gets its result, even if the server crashes,
-   and even if other crews never stop uploading.
+   and however much any crew stores or sends afterwards.
 6. Only my crew's drones can upload for us, and only my crew can see or delete our tiles.
 7. Other crews' large flights don't hold up my small one, however many of them there are. Nor do their
    many small tiles hold up my large one.
@@ -49,6 +46,9 @@
   disk, stays `waiting` and is tried again for as long as it takes. Each try counts toward its crew's
   share, and a tile that's deleted before its turn doesn't.
 - The rounded source point decides a weight that's just at the threshold: 0.8 reaches 0.8, but 0.9 misses 0.9.
+- A tile whose file is lost keeps the room that it's owed until its flight is deleted.
+- On a full server, an upload that's wrong in its query, flight or place gets its 400, 404 or 422, and a
+  different tile under a stored name its 409. A wrong join code gets 403, and any other sign-up 507.
 - A source point on a tile's top or left edge is inside it, and one on its bottom or right edge isn't.
 - A tile that's smaller than a project's pixel still gets a result of at least one pixel, which may be
   nodata. Nothing is averaged beyond the four neighbours, however coarse the project's grid is.

@@ -10,9 +10,9 @@ equal shares for crews, and the crew downloads each result beside its original.
     tmp/main
 
 It listens on `HOST` and `PORT` (127.0.0.1:8080), and keeps its data in the folder `DATA` (data/).
-Allow it 512 MB of memory, however many crews are busy, and 2 KB more for each tile that's stored. That's
-the container's limit, or `STET_MEMORY`. With less, a tile may be accepted and then stay `waiting` until
-there's room to work on it.
+Allow it 512 MB of memory, however many crews are busy, and 4 KB more for each tile, flight or project that's
+stored. That's the container's limit, or `STET_MEMORY`, and is enough to accept the largest tile. With less,
+it takes the tiles that fit (see "When the server is full").
 
 **Set `JOIN_CODE` before strangers can reach the server,** or anyone can sign up and take its room. A crew
 then needs that code to join, but not to log in. With a code of under 16 characters, even an empty one, the
@@ -69,7 +69,7 @@ Crews that have tiles waiting get about equal shares of the work, however many f
 have. A tile's work is its result's pixels, plus a sixteenth of its own, plus 65,536 for saving it. On our
 test machine, a million of those take about 50 ms, and the largest tile 5 to 7 s. A large tile that's
 at right angles to the grid takes twice as long, and doesn't count for more. Two tiles are worked on at a
-time, and never two of one crew's.
+time if there's memory for both, and never two of one crew's.
 
 - **Your first tile** waits for the two that are under way, and for at most one more of each other crew's.
   If only one other crew is busy, it starts at once.
@@ -85,6 +85,25 @@ a minute's work. After that, your next tile waits like a first one. After a rest
 Pixels are worked out on helper threads, so busy crews barely slow an upload, even with `STET_CORES=1`. That
 takes a second CPU. On a machine with only one, uploads beside two busy crews take about five times as long.
 
+## When the server is full
+
+A new tile is accepted only if there's the memory and disk to finish it and every crew's accepted tiles.
+Otherwise it gets 507 and nothing is stored, so the drone has to keep it. Joining, and adding a project, a
+drone or a flight, get 507 if they could take that room. The reply says only that the server is full, and
+the log says whether of memory or disk.
+
+Crews can still log in, download, revoke drones and delete flights, and a repeat of a stored tile still gets
+200. Room comes back as tiles are done and flights deleted, though their files take some seconds to go.
+What's owed still counts after a restart. The server doesn't foresee other programs' filling the disk, or a
+restart with less memory.
+
+- **Memory.** All of this has to fit in 70% of the limit: what's stored, the largest tile that has no result
+  yet, 1 KB for each such tile, 6 KB for each of up to 10,000 tiles so that a flight can be deleted, and 8 MiB.
+  So 128 MB takes one tile of about 65 MiB, or about 7,000 tiny ones, and the largest needs about 220 MB.
+- **Disk.** The free space has to hold the new tile, every result that isn't written yet, and 16 KiB and two
+  inodes for each of those tiles. It also has to leave 16 MiB, plus four times the store's own files.
+- **An upload counts from its first byte,** with its result, until it's accepted or dropped.
+
 ## Routes
 
 Send the crew's token or the drone's key as a bearer token.
@@ -99,7 +118,7 @@ Send the crew's token or the drone's key as a bearer token.
 | `POST /drones` | crew | Takes `name`, and shows the drone's `key` once. Ten minutes after logging in, it needs `password` too |
 | `GET /drones`, `DELETE /drones/:id` | crew | Lists its drones, or revokes one |
 | `POST /flights` | drone | Starts a flight from `name` and `project` |
-| `PUT /flights/:id/tiles/:name` | drone | Uploads a tile, as above: 201, or 200 if it's a repeat, or 409 if another has that name |
+| `PUT /flights/:id/tiles/:name` | drone | Uploads a tile, as above: 201, or 200 if it's a repeat, 409 if another has that name, or 507 if there's no room |
 | `GET /flights`, `GET /flights/:id` | crew | Shows flights, with counts of `tiles` and `tiles_done` |
 | `DELETE /flights/:id` | crew | Deletes a flight with its tiles and results |
 | `GET /flights/:id/tiles`, `…/tiles/:name` | crew | Shows tiles, with a `status` of `waiting` or `done` |
@@ -158,8 +177,8 @@ outlast crashes and disk faults.
 **Proved,** if the sign-in is right:
 
 - A stored flight or tile is opened only for the crew that's signed in, the crew of the drone that's signed
-  in, or the crew whose tile the worker is assigned. That leaves out the index that adds up tiles' sizes
-  for the quota.
+  in, or the crew whose tile the worker is assigned. That leaves out the indexes that add up tiles' sizes,
+  for the quota and for the room that's owed.
 - The worker opens a tile by `access.work_for`, which takes an `Assignment`. That can come only from a job
   that the queue handed out, or from the worker's search for waiting tiles as it starts. The compiler
   checks that nothing but the worker's background task reaches the search or `work_for`. The search needs
@@ -168,7 +187,7 @@ outlast crashes and disk faults.
   crew's flights, tiles or results, even in a refusal. That trusts each handler to call the functions that
   src/privacy.stet does. It says nothing of timing, and a crew can tell from its waits that others are busy.
 
-**Only tested:** that the lists and the writes give nothing away, and that each route keeps crews apart.
+**Only tested:** that the lists and the writes give nothing away but that the server is full, and that each route keeps crews apart.
 
 ### Joining
 
@@ -196,6 +215,17 @@ shares and waits are only tested too. test/largest.py runs the largest tile thro
 test/memory.py several of those in limited memory, slow/longest_flight.py the longest flight, and
 slow/shares.py small flights beside large ones. test/busy_core.py checks that the pixels aren't worked out on
 the thread that serves uploads.
+
+### Keeping room
+
+**Proved:** an upload's body is stored only after a check for room has passed, for the sizes that it holds.
+
+**Only checked at run time:** that every change keeps a tile counted as owed for just as long as it has no result.
+
+**Only tested:** the check itself, that it's given the tile's sizes, and that the other routes make it. The
+figures for memory were measured. src/room.tests fills a simulated disk, and test/full.py the built server's
+memory. Nothing is set aside for logins and for requests under way but the other 30% of memory. If a flood of
+those took it all, a tile's try would fail, and be made again later.
 
 ## One module from outside the kit
 
