@@ -145,6 +145,23 @@ test "what's owed counts while tiles arrive together, and after a restart" {
   expect_room_is_kept([burst, :restart, burst, :delete(false), burst, burst])
 }
 
+test "a tile that fits is accepted while another's result is being written, even after a restart" {
+  (delay, is_restarted) = (each(0ms, 500ms, 1500ms, 2500ms), each(false, true))
+  with_server(() => {
+    (ann, bo) = (start_survey("ann"), start_survey("bo"))
+    set_free_bytes(drawn_disk)
+    set_disk_fault(:slow(1s))
+    expect upload_square(ann, "t1", Square.large.side).status() == 201
+    if is_restarted {
+      kill()
+      start([])
+    }
+
+    wait(delay)
+    expect upload_square(bo, "t1", Square.medium.side).status() == 201
+  })
+}
+
 test "an upload holds its room while it arrives, and gives it up if it's dropped" {
   with_server(() => {
     (ann, bo) = (start_survey("ann"), start_survey("bo"))
