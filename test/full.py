@@ -47,13 +47,18 @@ with limited_to("128M"):
     first.wait_until_done()
     check_no_try_failed()
 
-# The second tile is still waiting when other rows fill the server, and after a restart.
+# Flights take all the memory that they can in the middle of a large upload, and then the server is killed.
 with limited_to("128M", keeps_data=True):
     first, other = Survey("first"), Survey("other")
-    for name in "a", "b":
-        first.upload(name, 8192, 2048, LARGEST[: len(LARGEST) // 2], metres=0.75)
-    with ThreadPoolExecutor(8) as pool:
-        list(pool.map(fill_with_flights, [copy.copy(other) for _ in range(8)]))
+
+    def halves():
+        half = LARGEST[: 8192 * 1000 * 4]
+        yield half
+        with ThreadPoolExecutor(8) as pool:
+            list(pool.map(fill_with_flights, [copy.copy(other) for _ in range(8)]))
+        yield half
+
+    first.upload("large", 8192, 2000, halves(), metres=0.5)
 with limited_to("128M"):
     first.wait_until_done()
     other.start_flight("after")
