@@ -2,21 +2,15 @@
 
 ## Open questions
 
-1. **Should a server take small tiles while one that it accepted earlier can't fit?** That happens after a
-   restart with less memory, or with a tile from before there was a check. Today it doesn't, since it can't
-   finish every accepted tile. So all crews get 507 until it has more memory, or that flight is deleted. The
-   alternative is to leave such a tile out of the count.
-2. **Should each crew have only a share of the room?** Today it's first come, first served, up to each crew's
-   quota. So one crew can fill a small server, even with slow uploads that it never finishes. Accepted tiles
-   are safe, but other crews' new ones get 507.
+None.
 
 ## Rules that must always hold
 
-1. A nodata pixel in my tile, such as one that my marker stands for, never contributes to an output pixel.
+1. A nodata pixel in my tile, such as one that my marker stands for, never contributes to a result or a mosaic.
 2. An output pixel is valid only when its valid neighbours' weight reaches the project's threshold.
 3. A valid pixel is the weighted mean of its valid neighbours, so it is never below the smallest or
    above the largest of them.
-4. A pixel whose source point is outside my tile is nodata.
+4. A result's pixel whose source point is outside my tile is nodata.
 5. Once my tile is accepted, it's kept as I sent it and gets its result, even if the server crashes,
    and however much any crew stores or sends afterwards.
 6. Only my crew's drones can upload for us, and only my crew can see or delete our tiles.
@@ -25,6 +19,14 @@
 8. Crews that have tiles waiting get about equal shares of the work. A crew earns no more by having
    been idle, or by spreading its tiles over more flights or drones.
 9. With a join code set, nobody becomes a crew without it.
+10. However I cut a picture into touching tiles, its mosaic is the same, apart from rounding.
+11. A mosaic's pixel is the mean of its tiles' valid samples, and never outside their range. Samples that
+    miss the threshold don't add up to a valid one.
+12. Once my mosaic is accepted, it's finished from just the tiles that were accepted by then, even if the
+    server crashes. Its room is kept, and its flights can't be deleted until it's done or deleted.
+13. Only my crew can see or delete our mosaics.
+14. A mosaic's work counts toward its crew's share. However large it is, it holds up other crews no longer
+    than the largest tile would.
 
 ## Other rules
 
@@ -34,8 +36,8 @@
 - `nodata` has to be finite, or `nan` with no sign. In a number such as `1e+38`, the plus is sent as `%2B` or
   left out. A repeat needs the same number, even where another would stand for the same pixels.
 - Each project states its threshold, and there is no default.
-- A neighbour past the tile's edge is nodata. So a high threshold also trims up to half a pixel from
-  each edge, which can leave a seam between tiles that don't overlap.
+- In a tile's own result, a neighbour past its edge is nodata. So a high threshold also trims up to half a
+  pixel from each edge. A mosaic borrows that neighbour from the tiles that line up with it.
 - No crew sees another's tiles, even on the same project. They share only the grid.
 - A crew has one account, which can't be deleted. Changing the join code shuts out no crew that has joined.
 - A project can't be changed or deleted, so all of its results line up.
@@ -46,6 +48,10 @@
   disk, stays `waiting` and is tried again for as long as it takes. Each try counts toward its crew's
   share, and a tile that's deleted before its turn doesn't.
 - The rounded source point decides a weight that's just at the threshold: 0.8 reaches 0.8, but 0.9 misses 0.9.
+- A tile that was accepted but can't fit, as after a restart with less memory, still counts. So all crews
+  get 507 until there's more memory, or its flight is deleted. So does a mosaic, until it's deleted.
+- Room is first come, first served, up to each crew's quota. So one crew can fill a small server, even with
+  slow uploads that it never finishes.
 - A tile whose file is lost keeps the room that it's owed until its flight is deleted.
 - On a full server, an upload that's wrong in its query, flight or place gets its 400, 404 or 422, and a
   different tile under a stored name its 409. A wrong join code gets 403, and any other sign-up 507.
@@ -55,3 +61,8 @@
 - A tile more than 2^36 pixels from its project's corner is refused with 422. So is a nearer one that
   floats can't place to a fifth of a pixel, as when a grid's axes are nearly parallel, or the tile's pixels
   are so small that the corner is over 10^22 of them away.
+- A mosaic's `window` may lie clear of its tiles, and is then all NaN. One whose `column` or `row` is past
+  2^36 gets 422, as a tile there does.
+- An empty `prefix` picks every tile, and letter case counts. A named flight with no picked tile still has
+  to be on the same project, and can't be deleted while the mosaic waits.
+- Mosaics' names needn't differ, and a mosaic counts toward the 100 GiB from its 201, at 4 bytes a pixel.
