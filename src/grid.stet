@@ -59,6 +59,24 @@ fn in_pixels(transform: Transform, x: F64, y: F64) -> (F64, F64) {
   ((x * transform[5] - y * transform[2]) / area, (y * transform[1] - x * transform[4]) / area)
 }
 
+// Two grids line up if their pixels are alike, and their corners a whole number of those apart. If
+// so, this returns the column and row of `from` that `to`'s corner is at.
+pub fn pixels_apart(from: Transform, to: Transform) -> (Int, Int)? {
+  if from[1] != to[1] or from[2] != to[2] or from[4] != to[4] or from[5] != to[5] { return none }
+  (columns, rows) = in_pixels(from, to[0] - from[0], to[3] - from[3])
+  (try whole_pixels(columns), try whole_pixels(rows))
+}
+
+// That's a hundredth of a pixel, and enough more that rounding doesn't refuse just a hundredth.
+const max_misalignment = 0.01 + 1e-6
+
+// Tiles that are more than `max_offset` apart have nothing to lend each other.
+fn whole_pixels(distance: F64) -> Offset? {
+  whole = distance.round()
+  if (distance - whole).abs() > max_misalignment { return none }
+  whole.to_int(-max_offset, max_offset)
+}
+
 // That's 512 MiB, and room for the largest tile at half its pixel size.
 pub const max_window_pixels = 1 << 27
 

@@ -20,6 +20,16 @@ const half_pixel = steps_per_pixel / 2
 
 pub data Point { x: Int, y: Int }
 
+// Returns the column and row of the pixel that the point is in.
+pub fn Point.pixel(self) -> (Int, Int) {
+  (@x.floor_div(steps_per_pixel), @y.floor_div(steps_per_pixel))
+}
+
+// Returns the column and row of the top left one of the point's four neighbours.
+pub fn Point.first_neighbour(self) -> (Int, Int) {
+  Point { x: @x - half_pixel, y: @y - half_pixel }.pixel()
+}
+
 // Returns the value at `point`, or none if it's nodata there.
 pub fn Raster.sample(self, point: Point, threshold: Threshold) -> F32? {
   claim if is_inside(self, point) {
@@ -38,7 +48,7 @@ fn Raster.covers(self, point: Point) -> Bool {
 }
 
 // Returns the four pixels whose centres are around `point`, in reading order.
-fn Raster.neighbours(self, point: Point) -> [Neighbour; 4] {
+pub fn Raster.neighbours(self, point: Point) -> [Neighbour; 4] {
   require @covers(point)
   claim result.sum(neighbour => neighbour.weight) == full_weight
   claim is_neighbour(self, point, centre_before(point.x), centre_before(point.y), result[0])
@@ -59,7 +69,7 @@ fn Raster.neighbours(self, point: Point) -> [Neighbour; 4] {
 }
 
 // Returns none for a pixel that's nodata, or past the tile's edge.
-fn Raster.pixel(self, column: Int, row: Int) -> Value? {
+pub fn Raster.pixel(self, column: Int, row: Int) -> Value? {
   claim (result is not none) == is_valid(self, column, row)
   claim if result is some(value) { value == stored(self, column, row) }
 

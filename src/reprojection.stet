@@ -76,10 +76,13 @@ fn Reprojection.pixel(self, column: Int, row: Int) -> F32? {
   // So a valid pixel is never taken for nodata in a result.
   claim if result is some(value) { value.is_finite() }
 
-  (x, y) = @to_source.apply(F64(column) + 0.5, F64(row) + 0.5)
+  @source.sample(try source_point(@to_source, column, row), @threshold)
+}
 
-  // A point that's too far off to count in steps is outside the tile.
-  @source.sample(Point { x: try nearest_step(x), y: try nearest_step(y) }, @threshold)
+// Returns none for a point that's too far off to count in steps, and so is outside the tile.
+pub fn source_point(to_source: Mapping, column: Int, row: Int) -> Point? {
+  (x, y) = to_source.apply(F64(column) + 0.5, F64(row) + 0.5)
+  Point { x: try nearest_step(x), y: try nearest_step(y) }
 }
 
 fn nearest_step(position: F64) -> Int? {

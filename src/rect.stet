@@ -1,0 +1,32 @@
+// Rectangles of whole pixels, in a project's grid or a tile's.
+import ./raster { bytes_per_pixel }
+
+// Its top left pixel is at `column` and `row`.
+pub data Rect { column: Int, row: Int, width: Size, height: Size } where width >= 1 and height >= 1
+
+// Returns the pixels in `column..end_column` and `row..end_row`, or none if there aren't any.
+pub fn between(column: Int, row: Int, end_column: Int, end_row: Int) -> Rect? {
+  if end_column <= column or end_row <= row { return none }
+  Rect { column, row, width: end_column - column, height: end_row - row }
+}
+
+pub fn Rect.end_column(self) -> Int { @column + @width }
+
+pub fn Rect.end_row(self) -> Int { @row + @height }
+
+pub fn Rect.pixel_count(self) -> Size { @width * @height }
+
+pub fn Rect.byte_count(self) -> Size { @pixel_count() * bytes_per_pixel }
+
+pub fn Rect.has(self, column: Int, row: Int) -> Bool {
+  @column <= column < @end_column() and @row <= row < @end_row()
+}
+
+pub fn Rect.overlap(self, other: Rect) -> Rect? {
+  between(
+    max(@column, other.column),
+    max(@row, other.row),
+    min(@end_column(), other.end_column()),
+    min(@end_row(), other.end_row()),
+  )
+}

@@ -1,0 +1,124 @@
+// Works out a mosaic's pixels. Each tile is sampled as for its own result, except that a neighbour
+// past its edge is borrowed from the tiles that line up with it.
+import ./bilinear { Neighbour, Threshold, Value }
+import ./footprint { Footprint }
+import ./grid
+import ./mean { Mean }
+import ./raster { bytes_per_pixel, Point, Raster, steps_per_pixel }
+import ./rect { Rect }
+import ./reprojection
+
+// The part of a tile that a block of the mosaic needs. `pixels` are those in `crop`.
+pub data Patch { tile: Footprint, crop: Rect, pixels: Raster }
+
+// Effort counts the times that a patch is looked at, and a sample takes about as long as this many.
+pub const effort_per_sample = 4
+
+// Returns the bytes of a block's pixels in reading order, and the effort that they took. Tiles may
+// lie thousands deep, so it stops at the first pixel that brings the effort to `max_effort`.
+pub fn render(
+  patches: [Patch],
+  block: Rect,
+  threshold: Threshold,
+  max_effort: Int,
+) -> (List<u8>, Int) {
+  var bytes = List<u8>(), effort = 0
+  bytes.reserve(block.byte_count())
+  for row in block.row..block.end_row() {
+    var in_row = List<read Patch>()
+    for patch in patches {
+      if patch.tile.reach.row <= row < patch.tile.reach.end_row() { in_row.push(patch) }
+    }
+
+    effort += patches.size
+    var start = block.column
+    while start < block.end_column() {
+      (near, end) = run_from(in_row, start, block.end_column())
+      effort += in_row.size
+      for column in start..end {
+        stitched = pixel(near, column, row, threshold)
+        bytes.put_le32((stitched.value else F32.nan()).bits())
+        effort += stitched.effort
+        if effort >= max_effort { return (bytes, effort) }
+      }
+
+      start = end
+    }
+  }
+
+  (bytes, effort)
+}
+
+// Returns the patches that reach a column, and the next column that others do, or else `limit`.
+fn run_from(in_row: [read Patch], column: Int, limit: Int) -> (List<read Patch>, Int) {
+  var near = List<read Patch>(), end = limit
+  for patch in in_row {
+    reach = patch.tile.reach
+    if column < reach.column {
+      end = min(end, reach.column)
+    } else if column < reach.end_column() {
+      near.push(patch)
+      end = min(end, reach.end_column())
+    }
+  }
+
+  (near, end)
+}
+
+// `value` is none for nodata.
+data Sample { value: Value?, effort: Int }
+
+// Returns the mean of the tiles' valid samples for one of the project's pixels.
+fn pixel(near: [read Patch], column: Int, row: Int, threshold: Threshold) -> Sample {
+  var mean = Mean(), effort = 1
+  for patch in near {
+    sample = patch.sample(near, column, row, threshold)
+    if sample.value is some(value) { mean.add(value) }
+    effort += sample.effort
+  }
+
+  Sample { value: mean.value(), effort }
+}
+
+fn Patch.sample(self, near: [read Patch], column: Int, row: Int, threshold: Threshold) -> Sample {
+  point = @held_point(column, row) else return Sample { value: none, effort: 1 }
+  in_crop = Point {
+    x: point.x - @crop.column * steps_per_pixel,
+    y: point.y - @crop.row * steps_per_pixel,
+  }
+
+  var neighbours = @pixels.neighbours(in_crop), effort = effort_per_sample
+  (left, top) = point.first_neighbour()
+  for i, edit neighbour in neighbours {
+    (x, y) = (left + i % 2, top + i / 2)
+    if neighbour.value is none and neighbour.weight > 0 and not @tile.bounds.has(x, y) {
+      neighbour.value = @borrowed(near, x, y)
+      effort += near.size
+    }
+  }
+
+  Sample { value: bilinear.blend(neighbours, threshold), effort }
+}
+
+// Returns a project pixel's source point, if that's in this tile.
+fn Patch.held_point(self, column: Int, row: Int) -> Point? {
+  point = try reprojection.source_point(@tile.to_source, column, row)
+  (x, y) = point.pixel()
+  if @tile.bounds.has(x, y) { point } else { none }
+}
+
+// Returns the mean of the valid pixels that the tiles which line up with this one have at a place.
+fn Patch.borrowed(self, near: [read Patch], x: Int, y: Int) -> Value? {
+  var mean = Mean()
+  for other in near {
+    if other.lent_to(self, x, y) is some(value) { mean.add(value) }
+  }
+
+  mean.value()
+}
+
+// `x` and `y` count the borrower's pixels. Returns none if this tile has no valid pixel there.
+fn Patch.lent_to(self, borrower: Patch, x: Int, y: Int) -> Value? {
+  (across, down) = try grid.pixels_apart(borrower.tile.transform, @tile.transform)
+  @pixels.pixel(x - across - @crop.column, y - down - @crop.row)
+}
