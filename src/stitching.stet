@@ -81,7 +81,7 @@ fn pixel(near: [read Patch], column: Int, row: Int, threshold: Threshold) -> Sam
 }
 
 fn Patch.sample(self, near: [read Patch], column: Int, row: Int, threshold: Threshold) -> Sample {
-  point = @held_point(column, row) else return Sample { value: none, effort: 1 }
+  point = @held_point(near, column, row) else return Sample { value: none, effort: 1 }
   in_crop = Point {
     x: point.x - @crop.column * steps_per_pixel,
     y: point.y - @crop.row * steps_per_pixel,
@@ -91,6 +91,9 @@ fn Patch.sample(self, near: [read Patch], column: Int, row: Int, threshold: Thre
   (left, top) = point.first_neighbour()
   for i, edit neighbour in neighbours {
     (x, y) = (left + i % 2, top + i / 2)
+
+    // A neighbour with no weight makes no difference, and tiles on the project's own grid have
+    // many.
     if neighbour.value is none and neighbour.weight > 0 and not @tile.bounds.has(x, y) {
       neighbour.value = @borrowed(near, x, y)
       effort += near.size
@@ -101,10 +104,33 @@ fn Patch.sample(self, near: [read Patch], column: Int, row: Int, threshold: Thre
 }
 
 // Returns a project pixel's source point, if that's in this tile.
-fn Patch.held_point(self, column: Int, row: Int) -> Point? {
+//
+// Each tile rounds the point for itself, so where two touch, both may put it just outside. The one
+// whose top or left edge that is then takes it, or there would be a hole.
+fn Patch.held_point(self, near: [read Patch], column: Int, row: Int) -> Point? {
   point = try reprojection.source_point(@tile.to_source, column, row)
+  if @holds(point) { return point }
+  if point.x < -1 or point.y < -1 { return none }
+
+  on_edge = Point { x: max(point.x, 0), y: max(point.y, 0) }
+  if @holds(on_edge) and @is_in_seam(near, point, column, row) { on_edge } else { none }
+}
+
+fn Patch.holds(self, point: Point) -> Bool {
   (x, y) = point.pixel()
-  if @tile.bounds.has(x, y) { point } else { none }
+  @tile.bounds.has(x, y)
+}
+
+// Whether this tile puts a pixel's source point in one that lines up, by whose own rounding it's
+// not.
+fn Patch.is_in_seam(self, near: [read Patch], point: Point, column: Int, row: Int) -> Bool {
+  (x, y) = point.pixel()
+  near.any(other => {
+    grid.pixels_apart(@tile.transform, other.tile.transform) is some((across, down))
+      and other.tile.bounds.has(x - across, y - down)
+      and reprojection.source_point(other.tile.to_source, column, row) is some(its_own)
+      and not other.holds(its_own)
+  })
 }
 
 // Returns the mean of the valid pixels that the tiles which line up with this one have at a place.

@@ -251,3 +251,18 @@ test "however a picture is cut into touching tiles, its mosaic is the same" (
     expect_alike(actual, whole[i].map(value => F64(value)), 1e-4)
   }
 }
+
+// The source point is half a step before the cut, so each tile rounds it to its own outside.
+test "rounding opens no hole where two tiles touch, or four" {
+  slip = 1.0 / 131_072.0
+  (x, y) = (100.5 + slip, each(199.5, 199.5 - slip))
+  block = Rect { column: 0, row: 0, width: 3, height: 3 }
+  values: List<F32> = [10.0, 20.0, 30.0, 40.0]
+  whole = stitch([TestTile { ..at(x, values, y: y), width: 2 }], metres, block, 0.25)
+  quarters = List.filled_by(4, i => at(x + F64(i % 2), [values[i]], y: y - F64(i / 2)))
+  for i, actual in stitch(quarters, metres, block, 0.25) {
+    expect_alike(actual, whole[i].map(value => F64(value)), 1e-3)
+  }
+
+  expect whole[4] is not none and whole[3] is none
+}
