@@ -1,4 +1,4 @@
-// Who may do what. Handlers look inside flights and tiles only through these functions.
+// Who may do what. Handlers look inside flights, tiles and mosaics only through these functions.
 //
 // A crew may read and delete whatever its drones have sent. A drone may start a flight and add
 // tiles to it, but reads nothing back, so one that's lost gives nothing away.
@@ -10,7 +10,7 @@ import server/members { Members }
 import server/private_rows { Private, Reader }
 import server/saved_state { Tx }
 import ./assignments { Assignment }
-import ./state { Flight, is_drone_of, Project, State, Tile }
+import ./state { Flight, is_drone_of, Mosaic, Project, Selection, State, Tile }
 
 // The routes that take these options accept a drone's key and nothing else. No other route does.
 pub const for_drones = http.Options { caller_kinds: ["team_key"] }
@@ -48,6 +48,24 @@ pub fn Crew.tile(self, state: State, flight_id: Str, name: Str) -> Tile {
 pub fn Crew.result_of(self, state: State, flight_id: Str, name: Str) -> attachments.File? {
   _ = @tile(state, flight_id, name)
   @read(try state.results.get((@id(), flight_id, name)))
+}
+
+pub fn Crew.mosaic(self, state: State, id: Str) -> Mosaic {
+  error.found(@read(error.found(state.mosaics.get((@id(), id)))))
+}
+
+pub fn Crew.each_picked(
+  self,
+  state: State,
+  selection: Selection,
+  visit: fn(Tile) fails error.Error,
+) {
+  for pick in selection.picks {
+    for row in state.tiles.all().with_prefix((@id(), pick.flight, selection.prefix)) {
+      tile = error.found(@read(row.value()))
+      if tile.position < pick.tiles { visit(tile) }
+    }
+  }
 }
 
 pub check Drone { pub readonly id: Text, crew: Crew }

@@ -2,6 +2,7 @@
 part proofs/grid
 
 import ./raster { Side }
+import ./rect { Rect }
 import ./round_trip
 
 // The six numbers of a grid, in the order of GDAL's geotransform. The point that is `column` pixels
@@ -91,6 +92,10 @@ pub type Span = Int where 1 <= it <= max_window_pixels
 pub data Window { column: Offset, row: Offset, width: Span, height: Span, transform: Transform }
   where width * height <= max_window_pixels
 
+pub fn Window.rect(self) -> Rect {
+  Rect { column: @column, row: @row, width: @width, height: @height }
+}
+
 pub type Misfit = too_far | too_large
 
 // Returns a window that has every pixel of `project` whose centre is in the tile.
@@ -116,10 +121,14 @@ pub fn window_around(tile: Transform, width: Side, height: Side, project: Transf
     fail Misfit.too_far
   }
 
-  (x, y) = locate(project, F64(column), F64(row))
-  moved = [x, project[1], project[2], y, project[4], project[5]]
-  transform = Transform.of(moved) else fail Misfit.too_far
+  transform = moved(project, column, row) else fail Misfit.too_far
   Window { column, row, width: columns, height: rows, transform }
+}
+
+// Returns the same grid with its corner at one of its pixels, or none if floats can't say where.
+pub fn moved(transform: Transform, column: Offset, row: Offset) -> Transform? {
+  (x, y) = locate(transform, F64(column), F64(row))
+  Transform.of([x, transform[1], transform[2], y, transform[4], transform[5]])
 }
 
 // Along one axis, returns the first pixel that the corners reach into and how many they do, which

@@ -69,3 +69,30 @@ pub fn Survey.result_of(self, name: Str) -> List<F32?> {
 }
 
 pub fn Survey.tiles_done(self) -> Int { @crew.get(@path).int_at("tiles_done") }
+
+pub fn Survey.id(self) -> Text { @path.trim_prefix("/flights/") }
+
+// Starts another flight of the same drone's, for `project`.
+pub fn Survey.next_flight(self) -> Survey {
+  Survey { ..self, path: "/flights/{post_flight(@drone, @project).text_at("id")}" }
+}
+
+// Uploads a tile of one row, whose pixels are the default project's size. Returns whether it's new.
+pub fn Survey.upload_row(
+  self,
+  name: Str,
+  x: F64,
+  values: [F32],
+  y: F64 = 200.0,
+  more: Str = "",
+) -> Bool {
+  layout = "width={values.size}&height=1&transform={x},1,0,{y},0,-1{more}"
+  @upload(name, layout, values).status() == 201
+}
+
+// `more` is any other fields, each with a comma before it.
+pub fn post_mosaic(crew: TestClient, flights: List<Text>, more: Str = "") -> Reply {
+  crew.post("/mosaics", "\{\"name\":\"{crew.name} map\",\"flights\":{json.encode(flights)}{more}}")
+}
+
+pub fn Survey.post_mosaic(self, more: Str = "") -> Reply { post_mosaic(@crew, [@id()], more) }

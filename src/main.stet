@@ -15,6 +15,7 @@ import ./accounts
 import ./assignments
 import ./drones
 import ./flights
+import ./mosaics
 import ./privacy
 import ./projects
 import ./room
@@ -44,6 +45,7 @@ fn add_routes(edit router: http.Router<Text>) {
   flights.add_routes(edit router)
   uploads.add_routes(edit router)
   tiles.add_routes(edit router)
+  mosaics.add_routes(edit router)
   worker.start(edit router)
   router.health("/healthz", () => true)
 }

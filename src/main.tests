@@ -4,7 +4,8 @@ import server/request_search
 import server/scenarios { anonymous, becomes_true, TestClient }
 import server/two_worlds
 import ./helpers {
-  log_in, new_drone, post_flight, post_project, sign_up, start_survey, Survey, with_server,
+  log_in, new_drone, post_flight, post_mosaic, post_project, sign_up, start_survey, Survey,
+  with_server,
 }
 
 with scenarios
@@ -22,12 +23,14 @@ fn set_up_crew(name: Str) -> Customer {
   project = post_project(crew).text_at("id")
 
   for pilot in [drone.client, lost_drone.client] {
-    tiles = "/flights/{post_flight(pilot, project).text_at("id")}/tiles"
+    flight = post_flight(pilot, project).text_at("id")
+    tiles = "/flights/{flight}/tiles"
 
     // The other crew's drone will be made to send a copy of the first upload, so its bytes are
     // nobody's. The second's spell this crew's name, so that a leak of them is noticed.
     add_tile(crew, pilot, "{tiles}/plain", "")
     add_tile(crew, pilot, "{tiles}/{name}-tile", name)
+    expect post_mosaic(crew, [flight]).status() == 201
   }
 
   Customer {

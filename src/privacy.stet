@@ -1,18 +1,24 @@
-// Proves that what a crew is told about a flight or a tile, even in a refusal, doesn't depend on
-// any other crew's. Nothing calls this code.
+// Proves that what a crew is told about a flight, a tile or a mosaic, even in a refusal, doesn't
+// depend on any other crew's. Nothing calls this code.
 import error
 import server/attachments
 import server/private_rows { Private }
 import ./access { Crew }
 import ./flights { FlightView }
-import ./state { Flight, State, Tile }
+import ./mosaics { MosaicView }
+import ./state { Draft, Flight, Mosaic, State, Tile }
 import ./tiles { TileView }
 
-// Each route that shows one flight or tile. The lists aren't here, since a proof can't follow
-// pages.
-pub type Get = flight | tile | original | reprojected
+// Each route that shows one flight, tile or mosaic. The lists aren't here, since a proof can't
+// follow pages.
+pub type Get = flight | tile | original | reprojected | mosaic
 
-type Reply = flight(FlightView) | tile(TileView) | file(attachments.File?) | refused(error.Error)
+type Reply =
+  | flight(FlightView)
+  | tile(TileView)
+  | mosaic(MosaicView)
+  | file(attachments.File?)
+  | refused(error.Error)
 
 fn reply_to(state: State, crew: Crew, get: Get, id: Str, name: Str) -> Reply {
   {
@@ -21,6 +27,7 @@ fn reply_to(state: State, crew: Crew, get: Get, id: Str, name: Str) -> Reply {
       :tile => Reply.tile(tiles.find(state, crew, id, name))
       :original => Reply.file(crew.tile(state, id, name).original)
       :reprojected => Reply.file(crew.result_of(state, id, name))
+      :mosaic => Reply.mosaic(mosaics.find(state, crew, id))
     }
   } catch refusal {
     Reply.refused(refusal)
@@ -32,6 +39,8 @@ pub type Edit =
   | flight(id: Text, row: Private<Flight>?)
   | tile(id: Text, name: Text, row: Private<Tile>?)
   | result(id: Text, name: Text, row: Private<attachments.File>?)
+  | mosaic(id: Text, row: Private<Mosaic>?)
+  | draft(id: Text, row: Private<Draft>?)
 
 fn apply(edit state: State, crew: Str, change: Edit) {
   match change {
@@ -41,6 +50,10 @@ fn apply(edit state: State, crew: Str, change: Edit) {
     :tile(id, name, none) => state.tiles.remove((crew, id, name))
     :result(id, name, some(row)) => state.results.put((crew, id, name), row)
     :result(id, name, none) => state.results.remove((crew, id, name))
+    :mosaic(id, some(row)) => state.mosaics.put((crew, id), row)
+    :mosaic(id, none) => state.mosaics.remove((crew, id))
+    :draft(id, some(row)) => state.drafts.put((crew, id), row)
+    :draft(id, none) => state.drafts.remove((crew, id))
   }
 }
 

@@ -30,3 +30,10 @@ pub fn Rect.overlap(self, other: Rect) -> Rect? {
     min(@end_row(), other.end_row()),
   )
 }
+
+// Returns the smallest rectangle around both.
+pub fn Rect.joined(self, other: Rect) -> Rect {
+  (column, row) = (min(@column, other.column), min(@row, other.row))
+  width = max(@end_column(), other.end_column()) - column
+  Rect { column, row, width, height: max(@end_row(), other.end_row()) - row }
+}

@@ -233,6 +233,7 @@ test "a full server refuses each route that adds data, and serves the others" {
     ann = start_survey("ann")
     expect ann.upload("t1").status() == 201
     _ = ann.result_of("t1")
+    mosaic = "/mosaics/{ann.post_mosaic().text_at("id")}"
     set_free_bytes(10 << 20)
 
     login = "name=ann&password=ann+password"
@@ -244,11 +245,14 @@ test "a full server refuses each route that adds data, and serves the others" {
       ("PUT /flights/:id/tiles/:name", ann.upload("t2"), 507),
       ("PUT /flights/:id/tiles/:name", ann.upload("t1"), 200),
       ("PUT /flights/:id/tiles/:name", ann.upload("t1", values: [1.0, 2.0, 3.0, 4.0]), 409),
+      ("POST /mosaics", ann.post_mosaic(), 507),
+      ("POST /mosaics", ann.post_mosaic(`,"prefix":"u"`), 422),
       ("POST /login", anonymous().post("/login", login, :form), 200),
     ]
 
     expect ann.result_of("t1") == reprojected_strip and ann.crew.get(ann.path).int_at("tiles") == 1
     removals = [
+      ("DELETE /mosaics/:id", ann.crew.delete(mosaic), 204),
       ("DELETE /flights/:id", ann.crew.delete(ann.path), 204),
       ("DELETE /drones/:id", ann.crew.delete("/drones/{ann.drone_id}"), 204),
       ("POST /logout", ann.crew.post("/logout", ""), 204),

@@ -10,6 +10,7 @@ import server/store
 import ./bilinear { Threshold }
 import ./grid { Transform, Window }
 import ./raster { bytes_per_pixel, Side }
+import ./rect { Rect }
 
 pub type Name = Text where 1 <= it.char_count() <= 100
 
@@ -34,8 +35,15 @@ pub data Layout { width: Side, height: Side, transform: Transform, nodata: F32? 
 
 pub fn Layout.byte_count(self) -> Size { @width * @height * bytes_per_pixel }
 
-// `window` is the part of the project's grid that the tile's result covers.
-pub data Tile { layout: Layout, window: Window, original: attachments.File, uploaded_at: Moment }
+// `window` is the part of the project's grid that the tile's result covers. `position` is how many
+// tiles its flight had before it, or 0 for a tile from before there were mosaics.
+pub data Tile {
+  layout: Layout,
+  window: Window,
+  original: attachments.File,
+  uploaded_at: Moment,
+  position: Size = 0,
+}
 
 // A crew's id, a flight's id and a tile's name.
 pub type TileKey = (Text, Text, Text)
@@ -70,6 +78,21 @@ pub TileJob is Json { is_saved = true }
 
 pub fn TileJob.key(self) -> TileKey { (@crew, @flight, @name) }
 
+// `area` is the part of the project's grid that it covers, and `transform` is moved to that corner.
+pub data Mosaic { name: Name, project: Text, tiles: Int, area: Rect, transform: Transform }
+
+// A crew's id and a mosaic's.
+pub type MosaicKey = (Text, Text)
+
+// The first `tiles` of a flight. A flight loses no tile, so these stay the same as more arrive.
+pub data Pick { flight: Text, tiles: Size }
+
+// The tiles in `picks` whose names start with `prefix`.
+pub data Selection { picks: List<Pick>, prefix: Text }
+
+// What it takes to finish a mosaic, which has one of these for as long as it's waiting.
+pub data Draft { selection: Selection, area: Rect }
+
 // A `Private` row belongs to a crew, and can only be looked into through access.stet.
 pub type State {
   pub projects: store.Table<Text, Project, store.InMemory, ProjectIndexes> = store.Table(),
@@ -79,6 +102,9 @@ pub type State {
 
   // A copy of each tile that has no result yet, for the sake of its indexes. Each start refills it.
   pub owed: store.Table<TileKey, Private<Tile>, store.Unsaved, OwedIndexes> = store.Table(),
+
+  pub mosaics: store.Table<MosaicKey, Private<Mosaic>> = store.Table(),
+  pub drafts: store.Table<MosaicKey, Private<Draft>> = store.Table(),
 }
 
 pub State is store.Tables
@@ -132,7 +158,7 @@ pub State is saved_state.Stored {
   // saved. It's also proved that no change breaks one, apart from the quotas.
   fn rules(before: State, after: State, edit tx: Tx) {
     // A new table won't compile until it's listed here.
-    State { projects, flights, tiles, results, owed } = after
+    State { projects, flights, tiles, results, owed, mosaics, drafts } = after
 
     // Results from before and after a change of grid wouldn't line up.
     are_fixed = projects.all_old_rows(before.projects, _ => false)
@@ -146,6 +172,7 @@ pub State is saved_state.Stored {
     are_unaltered = is_unaltered(before.flights, flights)
       and is_unaltered(before.tiles, tiles)
       and is_unaltered(before.results, results)
+      and is_unaltered(before.mosaics, mosaics)
     kept_are_unaltered = tx.keeps_rule("what a crew has stored is never altered", are_unaltered)
     proved require kept_are_unaltered
 
@@ -157,6 +184,8 @@ pub State is saved_state.Stored {
     have_true_owner = flights.all_changes(before.flights, (key, _, row) => is_under(key.0, row))
       and tiles.all_changes(before.tiles, (key, _, row) => is_under(key.0, row))
       and results.all_changes(before.results, (key, _, row) => is_under(key.0, row))
+      and mosaics.all_changes(before.mosaics, (key, _, row) => is_under(key.0, row))
+      and drafts.all_changes(before.drafts, (key, _, row) => is_under(key.0, row))
     kept_have_true_owner =
       tx.keeps_rule("a row is stored under the crew that owns it", have_true_owner)
     proved require kept_have_true_owner
@@ -167,6 +196,15 @@ pub State is saved_state.Stored {
 
     results_follow = results_follow_tiles(before, after)
     tx.guard_rule("a result is kept for just as long as its tile", results_follow)
+
+    by_own_crew = mosaics.all_changes(before.mosaics, (key, _, _) => key.0 == tx.user_id)
+    kept_by_own_crew = tx.keeps_rule("only a crew adds or removes its mosaics", by_own_crew)
+    proved require kept_by_own_crew
+
+    drafts_follow = drafts_follow_mosaics(before, after)
+    kept_drafts_follow =
+      tx.keeps_rule("a mosaic waits from its start, and never again once it's done", drafts_follow)
+    proved require kept_drafts_follow
 
     guard_quotas(before, after, edit tx)
 
@@ -236,6 +274,18 @@ fn results_follow_tiles(before: State, after: State) -> Bool {
   none_left_behind =
     after.tiles.all_changes(before.tiles, (key, _, _) => not after.results.has(key))
   follow_tile and none_left_behind
+}
+
+fn drafts_follow_mosaics(before: State, after: State) -> Bool {
+  come_and_go_together = after.mosaics.all_changes(before.mosaics, (key, _, row) => {
+    (row is not none) == after.drafts.has(key)
+  })
+
+  none_come_later = after.drafts.all_changes(before.drafts, (key, old_row, _) => {
+    old_row is not none or (after.mosaics.has(key) and not before.mosaics.has(key))
+  })
+
+  come_and_go_together and none_come_later
 }
 
 fn is_owed_if_waiting(state: State, key: TileKey) -> Bool {

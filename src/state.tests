@@ -188,3 +188,59 @@ test "a crew's 100 GiB includes the results that it's waiting for" {
   expect broken_rule("", state => add_tiles(edit state, 1, 200, half_a_gib)) == needs_a_drone
   expect broken_rule("", state => add_tiles(edit state, 1, 201, half_a_gib)) == storage_is_full
 }
+
+const map: MosaicKey = ("ann", "map")
+
+fn area_of(width: Size) -> Rect { Rect { column: 0, row: 0, width, height: 1 } }
+
+fn mosaic_of(crew: Str, width: Size = 1) -> Private<Mosaic> {
+  transform = project_of(crew).transform
+  Private(crew, Mosaic {
+    name: "Map",
+    project: "quarry",
+    tiles: 1,
+    area: area_of(width),
+    transform,
+  })
+}
+
+fn draft_of(crew: Str) -> Private<Draft> {
+  selection = Selection { picks: [Pick { flight: "dawn", tiles: 1 }], prefix: "" }
+  Private(crew, Draft { selection, area: area_of(1) })
+}
+
+fn add_mosaic(edit state: State, key: MosaicKey, width: Size = 1) {
+  state.mosaics.put(key, mosaic_of(key.0, width))
+  state.drafts.put(key, draft_of(key.0))
+}
+
+fn with_mosaic(is_done: Bool) -> State {
+  var state = sample_state()
+  add_mosaic(edit state, map)
+  if is_done { state.drafts.remove(map) }
+  state
+}
+
+test "only a crew adds or removes its mosaics, and nobody alters one" {
+  (rule, done) = ("only a crew adds or removes its mosaics", with_mosaic(is_done: true))
+  expect broken_rule("ann", state => add_mosaic(edit state, map)) is none
+  expect broken_rule("ann", done, state => state.mosaics.remove(map)) is none
+  for user_id in ["bo", ""] {
+    expect broken_rule(user_id, state => add_mosaic(edit state, map)) == rule
+    expect broken_rule(user_id, done, state => state.mosaics.remove(map)) == rule
+  }
+
+  expect broken_rule("ann", done, state => state.mosaics.put(map, mosaic_of("ann", 2)))
+    == "what a crew has stored is never altered"
+  expect broken_rule("ann", state => state.mosaics.put(map, mosaic_of("bo")))
+    == "a row is stored under the crew that owns it"
+}
+
+test "a mosaic waits from its start, and never again once it's done" {
+  rule = "a mosaic waits from its start, and never again once it's done"
+  expect broken_rule("ann", state => state.mosaics.put(map, mosaic_of("ann"))) == rule
+  expect broken_rule("ann", with_mosaic(is_done: false), state => state.mosaics.remove(map)) == rule
+  for before in [sample_state(), with_mosaic(is_done: true)] {
+    expect broken_rule("", before, state => state.drafts.put(map, draft_of("ann"))) == rule
+  }
+}

@@ -109,7 +109,8 @@ fn upload(
       check_size(layout, file.blob.size)
       drone = access.uploader_for(tx, caller)
       window = place(state, drone, id, layout)
-      tile = Tile { layout, window, original: file, uploaded_at: tx.now }
+      position = state.tiles.count_under((drone.crew_id(), id))
+      tile = Tile { layout, window, original: file, uploaded_at: tx.now, position }
       save(edit state, edit tx, drone, id, tile_name, tile)
     },
   )

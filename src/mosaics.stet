@@ -1,0 +1,142 @@
+// The routes for mosaics. A mosaic is one map, stitched from the tiles of some of a crew's flights.
+import error
+import json { Json }
+import server/http { Created, Reply, Request, Response, SignedIn }
+import server/private_rows { Private }
+import server/verbs { Verbs }
+import ./access
+import ./geotiff
+import ./grid { Offset, Transform }
+import ./paging { Paging }
+import ./rect { Rect }
+import ./room
+import ./state { database, Draft, Mosaic, Name, Pick, Selection, State }
+
+pub fn add_routes(edit router: http.Router<Text>) {
+  router.write("POST /mosaics", create)
+  router.read("GET /mosaics", list)
+  router.read("GET /mosaics/:id", show)
+  router.write("DELETE /mosaics/:id", delete)
+}
+
+const max_tiles = 10_000
+
+type FlightIds = List<Text>
+  where 1 <= it.size <= 100 and are_different(it), "must be the ids of 1 to 100 different flights"
+
+fn are_different(ids: [Text]) -> Bool { Set.of(ids).size == ids.size }
+
+type SentWindow = [Int; 4]
+  where it[2] >= 1 and it[3] >= 1, "must be a column, a row, and a width and height of at least 1"
+
+data NewMosaic is Json { name: Name, flights: FlightIds, prefix: Text?, window: SentWindow? }
+
+type Status = waiting | done
+
+pub data MosaicView is Json {
+  id: Text,
+  name: Text,
+  project: Text,
+  status: Status,
+  tiles: Int,
+  column: Int,
+  row: Int,
+  width: Int,
+  height: Int,
+  transform: Transform,
+}
+
+data MosaicPage is Json { mosaics: List<MosaicView>, next: Text? }
+
+fn view(state: State, crew: Str, id: Str, mosaic: Mosaic) -> MosaicView {
+  Mosaic { name, project, tiles, area, transform } = mosaic
+  Rect { column, row, width, height } = area
+  status: Status = if state.drafts.has((crew, id)) { :waiting } else { :done }
+  MosaicView { id, name, project, status, tiles, column, row, width, height, transform }
+}
+
+fn create(caller: SignedIn<Text>, request: Request, new: NewMosaic) -> Response {
+  refusal = room.refusal()
+  database.write(request, caller, (state, tx) => {
+    crew = access.writer_for(tx)
+    (mosaic, draft) = plan(state, crew, new)
+    if refusal is some(full) { fail full }
+
+    id = tx.new_id()
+    state.mosaics.insert((crew.id(), id), Private(crew.id(), mosaic))
+    state.drafts.insert((crew.id(), id), Private(crew.id(), draft))
+    Created(view(state, crew.id(), id, mosaic)).respond()
+  })
+}
+
+fn plan(state: State, crew: access.Crew, new: NewMosaic) -> (Mosaic, Draft) {
+  flights = new.flights.map(id => crew.flight(state, id))
+  if flights.any(flight => flight.project != flights[0].project) {
+    fail error.new(422, "the flights are on different projects", "mixed_projects")
+  }
+
+  picks =
+    new.flights.map(id => Pick { flight: id, tiles: state.tiles.count_under((crew.id(), id)) })
+  selection = Selection { picks, prefix: new.prefix else "" }
+  var tiles = 0, around: Rect? = none
+  crew.each_picked(state, selection, tile => {
+    tiles += 1
+    if tiles > max_tiles {
+      fail error.new(422, "a mosaic has at most 10,000 tiles", "too_many_tiles")
+    }
+
+    around = tile.window.rect().joined(around else tile.window.rect())
+  })
+
+  covered = around else fail error.new(422, "no tile was picked", "no_tiles")
+  (area, transform) = place(
+    new.window else [covered.column, covered.row, covered.width, covered.height],
+    state.project_of(flights[0]).transform,
+  )
+
+  mosaic = Mosaic { name: new.name, project: flights[0].project, tiles, area, transform }
+  (mosaic, Draft { selection, area })
+}
+
+// Returns a window's pixels, and the project's transform moved to their corner.
+fn place(window: SentWindow, project: Transform) -> (Rect, Transform) {
+  [column, row, width, height] = window
+  if width > geotiff.max_pixels / height {
+    fail error.new(422, "a mosaic has at most 536,870,912 pixels", "too_large")
+  }
+
+  too_far = error.new(422, "the window is too far from the project's grid", "too_far")
+  (some(left), some(top)) = (Offset.of(column), Offset.of(row)) else fail too_far
+  (Rect { column, row, width, height }, grid.moved(project, left, top) else fail too_far)
+}
+
+// The newest is first.
+fn list(caller: SignedIn<Text>, request: Request, paging: Paging) -> MosaicPage {
+  database.read(request, state => {
+    crew = access.crew_for(caller)
+    rows = state.mosaics.all().under(crew.id()).reversed()
+    page = rows.page(paging.from, paging.limit, ((_, id), stored) => {
+      some(view(state, crew.id(), id, try crew.read(stored)))
+    })
+
+    MosaicPage { mosaics: page.items, next: page.next }
+  })
+}
+
+fn show(caller: SignedIn<Text>, request: Request, id: Str) -> MosaicView {
+  database.read(request, state => find(state, access.crew_for(caller), id))
+}
+
+pub fn find(state: State, crew: access.Crew, id: Str) -> MosaicView {
+  view(state, crew.id(), id, crew.mosaic(state, id))
+}
+
+fn delete(caller: SignedIn<Text>, request: Request, id: Str) -> Response {
+  database.write(request, caller, (state, tx) => {
+    crew = access.writer_for(tx)
+    _ = crew.mosaic(state, id)  // This fails unless the crew has such a mosaic.
+    state.mosaics.remove((crew.id(), id))
+    state.drafts.remove((crew.id(), id))
+    http.empty(204)
+  })
+}

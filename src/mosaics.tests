@@ -1,0 +1,106 @@
+import arrays
+import server/scenarios
+import ./helpers { post_mosaic, start_survey, Survey, with_server }
+
+with scenarios
+
+fn area_of(reply: scenarios.Reply) -> [Int; 4] {
+  arrays.map(["column", "row", "width", "height"], field => reply.int_at(field))
+}
+
+test "a mosaic covers its tiles' results, or its window" {
+  with_server(() => {
+    ann = start_survey("ann")
+    second = ann.next_flight()
+    expect ann.upload_row("a", 100.5, [10.0, 20.0])
+      and second.upload_row("b", 97.0, [30.0], y: 202.0)
+
+    reply = post_mosaic(ann.crew, [ann.id(), second.id(), ann.next_flight().id()])
+    expect reply.status() == 201 and reply.text_at("status") == "waiting"
+    expect reply.text_at("name") == "ann map" and reply.text_at("project") == ann.project
+    expect reply.int_at("tiles") == 2 and area_of(reply) == [-3, -2, 6, 3]
+    expect reply.json_at("transform") == "[97,1,0,202,0,-1]"
+
+    part = ann.post_mosaic(`,"window":[2,-7,1,2]`)
+    expect area_of(part) == [2, -7, 1, 2] and part.json_at("transform") == "[102,1,0,207,0,-1]"
+  })
+}
+
+test "a prefix picks the tiles whose names start with it" {
+  with_server(() => {
+    ann = start_survey("ann")
+    for i, name in ["red", "red-1", "re", "Red-2", "infrared"] {
+      expect ann.upload_row(name, 100.0 + F64(i), [1.0])
+    }
+
+    red = ann.post_mosaic(`,"prefix":"red"`)
+    expect red.int_at("tiles") == 2 and area_of(red) == [0, 0, 2, 1]
+    expect ann.post_mosaic(`,"prefix":""`).int_at("tiles") == 5
+  })
+}
+
+test "a request that's wrong is refused, and creates nothing" {
+  with_server(() => {
+    (ann, bo) = (start_survey("ann"), start_survey("bo"))
+    theirs = Survey { ..bo, project: ann.project }.next_flight()
+    elsewhere = Survey { ..ann, project: bo.project }.next_flight()
+    for survey in [ann, theirs, elsewhere] { expect survey.upload("t1").status() == 201 }
+
+    cases: List<(List<Text>, Int)> = [
+      ([], 400),
+      ([ann.id(), ann.id()], 400),
+      (List.filled_by(101, i => "{i}"), 400),
+      (List.filled_by(100, i => "{i}"), 404),
+      (["x".repeat(50_000)], 404),
+      ([theirs.id()], 404),
+      ([ann.id(), elsewhere.id(), theirs.id()], 404),
+      ([ann.id(), elsewhere.id()], 422),
+      ([ann.next_flight().id()], 422),
+    ]
+
+    for (flights, status) in cases {
+      expect (flights, post_mosaic(ann.crew, flights).status()) == (flights, status)
+    }
+
+    for (more, status) in [
+      (`,"prefx":"t"`, 400),
+      (`,"window":[0,0,0,1]`, 400),
+      (`,"window":[0,0,1,-1]`, 400),
+      (`,"window":[0,0,1]`, 400),
+      (`,"window":[0,0,1,1,1]`, 400),
+      (`,"window":[0.5,0,1,1]`, 400),
+      (`,"prefix":"u"`, 422),
+      (",\"prefix\":\"{"t".repeat(50_000)}\"", 422),
+      (`,"window":[0,0,32768,16385]`, 422),
+      (`,"window":[0,0,9223372036854775807,9223372036854775807]`, 422),
+      (`,"window":[9223372036854775807,0,2,2]`, 422),
+    ] {
+      expect (more, ann.post_mosaic(more).status()) == (more, status)
+    }
+
+    expect ann.upload_row("far", 1e9, [1.0]) and ann.post_mosaic().status() == 422
+    expect ann.crew.get("/mosaics").int_at("mosaics.size") == 0
+  })
+}
+
+test "a crew lists its mosaics in pages with the newest first, and only it can see or delete one" {
+  with_server(() => {
+    (ann, bo) = (start_survey("ann"), start_survey("bo"))
+    expect ann.upload("t1").status() == 201
+    [older, newer] = arrays.map([0, 1], _ => ann.post_mosaic().text_at("id"))
+    first = ann.crew.get("/mosaics?limit=1")
+    expect first.int_at("mosaics.size") == 1 and first.text_at("mosaics.0.id") == newer
+    expect ann.crew.get("/mosaics?from={first.text_at("next")}").text_at("mosaics.0.id") == older
+    expect bo.crew.get("/mosaics").int_at("mosaics.size") == 0
+
+    path = "/mosaics/{older}"
+    for (stranger, status) in [(bo.crew, 404), (ann.drone, 401)] {
+      expect stranger.get(path).status() == status and stranger.delete(path).status() == status
+    }
+
+    expect ann.drone.get("/mosaics").status() == 401
+    expect Survey { ..ann, crew: ann.drone }.post_mosaic().status() == 401
+    expect ann.crew.get(path).text_at("id") == older
+    expect ann.crew.delete(path).status() == 204 and ann.crew.get(path).status() == 404
+  })
+}
