@@ -79,6 +79,10 @@ fn delete(caller: SignedIn<Text>, request: Request, id: Str) -> Response {
   database.write(request, caller, (state, tx) => {
     crew = access.writer_for(tx)
     _ = crew.flight(state, id)  // This fails unless the crew has such a flight.
+    if state.is_in_use((crew.id(), id)) {
+      fail error.conflict("a mosaic that's waiting names this flight", "in_use")
+    }
+
     state.flights.remove((crew.id(), id))
     _ = state.tiles.remove_range(:under((crew.id(), id)))
     _ = state.results.remove_range(:under((crew.id(), id)))

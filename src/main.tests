@@ -22,6 +22,7 @@ fn set_up_crew(name: Str) -> Customer {
   (drone, lost_drone) = (new_drone(crew), new_drone(crew))
   project = post_project(crew).text_at("id")
 
+  var flights = List<Text>()
   for pilot in [drone.client, lost_drone.client] {
     flight = post_flight(pilot, project).text_at("id")
     tiles = "/flights/{flight}/tiles"
@@ -30,8 +31,10 @@ fn set_up_crew(name: Str) -> Customer {
     // nobody's. The second's spell this crew's name, so that a leak of them is noticed.
     add_tile(crew, pilot, "{tiles}/plain", "")
     add_tile(crew, pilot, "{tiles}/{name}-tile", name)
-    expect post_mosaic(crew, [flight]).status() == 201
+    flights.push(flight)
   }
+
+  expect post_mosaic(crew, flights).status() == 201
 
   Customer {
     people: [crew, drone.client],

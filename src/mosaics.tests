@@ -1,5 +1,5 @@
 import arrays
-import server/scenarios
+import server/scenarios { set_disk_fault }
 import ./helpers { post_mosaic, start_survey, Survey, with_server }
 
 with scenarios
@@ -102,5 +102,26 @@ test "a crew lists its mosaics in pages with the newest first, and only it can s
     expect Survey { ..ann, crew: ann.drone }.post_mosaic().status() == 401
     expect ann.crew.get(path).text_at("id") == older
     expect ann.crew.delete(path).status() == 204 and ann.crew.get(path).status() == 404
+  })
+}
+
+test "a flight can't be deleted until each waiting mosaic that names it is" {
+  with_server(() => {
+    ann = start_survey("ann")
+    (empty, other) = (ann.next_flight(), ann.next_flight())
+    expect ann.upload("t1").status() == 201
+    set_disk_fault(:slow(100ms))
+    large = `,"window":[0,0,4096,4096]`
+    ids = arrays.map(
+      [0, 1],
+      _ => post_mosaic(ann.crew, [ann.id(), empty.id()], large).text_at("id"),
+    )
+    expect ann.crew.delete(other.path).status() == 204
+    for id in ids {
+      for named in [ann, empty] { expect ann.crew.delete(named.path).status() == 409 }
+      expect ann.crew.delete("/mosaics/{id}").status() == 204
+    }
+
+    for named in [ann, empty] { expect ann.crew.delete(named.path).status() == 204 }
   })
 }

@@ -84,6 +84,14 @@ pub data Mosaic { name: Name, project: Text, tiles: Int, area: Rect, transform: 
 // A crew's id and a mosaic's.
 pub type MosaicKey = (Text, Text)
 
+pub data MosaicIndexes { bytes_by_crew: store.Index<Text> }
+
+pub MosaicIndexes is store.Indexes<MosaicKey, Private<Mosaic>> {
+  fn add_keys(edit self, key: MosaicKey, stored: Private<Mosaic>) {
+    @bytes_by_crew.add_amount(key.0, stored.read_for_index(@bytes_by_crew).area.byte_count())
+  }
+}
+
 // The first `tiles` of a flight. A flight loses no tile, so these stay the same as more arrive.
 pub data Pick { flight: Text, tiles: Size }
 
@@ -92,6 +100,15 @@ pub data Selection { picks: List<Pick>, prefix: Text }
 
 // What it takes to finish a mosaic, which has one of these for as long as it's waiting.
 pub data Draft { selection: Selection, area: Rect }
+
+pub data DraftIndexes { flight: store.Index<(Text, Text)> }
+
+pub DraftIndexes is store.Indexes<MosaicKey, Private<Draft>> {
+  fn add_keys(edit self, key: MosaicKey, stored: Private<Draft>) {
+    draft = stored.read_for_index(@flight)
+    for pick in draft.selection.picks { @flight.add((key.0, pick.flight)) }
+  }
+}
 
 // A `Private` row belongs to a crew, and can only be looked into through access.stet.
 pub type State {
@@ -103,8 +120,9 @@ pub type State {
   // A copy of each tile that has no result yet, for the sake of its indexes. Each start refills it.
   pub owed: store.Table<TileKey, Private<Tile>, store.Unsaved, OwedIndexes> = store.Table(),
 
-  pub mosaics: store.Table<MosaicKey, Private<Mosaic>> = store.Table(),
-  pub drafts: store.Table<MosaicKey, Private<Draft>> = store.Table(),
+  pub mosaics: store.Table<MosaicKey, Private<Mosaic>, store.InMemory, MosaicIndexes> =
+    store.Table(),
+  pub drafts: store.Table<MosaicKey, Private<Draft>, store.InMemory, DraftIndexes> = store.Table(),
 }
 
 pub State is store.Tables
@@ -116,6 +134,15 @@ pub fn State.project_of(self, flight: Flight) -> Project {
 }
 
 pub fn State.awaits_result(self, key: TileKey) -> Bool { @tiles.has(key) and not @results.has(key) }
+
+// Whether a mosaic that's waiting names this flight.
+pub fn State.is_in_use(self, flight: (Text, Text)) -> Bool {
+  @drafts.count_by(it => it.flight, flight) > 0
+}
+
+fn State.bytes_stored_by(self, crew: Str) -> Int {
+  @tiles.sum_by(it => it.bytes_by_crew, crew) + @mosaics.sum_by(it => it.bytes_by_crew, crew)
+}
 
 // Returns the size of the largest tile that has no result yet, or 0.
 pub fn State.largest_owed_tile(self) -> Int {
@@ -139,6 +166,7 @@ const max_projects_per_crew = 1000
 const max_flights_per_crew = 100_000
 pub const max_tiles_per_flight = 10_000  // so that one change can delete a flight
 const max_tiles_per_crew = 100_000
+const max_mosaics_per_crew = 1000
 const max_bytes_per_crew = 100 << 30
 
 // The library's limits on files are never tighter than the quotas above.
@@ -205,6 +233,13 @@ pub State is saved_state.Stored {
     kept_drafts_follow =
       tx.keeps_rule("a mosaic waits from its start, and never again once it's done", drafts_follow)
     proved require kept_drafts_follow
+
+    are_unused = flights.all_changes(before.flights, (key, _, row) => {
+      row is not none or not after.is_in_use(key)
+    })
+
+    kept_are_unused = tx.keeps_rule("a flight is kept while a waiting mosaic names it", are_unused)
+    proved require kept_are_unused
 
     guard_quotas(before, after, edit tx)
 
@@ -345,12 +380,32 @@ fn guard_quotas(before: State, after: State, edit tx: Tx) {
   fit_crew = after.tiles.all_changes(before.tiles, ((crew, _, _), _, row) => {
     row is none
       or (after.tiles.count_under(crew) <= max_tiles_per_crew
-        and after.tiles.sum_by(it => it.bytes_by_crew, crew) <= max_bytes_per_crew)
+        and after.bytes_stored_by(crew) <= max_bytes_per_crew)
   })
 
   tx.guard_rule(
     "a crew stores at most 100,000 tiles and 100 GiB",
     fit_crew,
     message: "Your crew's storage is full. Delete a flight to make room.",
+  )
+
+  few_enough = after.mosaics.all_changes(before.mosaics, ((crew, _), _, row) => {
+    row is none or after.mosaics.count_under(crew) <= max_mosaics_per_crew
+  })
+
+  tx.guard_rule(
+    "a crew has at most 1,000 mosaics",
+    few_enough,
+    message: "Your crew has too many mosaics.",
+  )
+
+  mosaics_fit = after.mosaics.all_changes(before.mosaics, ((crew, _), _, row) => {
+    row is none or after.bytes_stored_by(crew) <= max_bytes_per_crew
+  })
+
+  tx.guard_rule(
+    "a crew's mosaics count toward its 100 GiB",
+    mosaics_fit,
+    message: "Your crew's storage is full. Delete a flight or a mosaic to make room.",
   )
 }

@@ -244,3 +244,30 @@ test "a mosaic waits from its start, and never again once it's done" {
     expect broken_rule("", before, state => state.drafts.put(map, draft_of("ann"))) == rule
   }
 }
+
+test "a flight is kept while a waiting mosaic names it" {
+  expect broken_rule("ann", with_mosaic(is_done: true), state => remove_flight(edit state)) is none
+  expect broken_rule("ann", with_mosaic(is_done: false), state => remove_flight(edit state))
+    == "a flight is kept while a waiting mosaic names it"
+}
+
+fn add_mosaics(edit state: State, count: Int, width: Size) {
+  for i in 0..count { add_mosaic(edit state, ("bo", "{i}"), width) }
+}
+
+test "a crew has at most 1,000 mosaics" {
+  expect broken_rule("bo", state => add_mosaics(edit state, 1000, 1)) is none
+  expect broken_rule("bo", state => add_mosaics(edit state, 1001, 1))
+    == "Your crew has too many mosaics."
+}
+
+test "a crew's mosaics and its tiles share its 100 GiB" {
+  var full = sample_state(), with_tile = sample_state()
+  add_mosaics(edit full, 50, 1 << 29)
+  add_tiles(edit with_tile, 1, 1, tile_of("bo"))
+  expect broken_rule("bo", state => add_mosaics(edit state, 50, 1 << 29)) is none
+  expect broken_rule("", full, state => add_tiles(edit state, 1, 1, tile_of("bo")))
+    == storage_is_full
+  expect broken_rule("bo", with_tile, state => add_mosaics(edit state, 50, 1 << 29))
+    == "Your crew's storage is full. Delete a flight or a mosaic to make room."
+}
