@@ -8,4 +8,5 @@ limits src/main.stet
   may edit ($DATA or data) including $MORE_DATA
   nobody may use saved_state.Tx.skip_proof, saved_state.Tx.act_for
   only src/worker may use src/access.work_for
-  only src/worker may use server/blobs
+  only src/pixel_files may use server/blobs
+  only src/worker may use src/pixel_files.read

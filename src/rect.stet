@@ -37,3 +37,10 @@ pub fn Rect.joined(self, other: Rect) -> Rect {
   width = max(@end_column(), other.end_column()) - column
   Rect { column, row, width, height: max(@end_row(), other.end_row()) - row }
 }
+
+// Returns where a pixel starts among this rectangle's bytes.
+pub fn Rect.offset_of(self, column: Int, row: Int) -> Size {
+  require @has(column, row)
+
+  ((row - @row) * @width + column - @column) * bytes_per_pixel
+}

@@ -8,7 +8,6 @@ import cores
 import error
 import tasks
 import server/attachments
-import server/blobs
 import server/http
 import server/jobs
 import server/private_rows { Private }
@@ -17,7 +16,9 @@ import server/saved_state { Tx }
 import ./access
 import ./assignments { Assignment }
 import ./grid { Mapping }
+import ./pixel_files
 import ./raster { bytes_per_pixel, Raster }
+import ./rect { Rect }
 import ./reprojection { Reprojection }
 import ./retries
 import ./room
@@ -165,13 +166,10 @@ fn reproject(job: Assignment) {
   }
 }
 
-// server/attachments keeps its files in server/blobs, and has no call of its own to read one back.
 fn load(tile: Tile) -> Raster {
   layout = tile.layout
-  var bytes = List<u8>()
-  bytes.reserve(layout.byte_count())
-  blob = tile.original.blob
-  blobs.read(database.upload_folder(), blob, 0, blob.size, chunk => bytes.extend(chunk))
+  whole = Rect { column: 0, row: 0, width: layout.width, height: layout.height }
+  bytes = pixel_files.read(tile.original, whole, whole)
   Raster { width: layout.width, height: layout.height, nodata: layout.nodata, bytes }
 }
 
