@@ -44,3 +44,42 @@ pub fn Rect.offset_of(self, column: Int, row: Int) -> Size {
 
   ((row - @row) * @width + column - @column) * bytes_per_pixel
 }
+
+// Returns each way to cut this in half, which is none for one pixel.
+pub fn Rect.halvings(self) -> List<[Rect; 2]> {
+  var ways = List<[Rect; 2]>()
+  if @width > 1 {
+    left = Rect { ..self, width: @width / 2 }
+    ways.push([left, Rect { ..self, column: left.end_column(), width: @width - left.width }])
+  }
+
+  if @height > 1 {
+    top = Rect { ..self, height: @height / 2 }
+    ways.push([top, Rect { ..self, row: top.end_row(), height: @height - top.height }])
+  }
+
+  ways
+}
+
+// Returns what's left after the first `count` pixels in reading order, with the next ones last.
+pub fn Rect.after(self, count: Size) -> List<Rect> {
+  rest_of_row = between(
+    @column + count % @width,
+    @row + count / @width,
+    @end_column(),
+    @row + count.ceil_div(@width),
+  )
+  later_rows = between(@column, @row + count.ceil_div(@width), @end_column(), @end_row())
+  [later_rows, rest_of_row].filter_map(part => part)
+}
+
+// Copies `pixels`, which are all of `part`'s or its first ones, to their places in this one's
+// `bytes`.
+pub fn Rect.paste(self, edit bytes: [u8], part: Rect, pixels: [u8]) {
+  var row = part.row
+  for line in pixels.chunks(part.width * bytes_per_pixel) {
+    at = @offset_of(part.column, row)
+    bytes[at..at + line.size].copy_from(line)
+    row += 1
+  }
+}
