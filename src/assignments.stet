@@ -1,11 +1,25 @@
-// The worker's right to open one tile. Only this module can make an Assignment: from a job that the
-// queue has really handed out, or at the start, for a tile that's still waiting.
+// The worker's right to open one tile, or one mosaic and its tiles. Only this module can make an
+// assignment: from a job that a queue has really handed out, or at the start, for what's still
+// waiting.
 import server/jobs
-import ./state { State, TileJob, TileKey }
+import ./state { MosaicKey, State, TileJob, TileKey }
 
 pub type Assignment { pub readonly crew: Text, pub readonly flight: Text, pub readonly name: Text }
 
 pub fn Assignment.key(self) -> TileKey { (@crew, @flight, @name) }
+
+pub type MosaicAssignment { pub readonly crew: Text, pub readonly id: Text }
+
+pub fn MosaicAssignment.key(self) -> MosaicKey { (@crew, @id) }
+
+pub type Job = tile(Assignment) | mosaic(MosaicAssignment)
+
+pub fn Job.crew(self) -> Str {
+  match self {
+    :tile(tile) => tile.crew
+    :mosaic(mosaic) => mosaic.crew
+  }
+}
 
 pub fn for_job(job: jobs.Job<TileJob>) -> Assignment {
   claim result.crew == job.value.crew

@@ -1,3 +1,3 @@
-pub fn fake_assignment(crew: Str, name: Str) -> Assignment {
-  Assignment { crew, flight: "dawn", name }
-}
+pub fn fake_tile(crew: Str, name: Str) -> Job { :tile(Assignment { crew, flight: "dawn", name }) }
+
+pub fn fake_mosaic(crew: Str) -> Job { :mosaic(MosaicAssignment { crew, id: "map" }) }

@@ -1,8 +1,8 @@
-// Keeps the tiles that have failed out of the line, until it's time to try each of them again.
+// Keeps the turns that have failed out of the line, until it's time to try each of them again.
 //
 // The worker shares these, so a panic in one of the methods would end the server.
 import backoff
-import ./assignments { Assignment }
+import ./assignments { Job }
 import ./turns { Turn }
 
 data Retry { due: MonotonicTime, turn: Turn }
@@ -14,10 +14,10 @@ pub type Retries { waiting: Heap<Retry> = Heap() }
 
 pub fn Retries.new() -> Retries { Retries {} }
 
-// A tile's wait doubles from a second to ten minutes.
+// A turn's wait doubles from a second to ten minutes.
 pub fn Retries.add(edit self, take turn: Turn, now: MonotonicTime) {
   claim never panics
-  claim every job: Assignment {
+  claim every job: Job {
     @count_of(job) == (old self).count_of(job) + if job == turn.job { 1 } else { 0 }
   }
 
@@ -36,7 +36,7 @@ pub fn Retries.time_to_next(self, now: MonotonicTime) -> Duration {
 
 pub fn Retries.take_due(edit self, now: MonotonicTime) -> Turn? {
   claim never panics
-  claim every job: Assignment {
+  claim every job: Job {
     @count_of(job) == (old self).count_of(job) - if result?.job == job { 1 } else { 0 }
   }
 
@@ -48,6 +48,6 @@ pub fn Retries.take_due(edit self, now: MonotonicTime) -> Turn? {
   @waiting.pop(is_sooner)?.turn
 }
 
-spec fn Retries.count_of(self, job: Assignment) -> Int {
+spec fn Retries.count_of(self, job: Job) -> Int {
   @waiting.items().count(retry => retry.turn.job == job)
 }

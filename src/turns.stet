@@ -1,13 +1,15 @@
-// Decides whose tile is reprojected next, so that crews get equal shares of the work.
+// Decides whose tile or mosaic is worked on next, so that crews get equal shares of the work.
 //
 // A crew that starts a tile has a debt of that tile's work, and the waiting crew with the least
 // debt goes next. When it does, what it owed is taken off every debt, since the others have all
 // waited that long. No debt goes below zero, so a crew can't save up a share by being idle.
 //
+// A mosaic takes a turn for each of its blocks, and each of those is treated as a tile is.
+//
 // The worker shares a Line, so a panic in one of its methods would end the server.
 must only panic explicitly
 
-import ./assignments { Assignment }
+import ./assignments { Job }
 import ./grid { max_window_pixels }
 import ./raster { max_pixels }
 import ./state { Tile }
@@ -29,25 +31,26 @@ pub fn work_of(tile: Tile) -> Work {
   tile.window.width * tile.window.height + loaded / loaded_per_work + work_to_save
 }
 
-// A tile in the line. `failures` counts the tries at it that have failed.
-pub data Turn { job: Assignment, work: Work, failures: Int = 0 }
+// A tile or a mosaic in the line. `failures` counts the tries at it that have failed.
+pub data Turn { job: Job, work: Work, failures: Int = 0 }
 
 // That's about a minute's work.
 const max_let_by = 8 * max_work
 
 // `arrival` settles a tie between debts. `let_by` is the work that newcomers have brought ahead of
-// this crew since its last turn.
+// this crew since its last turn. `has_more` says that its running turn will line up another.
 data Crew {
   arrival: Int,
   turns: Deque<Turn> = Deque(),
   debt: Work = 0,
   let_by: Size = 0,
   is_running: Bool = false,
+  has_more: Bool = false,
 } where let_by <= max_let_by
 
 pub type Line { crews: Map<Text, Crew> = Map(), arrivals: Int = 0 }
   claim every name, crew in @crews {
-    every turn in crew.turns.items() { turn.job.crew == name }
+    every turn in crew.turns.items() { turn.job.crew() == name }
   }
 
 pub fn Line.new() -> Line {
@@ -61,13 +64,13 @@ pub fn Line.new() -> Line {
 pub fn Line.add(edit self, take turn: Turn) {
   claim never panics
   claim every name: Text {
-    @waiting(name) == (old self).waiting(name) + if name == turn.job.crew { [turn] } else { [] }
+    @waiting(name) == (old self).waiting(name) + if name == turn.job.crew() { [turn] } else { [] }
   }
 
   claim every name: Text { @is_running(name) == (old self).is_running(name) }
 
-  if not @crews.has(turn.job.crew) { @admit(turn.job.crew, turn.work) }
-  edit crew = @crews.get(turn.job.crew) else panic("it has been admitted")
+  if not @crews.has(turn.job.crew()) { @admit(turn.job.crew(), turn.work) }
+  edit crew = @crews.get(turn.job.crew()) else panic("it has been admitted")
   crew.turns.push_back(turn)
 }
 
@@ -83,7 +86,7 @@ fn Line.admit(edit self, name: Str, work: Work) {
 
   @arrivals +%= 1  // It only settles ties, so it may wrap.
   for _, edit crew in @crews {
-    if crew.debt == 0 or crew.turns.is_empty() { continue }
+    if crew.debt == 0 or not crew.is_waiting() { continue }
     if crew.let_by + work <= max_let_by {
       crew.let_by += work
     } else {
@@ -103,7 +106,7 @@ pub fn Line.start(edit self) -> Turn? {
 
   // A tile leaves the line only as the result, and it's the first of its crew's.
   claim every name: Text {
-    if result is some(turn) and name == turn.job.crew {
+    if result is some(turn) and name == turn.job.crew() {
       (old self).waiting(name) == [turn] + @waiting(name)
         and not (old self).is_running(name)
         and @is_running(name)
@@ -126,6 +129,7 @@ pub fn Line.start(edit self) -> Turn? {
   next.debt = turn.work
   next.let_by = 0
   next.is_running = true
+  next.has_more = turn.job is :mosaic(_)
   @crews.retain((_, crew) => crew.is_busy() or crew.debt > 0)
   turn
 }
@@ -142,11 +146,22 @@ fn Line.next_crew(self) -> (Text, Work)? {
   }
 
   waiting = @crews.filter_map((name, crew) => {
-    if crew.turns.is_empty() { none } else { (crew.debt, crew.is_running, crew.arrival, name[..]) }
+    if crew.is_waiting() { (crew.debt, crew.is_running, crew.arrival, name[..]) } else { none }
   })
 
   (debt, is_running, _, name) = try waiting.min()
   if is_running { none } else { (name, debt) }
+}
+
+// Adds to the debt of a crew whose running turn has taken more work than it was lined up with.
+pub fn Line.charge(edit self, name: Str, work: Size) {
+  claim never panics
+  claim every other: Text {
+    @waiting(other) == (old self).waiting(other)
+      and @is_running(other) == (old self).is_running(other)
+  }
+
+  if edit @crews.get(name) is some(crew) { crew.debt = min(crew.debt + work, max_work) }
 }
 
 pub fn Line.finish(edit self, name: Str) {
@@ -171,6 +186,9 @@ pub fn Line.withdraw(edit self, name: Str) {
   if edit @crews.get(name) is some(crew) { crew.debt = 0 }
   @finish(name)
 }
+
+// A crew keeps its place between a mosaic's blocks, or others' large tiles would take its share.
+fn Crew.is_waiting(self) -> Bool { not @turns.is_empty() or (@is_running and @has_more) }
 
 fn Crew.is_busy(self) -> Bool { @is_running or not @turns.is_empty() }
 

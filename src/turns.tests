@@ -1,5 +1,5 @@
 import server/attachments
-import ./assignments { fake_assignment }
+import ./assignments { fake_mosaic, fake_tile }
 import ./grid { Transform, Window }
 import ./state { Layout }
 
@@ -7,7 +7,7 @@ const large = 36_000_000
 const small = 400_000
 
 fn Line.add_tiles(edit self, crew: Str, count: Int, work: Work) {
-  for i in 0..count { @add(Turn { job: fake_assignment(crew, "t{i}"), work }) }
+  for i in 0..count { @add(Turn { job: fake_tile(crew, "t{i}"), work }) }
 }
 
 // Does `count` tiles, one at a time, and returns their crews' names, which are a letter each.
@@ -15,8 +15,8 @@ fn Line.run(edit self, count: Int) -> Text {
   var names = ""
   for _ in 0..count {
     turn = @start() else break
-    @finish(turn.job.crew)
-    names.add(turn.job.crew)
+    @finish(turn.job.crew())
+    names.add(turn.job.crew())
   }
 
   names
@@ -44,11 +44,11 @@ test "a crew gets as much work in small tiles as another does in large ones" {
 test "a crew that's alone leaves room for another to start at once" {
   var line = Line()
   line.add_tiles("a", 2, large)
-  expect line.start()?.job.name == "t0" and line.start() is none
+  expect line.start()?.job == fake_tile("a", "t0") and line.start() is none
   line.add_tiles("b", 3, small)
   expect line.run(20) == "bbb"
   line.finish("a")
-  expect line.start()?.job.name == "t1"
+  expect line.start()?.job == fake_tile("a", "t1")
 }
 
 test "a crew earns nothing by being idle, and loses nothing by having been alone" {
@@ -77,7 +77,7 @@ test "a deleted flight's tiles cost their crew nothing" {
   line.add_tiles("a", 1, small)
   line.add_tiles("b", 5, small)
   for _ in 0..5 {
-    line.withdraw((line.start() else panic("there are tiles")).job.crew)
+    line.withdraw((line.start() else panic("there are tiles")).job.crew())
   }
 
   expect line.run(2) == "ab"
@@ -109,6 +109,42 @@ test "a new crew waits for at most one tile of each other's, however many came j
   expect line.run(others + 2).has('z')
 }
 
+test "a turn that takes more than it was lined up with counts in full" {
+  var line = Line()
+  line.add_tiles("a", 2, small)
+  line.add_tiles("b", 9, small)
+  _ = line.start()
+  line.charge("a", 4 * small)
+  line.finish("a")
+  expect line.run(20) == "bbbbbabbbb"
+}
+
+// Two turns run at a time, and each ends after as many ticks as it has work.
+test "a mosaic's small turns get their share beside two crews' large tiles" {
+  var line = Line(), running = List<(Int, Turn)>(), blocks = 0
+  for crew in ["a", "b"] { line.add_tiles(crew, 100, 50) }
+  line.add(Turn { job: fake_mosaic("m"), work: 2 })
+  for tick in 0..3000 {
+    for (end, turn) in running {
+      if end != tick { continue }
+      if turn.job is :mosaic(_) {
+        blocks += 1
+        line.add(turn)
+      }
+
+      line.finish(turn.job.crew())
+    }
+
+    running.retain(((end, _)) => end != tick)
+    while running.size < 2 and line.start() is some(turn) { running.push((tick + turn.work, turn)) }
+  }
+
+  for crew in ["a", "b"] {
+    tiles = 100 - (line.crews.get(crew)?.turns.size else 0)
+    expect (2 * blocks - 50 * tiles).abs() <= 2 * 50
+  }
+}
+
 type CrewNumber = Int where 0 <= it < 4
 type Count = Int where 1 <= it <= 12
 
@@ -125,7 +161,7 @@ type Step = upload(CrewNumber, Count, Kind) | start | finish(CrewNumber)
 data Seen { waiting: Deque<Work> = Deque(), is_running: Bool = false, leads: [Int; 4] = [0; 4] }
 
 fn note_start(edit seen: [Seen], turn: Turn) {
-  number = turn.job.crew.to_int() else panic("a crew's name is its number")
+  number = turn.job.crew().to_int() else panic("a crew's name is its number")
   expect not seen[number].is_running and seen[number].waiting.pop_front() == turn.work
   seen[number].is_running = true
 

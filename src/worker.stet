@@ -14,7 +14,7 @@ import server/private_rows { Private }
 import server/rules
 import server/saved_state { Tx }
 import ./access
-import ./assignments { Assignment }
+import ./assignments { Assignment, Job }
 import ./grid { Mapping }
 import ./pixel_files
 import ./raster { bytes_per_pixel, Raster }
@@ -82,11 +82,12 @@ fn line_up_all(waiting: [Assignment]) {
 
 fn line_up(job: Assignment) {
   claim if succeeds {
-    access.work_for(_, job) returned none or any Line.add(turn) returned _ { turn.job == job }
+    access.work_for(_, job) returned none
+      or any Line.add(turn) returned _ { turn.job == :tile(job) }
   }
 
   (tile, _) = access.work_for(database.state(), job) else return
-  Line.add(Turn { job, work: turns.work_of(tile) })
+  Line.add(Turn { job: :tile(job), work: turns.work_of(tile) })
   line_moved.wake_all()
 }
 
@@ -113,27 +114,37 @@ fn take_turns() {
 }
 
 fn take_turn(turn: Turn) {
-  claim try_tile(turn) called or State.awaits_result(_, turn.job.key()) returned false
-  claim Line.finish(turn.job.crew) called or Line.withdraw(turn.job.crew) called
+  claim try_tile(turn) called or is_waiting(_, turn.job) returned false
+  claim Line.finish(turn.job.crew()) called or Line.withdraw(turn.job.crew()) called
 
   // The flight may have been deleted, or a start and a job may both have brought this tile.
-  if database.state().awaits_result(turn.job.key()) {
+  if is_waiting(database.state(), turn.job) {
     try_tile(turn)
-    Line.finish(turn.job.crew)
+    Line.finish(turn.job.crew())
   } else {
-    Line.withdraw(turn.job.crew)
+    Line.withdraw(turn.job.crew())
+  }
+}
+
+fn is_waiting(state: State, job: Job) -> Bool {
+  match job {
+    :tile(tile) => state.awaits_result(tile.key())
+    :mosaic(mosaic) => state.drafts.has(mosaic.key())
   }
 }
 
 // Whatever could be wrong with a tile was refused at its upload. A failure here is the machine's,
 // such as a full disk, and so a tile is never given up.
 fn try_tile(turn: Turn) {
-  claim reproject(turn.job) returned _ or Retries.add(turn, _) called or is_stopping returned true
+  claim if turn.job is :tile(tile) {
+    reproject(tile) returned _ or Retries.add(turn, _) called or is_stopping returned true
+  }
 
+  :tile(job) = turn.job else panic("no mosaic is lined up yet")
   limits = tasks.Limits { cpu: :total(10m) }
-  tasks.isolated(limits, () => tasks.limit_waits(30m, () => reproject(turn.job))) catch failure {
+  tasks.isolated(limits, () => tasks.limit_waits(30m, () => reproject(job))) catch failure {
     if is_stopping() { return }
-    Log.line("reprojections: a tile of flight {turn.job.flight} will be tried again: {failure}")
+    Log.line("reprojections: a tile of flight {job.flight} will be tried again: {failure}")
     Retries.add(turn, Clock.monotonic())
     tile_failed.wake_all()
   }
