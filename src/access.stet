@@ -9,8 +9,8 @@ import server/http { SignedIn }
 import server/members { Members }
 import server/private_rows { Private, Reader }
 import server/saved_state { Tx }
-import ./assignments { Assignment }
-import ./state { Flight, is_drone_of, Mosaic, Project, Selection, State, Tile }
+import ./assignments { Assignment, MosaicAssignment }
+import ./state { Draft, Flight, is_drone_of, Mosaic, Project, Selection, State, Tile }
 
 // The routes that take these options accept a drone's key and nothing else. No other route does.
 pub const for_drones = http.Options { caller_kinds: ["team_key"] }
@@ -54,18 +54,23 @@ pub fn Crew.mosaic(self, state: State, id: Str) -> Mosaic {
   error.found(@read(error.found(state.mosaics.get((@id(), id)))))
 }
 
+// Returns how many tiles it looked through, which includes those that came too late to be picked.
 pub fn Crew.each_picked(
   self,
   state: State,
   selection: Selection,
   visit: fn(Tile) fails error.Error,
-) {
+) -> Size {
+  var count = 0
   for pick in selection.picks {
     for row in state.tiles.all().with_prefix((@id(), pick.flight, selection.prefix)) {
       tile = error.found(@read(row.value()))
       if tile.position < pick.tiles { visit(tile) }
+      count += 1
     }
   }
+
+  count
 }
 
 pub check Drone { pub readonly id: Text, crew: Crew }
@@ -119,5 +124,33 @@ pub fn work_for(state: State, job: Assignment) -> (Tile, Project)? {
   if not state.awaits_result(job.key()) { return none }
   crew = Crew { reader: private_rows.read_as(job.crew) }
   flight = crew.flight(state, job.flight)
-  (crew.tile(state, job.flight, job.name), state.project_of(flight))
+  (crew.tile(state, job.flight, job.name), state.project(flight.project))
+}
+
+// Lets the worker open only the mosaic that's assigned, and the tiles that it picked.
+pub fn crew_of(job: MosaicAssignment) -> Crew {
+  claim result.reader.owner == job.crew
+
+  Crew { reader: private_rows.read_as(job.crew) }
+}
+
+// Returns the draft that's assigned, with its project, or none if the mosaic is done or deleted.
+pub fn draft_for(state: State, job: MosaicAssignment) -> (Draft, Project)? {
+  crew = crew_of(job)
+  draft = error.found(crew.read(try state.drafts.get(job.key())))
+  (draft, state.project(crew.mosaic(state, job.id).project))
+}
+
+// It's as `Crew.each_picked`, and fails if the mosaic has been deleted.
+pub fn each_tile_for(
+  state: State,
+  job: MosaicAssignment,
+  visit: fn(Tile) fails error.Error,
+) -> Size {
+  (draft, _) = error.found(draft_for(state, job))
+  crew_of(job).each_picked(state, draft.selection, visit)
+}
+
+pub fn begun_cell_for(state: State, job: MosaicAssignment, number: Int) -> attachments.File {
+  error.found(crew_of(job).read(error.found(state.cells.get((job.crew, job.id, number)))))
 }

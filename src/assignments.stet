@@ -2,7 +2,7 @@
 // assignment: from a job that a queue has really handed out, or at the start, for what's still
 // waiting.
 import server/jobs
-import ./state { MosaicKey, State, TileJob, TileKey }
+import ./state { MosaicJob, MosaicKey, State, TileJob, TileKey }
 
 pub type Assignment { pub readonly crew: Text, pub readonly flight: Text, pub readonly name: Text }
 
@@ -55,6 +55,17 @@ pub fn left_waiting(state: State, flight: (Text, Text)) -> List<Assignment> {
 
   keys = stored.filter(key => state.awaits_result(key))
   keys.map(((crew, id, name)) => Assignment { crew, flight: id, name })
+}
+
+pub fn for_mosaic_job(job: jobs.Job<MosaicJob>) -> MosaicAssignment {
+  claim result.crew == job.value.crew and result.id == job.value.id
+
+  MosaicAssignment { crew: job.value.crew, id: job.value.id }
+}
+
+// Returns one for each mosaic that's waiting. Like `left_waiting`, it's kept to the worker's start.
+pub fn mosaics_left_waiting(state: State) -> List<MosaicAssignment> {
+  state.drafts.all().keys().map(((crew, id)) => MosaicAssignment { crew, id })
 }
 
 spec fn is_waiting(state: State, key: TileKey) -> Bool {

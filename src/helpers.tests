@@ -96,3 +96,10 @@ pub fn post_mosaic(crew: TestClient, flights: List<Text>, more: Str = "") -> Rep
 }
 
 pub fn Survey.post_mosaic(self, more: Str = "") -> Reply { post_mosaic(@crew, [@id()], more) }
+
+// Waits until the mosaic that a reply shows is done, and returns its path.
+pub fn Survey.wait_for(self, mosaic: Reply) -> Text {
+  path = "/mosaics/{mosaic.text_at("id")}"
+  expect becomes_true(15m, () => @crew.get(path).text_at("status") == "done")
+  path
+}

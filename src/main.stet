@@ -31,12 +31,17 @@ claim never uses private_rows.read_as except [
   access.writer_for,
   access.drone_for,
   access.work_for,
+  access.crew_of,
 ]
 
 // No route reaches `work_for`, even through the worker's module. It also takes an Assignment, and
 // only the worker's start gets those without a job from the queue.
 claim never uses access.work_for except [worker.run]
 claim never uses assignments.left_waiting except [worker.line_up_stored_tiles]
+
+// The same goes for a mosaic.
+claim never uses access.crew_of except [worker.run]
+claim never uses assignments.mosaics_left_waiting except [worker.line_up_stored_mosaics]
 
 fn add_routes(edit router: http.Router<Text>) {
   accounts.add_routes(edit router)

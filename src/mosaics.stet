@@ -10,7 +10,8 @@ import ./grid { Offset, Transform }
 import ./paging { Paging }
 import ./rect { Rect }
 import ./room
-import ./state { database, Draft, Mosaic, Name, Pick, Selection, State }
+import ./state { database, Draft, Mosaic, MosaicJob, Name, Pick, Selection, State }
+import ./worker
 
 pub fn add_routes(edit router: http.Router<Text>) {
   router.write("POST /mosaics", create)
@@ -65,6 +66,7 @@ fn create(caller: SignedIn<Text>, request: Request, new: NewMosaic) -> Response 
     id = tx.new_id()
     state.mosaics.insert((crew.id(), id), Private(crew.id(), mosaic))
     state.drafts.insert((crew.id(), id), Private(crew.id(), draft))
+    worker.add_mosaic_job(edit tx, MosaicJob { crew: crew.id(), id })
     Created(view(state, crew.id(), id, mosaic)).respond()
   })
 }
@@ -79,7 +81,7 @@ fn plan(state: State, crew: access.Crew, new: NewMosaic) -> (Mosaic, Draft) {
     new.flights.map(id => Pick { flight: id, tiles: state.tiles.count_under((crew.id(), id)) })
   selection = Selection { picks, prefix: new.prefix else "" }
   var tiles = 0, around: Rect? = none
-  crew.each_picked(state, selection, tile => {
+  _ = crew.each_picked(state, selection, tile => {
     tiles += 1
     if tiles > max_tiles {
       fail error.new(422, "a mosaic has at most 10,000 tiles", "too_many_tiles")
@@ -91,7 +93,7 @@ fn plan(state: State, crew: access.Crew, new: NewMosaic) -> (Mosaic, Draft) {
   covered = around else fail error.new(422, "no tile was picked", "no_tiles")
   (area, transform) = place(
     new.window else [covered.column, covered.row, covered.width, covered.height],
-    state.project_of(flights[0]).transform,
+    state.project(flights[0].project).transform,
   )
 
   mosaic = Mosaic { name: new.name, project: flights[0].project, tiles, area, transform }
@@ -137,6 +139,7 @@ fn delete(caller: SignedIn<Text>, request: Request, id: Str) -> Response {
     _ = crew.mosaic(state, id)  // This fails unless the crew has such a mosaic.
     state.mosaics.remove((crew.id(), id))
     state.drafts.remove((crew.id(), id))
+    _ = state.cells.remove_range(:under((crew.id(), id)))
     http.empty(204)
   })
 }

@@ -125,3 +125,14 @@ test "a flight can't be deleted until each waiting mosaic that names it is" {
     for named in [ann, empty] { expect ann.crew.delete(named.path).status() == 204 }
   })
 }
+
+test "a mosaic is made in the background, and then outlives its flight" {
+  with_server(() => {
+    ann = start_survey("ann")
+    expect ann.upload("t1").status() == 201
+    path = ann.wait_for(ann.post_mosaic(`,"window":[0,0,2049,513]`))
+    expect ann.crew.delete(ann.path).status() == 204
+    expect ann.crew.get(path).text_at("status") == "done"
+    expect ann.crew.delete(path).status() == 204
+  })
+}

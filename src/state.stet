@@ -8,6 +8,7 @@ import server/private_rows { Private }
 import server/saved_state { Tx }
 import server/store
 import ./bilinear { Threshold }
+import ./cells
 import ./grid { Transform, Window }
 import ./raster { bytes_per_pixel, Side }
 import ./rect { Rect }
@@ -98,8 +99,18 @@ pub data Pick { flight: Text, tiles: Size }
 // The tiles in `picks` whose names start with `prefix`.
 pub data Selection { picks: List<Pick>, prefix: Text }
 
-// What it takes to finish a mosaic, which has one of these for as long as it's waiting.
-pub data Draft { selection: Selection, area: Rect }
+// What it takes to finish a mosaic, which has one of these for as long as it's waiting. `left` is
+// the parts of its next cell that aren't stitched yet, and is empty if that cell hasn't been begun.
+pub data Draft { selection: Selection, area: Rect, cells_done: Size = 0, left: List<Rect> = [] }
+
+pub fn Draft.next_cell(self) -> Rect { cells.at(@area, @cells_done) }
+
+// A crew's id, a mosaic's id and a cell's number.
+pub type CellKey = (Text, Text, Int)
+
+// The job of making one mosaic.
+pub data MosaicJob { crew: Text, id: Text }
+pub MosaicJob is Json { is_saved = true }
 
 pub data DraftIndexes { flight: store.Index<(Text, Text)> }
 
@@ -123,14 +134,15 @@ pub type State {
   pub mosaics: store.Table<MosaicKey, Private<Mosaic>, store.InMemory, MosaicIndexes> =
     store.Table(),
   pub drafts: store.Table<MosaicKey, Private<Draft>, store.InMemory, DraftIndexes> = store.Table(),
+  pub cells: store.Table<CellKey, Private<attachments.File>> = store.Table(),
 }
 
 pub State is store.Tables
 
 pub const database = saved_state.Database<State>.new()
 
-pub fn State.project_of(self, flight: Flight) -> Project {
-  @projects.get(flight.project) else panic("a project is never removed")
+pub fn State.project(self, id: Str) -> Project {
+  @projects.get(id) else panic("a project is never removed")
 }
 
 pub fn State.awaits_result(self, key: TileKey) -> Bool { @tiles.has(key) and not @results.has(key) }
@@ -186,7 +198,7 @@ pub State is saved_state.Stored {
   // saved. It's also proved that no change breaks one, apart from the quotas.
   fn rules(before: State, after: State, edit tx: Tx) {
     // A new table won't compile until it's listed here.
-    State { projects, flights, tiles, results, owed, mosaics, drafts } = after
+    State { projects, flights, tiles, results, owed, mosaics, drafts, cells: _ } = after
 
     // Results from before and after a change of grid wouldn't line up.
     are_fixed = projects.all_old_rows(before.projects, _ => false)
@@ -214,6 +226,7 @@ pub State is saved_state.Stored {
       and results.all_changes(before.results, (key, _, row) => is_under(key.0, row))
       and mosaics.all_changes(before.mosaics, (key, _, row) => is_under(key.0, row))
       and drafts.all_changes(before.drafts, (key, _, row) => is_under(key.0, row))
+      and after.cells.all_changes(before.cells, (key, _, row) => is_under(key.0, row))
     kept_have_true_owner =
       tx.keeps_rule("a row is stored under the crew that owns it", have_true_owner)
     proved require kept_have_true_owner
@@ -233,6 +246,11 @@ pub State is saved_state.Stored {
     kept_drafts_follow =
       tx.keeps_rule("a mosaic waits from its start, and never again once it's done", drafts_follow)
     proved require kept_drafts_follow
+
+    cells_follow = cells_follow_mosaics(before, after)
+    kept_cells_follow =
+      tx.keeps_rule("a mosaic's cells change only while it waits, and go with it", cells_follow)
+    proved require kept_cells_follow
 
     are_unused = flights.all_changes(before.flights, (key, _, row) => {
       row is not none or not after.is_in_use(key)
@@ -321,6 +339,18 @@ fn drafts_follow_mosaics(before: State, after: State) -> Bool {
   })
 
   come_and_go_together and none_come_later
+}
+
+fn cells_follow_mosaics(before: State, after: State) -> Bool {
+  follow_mosaic = after.cells.all_changes(before.cells, ((crew, id, _), _, row) => {
+    if row is none { not after.mosaics.has((crew, id)) } else { before.drafts.has((crew, id)) }
+  })
+
+  none_left_behind = after.mosaics.all_changes(before.mosaics, (key, _, row) => {
+    row is not none or after.cells.count_under(key) == 0
+  })
+
+  follow_mosaic and none_left_behind
 }
 
 fn is_owed_if_waiting(state: State, key: TileKey) -> Bool {

@@ -271,3 +271,16 @@ test "a crew's mosaics and its tiles share its 100 GiB" {
   expect broken_rule("bo", with_tile, state => add_mosaics(edit state, 50, 1 << 29))
     == "Your crew's storage is full. Delete a flight or a mosaic to make room."
 }
+
+test "a mosaic's cells change only while it waits, and go with it" {
+  rule = "a mosaic's cells change only while it waits, and go with it"
+  key: CellKey = ("ann", "map", 0)
+  var done = with_mosaic(is_done: true)
+  done.cells.put(key, result_of("ann"))
+  other = result_of("ann", "wxyz")
+  expect broken_rule("", with_mosaic(is_done: false), state => state.cells.put(key, other)) is none
+  expect broken_rule("", state => state.cells.put(key, other)) == rule
+  expect broken_rule("", done, state => state.cells.put(key, other)) == rule
+  expect broken_rule("ann", done, state => state.cells.remove(key)) == rule
+  expect broken_rule("ann", done, state => state.mosaics.remove(map)) == rule
+}

@@ -12,11 +12,12 @@ must only panic explicitly
 import ./assignments { Job }
 import ./grid { max_window_pixels }
 import ./raster { max_pixels }
+import ./rect { Rect }
 import ./state { Tile }
 
 // Work is counted in pixels of a result. As measured, loading 16 of a tile's own pixels takes about
 // as long as making one of those, and saving a result, however small, as making tens of thousands.
-const loaded_per_work = 16
+pub const loaded_per_work = 16
 const work_to_save = 1 << 16
 const max_work = max_window_pixels + max_pixels / loaded_per_work + work_to_save
 
@@ -30,6 +31,9 @@ pub fn work_of(tile: Tile) -> Work {
   loaded = min(tile.layout.width * tile.layout.height, max_pixels)
   tile.window.width * tile.window.height + loaded / loaded_per_work + work_to_save
 }
+
+// A mosaic's turn is lined up as if its cell were a tile's result, and charged for any more later.
+pub fn least_work_on(cell: Rect) -> Work { cell.pixel_count() + work_to_save }
 
 // A tile or a mosaic in the line. `failures` counts the tries at it that have failed.
 pub data Turn { job: Job, work: Work, failures: Int = 0 }

@@ -147,7 +147,7 @@ fn check_size(layout: Layout, size: Int) {
 
 // Returns where a tile of this flight lies on its project's grid.
 fn place(state: State, drone: access.Drone, flight_id: Str, layout: Layout) -> grid.Window {
-  project = state.project_of(drone.flight(state, flight_id))
+  project = state.project(drone.flight(state, flight_id).project)
   grid.window_around(
     layout.transform, layout.width, layout.height, project.transform,
   ) catch misfit {

@@ -1,9 +1,12 @@
-// Reprojects tiles in the background, in the order that turns.stet gives.
+// Reprojects tiles and makes mosaics in the background, in the order that turns.stet gives.
 //
 // The line is in memory. A stored tile without a result is one that's waiting, so every start puts
 // those back in line, and after that each upload's job brings its tile. The jobs don't do the work
 // themselves: server/jobs would give crews a tile each, whatever its size, and a job that waited
 // for a fairer turn would take memory for every busy crew.
+//
+// A mosaic gets in line in the same ways. It takes a turn for each block, and each lines up the
+// next.
 import cores
 import error
 import tasks
@@ -14,7 +17,8 @@ import server/private_rows { Private }
 import server/rules
 import server/saved_state { Tx }
 import ./access
-import ./assignments { Assignment, Job }
+import ./assignments { Assignment, Job, MosaicAssignment }
+import ./drafting
 import ./grid { Mapping }
 import ./pixel_files
 import ./raster { bytes_per_pixel, Raster }
@@ -22,8 +26,8 @@ import ./rect { Rect }
 import ./reprojection { Reprojection }
 import ./retries
 import ./room
-import ./state { State, database, result_bytes, Tile, TileJob }
-import ./turns { Turn }
+import ./state { State, database, MosaicJob, result_bytes, Tile, TileJob }
+import ./turns { Turn, Work }
 import ./under_way { Need }
 
 data Reprojections {}
@@ -36,11 +40,21 @@ Reprojections is jobs.Queue {
 // Call this in the change that adds the tile.
 pub fn add_job(edit tx: Tx, job: TileJob) { Reprojections {}.add(edit tx, job.crew, job) }
 
-shared port Line = turns.Line { add, start, finish, withdraw }
+data Mosaics {}
+
+Mosaics is jobs.Queue {
+  name = "mosaics"
+  Value = MosaicJob
+}
+
+// Call this in the change that adds the mosaic.
+pub fn add_mosaic_job(edit tx: Tx, job: MosaicJob) { Mosaics {}.add(edit tx, job.crew, job) }
+
+shared port Line = turns.Line { add, start, charge, finish, withdraw }
 shared port Retries = retries.Retries { add, time_to_next, take_due }
 
 const line_moved = tasks.Notify.new()
-const tile_failed = tasks.Notify.new()
+const turn_failed = tasks.Notify.new()
 
 // README.md's figure for memory allows for the largest tile in each. With less, one waits for the
 // other.
@@ -52,11 +66,18 @@ fn run() {
   options = jobs.Options { max_concurrent: 8, give_up: :not_ever }
   with Line = turns.Line(), Retries = retries.Retries() {
     line_up_stored_tiles()
+    line_up_stored_mosaics()
     _ = tasks.all(
       () => Reprojections {}.run_calls(
         database,
         :exact,
         job => line_up(assignments.for_job(job)),
+        options,
+      ),
+      () => Mosaics {}.run_calls(
+        database,
+        :exact,
+        job => line_up_mosaic(assignments.for_mosaic_job(job)),
         options,
       ),
       () => tasks.each_index(places, _ => take_turns()),
@@ -91,10 +112,28 @@ fn line_up(job: Assignment) {
   line_moved.wake_all()
 }
 
+fn line_up_stored_mosaics() {
+  for job in assignments.mosaics_left_waiting(database.state()) {
+    if not tasks.yield_now() { return }
+    line_up_mosaic(job)
+  }
+}
+
+fn line_up_mosaic(job: MosaicAssignment) {
+  claim if succeeds {
+    access.draft_for(_, job) returned none
+      or any Line.add(turn) returned _ { turn.job == :mosaic(job) }
+  }
+
+  (draft, _) = access.draft_for(database.state(), job) else return
+  Line.add(Turn { job: :mosaic(job), work: turns.least_work_on(draft.next_cell()) })
+  line_moved.wake_all()
+}
+
 fn line_up_retries() {
   claim after Retries.take_due(_) returned some(turn) { Line.add(turn) called }
 
-  while tile_failed.wait(Retries.time_to_next(Clock.monotonic())) is not :canceled {
+  while turn_failed.wait(Retries.time_to_next(Clock.monotonic())) is not :canceled {
     while Retries.take_due(Clock.monotonic()) is some(turn) { Line.add(turn) }
     line_moved.wake_all()
   }
@@ -114,12 +153,12 @@ fn take_turns() {
 }
 
 fn take_turn(turn: Turn) {
-  claim try_tile(turn) called or is_waiting(_, turn.job) returned false
+  claim try_turn(turn) called or is_waiting(_, turn.job) returned false
   claim Line.finish(turn.job.crew()) called or Line.withdraw(turn.job.crew()) called
 
   // The flight may have been deleted, or a start and a job may both have brought this tile.
   if is_waiting(database.state(), turn.job) {
-    try_tile(turn)
+    try_turn(turn)
     Line.finish(turn.job.crew())
   } else {
     Line.withdraw(turn.job.crew())
@@ -133,20 +172,41 @@ fn is_waiting(state: State, job: Job) -> Bool {
   }
 }
 
-// Whatever could be wrong with a tile was refused at its upload. A failure here is the machine's,
-// such as a full disk, and so a tile is never given up.
-fn try_tile(turn: Turn) {
-  claim if turn.job is :tile(tile) {
-    reproject(tile) returned _ or Retries.add(turn, _) called or is_stopping returned true
+// Whatever could be wrong with a tile or a mosaic was refused when it was sent. A failure here is
+// the machine's, such as a full disk, and so neither is ever given up.
+fn try_turn(turn: Turn) {
+  claim work_on(turn) returned _ or Retries.add(turn, _) called or is_stopping returned true
+
+  limits = tasks.Limits { cpu: :total(10m) }
+  tasks.isolated(limits, () => tasks.limit_waits(30m, () => work_on(turn))) catch failure {
+    if is_stopping() { return }
+    match turn.job {
+      :tile(job) =>
+        Log.line("reprojections: a tile of flight {job.flight} will be tried again: {failure}")
+      :mosaic(job) => if is_waiting(database.state(), turn.job) {
+        Log.line("mosaics: mosaic {job.id} will be tried again: {failure}")
+      }
+    }
+
+    Retries.add(turn, Clock.monotonic())
+    turn_failed.wake_all()
+  }
+}
+
+fn work_on(turn: Turn) {
+  claim if succeeds {
+    match turn.job {
+      :tile(job) => reproject(job) returned _
+      :mosaic(job) => line_up_mosaic(job) returned _
+    }
   }
 
-  :tile(job) = turn.job else panic("no mosaic is lined up yet")
-  limits = tasks.Limits { cpu: :total(10m) }
-  tasks.isolated(limits, () => tasks.limit_waits(30m, () => reproject(job))) catch failure {
-    if is_stopping() { return }
-    Log.line("reprojections: a tile of flight {job.flight} will be tried again: {failure}")
-    Retries.add(turn, Clock.monotonic())
-    tile_failed.wake_all()
+  match turn.job {
+    :tile(job) => reproject(job)
+    :mosaic(job) => {
+      advance(job, turn.work)
+      line_up_mosaic(job)
+    }
   }
 }
 
@@ -223,4 +283,12 @@ fn keep_result(edit state: State, job: Assignment, file: attachments.File) {
   if not state.awaits_result(job.key()) { return }
   state.results.insert(job.key(), Private(job.crew, file))
   state.owed.remove(job.key())
+}
+
+// Adds a block to a mosaic. Its crew has been charged for `work` so far.
+fn advance(job: MosaicAssignment, work: Work) {
+  (draft, project) = access.draft_for(database.state(), job) else return
+  stitched = drafting.stitch_block(job, draft, project)
+  Line.charge(job.crew, max(stitched.work - work, 0))
+  drafting.save(job, draft, stitched)
 }
