@@ -9,4 +9,4 @@ limits src/main.stet
   nobody may use saved_state.Tx.skip_proof, saved_state.Tx.act_for
   only src/worker may use src/access.work_for
   only src/pixel_files may use server/blobs
-  only src/worker, src/drafting may use src/pixel_files.read
+  only src/worker, src/drafting, src/mosaic_files may use src/pixel_files.read

@@ -54,6 +54,13 @@ pub fn Crew.mosaic(self, state: State, id: Str) -> Mosaic {
   error.found(@read(error.found(state.mosaics.get((@id(), id)))))
 }
 
+// Returns none while the mosaic is waiting.
+pub fn Crew.cell_of(self, state: State, id: Str, number: Int) -> attachments.File? {
+  _ = @mosaic(state, id)
+  if state.drafts.has((@id(), id)) { return none }
+  error.found(@read(error.found(state.cells.get((@id(), id, number)))))
+}
+
 // Returns how many tiles it looked through, which includes those that came too late to be picked.
 pub fn Crew.each_picked(
   self,

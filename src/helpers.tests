@@ -1,6 +1,7 @@
 // Steps that the scenes share. A scene runs the real server on a simulated network, disk and clock.
 import json
 import server/scenarios { Reply, TestClient, anonymous, as_user, becomes_true }
+import ./geotiff
 import ./main
 import ./pixels
 
@@ -102,4 +103,19 @@ pub fn Survey.wait_for(self, mosaic: Reply) -> Text {
   path = "/mosaics/{mosaic.text_at("id")}"
   expect becomes_true(15m, () => @crew.get(path).text_at("status") == "done")
   path
+}
+
+pub fn Survey.geotiff_of(self, mosaic: Reply) -> List<u8> {
+  reply = @crew.get("{@wait_for(mosaic)}/geotiff")
+  expect reply.status() == 200
+  reply.bytes()
+}
+
+pub fn Survey.pixels_of(self, mosaic: Reply) -> List<F32?> {
+  geotiff.read_pixels(@geotiff_of(mosaic))
+}
+
+// Starts a flight for a new project.
+pub fn Survey.on_grid(self, threshold: Str, transform: Str = "100,1,0,200,0,-1") -> Survey {
+  Survey { ..self, project: post_project(@crew, transform, threshold).text_at("id") }.next_flight()
 }

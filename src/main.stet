@@ -15,6 +15,7 @@ import ./accounts
 import ./assignments
 import ./drones
 import ./flights
+import ./mosaic_files
 import ./mosaics
 import ./privacy
 import ./projects
@@ -51,6 +52,7 @@ fn add_routes(edit router: http.Router<Text>) {
   uploads.add_routes(edit router)
   tiles.add_routes(edit router)
   mosaics.add_routes(edit router)
+  mosaic_files.add_routes(edit router)
   worker.start(edit router)
   router.health("/healthz", () => true)
 }

@@ -34,7 +34,8 @@ fn set_up_crew(name: Str) -> Customer {
     flights.push(flight)
   }
 
-  expect post_mosaic(crew, flights).status() == 201
+  geotiff = "/mosaics/{post_mosaic(crew, flights).text_at("id")}/geotiff"
+  expect becomes_true(1m, () => crew.get(geotiff).status() == 200)
 
   Customer {
     people: [crew, drone.client],
@@ -72,10 +73,16 @@ test "another crew can't tell that a flight has been flown, even for its own pro
       secret = Survey { ..ann, path: "/flights/{started.text_at("id")}" }
       for name in ["t1", "t2"] { expect secret.upload(name).status() == 201 }
       _ = secret.result_of("t2")
+      _ = secret.wait_for(secret.post_mosaic())
       started
     })
 
     path = "/flights/{flight.text_at("id")}"
-    worlds.also_get(["/flights?limit=1", "{bo.path}/tiles?limit=1", "{path}/tiles/t2/reprojected"])
+    worlds.also_get([
+      "/flights?limit=1",
+      "/mosaics?limit=1",
+      "{bo.path}/tiles?limit=1",
+      "{path}/tiles/t2/reprojected",
+    ])
   })
 }

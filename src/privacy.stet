@@ -11,7 +11,7 @@ import ./tiles { TileView }
 
 // Each route that shows one flight, tile or mosaic. The lists aren't here, since a proof can't
 // follow pages.
-pub type Get = flight | tile | original | reprojected | mosaic
+pub type Get = flight | tile | original | reprojected | mosaic | cell(Int)
 
 type Reply =
   | flight(FlightView)
@@ -28,6 +28,7 @@ fn reply_to(state: State, crew: Crew, get: Get, id: Str, name: Str) -> Reply {
       :original => Reply.file(crew.tile(state, id, name).original)
       :reprojected => Reply.file(crew.result_of(state, id, name))
       :mosaic => Reply.mosaic(mosaics.find(state, crew, id))
+      :cell(number) => Reply.file(crew.cell_of(state, id, number))
     }
   } catch refusal {
     Reply.refused(refusal)
@@ -41,6 +42,7 @@ pub type Edit =
   | result(id: Text, name: Text, row: Private<attachments.File>?)
   | mosaic(id: Text, row: Private<Mosaic>?)
   | draft(id: Text, row: Private<Draft>?)
+  | cell(id: Text, number: Int, row: Private<attachments.File>?)
 
 fn apply(edit state: State, crew: Str, change: Edit) {
   match change {
@@ -54,6 +56,8 @@ fn apply(edit state: State, crew: Str, change: Edit) {
     :mosaic(id, none) => state.mosaics.remove((crew, id))
     :draft(id, some(row)) => state.drafts.put((crew, id), row)
     :draft(id, none) => state.drafts.remove((crew, id))
+    :cell(id, number, some(row)) => state.cells.put((crew, id, number), row)
+    :cell(id, number, none) => state.cells.remove((crew, id, number))
   }
 }
 
