@@ -2,6 +2,7 @@
 // about square, so that it takes only a small part of each tile, however the tile is turned.
 //
 // Saved cells are known only by their numbers, so this layout can't change.
+import ./raster { bytes_per_pixel }
 import ./rect { Rect }
 
 pub const max_cell_pixels = 1 << 20
@@ -37,4 +38,11 @@ pub fn under(area: Rect, part: Rect) -> List<Size> {
   }
 
   numbers
+}
+
+// Returns the bytes of the cells from `number` on.
+pub fn bytes_from(area: Rect, number: Size) -> Size {
+  cell = at(area, number)
+  before = (cell.row - area.row) * area.width + (cell.column - area.column) * cell.height
+  area.byte_count() - before * bytes_per_pixel
 }

@@ -18,6 +18,7 @@ test "the cells are small and few, and cover any shape of mosaic once" (
   expect under(area, area) == List.filled_by(all.size, number => number)
   for number, cell in all {
     expect cell.pixel_count() <= max_cell_pixels and under(area, cell) == [number]
+    expect bytes_from(area, number) == all[number..].sum(later => later.byte_count())
   }
 }
 

@@ -27,6 +27,13 @@ const max_effort = effort_per_sample << 24
 // As measured, looking a tile up takes about as long as making this many pixels.
 const work_per_tile = 8
 
+// Returns the most memory that a turn takes, for a mosaic of this many tiles and bytes of them. As
+// measured, that's its crops, a few copies of a cell, and the lists of tiles.
+pub fn memory_for(area: Rect, tiles: Size, tile_bytes: Size) -> Size {
+  crops = min(tile_bytes, blocks.max_kept_pixels * bytes_per_pixel)
+  crops + 4 * cells.at(area, 0).byte_count() + tiles * (2 << 10)
+}
+
 // The cell's `bytes` with one more block in them, what's `left` of it, and the `work` that it took.
 pub data Stitched { bytes: List<u8>, left: List<Rect>, work: Size }
 

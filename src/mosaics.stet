@@ -5,12 +5,14 @@ import server/http { Created, Reply, Request, Response, SignedIn }
 import server/private_rows { Private }
 import server/verbs { Verbs }
 import ./access
+import ./drafting
 import ./geotiff
 import ./grid { Offset, Transform }
 import ./paging { Paging }
 import ./rect { Rect }
 import ./room
 import ./state { database, Draft, Mosaic, MosaicJob, Name, Pick, Selection, State }
+import ./under_way { Need }
 import ./worker
 
 pub fn add_routes(edit router: http.Router<Text>) {
@@ -57,18 +59,34 @@ fn view(state: State, crew: Str, id: Str, mosaic: Mosaic) -> MosaicView {
 }
 
 fn create(caller: SignedIn<Text>, request: Request, new: NewMosaic) -> Response {
-  refusal = room.refusal()
+  // A change can't measure the room, so the tiles are picked before it.
+  (mosaic, draft, _hold) = prepare(caller, request, new) catch error.Error(refusal) {
+    // A repeat under an idempotency key gets its first answer instead.
+    return database.write(request, caller, (_, _) => fail refusal)
+  }
+
   database.write(request, caller, (state, tx) => {
     crew = access.writer_for(tx)
-    (mosaic, draft) = plan(state, crew, new)
-    if refusal is some(full) { fail full }
 
+    // One may have been deleted meanwhile.
+    for flight in new.flights { _ = crew.flight(state, flight) }
     id = tx.new_id()
     state.mosaics.insert((crew.id(), id), Private(crew.id(), mosaic))
     state.drafts.insert((crew.id(), id), Private(crew.id(), draft))
     worker.add_mosaic_job(edit tx, MosaicJob { crew: crew.id(), id })
     Created(view(state, crew.id(), id, mosaic)).respond()
   })
+}
+
+fn prepare(caller: SignedIn<Text>, request: Request, new: NewMosaic) -> (Mosaic, Draft, room.Hold) {
+  (mosaic, draft) = database.read(request, state => plan(state, access.crew_for(caller), new))
+  need = Need {
+    memory_bytes: draft.memory_bytes,
+    disk_bytes: draft.bytes_to_write(),
+    parts: draft.cells_left(),
+  }
+
+  (mosaic, draft, room.hold(need))
 }
 
 fn plan(state: State, crew: access.Crew, new: NewMosaic) -> (Mosaic, Draft) {
@@ -80,9 +98,10 @@ fn plan(state: State, crew: access.Crew, new: NewMosaic) -> (Mosaic, Draft) {
   picks =
     new.flights.map(id => Pick { flight: id, tiles: state.tiles.count_under((crew.id(), id)) })
   selection = Selection { picks, prefix: new.prefix else "" }
-  var tiles = 0, around: Rect? = none
+  var tiles = 0, tile_bytes = 0, around: Rect? = none
   _ = crew.each_picked(state, selection, tile => {
     tiles += 1
+    tile_bytes += tile.layout.byte_count()
     if tiles > max_tiles {
       fail error.new(422, "a mosaic has at most 10,000 tiles", "too_many_tiles")
     }
@@ -97,7 +116,7 @@ fn plan(state: State, crew: access.Crew, new: NewMosaic) -> (Mosaic, Draft) {
   )
 
   mosaic = Mosaic { name: new.name, project: flights[0].project, tiles, area, transform }
-  (mosaic, Draft { selection, area })
+  (mosaic, Draft { selection, area, memory_bytes: drafting.memory_for(area, tiles, tile_bytes) })
 }
 
 // Returns a window's pixels, and the project's transform moved to their corner.

@@ -1,4 +1,4 @@
-// Keeps the memory and disk that accepted tiles need for their results.
+// Keeps the memory and disk that accepted tiles need for their results, and mosaics to be finished.
 //
 // What's free is measured, and what's owed is worked out from the store and from what's under way.
 // A tile goes from arriving to owed to written, and those are read in that order, so one that moves
@@ -9,8 +9,8 @@ import tasks
 import unix { DiskSpace, FileInfo }
 import server/config
 import server/rules
-import ./state { database, max_tiles_per_flight, State, TileKey }
-import ./under_way { Need, UnderWay, Writing }
+import ./state { database, max_tiles_per_flight, State }
+import ./under_way { Need, ResultKey, UnderWay, Writing }
 
 pub locked port Pending = UnderWay { view, add_upload, end_upload, set_result, end_result }
 
@@ -33,8 +33,8 @@ pub fn count_what_is_owed() {
 // wrong.
 pub fn refusal() -> error.Error? { shortage(Pending.view(), none) }
 
-// An upload's room, for both the tile and its result. It's given up when this is dropped, and by
-// then a tile that was accepted is in the store.
+// An upload's room, for both the tile and its result, or a new mosaic's. It's given up when this is
+// dropped, and by then what was accepted is in the store.
 pub unique type Hold { number: Int } cleanup Pending.end_upload(number)
 
 // Fails with 507 if there's no room.
@@ -49,13 +49,13 @@ pub fn hold(need: Need) -> Hold {
 }
 
 // A result that's being written. What's on the disk already is no longer owed.
-pub unique type Progress { key: TileKey, need: Need } cleanup end_result(key)
+pub unique type Progress { key: ResultKey, need: Need } cleanup end_result(key)
 
 const result_ended = tasks.Notify.new()
 
-// Memory is kept for only one tile to be loaded. So this waits for those that were begun before it,
-// unless there's enough for them all.
-pub fn begin_result(key: TileKey, need: Need) -> Progress {
+// Memory is kept for only one tile or block to be loaded. So this waits for those that were begun
+// before it, unless there's enough for them all.
+pub fn begin_result(key: ResultKey, need: Need) -> Progress {
   progress = Progress { key, need }
   progress.record(0)
   if not result_ended.wait_until(() => may_load(key, need)) {
@@ -65,19 +65,19 @@ pub fn begin_result(key: TileKey, need: Need) -> Progress {
   progress
 }
 
-fn may_load(key: TileKey, need: Need) -> Bool {
+fn may_load(key: ResultKey, need: Need) -> Bool {
   under_way = Pending.view()
   var ahead = 0
   for other, writing in under_way.results {
     if other == key { break }
-    ahead += writing.need.tile_bytes
+    ahead += writing.need.memory_bytes
   }
 
   state = database.state()
-  ahead == 0 or has_memory(state, owed_by(state, under_way).tiles, ahead + need.tile_bytes)
+  ahead == 0 or has_memory(state, owed_by(state, under_way).parts, ahead + need.memory_bytes)
 }
 
-fn end_result(key: TileKey) {
+fn end_result(key: ResultKey) {
   Pending.end_result(key)
   result_ended.wake_all()
 }
@@ -94,11 +94,11 @@ fn shortage(under_way: UnderWay, upload: Need?) -> error.Error? {
 
   var owed = owed_by(state, under_way)
   if upload is some(need) { owed.add_upload(need) }
-  if not has_memory(state, owed.tiles, owed.largest_tile) {
-    return full("the memory is needed for accepted tiles")
+  if not has_memory(state, owed.parts, owed.largest_load) {
+    return full("the memory is needed for what's been accepted")
   }
 
-  if not has_disk(owed) { return full("the disk is needed for accepted tiles") }
+  if not has_disk(owed) { return full("the disk is needed for what's been accepted") }
   none
 }
 
@@ -107,20 +107,27 @@ fn full(take reason: error.Sentence) -> error.Error {
   error.with_client_message(error.new(507, reason, "full"), "the server is full")
 }
 
-// What's still needed by the `tiles` that are arriving or have no result.
-data Owed { tiles: Int, bytes_to_write: Int, largest_tile: Int }
+// What's still needed by the tiles that are arriving or have no result, and by waiting mosaics.
+// Those tiles and the mosaics' unfinished cells are the `parts`, and a cell is allowed as much as a
+// tile.
+data Owed { parts: Int, bytes_to_write: Int, largest_load: Int }
 
 fn owed_by(state: State, under_way: UnderWay) -> Owed {
   var owed = Owed {
-    tiles: state.owed.size(),
-    bytes_to_write: state.owed_result_bytes(),
-    largest_tile: state.largest_owed_tile(),
+    parts: state.owed.size() + state.owed_cells(),
+    bytes_to_write: state.owed_result_bytes() + state.owed_mosaic_bytes(),
+    largest_load: max(state.largest_owed_tile(), state.largest_owed_block()),
   }
 
   for _, need in under_way.uploads { owed.add_upload(need) }
   for key, writing in under_way.results {
-    // A result is written to its end even if its tile has been deleted.
-    if not state.owed.has(key) { owed.bytes_to_write += writing.need.result_bytes }
+    // A result is written to its end even if its tile or mosaic has been deleted.
+    is_counted = match key {
+      :tile(tile) => state.owed.has(tile)
+      :mosaic(mosaic) => state.drafts.has(mosaic)
+    }
+
+    if not is_counted { owed.bytes_to_write += writing.need.disk_bytes }
     owed.bytes_to_write -= writing.written_bytes
   }
 
@@ -128,24 +135,25 @@ fn owed_by(state: State, under_way: UnderWay) -> Owed {
 }
 
 fn Owed.add_upload(edit self, need: Need) {
-  @tiles += 1
-  @bytes_to_write += need.tile_bytes + need.result_bytes
-  @largest_tile = max(@largest_tile, need.tile_bytes)
+  @parts += need.parts
+  @bytes_to_write += need.disk_bytes
+  @largest_load = max(@largest_load, need.memory_bytes)
 }
 
 // For the rows that a tile has still to get, and its place in the line.
 const memory_per_tile = 1 << 10
 
 // A flight is deleted in one change, which as measured holds up to this much for each of its tiles.
+// So is a mosaic, which has fewer cells.
 const memory_per_deleted_tile = 6 << 10
 
 // For the pieces of results, and for a password's hash.
 const spare_memory = 8 << 20
 
 // The library allows 70% of the limit. The rest is for requests, and the runtime stops work at 87%.
-fn has_memory(state: State, owed_tiles: Int, loaded_bytes: Int) -> Bool {
-  longest_flight = min(state.results.size() + owed_tiles, max_tiles_per_flight)
-  rows = owed_tiles * memory_per_tile + longest_flight * memory_per_deleted_tile
+fn has_memory(state: State, owed_parts: Int, loaded_bytes: Int) -> Bool {
+  longest_flight = min(state.results.size() + state.cells.size() + owed_parts, max_tiles_per_flight)
+  rows = owed_parts * memory_per_tile + longest_flight * memory_per_deleted_tile
   config.has_memory_for_growth(loaded_bytes + rows + spare_memory)
 }
 
@@ -167,9 +175,9 @@ fn has_disk(owed: Owed) -> Bool {
   // The tiles' folder is made by the first upload, unless it's a link to another disk.
   store_disk = space_at(folder) else fail error.unavailable("the data folder is missing")
   tiles_disk = space_at("{folder}/blobs") else store_disk
-  bytes = owed.bytes_to_write + owed.tiles * disk_per_tile
+  bytes = owed.bytes_to_write + owed.parts * disk_per_tile
   has_space(store_disk, spare, spare_files)
-    and has_space(tiles_disk, spare + bytes, spare_files + 2 * owed.tiles)
+    and has_space(tiles_disk, spare + bytes, spare_files + 2 * owed.parts)
 }
 
 fn space_at(folder: Path) -> DiskSpace? {

@@ -227,6 +227,68 @@ test "a repeat on a full disk is checked like any other, and writes nothing" {
   })
 }
 
+// This is 64 MiB. It also needs 20 MiB for copies of a cell, and the server leaves 21 to 23.
+const large_window = `,"window":[0,0,4096,4096]`
+
+test "a mosaic is refused unless the disk can hold it beside all that's accepted" {
+  set_time_limit(5m)
+  with_server(() => {
+    (ann, bo) = (start_survey("ann"), start_survey("bo"))
+    for survey in [ann, bo] { expect survey.upload("t1").status() == 201 }
+    set_free_bytes(48 << 20)
+    expect ann.post_mosaic(large_window).status() == 507
+    expect ann.crew.get("/mosaics").int_at("mosaics.size") == 0
+
+    set_free_bytes(112 << 20)
+    set_disk_fault(:slow(100ms))
+    since = checkpoint()
+    surveys = [ann, bo]
+    replies = tasks.map_index(2, i => surveys[i].post_mosaic(large_window))
+    expect replies.map(reply => reply.status()).sorted() == [201, 507]
+    (winner, loser) = if replies[0].status() == 201 { (0, 1) } else { (1, 0) }
+
+    // Its room is kept, through a restart, until it's deleted.
+    expect upload_square(bo, "t2", 2000).status() == 507
+    kill()
+    start([])
+    expect upload_square(bo, "t2", 2000).status() == 507
+    expect surveys[loser].post_mosaic(large_window).status() == 507
+    path = "/mosaics/{replies[winner].text_at("id")}"
+    expect surveys[winner].crew.get(path).text_at("status") == "waiting"
+    expect surveys[winner].crew.delete(path).status() == 204
+    wait(1m)
+
+    // What has been written isn't counted twice.
+    next = surveys[loser].post_mosaic(large_window)
+    expect next.status() == 201
+    wait(5s)
+    expect upload_square(bo, "t2", 500).status() == 201
+    _ = surveys[loser].wait_for(next)
+    expect not since.was_logged("will be tried again")
+  })
+}
+
+test "a mosaic doesn't take the room that a tile is owed" {
+  with_server(() => {
+    ann = start_survey("ann")
+    set_free_bytes(112 << 20)
+    set_disk_fault(:slow(1s))
+    expect upload_square(ann, "t1", 2000).status() == 201
+    expect ann.post_mosaic(large_window).status() == 507
+  })
+}
+
+test "a mosaic that's asked for again under its key is answered as before, even on a full disk" {
+  with_server(() => {
+    ann = start_survey("ann")
+    expect ann.upload("t1").status() == 201
+    keyed = Survey { ..ann, crew: ann.crew.with_header("idempotency-key", "a key for the map") }
+    first = keyed.post_mosaic()
+    set_free_bytes(10 << 20)
+    expect first.status() == 201 and keyed.post_mosaic().body == first.body
+  })
+}
+
 // A new route that writes has to be added here, so that it can't take the room unnoticed.
 test "a full server refuses each route that adds data, and serves the others" {
   with_server(() => {

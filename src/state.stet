@@ -101,9 +101,26 @@ pub data Selection { picks: List<Pick>, prefix: Text }
 
 // What it takes to finish a mosaic, which has one of these for as long as it's waiting. `left` is
 // the parts of its next cell that aren't stitched yet, and is empty if that cell hasn't been begun.
-pub data Draft { selection: Selection, area: Rect, cells_done: Size = 0, left: List<Rect> = [] }
+// A turn at it takes at most `memory_bytes`.
+pub data Draft {
+  selection: Selection,
+  area: Rect,
+  memory_bytes: Size,
+  cells_done: Size = 0,
+  left: List<Rect> = [],
+}
 
 pub fn Draft.next_cell(self) -> Rect { cells.at(@area, @cells_done) }
+
+pub fn Draft.cells_left(self) -> Size { cells.count(@area) - @cells_done }
+
+// A cell that takes several turns is saved again at each. Beside the last copy, server/attachments
+// may have four that it hasn't freed yet.
+const spare_copies = 5
+
+pub fn Draft.bytes_to_write(self) -> Size {
+  cells.bytes_from(@area, @cells_done) + spare_copies * cells.at(@area, 0).byte_count()
+}
 
 // A crew's id, a mosaic's id and a cell's number.
 pub type CellKey = (Text, Text, Int)
@@ -112,12 +129,21 @@ pub type CellKey = (Text, Text, Int)
 pub data MosaicJob { crew: Text, id: Text }
 pub MosaicJob is Json { is_saved = true }
 
-pub data DraftIndexes { flight: store.Index<(Text, Text)> }
+// The last two have only the key "", so that they add up all crews' together.
+pub data DraftIndexes {
+  flight: store.Index<(Text, Text)>,
+  memory_bytes: store.Index<Int>,
+  bytes_to_write: store.Index<Text>,
+  cells_left: store.Index<Text>,
+}
 
 pub DraftIndexes is store.Indexes<MosaicKey, Private<Draft>> {
   fn add_keys(edit self, key: MosaicKey, stored: Private<Draft>) {
     draft = stored.read_for_index(@flight)
     for pick in draft.selection.picks { @flight.add((key.0, pick.flight)) }
+    @memory_bytes.add(draft.memory_bytes)
+    @bytes_to_write.add_amount("", draft.bytes_to_write())
+    @cells_left.add_amount("", draft.cells_left())
   }
 }
 
@@ -162,6 +188,16 @@ pub fn State.largest_owed_tile(self) -> Int {
 }
 
 pub fn State.owed_result_bytes(self) -> Size { @owed.sum_by(it => it.result_bytes, "") }
+
+// Returns the most memory that a turn at any waiting mosaic takes, or 0.
+pub fn State.largest_owed_block(self) -> Int {
+  @drafts.all_by(it => it.memory_bytes).reversed().limit(1).map(row => row.walk_key()).first()
+    else 0
+}
+
+pub fn State.owed_mosaic_bytes(self) -> Size { @drafts.sum_by(it => it.bytes_to_write, "") }
+
+pub fn State.owed_cells(self) -> Size { @drafts.sum_by(it => it.cells_left, "") }
 
 // It's false only until a start has refilled `owed`, or if that had to stop short.
 pub fn State.knows_what_is_owed(self) -> Bool { @owed.size() == @tiles.size() - @results.size() }

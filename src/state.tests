@@ -206,7 +206,7 @@ fn mosaic_of(crew: Str, width: Size = 1) -> Private<Mosaic> {
 
 fn draft_of(crew: Str) -> Private<Draft> {
   selection = Selection { picks: [Pick { flight: "dawn", tiles: 1 }], prefix: "" }
-  Private(crew, Draft { selection, area: area_of(1) })
+  Private(crew, Draft { selection, area: area_of(1), memory_bytes: 0 })
 }
 
 fn add_mosaic(edit state: State, key: MosaicKey, width: Size = 1) {

@@ -1,20 +1,22 @@
 // The uploads that are arriving and the results that are being written, which the store doesn't
-// know of yet.
+// know of yet. A mosaic counts as an upload until it's accepted, and each of its turns as a result.
 //
 // All cores share these, so a panic in one of the methods would end the server.
 must only panic explicitly
 
-import ./state { TileKey }
+import ./state { MosaicKey, TileKey }
 
-// The sizes of a tile and of its result.
-pub data Need { tile_bytes: Size, result_bytes: Size }
+// `parts` is one for a tile, and a mosaic's count of cells.
+pub data Need { memory_bytes: Size, disk_bytes: Size, parts: Size = 1 }
+
+pub type ResultKey = tile(TileKey) | mosaic(MosaicKey)
 
 pub data Writing { need: Need, written_bytes: Size = 0 }
 
 // `results` are in the order that they were begun. `admitted` counts the uploads so far.
 pub type UnderWay {
   pub readonly uploads: Map<Int, Need> = Map(),
-  pub readonly results: Map<TileKey, Writing> = Map(),
+  pub readonly results: Map<ResultKey, Writing> = Map(),
   pub readonly admitted: Int = 0,
 }
 
@@ -32,6 +34,8 @@ pub fn UnderWay.add_upload(edit self, seen: Int, need: Need) -> Bool {
 
 pub fn UnderWay.end_upload(edit self, number: Int) { _ = @uploads.swap_remove(number) }
 
-pub fn UnderWay.set_result(edit self, key: TileKey, writing: Writing) { @results[key] = writing }
+pub fn UnderWay.set_result(edit self, key: ResultKey, writing: Writing) { @results[key] = writing }
 
-pub fn UnderWay.end_result(edit self, key: TileKey) { @results.retain((other, _) => other != key) }
+pub fn UnderWay.end_result(edit self, key: ResultKey) {
+  @results.retain((other, _) => other != key)
+}

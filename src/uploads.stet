@@ -91,7 +91,11 @@ fn upload(
   // This is before the body is read, so a tile that can't be placed or doesn't fit costs no upload.
   sender = access.drone_for(database.members(), caller)
   planned = place(database.state(), sender, id, layout)
-  need = Need { tile_bytes: layout.byte_count(), result_bytes: result_bytes(planned) }
+  need = Need {
+    memory_bytes: layout.byte_count(),
+    disk_bytes: layout.byte_count() + result_bytes(planned),
+  }
+
   _hold = room.hold(need) catch full {
     if sender.tile(database.state(), id, name) is none { fail full }
     return answer_repeat(caller, edit out, request, id, name, layout)

@@ -219,8 +219,8 @@ fn reproject(job: Assignment) {
   }
 
   (tile, project) = access.work_for(database.state(), job) else return
-  need = Need { tile_bytes: tile.layout.byte_count(), result_bytes: result_bytes(tile.window) }
-  progress = room.begin_result(job.key(), need)
+  need = Need { memory_bytes: tile.layout.byte_count(), disk_bytes: result_bytes(tile.window) }
+  progress = room.begin_result(:tile(job.key()), need)
   if access.work_for(database.state(), job) is none { return }  // It was deleted during that wait.
 
   work = Reprojection {
@@ -288,6 +288,8 @@ fn keep_result(edit state: State, job: Assignment, file: attachments.File) {
 // Adds a block to a mosaic. Its crew has been charged for `work` so far.
 fn advance(job: MosaicAssignment, work: Work) {
   (draft, project) = access.draft_for(database.state(), job) else return
+  need = Need { memory_bytes: draft.memory_bytes, disk_bytes: draft.next_cell().byte_count() }
+  _progress = room.begin_result(:mosaic(job.key()), need)
   stitched = drafting.stitch_block(job, draft, project)
   Line.charge(job.crew, max(stitched.work - work, 0))
   drafting.save(job, draft, stitched)
