@@ -48,7 +48,7 @@ fn Raster.covers(self, point: Point) -> Bool {
 }
 
 // Returns the four pixels whose centres are around `point`, in reading order.
-pub fn Raster.neighbours(self, point: Point) -> [Neighbour; 4] {
+pub inline fn Raster.neighbours(self, point: Point) -> [Neighbour; 4] {
   require @covers(point)
   claim result.sum(neighbour => neighbour.weight) == full_weight
   claim is_neighbour(self, point, centre_before(point.x), centre_before(point.y), result[0])

@@ -80,7 +80,8 @@ fn Reprojection.pixel(self, column: Int, row: Int) -> F32? {
 }
 
 // Returns none for a point that's too far off to count in steps, and so is outside the tile.
-pub fn source_point(to_source: Mapping, column: Int, row: Int) -> Point? {
+// Without `inline`, here and on `Raster.neighbours`, a tile's result took 7% longer.
+pub inline fn source_point(to_source: Mapping, column: Int, row: Int) -> Point? {
   (x, y) = to_source.apply(F64(column) + 0.5, F64(row) + 0.5)
   Point { x: try nearest_step(x), y: try nearest_step(y) }
 }
