@@ -1,6 +1,7 @@
 """Starts the built server that PROGRAM names, and calls it at URL, for the scripts."""
 import contextlib
 import json
+import math
 import os
 import pathlib
 import shutil
@@ -80,6 +81,13 @@ class Survey:
         layout = f"width={width}&height={height}&transform=500000,{metres},0,4100000,0,-{metres}&nodata={NODATA}"
         return call("PUT", f"{self.flight}/tiles/{name}?{layout}", self.drone, pixels)
 
+    def upload_at(self, name, width, height, pixels, column, row, size=1, turn=0):
+        """The tile's corner and its pixels' size are in the grid's pixels, and `turn` is in degrees."""
+        cos, sin = (size / 2 * part(math.radians(turn)) for part in (math.cos, math.sin))
+        transform = ",".join(map(repr, [500000 + column / 2, cos, sin, 4100000 - row / 2, sin, -cos]))
+        layout = f"width={width}&height={height}&transform={transform}"
+        return call("PUT", f"{self.flight}/tiles/{name}?{layout}", self.drone, pixels)
+
     def is_done(self):
         flight = call("GET", self.flight, self.crew)
         return flight["tiles_done"] == flight["tiles"]
@@ -92,6 +100,31 @@ class Survey:
         while not self.is_done():
             assert time.monotonic() < deadline, "the flight wasn't reprojected"
             time.sleep(0.02)
+
+
+class Mosaic:
+    """A new mosaic of a survey's flight."""
+
+    def __init__(self, survey, **fields):
+        self.crew = survey.crew
+        asked = {"name": "map", "flights": [survey.flight.split("/")[2]]} | fields
+        self.reply = call("POST", "/mosaics", self.crew, asked)
+        self.path = f"/mosaics/{self.reply['id']}"
+
+    def is_done(self):
+        return call("GET", self.path, self.crew)["status"] == "done"
+
+    def wait_until_done(self):
+        deadline = time.monotonic() + 900
+        while not self.is_done():
+            assert time.monotonic() < deadline, "the mosaic wasn't made"
+            time.sleep(0.02)
+
+    def pixels(self):
+        """Returns the download, read as far as its first pixel."""
+        download = request("GET", f"{self.path}/geotiff", self.crew)
+        download.read(int(download.headers["Content-Length"]) - 4 * self.reply["width"] * self.reply["height"])
+        return download
 
 
 def floats(values):
