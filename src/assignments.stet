@@ -65,6 +65,10 @@ pub fn for_mosaic_job(job: jobs.Job<MosaicJob>) -> MosaicAssignment {
 
 // Returns one for each mosaic that's waiting. Like `left_waiting`, it's kept to the worker's start.
 pub fn mosaics_left_waiting(state: State) -> List<MosaicAssignment> {
+  claim every key: MosaicKey {
+    (state.drafts.row(key) is not none) == result.any(job => job.key() == key)
+  }
+
   state.drafts.all().keys().map(((crew, id)) => MosaicAssignment { crew, id })
 }
 

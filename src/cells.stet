@@ -5,7 +5,9 @@
 import ./raster { bytes_per_pixel }
 import ./rect { Rect }
 
-pub const max_cell_pixels = 1 << 20
+const max_cell_pixels = 1 << 20
+pub type CellPixels = Int where 1 <= it <= max_cell_pixels
+
 const usual_width = 2048
 
 // Returns the width and height of each cell but those at the right and bottom edges.

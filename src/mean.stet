@@ -7,6 +7,11 @@ pub type Mean {
   pub readonly largest: F32 = -F32.infinity(),
   sum: F64 = 0.0,
 }
+  claim if @count == 0 {
+    @smallest == F32.infinity() and @largest == -F32.infinity()
+  } else {
+    @smallest.is_finite() and @largest.is_finite() and @smallest <= @largest
+  }
 
 pub fn Mean.new() -> Mean { Mean {} }
 
@@ -19,6 +24,10 @@ pub fn Mean.add(edit self, value: Value) {
 
 // Returns none if nothing was added.
 pub fn Mean.value(self) -> Value? {
+  claim (result is none) == (@count == 0)
+  claim if result is some(value) { @smallest <= value <= @largest }
+  claim if @smallest <= F32(@sum / F64(@count)) <= @largest { result == F32(@sum / F64(@count)) }
+
   if @count == 0 { return none }
 
   // The exact quotient is in the values' range. This keeps rounding from ever taking it out.

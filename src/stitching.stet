@@ -70,8 +70,26 @@ data Sample { value: Value?, effort: Int }
 
 // Returns the mean of the tiles' valid samples for one of the project's pixels.
 fn pixel(near: [read Patch], column: Int, row: Int, threshold: Threshold) -> Sample {
+  claim (result.value is none)
+    == near.all(patch => patch.sample(near, column, row, threshold).value is none)
+  claim if result.value is some(value) {
+    near.any(
+      patch => patch.sample(near, column, row, threshold).value is some(low) and low <= value
+    )
+      and near.any(
+        patch => patch.sample(near, column, row, threshold).value is some(high) and high >= value
+      )
+  }
+
   var mean = Mean(), effort = 1
-  for patch in near {
+  for at, patch in near {
+    invariant (mean.count == 0)
+      == near[..at].all(done => done.sample(near, column, row, threshold).value is none)
+    invariant if mean.count > 0 {
+      near[..at].any(done => done.sample(near, column, row, threshold).value == mean.smallest)
+        and near[..at].any(done => done.sample(near, column, row, threshold).value == mean.largest)
+    }
+
     sample = patch.sample(near, column, row, threshold)
     if sample.value is some(value) { mean.add(value) }
     effort += sample.effort
@@ -82,25 +100,42 @@ fn pixel(near: [read Patch], column: Int, row: Int, threshold: Threshold) -> Sam
 
 fn Patch.sample(self, near: [read Patch], column: Int, row: Int, threshold: Threshold) -> Sample {
   point = @held_point(near, column, row) else return Sample { value: none, effort: 1 }
-  in_crop = Point {
-    x: point.x - @crop.column * steps_per_pixel,
-    y: point.y - @crop.row * steps_per_pixel,
+  (neighbours, effort) = @neighbours(near, point)
+  Sample { value: bilinear.blend(neighbours, threshold), effort: effort_per_sample + effort }
+}
+
+// Returns the four pixels around a point in this tile, and the effort of borrowing any of them.
+fn Patch.neighbours(self, near: [read Patch], point: Point) -> ([Neighbour; 4], Int) {
+  spec own = @pixels.neighbours(@in_crop(point))
+  claim every i in 0..4 {
+    spec (x, y) = (point.first_neighbour().0 + i % 2, point.first_neighbour().1 + i / 2)
+    result.0[i].weight == own[i].weight
+      and result.0[i].value
+        == if @tile.bounds.has(x, y) or own[i].weight == 0 {
+          own[i].value
+        } else {
+          @borrowed(near, x, y)
+        }
   }
 
-  var neighbours = @pixels.neighbours(in_crop), effort = effort_per_sample
+  var neighbours = @pixels.neighbours(@in_crop(point)), effort = 0
   (left, top) = point.first_neighbour()
-  for i, edit neighbour in neighbours {
+  for i in 0..4 {
     (x, y) = (left + i % 2, top + i / 2)
 
     // A neighbour with no weight makes no difference, and tiles on the project's own grid have
     // many.
-    if neighbour.value is none and neighbour.weight > 0 and not @tile.bounds.has(x, y) {
-      neighbour.value = @borrowed(near, x, y)
+    if not @tile.bounds.has(x, y) and neighbours[i].weight > 0 {
+      neighbours[i].value = @borrowed(near, x, y)
       effort += near.size
     }
   }
 
-  Sample { value: bilinear.blend(neighbours, threshold), effort }
+  (neighbours, effort)
+}
+
+fn Patch.in_crop(self, point: Point) -> Point {
+  Point { x: point.x - @crop.column * steps_per_pixel, y: point.y - @crop.row * steps_per_pixel }
 }
 
 // Returns a project pixel's source point, if that's in this tile.
@@ -135,8 +170,20 @@ fn Patch.is_in_seam(self, near: [read Patch], point: Point, column: Int, row: In
 
 // Returns the mean of the valid pixels that the tiles which line up with this one have at a place.
 fn Patch.borrowed(self, near: [read Patch], x: Int, y: Int) -> Value? {
+  claim (result is none) == near.all(other => other.lent_to(self, x, y) is none)
+  claim if result is some(value) {
+    near.any(other => other.lent_to(self, x, y) is some(low) and low <= value)
+      and near.any(other => other.lent_to(self, x, y) is some(high) and high >= value)
+  }
+
   var mean = Mean()
-  for other in near {
+  for at, other in near {
+    invariant (mean.count == 0) == near[..at].all(done => done.lent_to(self, x, y) is none)
+    invariant if mean.count > 0 {
+      near[..at].any(done => done.lent_to(self, x, y) == mean.smallest)
+        and near[..at].any(done => done.lent_to(self, x, y) == mean.largest)
+    }
+
     if other.lent_to(self, x, y) is some(value) { mean.add(value) }
   }
 

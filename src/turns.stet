@@ -10,9 +10,9 @@
 must only panic explicitly
 
 import ./assignments { Job }
+import ./cells { CellPixels }
 import ./grid { max_window_pixels }
 import ./raster { max_pixels }
-import ./rect { Rect }
 import ./state { Tile }
 
 // Work is counted in pixels of a result. As measured, loading 16 of a tile's own pixels takes about
@@ -33,7 +33,7 @@ pub fn work_of(tile: Tile) -> Work {
 }
 
 // A mosaic's turn is lined up as if its cell were a tile's result, and charged for any more later.
-pub fn least_work_on(cell: Rect) -> Work { cell.pixel_count() + work_to_save }
+pub fn least_work_on(cell_pixels: CellPixels) -> Work { cell_pixels + work_to_save }
 
 // A tile or a mosaic in the line. `failures` counts the tries at it that have failed.
 pub data Turn { job: Job, work: Work, failures: Int = 0 }

@@ -126,7 +126,7 @@ fn line_up_mosaic(job: MosaicAssignment) {
   }
 
   (draft, _) = access.draft_for(database.state(), job) else return
-  Line.add(Turn { job: :mosaic(job), work: turns.least_work_on(draft.next_cell()) })
+  Line.add(Turn { job: :mosaic(job), work: turns.least_work_on(draft.next_cell().pixel_count()) })
   line_moved.wake_all()
 }
 
