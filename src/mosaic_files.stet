@@ -16,7 +16,7 @@ pub fn add_routes(edit router: http.Router<Text>) {
 }
 
 // A download holds about this many pixels, for as long as its client takes to read them.
-const pixels_per_piece = 1 << 16
+const pixels_per_piece = 1 << 14
 
 fn download(caller: SignedIn<Text>, edit out: http.Stream, request: Request, id: Str) {
   crew = access.crew_for(caller)
