@@ -63,6 +63,11 @@ def has_room(send, *args, **options):
         return False
 
 
+def fill_with_flights(survey):
+    while has_room(survey.start_flight, "\N{HELICOPTER}" * 100):
+        pass
+
+
 class Survey:
     """A new crew, whose drone has started a flight for a grid of half-metre pixels."""
 

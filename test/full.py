@@ -4,7 +4,7 @@ import copy
 import itertools
 from concurrent.futures import ThreadPoolExecutor
 
-from client import NODATA, Survey, call, check_no_try_failed, floats, has_room, limited_to, request
+from client import NODATA, Survey, call, check_no_try_failed, fill_with_flights, floats, has_room, limited_to, request
 
 LARGEST = floats([7.5]) * (8192 * 4096)
 MEDIUM = floats([7.5]) * (2000 * 2000)
@@ -15,11 +15,6 @@ def fill(survey, lane):
     for i in itertools.count():
         if not has_room(survey.upload, f"{lane}-{i:098}", 1, 1, floats([i]), metres=0.5):
             return
-
-
-def fill_with_flights(survey):
-    while has_room(survey.start_flight, "\N{HELICOPTER}" * 100):
-        pass
 
 
 with limited_to("128M"):
