@@ -52,9 +52,11 @@ None.
   get 507 until there's more memory, or its flight is deleted. So does a mosaic, until it's deleted.
 - Room is first come, first served, up to each crew's quota. So one crew can fill a small server, even with
   slow uploads that it never finishes.
-- A tile whose file is lost keeps the room that it's owed until its flight is deleted.
+- A tile whose file is lost keeps the room that it's owed until its flight is deleted. A mosaic that needs it
+  keeps its own room, and that flight, until the mosaic is deleted.
 - On a full server, an upload that's wrong in its query, flight or place gets its 400, 404 or 422, and a
-  different tile under a stored name its 409. A wrong join code gets 403, and any other sign-up 507.
+  different tile under a stored name its 409. A mosaic that's wrong gets its 400, 404 or 422 too. A wrong
+  join code gets 403, and any other sign-up 507.
 - A source point on a tile's top or left edge is inside it, and one on its bottom or right edge isn't.
 - A tile that's smaller than a project's pixel still gets a result of at least one pixel, which may be
   nodata. Nothing is averaged beyond the four neighbours, however coarse the project's grid is.
@@ -66,3 +68,6 @@ None.
 - An empty `prefix` picks every tile, and letter case counts. A named flight with no picked tile still has
   to be on the same project, and can't be deleted while the mosaic waits.
 - Mosaics' names needn't differ, and a mosaic counts toward the 100 GiB from its 201, at 4 bytes a pixel.
+- Tiles that line up but leave a sliver between them have no sample for a point in it. Where they touch,
+  rounding leaves no such sliver: the tile whose top or left edge it is takes the point.
+- Deleting a mosaic breaks off a download of it that's under way.

@@ -2,7 +2,8 @@
 
 An HTTP service that puts drones' raster tiles on a project's common grid. A crew gives each drone a
 key, and the drone uploads its tiles as it lands. They're resampled bilinearly in the background, with
-equal shares for crews, and the crew downloads each result beside its original.
+equal shares for crews, and the crew downloads each result beside its original. It can also have its
+flights stitched into one map, a mosaic, which it downloads as a GeoTIFF.
 
 ## Running it
 
@@ -11,8 +12,9 @@ equal shares for crews, and the crew downloads each result beside its original.
 
 It listens on `HOST` and `PORT` (127.0.0.1:8080), and keeps its data in the folder `DATA` (data/).
 Allow it 512 MB of memory, however many crews are busy, and 4 KB more for each tile, flight or project that's
-stored. That's the container's limit, or `STET_MEMORY`, and is enough to accept the largest tile. With less,
-it takes the tiles that fit (see "When the server is full").
+stored. A mosaic takes 4 KB for each of its cells (see "Mosaics"), and up to 25 KB more while it waits.
+That's the container's limit, or `STET_MEMORY`, and is enough to accept the largest tile and the largest
+mosaic. With less, it takes those that fit (see "When the server is full").
 
 **Set `JOIN_CODE` before strangers can reach the server,** or anyone can sign up and take its room. A crew
 then needs that code to join, but not to log in. With a code of under 16 characters, even an empty one, the
@@ -40,6 +42,12 @@ With curl and Python, in another shell:
     sleep 1
     curl -s $URL/flights/$FLIGHT/tiles/t1/reprojected --oauth2-bearer $CREW | od -An -f -w20
 
+    # The crew has the flight made into a map.
+    MOSAIC=$(curl -s $URL/mosaics --oauth2-bearer $CREW \
+      --json "{\"name\": \"Quarry\", \"flights\": [\"$FLIGHT\"]}" | field id)
+    sleep 1
+    curl -s $URL/mosaics/$MOSAIC/geotiff --oauth2-bearer $CREW -o quarry.tif
+
 ## Tiles and grids
 
 - A tile is `width` × `height` little-endian 32-bit floats, row by row from the top. A pixel is nodata
@@ -63,6 +71,31 @@ If a tile's file is lost or damaged on the server, its download gets 503, and if
 stays `waiting` and only the log says why. Sending it again under its name gets 200, and doesn't mend it.
 Send it in a new flight, or have the data restored from a backup.
 
+## Mosaics
+
+`POST /mosaics` takes a `name` and `flights`, the ids of 1 to 100 different flights on one project. It picks
+the tiles that they have by then, done or not, or with `prefix` just those whose names start with it. The
+mosaic covers the smallest rectangle around their results, or an optional `window` of the project's grid, as
+`[column, row, width, height]`. The reply has its `id`, `name`, `project`, `status` (`waiting` or `done`), count
+of `tiles`, `column`, `row`, `width`, `height` and `transform`.
+
+A malformed request or an unknown field gets 400, and a flight that isn't the crew's 404. Mixed projects, no
+tiles, over 10,000 tiles or over 2^29 pixels get 422.
+
+- Each tile that holds a pixel's source point is sampled as for its own result, except that a neighbour past
+  its edge is borrowed. That's the mean of the valid pixels at that place in the picked tiles that line up
+  with it, even those outside the window. So touching tiles leave no seam.
+- Two tiles line up if their t1, t2, t4 and t5 are equal, and their corners are a whole number of their
+  pixels apart both ways, to within 0.01.
+- The mosaic's pixel is the mean of the valid samples, or NaN if there are none.
+- The download is an uncompressed GeoTIFF with one band of 32-bit floats. It states its transform, and NaN as
+  nodata, but no coordinate system. Unlike a tile's download, it can't be resumed.
+- A flight can't be deleted while a waiting mosaic names it. A done mosaic outlives its flights.
+
+A mosaic is made and stored in cells of up to 2^20 pixels, and the largest has 512 to about 1,000. After a
+crash it goes on from the last one that was saved. If a picked tile's file is lost or damaged, the mosaic stays
+`waiting`. If one of its own is, its download gets 503 or breaks off short of its `Content-Length`.
+
 ## How long a crew waits
 
 Crews that have tiles waiting get about equal shares of the work, however many flights or drones they
@@ -82,18 +115,25 @@ time if there's memory for both, and never two of one crew's.
 Crews that arrive while you wait may go ahead of you too, but only until their first tiles add up to about
 a minute's work. After that, your next tile waits like a first one. After a restart, every crew's does.
 
+A mosaic takes a turn for each cell, which counts as a tile does here. Where tiles lie deep or are much finer
+than the grid, a cell takes several turns, and each counts for the samples, borrowing and reading that it took.
+A turn is usually a tenth of a second's work, seldom over a second's, and less than the largest tile's even with 10,000
+tiles in one place. After each, the mosaic goes behind its own crew's other tiles and mosaics. The largest
+takes about as long as its pixels would as results. Borrowing grows with the square of the tiles' depth, so
+thousands in one place take seconds for each pixel at their edges.
+
 Pixels are worked out on helper threads, so busy crews barely slow an upload, even with `STET_CORES=1`. That
 takes a second CPU. On a machine with only one, uploads beside two busy crews take about five times as long.
 
 ## When the server is full
 
-A new tile is accepted only if there's the memory and disk to finish it and every crew's accepted tiles.
-Otherwise it gets 507 and nothing is stored, so the drone has to keep it. Joining, and adding a project, a
-drone or a flight, get 507 if they could take that room. The reply says only that the server is full, and
-the log says whether of memory or disk.
+A new tile is accepted only if there's the memory and disk to finish it and every crew's accepted tiles
+and mosaics. Otherwise it gets 507 and nothing is stored, so the drone has to keep it. The same goes for a new
+mosaic. Joining, and adding a project, a drone or a flight, get 507 if they could take that room. The reply
+says only that the server is full, and the log says whether of memory or disk.
 
-Crews can still log in, download, revoke drones and delete flights, and a repeat of a stored tile still gets
-200. Room comes back as tiles are done and flights deleted, though their files take some seconds to go.
+Crews can still log in, download, revoke drones and delete flights and mosaics, and a repeat of a stored tile
+still gets 200. Room comes back as work is done and as those are deleted, though files take some seconds to go.
 What's owed still counts after a restart. The server doesn't foresee other programs' filling the disk, or a
 restart with less memory.
 
@@ -103,6 +143,9 @@ restart with less memory.
 - **Disk.** The free space has to hold the new tile, every result that isn't written yet, and 16 KiB and two
   inodes for each of those tiles. It also has to leave 16 MiB, plus four times the store's own files.
 - **An upload counts from its first byte,** with its result, until it's accepted or dropped.
+- **A mosaic counts** as a tile for each of its cells. In place of a tile's own size, it needs the memory for a
+  turn: its tiles up to 32 MiB, 2 KB for each, and four cells, which is at most 68 MiB. On disk, it needs the
+  cells that aren't done yet and five more, which is at most 20 MiB more.
 
 ## Routes
 
@@ -120,17 +163,22 @@ Send the crew's token or the drone's key as a bearer token.
 | `POST /flights` | drone | Starts a flight from `name` and `project` |
 | `PUT /flights/:id/tiles/:name` | drone | Uploads a tile, as above: 201, or 200 if it's a repeat, 409 if another has that name, or 507 if there's no room |
 | `GET /flights`, `GET /flights/:id` | crew | Shows flights, with counts of `tiles` and `tiles_done` |
-| `DELETE /flights/:id` | crew | Deletes a flight with its tiles and results |
+| `DELETE /flights/:id` | crew | Deletes a flight with its tiles and results, or gets 409 while a waiting mosaic names it |
 | `GET /flights/:id/tiles`, `…/tiles/:name` | crew | Shows tiles, with a `status` of `waiting` or `done` |
 | `GET …/tiles/:name/original` | crew | Downloads the tile as it was sent |
 | `GET …/tiles/:name/reprojected` | crew | Downloads its result, or gets 409 while it's waiting |
+| `POST /mosaics` | crew | Asks for a mosaic, as above: 201, or 507 if there's no room |
+| `GET /mosaics`, `GET /mosaics/:id` | crew | Shows mosaics, with the newest first |
+| `DELETE /mosaics/:id` | crew | Deletes a mosaic, done or not |
+| `GET /mosaics/:id/geotiff` | crew | Downloads it, or gets 409 while it's waiting |
 | `GET /healthz` | anyone | Says that the server is up |
 
-Projects, flights and tiles are listed in pages: pass `limit`, and the last page's `next` as `from`.
+Projects, flights, tiles and mosaics are listed in pages: pass `limit`, and the last page's `next` as `from`.
 A tile's name is up to 100 letters, digits, dots, dashes or underscores.
 
 A tile may have 2^25 pixels (128 MiB), its result 2^27, and a flight 10,000 tiles. A crew may have 1,000
-projects, 1,000 drones, 100,000 flights, 100,000 tiles, and 100 GiB of tiles and results.
+projects, 1,000 drones, 100,000 flights, 100,000 tiles, 1,000 mosaics, and 100 GiB of tiles, results and
+mosaics.
 
 ## What's proved, and what isn't
 
@@ -156,19 +204,38 @@ projects, 1,000 drones, 100,000 flights, 100,000 tiles, and 100 GiB of tiles and
 that likely tiles pass the check, and that the worker gives the proved code the right tile, marker, grid and
 threshold, and saves its pieces.
 
+### Mosaics' pixels
+
+**Proved,** for any tiles that are loaded for a pixel:
+
+- It's nodata exactly when none of them has a valid sample, and otherwise between the smallest and the largest
+  of those samples.
+- A neighbour inside a tile is that tile's own, and one past its edge is borrowed, unless it has no weight.
+- A borrowed neighbour is nodata exactly when no tile lends a valid pixel, and otherwise within those pixels'
+  range. The code that judges a pixel by its marker, and blends four neighbours, is the proved code above.
+
+**Only tested,** against a plain model: that a pixel is the mean, which tiles hold a point and which line up,
+that the right parts of the right tiles are loaded, and that a picture's mosaic is the same however it's cut.
+Picking the tiles, putting the cells together and the GeoTIFF are only tested too. No GIS was at hand, so the
+tests read that file with a reader of their own.
+
 ### Stored data
 
 **Proved** for every route and job, and also checked at every change:
 
-- No stored project, flight, tile or result is altered, and a project is never removed.
+- No stored project, flight, tile, result or mosaic is altered, and a project is never removed.
 - Only a crew removes its flights, tiles and results. A tile stays for just as long as its flight, and a
   result goes only with its tile.
 - A flight or a tile is added only by a caller whose key the change has just found among that crew's.
+- Only a crew adds or removes its mosaics. A mosaic's cells change only while it's waiting and go only with
+  it, and one that's done never waits again.
+- No flight is removed while the index of waiting mosaics has it. That they're indexed by their flights, and
+  that those are still there when one is accepted, is only tested.
 
 These trust the store and server/api_keys. Two rest on each earlier row's being under its own crew, with
 its flight or tile, which is proved from an empty store on. No change may skip the proofs.
 
-**Only checked at run time:** the limits on a crew's projects, flights, tiles and bytes, and that a tile's
+**Only checked at run time:** the limits on a crew's projects, flights, tiles, mosaics and bytes, and that a tile's
 bytes are as many as its size says. **Only tested:** that valid requests are accepted, and that files
 outlast crashes and disk faults.
 
@@ -176,15 +243,16 @@ outlast crashes and disk faults.
 
 **Proved,** if the sign-in is right:
 
-- A stored flight or tile is opened only for the crew that's signed in, the crew of the drone that's signed
-  in, or the crew whose tile the worker is assigned. That leaves out the indexes that add up tiles' sizes,
-  for the quota and for the room that's owed.
+- A stored flight, tile or mosaic is opened only for the crew that's signed in, the crew of the drone that's
+  signed in, or the crew whose tile or mosaic the worker is assigned. That leaves out the indexes that add up
+  sizes, for the quota and for the room that's owed, and the one of the flights that waiting mosaics name.
 - The worker opens a tile by `access.work_for`, which takes an `Assignment`. That can come only from a job
   that the queue handed out, or from the worker's search for waiting tiles as it starts. The compiler
   checks that nothing but the worker's background task reaches the search or `work_for`. The search needs
   no job, so it rests on that check alone, and the worker's own code is trusted with every waiting tile.
-- What a crew is told about one flight or tile, and which file it downloads, doesn't depend on any other
-  crew's flights, tiles or results, even in a refusal. That trusts each handler to call the functions that
+  It opens a mosaic and its tiles by `access.crew_of`, which is kept to it in the same way.
+- What a crew is told about one flight, tile or mosaic, and which files it downloads, doesn't depend on any
+  other crew's, even in a refusal. That trusts each handler to call the functions that
   src/privacy.stet does. It says nothing of timing, and a crew can tell from its waits that others are busy.
 
 **Only tested:** that the lists and the writes give nothing away but that the server is full, and that each route keeps crews apart.
@@ -206,6 +274,8 @@ that passes just for a code with the same SHA-256. **Only tested:** reading the 
 - The worker lines up each waiting tile that it's given, and tries each one that it starts, unless that
   is done or deleted. A try that fails is put aside for later, unless the server is stopping. What's put
   aside is never lost, and goes back in line when it's taken out.
+- Mosaics' turns go through the same line and are put aside in the same way. The search at a start finds
+  each waiting mosaic, and a turn that succeeds lines up the next, unless the mosaic is done or deleted.
 - Neither the line nor the tiles that are put aside can panic, which would end the server. That doesn't
   cover running out of memory.
 
@@ -216,6 +286,10 @@ test/memory.py several of those in limited memory, slow/longest_flight.py the lo
 slow/shares.py small flights beside large ones. test/busy_core.py checks that the pixels aren't worked out on
 the thread that serves uploads.
 
+For mosaics, it's also only tested that asking for one adds its job, that each turn gets further, and how long a
+turn can be. test/largest_mosaic.py runs the largest through the built server with a kill, and slow/mosaics.py
+times a small flight beside the largest, deepest, finest and thinnest.
+
 ### Keeping room
 
 **Proved:** an upload's body is stored only after a check for room has passed, for the sizes that it holds.
@@ -223,14 +297,14 @@ the thread that serves uploads.
 **Only checked at run time:** that every change keeps a tile counted as owed for just as long as it has no result.
 
 **Only tested:** the check itself, that it's given the tile's sizes, and that the other routes make it. The
-figures for memory were measured. src/room.tests fills a simulated disk, and test/full.py the built server's
-memory. Nothing is set aside for logins and for requests under way but the other 30% of memory. If a flood of
-those took it all, a tile's try would fail, and be made again later.
+figures for memory were measured. src/room.tests fills a simulated disk, and test/full.py and
+test/mosaic_memory.py the built server's memory. Nothing is set aside for logins and for requests under way but
+the other 30% of memory. If a flood of those took it all, a try would fail, and be made again later.
 
 ## One module from outside the kit
 
-The worker reads a stored tile with `blobs.read`, from server/blobs, which this copy of Stet has no
+The server reads a stored tile or cell with `blobs.read`, from server/blobs, which this copy of Stet has no
 documentation for, and `grade notes` says isn't part of it. server/attachments keeps its files there and
 says to read one by its `blob`, but its own calls only send a file to a client. The only other way is to
-guess the files' names on disk. package.stet keeps the module to src/worker.stet, where `load` has the one
+guess the files' names on disk. package.stet keeps the module to src/pixel_files.stet, where `read` has the one
 call, so check that when you upgrade Stet.
