@@ -1,6 +1,5 @@
 // Where a tile lies on a project's grid, and which of its pixels a part of a mosaic needs.
-import arrays
-import ./grid { Mapping, Transform }
+import ./grid { Axis, Mapping, Transform }
 import ./raster { Side }
 import ./rect { Rect }
 
@@ -20,7 +19,11 @@ const margin = 0.75
 // The tile has to be one that `grid.window_around` accepts.
 pub fn Footprint.new(tile: Transform, width: Side, height: Side, project: Transform) -> Footprint {
   (right, bottom) = (F64(width) + margin, F64(height) + margin)
-  reach = pixels_around(Mapping(tile, project), -margin, -margin, right, bottom, 0.0)
+  reach = pixels_around(
+    Mapping(tile, project),
+    Corners { left: -margin, top: -margin, right, bottom },
+    0.0,
+  )
   bounds = Rect { column: 0, row: 0, width, height }
   Footprint { transform: tile, bounds, to_source: Mapping(project, tile), reach }
 }
@@ -30,26 +33,24 @@ pub fn Footprint.crop(self, block: Rect) -> Rect? {
   part = try @reach.overlap(block)
   (left, top) = (F64(part.column) + 0.5, F64(part.row) + 0.5)
   (right, bottom) = (F64(part.end_column() - 1) + 0.5, F64(part.end_row() - 1) + 0.5)
-  pixels_around(@to_source, left, top, right, bottom, margin).overlap(@bounds)
+  pixels_around(@to_source, Corners { left, top, right, bottom }, margin).overlap(@bounds)
 }
 
-// Returns the pixels that are within `spare` of where `mapping` takes a box.
-fn pixels_around(
-  mapping: Mapping,
-  left: F64,
-  top: F64,
-  right: F64,
-  bottom: F64,
-  spare: F64,
-) -> Rect {
-  [(column, end_column), (row, end_row)] = arrays.map([mapping.x, mapping.y], axis => {
-    (a, b) = (axis.at(left, top), axis.at(right, top))
-    (c, d) = (axis.at(left, bottom), axis.at(right, bottom))
-    (least, most) = (min(min(a, b), min(c, d)), max(max(a, b), max(c, d)))
-    (pixel_at(least - spare), pixel_at(most + spare) + 1)
-  })
+// A box between positions in a grid's pixels.
+data Corners { left: F64, top: F64, right: F64, bottom: F64 }
 
+// Returns the pixels that are within `spare` of where `mapping` takes a box.
+fn pixels_around(mapping: Mapping, box: Corners, spare: F64) -> Rect {
+  (column, end_column) = pixels_along(mapping.x, box, spare)
+  (row, end_row) = pixels_along(mapping.y, box, spare)
   Rect { column, row, width: end_column - column, height: end_row - row }
+}
+
+fn pixels_along(axis: Axis, box: Corners, spare: F64) -> (Int, Int) {
+  (a, b) = (axis.at(box.left, box.top), axis.at(box.right, box.top))
+  (c, d) = (axis.at(box.left, box.bottom), axis.at(box.right, box.bottom))
+  (least, most) = (min(min(a, b), min(c, d)), max(max(a, b), max(c, d)))
+  (pixel_at(least - spare), pixel_at(most + spare) + 1)
 }
 
 // Beside a tile whose pixels are tiny, a position may be too large for an Int. No tile or mosaic

@@ -1,11 +1,10 @@
-import arrays
 import server/scenarios { set_disk_fault }
 import ./helpers { post_mosaic, start_survey, Survey, with_server }
 
 with scenarios
 
-fn area_of(reply: scenarios.Reply) -> [Int; 4] {
-  arrays.map(["column", "row", "width", "height"], field => reply.int_at(field))
+fn area_of(reply: scenarios.Reply) -> List<Int> {
+  ["column", "row", "width", "height"].map(field => reply.int_at(field))
 }
 
 test "a mosaic covers its tiles' results, or its window" {
@@ -87,7 +86,8 @@ test "a crew lists its mosaics in pages with the newest first, and only it can s
   with_server(() => {
     (ann, bo) = (start_survey("ann"), start_survey("bo"))
     expect ann.upload("t1").status() == 201
-    [older, newer] = arrays.map([0, 1], _ => ann.post_mosaic().text_at("id"))
+    older = ann.post_mosaic().text_at("id")
+    newer = ann.post_mosaic().text_at("id")
     first = ann.crew.get("/mosaics?limit=1")
     expect first.int_at("mosaics.size") == 1 and first.text_at("mosaics.0.id") == newer
     expect ann.crew.get("/mosaics?from={first.text_at("next")}").text_at("mosaics.0.id") == older
@@ -112,10 +112,7 @@ test "a flight can't be deleted until each waiting mosaic that names it is" {
     expect ann.upload("t1").status() == 201
     set_disk_fault(:slow(100ms))
     large = `,"window":[0,0,4096,4096]`
-    ids = arrays.map(
-      [0, 1],
-      _ => post_mosaic(ann.crew, [ann.id(), empty.id()], large).text_at("id"),
-    )
+    ids = List.filled_by(2, _ => post_mosaic(ann.crew, [ann.id(), empty.id()], large).text_at("id"))
     expect ann.crew.delete(other.path).status() == 204
     for id in ids {
       for named in [ann, empty] { expect ann.crew.delete(named.path).status() == 409 }

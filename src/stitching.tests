@@ -1,4 +1,3 @@
-import arrays
 import math
 import ./grid { Transform }
 import ./pixels
@@ -181,7 +180,7 @@ fn model_neighbour(tiles: [TestTile], tile: TestTile, x: F64, y: F64) -> F64? {
 fn model_pixel(tiles: [TestTile], column: Int, row: Int, threshold: F64) -> F64? {
   model_mean(tiles.filter_map(tile => {
     exact = tile.position_of(100.5 + F64(column), 199.5 - F64(row))
-    [x, y] = arrays.map([exact.0, exact.1], it => (it * 65_536.0).round() / 65_536.0)
+    (x, y) = ((exact.0 * 65_536.0).round() / 65_536.0, (exact.1 * 65_536.0).round() / 65_536.0)
     if not tile.has(x, y) { return none }
 
     var weight = 0.0, sum = 0.0
