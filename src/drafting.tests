@@ -41,6 +41,24 @@ test "whatever fails, an accepted mosaic is finished" {
   })
 }
 
+// This is so much shorter that it gets many more of the faults.
+test "whatever fails, an accepted mosaic of one small cell is finished" {
+  set_time_limit(5m)
+  with_server(() => {
+    ann = start_survey("ann")
+    expect ann.upload("t1").status() == 201
+    _ = ann.result_of("t1")
+    reply = simulate(() => {
+      sent = ann.post_mosaic()
+      wait(2s)
+      sent
+    })
+
+    accepted = if reply.end is :status(201) { reply } else { ann.post_mosaic() }
+    expect ann.pixels_of(accepted) == [10.0, 15.0, 20.0, 40.0, none]
+  })
+}
+
 test "a mosaic is finished after a kill, and stays the same when its flight is deleted" {
   delay = each(0ms, 500ms, 1s)
   with_server(() => {
