@@ -116,11 +116,11 @@ Crews that arrive while you wait may go ahead of you too, but only until their f
 a minute's work. After that, your next tile waits like a first one. After a restart, every crew's does.
 
 A mosaic takes a turn for each cell, which counts as a tile does here. Where tiles lie deep or are much finer
-than the grid, a cell takes several turns, and each counts for the samples, borrowing and reading that it took.
-A turn is usually a tenth of a second's work, seldom over a second's, and less than the largest tile's even with 10,000
-tiles in one place. After each, the mosaic goes behind its own crew's other tiles and mosaics. The largest
-takes about as long as its pixels would as results. Borrowing grows with the square of the tiles' depth, so
-thousands in one place take seconds for each pixel at their edges.
+than the grid, a cell takes several turns, and each counts for the samples, borrowing and reading that it
+took. A turn is usually a tenth of a second's work, seldom over a second's, and less than the largest tile's
+even with 10,000 tiles in one place. After each, the mosaic goes behind its own crew's other tiles and
+mosaics. The largest takes about as long as its pixels would as results. Borrowing grows with the square of
+the tiles' depth, so thousands in one place take seconds for each pixel at their edges.
 
 Pixels are worked out on helper threads, so busy crews barely slow an upload, even with `STET_CORES=1`. That
 takes a second CPU. On a machine with only one, uploads beside two busy crews take about five times as long.
@@ -212,10 +212,11 @@ threshold, and saves its pieces.
   of those samples.
 - A neighbour inside a tile is that tile's own, and one past its edge is borrowed, unless it has no weight.
 - A borrowed neighbour is nodata exactly when no tile lends a valid pixel, and otherwise within those pixels'
-  range. The code that judges a pixel by its marker, and blends four neighbours, is the proved code above.
+  range.
 
 **Only tested,** against a plain model: that a pixel is the mean, which tiles hold a point and which line up,
 that the right parts of the right tiles are loaded, and that a picture's mosaic is the same however it's cut.
+So is passing each pixel through the code above, which is proved to leave out nodata and apply the threshold.
 Picking the tiles, putting the cells together and the GeoTIFF are only tested too. No GIS was at hand, so the
 tests read that file with a reader of their own.
 
