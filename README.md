@@ -130,7 +130,8 @@ takes a second CPU. On a machine with only one, uploads beside two busy crews ta
 A new tile is accepted only if there's the memory and disk to finish it and every crew's accepted tiles
 and mosaics. Otherwise it gets 507 and nothing is stored, so the drone has to keep it. The same goes for a new
 mosaic. Joining, and adding a project, a drone or a flight, get 507 if they could take that room. The reply
-says only that the server is full, and the log says whether of memory or disk.
+says only that the server is full, and the log says whether of memory or disk. It takes a tenth of a second,
+since the server looks twice.
 
 Crews can still log in, download, revoke drones and delete flights and mosaics, and a repeat of a stored tile
 still gets 200. Room comes back as work is done and as those are deleted, though files take some seconds to go.
@@ -301,6 +302,7 @@ times a small flight beside the largest, deepest, finest and thinnest.
 figures for memory were measured. src/room.tests fills a simulated disk, and test/full.py and
 test/mosaic_memory.py the built server's memory. Nothing is set aside for logins and for requests under way but
 the other 30% of memory. If a flood of those took it all, a try would fail, and be made again later.
+test/steady_memory.py asks for room over and over while large tiles are loaded and freed.
 
 ## One module from outside the kit
 

@@ -31,7 +31,7 @@ pub fn count_what_is_owed() {
 // Returns the 507 for a request that would add a row, if that could take what's owed. A change
 // can't measure anything, so call this first, and fail inside the change once nothing else is
 // wrong.
-pub fn refusal() -> error.Error? { shortage(Pending.view(), none) }
+pub fn refusal() -> error.Error? { check(none).refusal }
 
 // An upload's room, for both the tile and its result, or a new mosaic's. It's given up when this is
 // dropped, and by then what was accepted is in the store.
@@ -39,11 +39,11 @@ pub unique type Hold { number: Int } cleanup Pending.end_upload(number)
 
 // Fails with 507 if there's no room.
 pub fn hold(need: Need) -> Hold {
-  claim if succeeds { last shortage(_, need) returned none }
+  claim if succeeds { last check(need) returned seen and seen.refusal is none }
 
   loop {
-    seen = Pending.view()
-    if shortage(seen, need) is some(failure) { fail failure }
+    seen = check(need)
+    if seen.refusal is some(failure) { fail failure }
     if Pending.add_upload(seen.admitted, need) { return Hold { number: seen.admitted } }
   }
 }
@@ -84,6 +84,33 @@ fn end_result(key: ResultKey) {
 
 pub fn Progress.record(self, written_bytes: Size) {
   Pending.set_result(@key, Writing { need: @need, written_bytes })
+}
+
+// `admitted` is the count of uploads that the look allowed for.
+data Look { admitted: Int, refusal: error.Error? }
+
+// While a tile's memory is being allocated, the runtime counts it as stored. As measured, that's
+// for 0.1 ms, or 10 ms on an overloaded machine. So one look isn't enough to refuse by.
+fn check(upload: Need?) -> Look {
+  claim if succeeds { last shortage(_, upload) returned result.refusal }
+
+  first = look(upload)
+  if first.refusal is none { first } else { look_again(upload) }
+}
+
+const time_between_looks = 100ms
+
+fn look_again(upload: Need?) -> Look {
+  if tasks.sleep(time_between_looks) is not :woke {
+    fail error.unavailable("the check for room was interrupted")
+  }
+
+  look(upload)
+}
+
+fn look(upload: Need?) -> Look {
+  seen = Pending.view()
+  Look { admitted: seen.admitted, refusal: shortage(seen, upload) }
 }
 
 fn shortage(under_way: UnderWay, upload: Need?) -> error.Error? {
