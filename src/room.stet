@@ -5,6 +5,7 @@
 // on meanwhile may be counted twice but is never missed.
 import error
 import io
+import runtime
 import tasks
 import unix { DiskSpace, FileInfo }
 import server/config
@@ -12,7 +13,14 @@ import server/rules
 import ./state { database, max_tiles_per_flight, State }
 import ./under_way { Need, ResultKey, UnderWay, Writing }
 
-pub locked port Pending = UnderWay { view, add_upload, end_upload, set_result, end_result }
+pub locked port Pending = UnderWay {
+  view,
+  add_upload,
+  end_upload,
+  set_result,
+  end_result,
+  end_turn,
+}
 
 // Call this before serving. If there's no memory even for that, the server starts all the same, and
 // is full until the waiting tiles are done or deleted.
@@ -83,8 +91,17 @@ fn end_result(key: ResultKey) {
 }
 
 pub fn Progress.record(self, written_bytes: Size) {
-  Pending.set_result(@key, Writing { need: @need, written_bytes })
+  Pending.set_result(@key, Writing { need: @need, written_bytes }, stored_bytes())
 }
+
+fn stored_bytes() -> Int { runtime.read(:memory_long_lived) else 0 }
+
+// While a tile's memory is being freed, the runtime leaves that much out of what's stored. The
+// worker isn't freeing one as it records its progress, so its own measure shows what's missing.
+fn overlooked_bytes(under_way: UnderWay) -> Int { max(under_way.stored_bytes - stored_bytes(), 0) }
+
+// Call this once a turn's task has ended. Its memory is freed only then, after its result's end.
+pub fn end_turn() { Pending.end_turn() }
 
 // `admitted` is the count of uploads that the look allowed for.
 data Look { admitted: Int, refusal: error.Error? }
@@ -121,7 +138,7 @@ fn shortage(under_way: UnderWay, upload: Need?) -> error.Error? {
 
   var owed = owed_by(state, under_way)
   if upload is some(need) { owed.add_upload(need) }
-  if not has_memory(state, owed.parts, owed.largest_load) {
+  if not has_memory(state, owed.parts, owed.largest_load + overlooked_bytes(under_way)) {
     return full("the memory is needed for what's been accepted")
   }
 

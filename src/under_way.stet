@@ -14,10 +14,12 @@ pub type ResultKey = tile(TileKey) | mosaic(MosaicKey)
 pub data Writing { need: Need, written_bytes: Size = 0 }
 
 // `results` are in the order that they were begun. `admitted` counts the uploads so far.
+// `stored_bytes` is the long-lived memory as the worker last measured it, or 0 between turns.
 pub type UnderWay {
   pub readonly uploads: Map<Int, Need> = Map(),
   pub readonly results: Map<ResultKey, Writing> = Map(),
   pub readonly admitted: Int = 0,
+  pub readonly stored_bytes: Int = 0,
 }
 
 pub fn UnderWay.new() -> UnderWay { UnderWay {} }
@@ -34,8 +36,15 @@ pub fn UnderWay.add_upload(edit self, seen: Int, need: Need) -> Bool {
 
 pub fn UnderWay.end_upload(edit self, number: Int) { _ = @uploads.swap_remove(number) }
 
-pub fn UnderWay.set_result(edit self, key: ResultKey, writing: Writing) { @results[key] = writing }
+pub fn UnderWay.set_result(edit self, key: ResultKey, writing: Writing, stored_bytes: Int) {
+  @results[key] = writing
+  @stored_bytes = stored_bytes
+}
 
 pub fn UnderWay.end_result(edit self, key: ResultKey) {
   @results.retain((other, _) => other != key)
+}
+
+pub fn UnderWay.end_turn(edit self) {
+  if @results.is_empty() { @stored_bytes = 0 }
 }

@@ -159,6 +159,7 @@ fn take_turn(turn: Turn) {
   // The flight may have been deleted, or a start and a job may both have brought this tile.
   if is_waiting(database.state(), turn.job) {
     try_turn(turn)
+    room.end_turn()
     Line.finish(turn.job.crew())
   } else {
     Line.withdraw(turn.job.crew())

@@ -8,30 +8,42 @@ from concurrent.futures import ThreadPoolExecutor
 
 from client import Survey, check_no_try_failed, floats, limited_to
 
-WIDTH, HEIGHT, TILES, ASKERS = 8192, 4096, 16, 8
-PIXELS = floats([7.5]) * (WIDTH * HEIGHT)
+WIDTH, ROWS_PER_MIB, TILES, ASKERS = 8192, 32, 16, 32
 
 
-def statuses_beside_large_tiles(busy, method, path, token, body):
-    """Sends one request over and over, since the memory reads wrong for under a millisecond at a time."""
+def connect():
+    return http.client.HTTPConnection(os.environ["URL"].removeprefix("http://"), timeout=120)
+
+
+def status_of(connection, method, path, headers, body):
+    connection.request(method, path, body, headers)
+    reply = connection.getresponse()
+    reply.read()
+    return reply.status
+
+
+def short_upload(survey, mib):
+    layout = f"width={WIDTH}&height={mib * ROWS_PER_MIB}&transform=500000,0.001,0,4100000,0,-0.001"
+    return "PUT", f"{survey.flight}/tiles/a?{layout}", {"Authorization": f"Bearer {survey.drone}"}, b"x"
+
+
+def statuses_beside_large_tiles(busy, mib, request):
+    """Sends one request over and over, since the memory reads wrong for only a moment at a time."""
+    height = mib * ROWS_PER_MIB
+    pixels = floats([7.5]) * (WIDTH * height)
     is_over = threading.Event()
 
     def ask():
-        connection = http.client.HTTPConnection(os.environ["URL"].removeprefix("http://"), timeout=120)
-        headers = {"Content-Type": "application/json"} | ({"Authorization": f"Bearer {token}"} if token else {})
-        statuses = collections.Counter()
+        connection, statuses = connect(), collections.Counter()
         while not is_over.is_set():
-            connection.request(method, path, body, headers)
-            reply = connection.getresponse()
-            reply.read()
-            statuses[reply.status] += 1
+            statuses[status_of(connection, *request)] += 1
         return statuses
 
     with ThreadPoolExecutor(ASKERS) as pool:
         askers = [pool.submit(ask) for _ in range(ASKERS)]
         try:
             for i in range(TILES):
-                busy.upload(i, WIDTH, HEIGHT, PIXELS, metres=0.001)
+                busy.upload(i, WIDTH, height, pixels, metres=0.001)
             busy.wait_until_done()
         finally:
             is_over.set()
@@ -42,5 +54,14 @@ def statuses_beside_large_tiles(busy, method, path, token, body):
 # There's room for one tile, but not if it's counted twice. A sign-up with no name gets its 400 only if
 # there's room, and takes none.
 with limited_to("300M"):
-    statuses = statuses_beside_large_tiles(Survey("busy"), "POST", "/join", None, b'{"name":"","password":""}')
+    sign_up = "POST", "/join", {"Content-Type": "application/json"}, b'{"name":"","password":""}'
+    statuses = statuses_beside_large_tiles(Survey("busy"), 128, sign_up)
     assert set(statuses) == {400}, statuses
+
+# This tile is a little too large to fit beside what the server keeps. Its body is too short, so with room it
+# would get 400.
+with limited_to("200M"):
+    busy, other = Survey("busy"), Survey("other")
+    least_refused = next(mib for mib in range(80, 124) if status_of(connect(), *short_upload(other, mib)) == 507)
+    statuses = statuses_beside_large_tiles(busy, 80, short_upload(other, least_refused + 4))
+    assert set(statuses) == {507}, statuses
