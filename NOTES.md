@@ -2,7 +2,9 @@
 
 ## Open questions
 
-None.
+- Should a tile be deletable while a waiting mosaic has picked it? The ticket gives every deletion 204, but
+  rule 12 has that mosaic finished from its tiles. So for now just those tiles get 409, as their flight does,
+  until the mosaic is done or deleted. A 204 would mean keeping the tile's file and its room until then.
 
 ## Rules that must always hold
 
@@ -12,7 +14,7 @@ None.
    above the largest of them.
 4. A result's pixel whose source point is outside my tile is nodata.
 5. Once my tile is accepted, it's kept as I sent it and gets its result, even if the server crashes,
-   and however much any crew stores or sends afterwards.
+   and however much any crew stores or sends afterwards, until my crew deletes it or its flight.
 6. Only my crew's drones can upload for us, and only my crew can see or delete our tiles.
 7. Other crews' large flights don't hold up my small one, however many of them there are. Nor do their
    many small tiles hold up my large one.
@@ -23,10 +25,13 @@ None.
 11. A mosaic's pixel is the mean of its tiles' valid samples, and never outside their range. Samples that
     miss the threshold don't add up to a valid one.
 12. Once my mosaic is accepted, it's finished from just the tiles that were accepted by then, even if the
-    server crashes. Its room is kept, and its flights can't be deleted until it's done or deleted.
+    server crashes. Its room is kept, and its flights and the tiles that it picked can't be deleted until
+    it's done or deleted.
 13. Only my crew can see or delete our mosaics.
 14. A mosaic's work counts toward its crew's share. However large it is, it holds up other crews no longer
     than the largest tile would.
+15. A mosaic that I ask for after deleting a tile has nothing of that tile in it.
+16. Deleting a tile changes no other tile or its result, not even a later one under the same name.
 
 ## Other rules
 
@@ -41,7 +46,11 @@ None.
 - No crew sees another's tiles, even on the same project. They share only the grid.
 - A crew has one account, which can't be deleted. Changing the join code shuts out no crew that has joined.
 - A project can't be changed or deleted, so all of its results line up.
-- A tile can't be replaced, or deleted apart from its flight. Send a corrected one under a new name.
+- A tile can't be replaced in one step. Delete it, and send the corrected one under that name or another.
+- A waiting mosaic keeps each tile that it counts in its `tiles`, even one outside its `window`. One that its
+  `prefix` left out, or that came later, can be deleted.
+- A tile that's deleted while a mosaic is being asked for is either left out of it, or kept with 409.
+- A repeat that's still arriving when its tile is deleted is a new tile, and gets 201, or 507 on a full server.
 - A drone uploads only to flights that it started. A new key is a new drone, and starts a new flight.
 - Revoking a drone keeps its flights, and refuses an upload that's under way.
 - Every tile is reprojected in the background, however small its flight. One that fails, as on a full
@@ -49,11 +58,11 @@ None.
   share, and a tile that's deleted before its turn doesn't.
 - The rounded source point decides a weight that's just at the threshold: 0.8 reaches 0.8, but 0.9 misses 0.9.
 - A tile that was accepted but can't fit, as after a restart with less memory, still counts. So all crews
-  get 507 until there's more memory, or its flight is deleted. So does a mosaic, until it's deleted.
+  get 507 until there's more memory, or it's deleted. So does a mosaic, until it's deleted.
 - Room is first come, first served, up to each crew's quota. So one crew can fill a small server, even with
   slow uploads that it never finishes.
-- A tile whose file is lost keeps the room that it's owed until its flight is deleted. A mosaic that needs it
-  keeps its own room, and that flight, until the mosaic is deleted.
+- A tile whose file is lost keeps the room that it's owed until it's deleted. A mosaic that needs it
+  keeps its own room, and that tile and its flight, until the mosaic is deleted.
 - On a full server, an upload that's wrong in its query, flight or place gets its 400, 404 or 422, and a
   different tile under a stored name its 409. A mosaic that's wrong gets its 400, 404 or 422 too. A wrong
   join code gets 403, and any other sign-up 507.
