@@ -80,6 +80,18 @@ pub fn Crew.each_picked(
   count
 }
 
+// Whether a mosaic that's waiting has picked this tile.
+pub fn Crew.is_picked(self, state: State, flight_id: Str, name: Str) -> Bool {
+  stored = state.tiles.get((@id(), flight_id, name)) else return false
+  tile = @read(stored) else panic("a row is under the crew that owns it")
+  for row in state.drafts.all_with_key(it => it.flight, (@id(), flight_id)) {
+    draft = @read(row.value()) else panic("a row is under the crew that owns it")
+    if draft.selection.has(flight_id, name, tile) { return true }
+  }
+
+  false
+}
+
 pub check Drone { pub readonly id: Text, crew: Crew }
 
 pub fn drone_for(accounts: Members, caller: SignedIn<Text>) -> Drone {

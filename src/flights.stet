@@ -84,6 +84,7 @@ fn delete(caller: SignedIn<Text>, request: Request, id: Str) -> Response {
     }
 
     state.flights.remove((crew.id(), id))
+    state.deletions.remove((crew.id(), id))
     _ = state.tiles.remove_range(:under((crew.id(), id)))
     _ = state.results.remove_range(:under((crew.id(), id)))
     _ = state.owed.remove_range(:under((crew.id(), id)))

@@ -71,6 +71,8 @@ pub fn Survey.result_of(self, name: Str) -> List<F32?> {
 
 pub fn Survey.tiles_done(self) -> Int { @crew.get(@path).int_at("tiles_done") }
 
+pub fn Survey.delete_tile(self, name: Str) -> Reply { @crew.delete("{@path}/tiles/{name}") }
+
 pub fn Survey.id(self) -> Text { @path.trim_prefix("/flights/") }
 
 // Starts another flight of the same drone's, for `project`.

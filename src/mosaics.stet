@@ -95,8 +95,7 @@ fn plan(state: State, crew: access.Crew, new: NewMosaic) -> (Mosaic, Draft) {
     fail error.new(422, "the flights are on different projects", "mixed_projects")
   }
 
-  picks =
-    new.flights.map(id => Pick { flight: id, tiles: state.tiles.count_under((crew.id(), id)) })
+  picks = new.flights.map(id => Pick { flight: id, tiles: state.tiles_accepted((crew.id(), id)) })
   selection = Selection { picks, prefix: new.prefix else "" }
   var tiles = 0, tile_bytes = 0, around: Rect? = none
   _ = crew.each_picked(state, selection, tile => {

@@ -315,6 +315,7 @@ test "a full server refuses each route that adds data, and serves the others" {
     expect ann.result_of("t1") == reprojected_strip and ann.crew.get(ann.path).int_at("tiles") == 1
     removals = [
       ("DELETE /mosaics/:id", ann.crew.delete(mosaic), 204),
+      ("DELETE /flights/:id/tiles/:name", ann.delete_tile("t1"), 204),
       ("DELETE /flights/:id", ann.crew.delete(ann.path), 204),
       ("DELETE /drones/:id", ann.crew.delete("/drones/{ann.drone_id}"), 204),
       ("POST /logout", ann.crew.post("/logout", ""), 204),

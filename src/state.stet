@@ -7,6 +7,7 @@ import server/members { Members }
 import server/private_rows { Private }
 import server/saved_state { Tx }
 import server/store
+import ./access
 import ./bilinear { Threshold }
 import ./cells
 import ./grid { Transform, Window }
@@ -37,7 +38,7 @@ pub data Layout { width: Side, height: Side, transform: Transform, nodata: F32? 
 pub fn Layout.byte_count(self) -> Size { @width * @height * bytes_per_pixel }
 
 // `window` is the part of the project's grid that the tile's result covers. `position` is how many
-// tiles its flight had before it, or 0 for a tile from before there were mosaics.
+// tiles its flight had accepted before it, or 0 for a tile from before there were mosaics.
 pub data Tile {
   layout: Layout,
   window: Window,
@@ -93,11 +94,16 @@ pub MosaicIndexes is store.Indexes<MosaicKey, Private<Mosaic>> {
   }
 }
 
-// The first `tiles` of a flight. A flight loses no tile, so these stay the same as more arrive.
+// Those that are left of the first `tiles` that a flight accepted. No later tile joins them.
 pub data Pick { flight: Text, tiles: Size }
 
 // The tiles in `picks` whose names start with `prefix`.
 pub data Selection { picks: List<Pick>, prefix: Text }
+
+pub fn Selection.has(self, flight: Str, name: Str, tile: Tile) -> Bool {
+  name.starts_with(@prefix)
+    and @picks.any(pick => pick.flight == flight and tile.position < pick.tiles)
+}
 
 // What it takes to finish a mosaic, which has one of these for as long as it's waiting. `left` is
 // the parts of its next cell that aren't stitched yet, and is empty if that cell hasn't been begun.
@@ -154,6 +160,9 @@ pub type State {
   pub tiles: store.Table<TileKey, Private<Tile>, store.InMemory, TileIndexes> = store.Table(),
   pub results: store.Table<TileKey, Private<attachments.File>> = store.Table(),
 
+  // How many tiles have been deleted from each flight that has lost any.
+  pub deletions: store.Table<(Text, Text), Size> = store.Table(),
+
   // A copy of each tile that has no result yet, for the sake of its indexes. Each start refills it.
   pub owed: store.Table<TileKey, Private<Tile>, store.Unsaved, OwedIndexes> = store.Table(),
 
@@ -172,6 +181,23 @@ pub fn State.project(self, id: Str) -> Project {
 }
 
 pub fn State.awaits_result(self, key: TileKey) -> Bool { @tiles.has(key) and not @results.has(key) }
+
+pub fn State.tiles_deleted(self, flight: (Text, Text)) -> Size { @deletions.get(flight) else 0 }
+
+// This never goes down, so a new tile never has the position of one that was deleted.
+pub fn State.tiles_accepted(self, flight: (Text, Text)) -> Size {
+  @tiles.count_under(flight) + @tiles_deleted(flight)
+}
+
+pub fn State.remove_tile(edit self, key: TileKey) {
+  claim @tiles.row(key) is none and @results.row(key) is none
+  claim @tiles.differs_only_at(old @tiles, key) and @results.differs_only_at(old @results, key)
+
+  @tiles.remove(key)
+  @results.remove(key)
+  @owed.remove(key)
+  @deletions.put((key.0, key.1), @tiles_deleted((key.0, key.1)) + 1)
+}
 
 // Whether a mosaic that's waiting names this flight.
 pub fn State.is_in_use(self, flight: (Text, Text)) -> Bool {
@@ -234,7 +260,8 @@ pub State is saved_state.Stored {
   // saved. It's also proved that no change breaks one, apart from the quotas.
   fn rules(before: State, after: State, edit tx: Tx) {
     // A new table won't compile until it's listed here.
-    State { projects, flights, tiles, results, owed, mosaics, drafts, cells: _ } = after
+    State { projects, flights, tiles, results, deletions: _, owed, mosaics, drafts, cells: _ } =
+      after
 
     // Results from before and after a change of grid wouldn't line up.
     are_fixed = projects.all_old_rows(before.projects, _ => false)
@@ -268,7 +295,7 @@ pub State is saved_state.Stored {
     proved require kept_have_true_owner
 
     tiles_follow = tiles_follow_flights(before, after)
-    kept_tiles_follow = tx.keeps_rule("a tile is kept for just as long as its flight", tiles_follow)
+    kept_tiles_follow = tx.keeps_rule("a tile is kept only with its flight", tiles_follow)
     proved require kept_tiles_follow
 
     results_follow = results_follow_tiles(before, after)
@@ -294,6 +321,13 @@ pub State is saved_state.Stored {
 
     kept_are_unused = tx.keeps_rule("a flight is kept while a waiting mosaic names it", are_unused)
     proved require kept_are_unused
+
+    are_unpicked = are_removed_unpicked(before, after, access.writer_for(tx))
+    tx.guard_rule("a tile is kept while a waiting mosaic has picked it", are_unpicked)
+
+    are_counted = are_deletions_counted(before, after)
+    kept_are_counted = tx.keeps_rule("a flight's count of accepted tiles never falls", are_counted)
+    proved require kept_are_counted
 
     guard_quotas(before, after, edit tx)
 
@@ -342,10 +376,9 @@ fn is_unaltered<K: store.SavedKey, V: Copy + Owned + Equal, By: store.Indexes<K,
 
 fn is_under<V>(crew: Str, row: Private<V>?) -> Bool { row is none or row?.owner == crew }
 
-// So a tile is never removed alone, and its name never comes to mean another tile.
 fn tiles_follow_flights(before: State, after: State) -> Bool {
   follow_flight = after.tiles.all_changes(before.tiles, ((crew, flight, _), _, row) => {
-    (row is not none) == after.flights.has((crew, flight))
+    row is none or after.flights.has((crew, flight))
   })
 
   none_left_behind = after.flights.all_changes(before.flights, (key, _, row) => {
@@ -353,6 +386,28 @@ fn tiles_follow_flights(before: State, after: State) -> Bool {
   })
 
   follow_flight and none_left_behind
+}
+
+fn are_removed_unpicked(before: State, after: State, crew: access.Crew) -> Bool {
+  after.tiles.all_changes(before.tiles, ((owner, flight, name), _, row) => {
+    row is not none
+      or not after.is_in_use((owner, flight))
+      or not crew.is_picked(before, flight, name)
+  })
+}
+
+fn are_deletions_counted(before: State, after: State) -> Bool {
+  for_tiles = after.tiles.all_changes(before.tiles, ((crew, flight, _), _, row) => {
+    row is not none or keeps_count(before, after, (crew, flight))
+  })
+
+  for_counts =
+    after.deletions.all_changes(before.deletions, (key, _, _) => keeps_count(before, after, key))
+  for_tiles and for_counts
+}
+
+fn keeps_count(before: State, after: State, flight: (Text, Text)) -> Bool {
+  not after.flights.has(flight) or after.tiles_accepted(flight) >= before.tiles_accepted(flight)
 }
 
 fn results_follow_tiles(before: State, after: State) -> Bool {

@@ -110,9 +110,27 @@ test "only a crew's drones add its tiles, and nobody alters one" {
     == "what a crew has stored is never altered"
 }
 
-test "a tile is kept for just as long as its flight" {
-  rule = "a tile is kept for just as long as its flight"
-  expect broken_rule("ann", state => state.tiles.remove(("ann", "dawn", "t1"))) == rule
+test "a tile is removed only by its crew, with its result, and is then counted as deleted" {
+  key: TileKey = ("ann", "dawn", "t1")
+  expect broken_rule("ann", state => state.remove_tile(key)) is none
+  expect broken_rule(each("bo", ""), state => state.remove_tile(key))
+    == "only a crew removes what it has stored"
+  expect broken_rule("ann", state => state.tiles.remove(key))
+    == "a result is kept for just as long as its tile"
+
+  rule = "a flight's count of accepted tiles never falls"
+  expect broken_rule("ann", state => {
+    state.tiles.remove(key)
+    state.results.remove(key)
+  }) == rule
+
+  var emptied = sample_state()
+  emptied.remove_tile(key)
+  expect broken_rule("ann", emptied, state => state.deletions.remove(("ann", "dawn"))) == rule
+}
+
+test "a tile is kept only with its flight" {
+  rule = "a tile is kept only with its flight"
   expect broken_rule("ann", state => state.flights.remove(("ann", "dawn"))) == rule
   expect broken_rule("ann", state => state.tiles.put(("ann", "dusk", "t1"), tile_of("ann"))) == rule
 }
@@ -249,6 +267,13 @@ test "a flight is kept while a waiting mosaic names it" {
   expect broken_rule("ann", with_mosaic(is_done: true), state => remove_flight(edit state)) is none
   expect broken_rule("ann", with_mosaic(is_done: false), state => remove_flight(edit state))
     == "a flight is kept while a waiting mosaic names it"
+}
+
+test "a tile is kept while a waiting mosaic has picked it" {
+  key: TileKey = ("ann", "dawn", "t1")
+  expect broken_rule("ann", with_mosaic(is_done: true), state => state.remove_tile(key)) is none
+  expect broken_rule("ann", with_mosaic(is_done: false), state => state.remove_tile(key))
+    == "a tile is kept while a waiting mosaic has picked it"
 }
 
 fn add_mosaics(edit state: State, count: Int, width: Size) {

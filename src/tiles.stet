@@ -1,8 +1,8 @@
-// The routes by which a crew looks at a flight's tiles, and downloads them.
+// The routes by which a crew looks at a flight's tiles, downloads them and deletes one.
 import error
 import json { Json }
 import server/attachments
-import server/http { Request, SignedIn }
+import server/http { Request, Response, SignedIn }
 import server/verbs { Verbs }
 import ./access
 import ./grid { Transform, Window }
@@ -14,6 +14,7 @@ pub fn add_routes(edit router: http.Router<Text>) {
   router.read("GET /flights/:id/tiles/:name", show)
   router.stream("GET /flights/:id/tiles/:name/original", download_original)
   router.stream("GET /flights/:id/tiles/:name/reprojected", download_result)
+  router.write("DELETE /flights/:id/tiles/:name", delete)
 }
 
 type Status = waiting | done
@@ -96,4 +97,18 @@ fn download_result(
 fn send(request: Request, file: attachments.File, file_name: Str, edit out: http.Stream) {
   folder = database.upload_folder()
   attachments.send(request, folder, file, "application/octet-stream", file_name, edit out)
+}
+
+fn delete(caller: SignedIn<Text>, request: Request, id: Str, name: Str) -> Response {
+  database.write(request, caller, (state, tx) => {
+    crew = access.writer_for(tx)
+    _ = crew.tile(state, id, name)  // This fails unless the crew has such a tile.
+    if crew.is_picked(state, id, name) {
+      fail error.conflict("a mosaic that's waiting has picked this tile", "in_use")
+    }
+
+    tx.allow_when_full()  // A flight's first deletion adds a row.
+    state.remove_tile((crew.id(), id, name))
+    http.empty(204)
+  })
 }

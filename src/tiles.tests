@@ -1,5 +1,6 @@
-import server/scenarios { becomes_true, set_disk_fault }
+import server/scenarios { anonymous, becomes_true, kill, set_disk_fault }
 import ./helpers { post_flight, start_survey, Survey, with_server }
+import ./pixels
 
 with scenarios
 
@@ -35,5 +36,118 @@ test "a flight's tiles are listed by name, a page at a time, and only for its cr
       expect bo.crew.get("{ann.path}/{path}").status() == 404
       expect ann.drone.get("{ann.path}/{path}").status() == 401
     }
+  })
+}
+
+// Expects the flight to have just these tiles, and waits until they're done.
+fn expect_tiles(survey: Survey, names: List<Text>) {
+  listed = survey.crew.get("{survey.path}/tiles")
+  expect List.filled_by(listed.int_at("tiles.size"), i => listed.text_at("tiles.{i}.name")) == names
+  expect survey.crew.get(survey.path).int_at("tiles") == names.size
+  expect becomes_true(1m, () => survey.tiles_done() == names.size)
+}
+
+fn survey_of_two() -> Survey {
+  ann = start_survey("ann").on_grid("1")
+  expect ann.upload_row("a", 100.5, [10.0, 20.0]) and ann.upload_row("b", 102.5, [90.0, 100.0])
+  expect_tiles(ann, ["a", "b"])
+  ann
+}
+
+test "a deleted tile is gone from its flight and from new mosaics, and its name is free" {
+  with_server(() => {
+    ann = survey_of_two()
+    first = ann.post_mosaic()
+    expect ann.pixels_of(first) == [none, 15.0, 55.0, 95.0, none]
+    first_file = ann.geotiff_of(first)
+
+    expect ann.delete_tile("b").status() == 204 and ann.tiles_done() == 1
+    expect_tiles(ann, ["a"])
+    expect ann.result_of("a") == [none, 15.0, none]
+    for path in ["b", "b/original", "b/reprojected"] {
+      expect ann.crew.get("{ann.path}/tiles/{path}").status() == 404
+    }
+
+    expect ann.delete_tile("b").status() == 404
+    without = ann.post_mosaic()
+    expect ["tiles", "width", "height"].map(field => without.int_at(field)) == [1, 3, 1]
+    expect ann.pixels_of(without) == [none, 15.0, none] and ann.geotiff_of(first) == first_file
+
+    expect ann.upload_row("b", 102.5, [30.0, 40.0]) and ann.result_of("b") == [none, 35.0, none]
+    expect ann.crew.get("{ann.path}/tiles/b/original").bytes() == pixels.encode([30.0, 40.0])
+    mended = ann.post_mosaic()
+    expect mended.int_at("tiles") == 2 and ann.pixels_of(mended) == [none, 15.0, 25.0, 35.0, none]
+    layout = "width=2&height=1&transform=102.5,1,0,200,0,-1"
+    expect ann.upload("b", layout, [90.0, 100.0]).status() == 409
+
+    expect ann.upload_row("stray", 500_000.0, [7.0], y: 4_100_000.0)
+    expect_tiles(ann, ["a", "b", "stray"])
+    expect ann.post_mosaic().status() == 422 and ann.delete_tile("stray").status() == 204
+    again = ann.post_mosaic()
+    expect again.int_at("tiles") == 2 and ann.geotiff_of(again) == ann.geotiff_of(mended)
+
+    kill()
+    scenarios.start([])
+    expect_tiles(ann, ["a", "b"])
+  })
+}
+
+test "only its crew can delete a tile, by its exact name" {
+  with_server(() => {
+    ann = survey_of_two()
+    bo = Survey { ..start_survey("bo"), project: ann.project }.next_flight()
+    expect bo.upload("a").status() == 201
+    for (stranger, status) in [(ann.drone, 401), (anonymous(), 401), (bo.crew, 404)] {
+      expect stranger.delete("{ann.path}/tiles/a").status() == status
+    }
+
+    for name in ["A", "a%20", "a".repeat(4000)] { expect ann.delete_tile(name).status() == 404 }
+    expect ann.delete_tile("a".repeat(9000)).status() == 414
+    expect_tiles(ann, ["a", "b"])
+    expect_tiles(bo, ["a"])
+  })
+}
+
+test "a flight outlasts its last tile, which can be deleted after its drone is revoked" {
+  with_server(() => {
+    ann = survey_of_two()
+    second = ann.next_flight()
+    expect second.upload_row("a", 100.5, [1.0, 3.0])
+    for name in ["a", "b"] { expect ann.delete_tile(name).status() == 204 }
+    expect_tiles(ann, [])
+    expect ann.post_mosaic().status() == 422
+    expect second.result_of("a") == [none, 2.0, none]
+    expect ann.crew.get("{second.path}/tiles/a/original").bytes() == pixels.encode([1.0, 3.0])
+
+    expect ann.upload_row("a", 100.5, [10.0, 20.0]) and ann.result_of("a") == [none, 15.0, none]
+    expect ann.crew.delete("/drones/{ann.drone_id}").status() == 204
+    expect ann.delete_tile("a").status() == 204
+    expect ann.crew.delete(ann.path).status() == 204
+  })
+}
+
+test "a waiting mosaic keeps just the tiles that it picked, and gains none that come later" {
+  with_server(() => {
+    ann = start_survey("ann")
+    for i, name in ["red-0", "red-1", "blue", "red-2"] {
+      expect ann.upload_row(name, 100.0 + F64(i), [F32(i)])
+    }
+
+    expect ann.delete_tile("red-0").status() == 204
+    set_disk_fault(:slow(100ms))
+
+    // The tiles are in the last of its nine cells.
+    reply = ann.post_mosaic(`,"prefix":"red","window":[-8388608,0,8388612,1]`)
+    expect ann.delete_tile("blue").status() == 204
+    for name in ["red-0", "red-3"] { expect ann.upload_row(name, 100.0, [9.0]) }
+    expect ann.delete_tile("red-3").status() == 204
+    for name in ["red-1", "red-2"] {
+      refused = ann.delete_tile(name)
+      expect refused.status() == 409 and refused.text_at("error") == "in_use"
+    }
+
+    set_disk_fault(:ok)
+    expect pixels.decode(ann.geotiff_of(reply).last_items(16)) == [none, 1.0, none, 3.0]
+    expect ann.delete_tile("red-1").status() == 204
   })
 }

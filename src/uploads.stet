@@ -113,7 +113,7 @@ fn upload(
       check_size(layout, file.blob.size)
       drone = access.uploader_for(tx, caller)
       window = place(state, drone, id, layout)
-      position = state.tiles.count_under((drone.crew_id(), id))
+      position = state.tiles_accepted((drone.crew_id(), id))
       tile = Tile { layout, window, original: file, uploaded_at: tx.now, position }
       save(edit state, edit tx, drone, id, tile_name, tile)
     },
