@@ -136,14 +136,22 @@ pub fn Drone.tile(self, state: State, flight_id: Str, name: Str) -> Tile? {
 pub fn work_for(state: State, job: Assignment) -> (Tile, Project)? {
   claim before private_rows.read_as(owner) { owner == job.crew }
   claim before Crew.tile(_, _, flight_id, name) { flight_id == job.flight and name == job.name }
-  claim if succeeds and result is none {
-    state.tiles.row(job.key()) is none or state.results.row(job.key()) is not none
-  }
+  claim if succeeds { (result is not none) == is_unfinished(state, job) }
 
   if not state.awaits_result(job.key()) { return none }
   crew = Crew { reader: private_rows.read_as(job.crew) }
   flight = crew.flight(state, job.flight)
-  (crew.tile(state, job.flight, job.name), state.project(flight.project))
+  tile = crew.tile(state, job.flight, job.name)
+  if tile.position >= job.accepted { return none }
+  (tile, state.project(flight.project))
+}
+
+// The tile that was assigned is still stored, and has no result.
+pub spec fn is_unfinished(state: State, job: Assignment) -> Bool {
+  state.results.row(job.key()) is none
+    and state.tiles.row(job.key()) is some(stored)
+    and stored.read(private_rows.read_as(job.crew)) is some(tile)
+    and tile.position < job.accepted
 }
 
 // Lets the worker open only the mosaic that's assigned, and the tiles that it picked.

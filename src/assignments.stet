@@ -4,7 +4,13 @@
 import server/jobs
 import ./state { MosaicJob, MosaicKey, State, TileJob, TileKey }
 
-pub type Assignment { pub readonly crew: Text, pub readonly flight: Text, pub readonly name: Text }
+// The tile is among the first `accepted` of its flight, unlike any that takes its name later.
+pub type Assignment {
+  pub readonly crew: Text,
+  pub readonly flight: Text,
+  pub readonly name: Text,
+  pub readonly accepted: Size,
+}
 
 pub fn Assignment.key(self) -> TileKey { (@crew, @flight, @name) }
 
@@ -21,13 +27,13 @@ pub fn Job.crew(self) -> Str {
   }
 }
 
-pub fn for_job(job: jobs.Job<TileJob>) -> Assignment {
+pub fn for_job(state: State, job: jobs.Job<TileJob>) -> Assignment {
   claim result.crew == job.value.crew
     and result.flight == job.value.flight
     and result.name == job.value.name
 
   TileJob { crew, flight, name } = job.value
-  Assignment { crew, flight, name }
+  Assignment { crew, flight, name, accepted: state.tiles_accepted((crew, flight)) }
 }
 
 // Returns one for each of a flight's tiles that has no result. Their jobs may have ended before a
@@ -54,7 +60,8 @@ pub fn left_waiting(state: State, flight: (Text, Text)) -> List<Assignment> {
   }
 
   keys = stored.filter(key => state.awaits_result(key))
-  keys.map(((crew, id, name)) => Assignment { crew, flight: id, name })
+  accepted = state.tiles_accepted(flight)
+  keys.map(((crew, id, name)) => Assignment { crew, flight: id, name, accepted })
 }
 
 pub fn for_mosaic_job(job: jobs.Job<MosaicJob>) -> MosaicAssignment {

@@ -71,7 +71,7 @@ fn run() {
       () => Reprojections {}.run_calls(
         database,
         :exact,
-        job => line_up(assignments.for_job(job)),
+        job => line_up(assignments.for_job(database.state(), job)),
         options,
       ),
       () => Mosaics {}.run_calls(
@@ -156,7 +156,7 @@ fn take_turn(turn: Turn) {
   claim try_turn(turn) called or is_waiting(_, turn.job) returned false
   claim Line.finish(turn.job.crew()) called or Line.withdraw(turn.job.crew()) called
 
-  // The flight may have been deleted, or a start and a job may both have brought this tile.
+  // It may have been deleted, or a start and a job may both have brought it.
   if is_waiting(database.state(), turn.job) {
     try_turn(turn)
     room.end_turn()
@@ -168,7 +168,8 @@ fn take_turn(turn: Turn) {
 
 fn is_waiting(state: State, job: Job) -> Bool {
   match job {
-    :tile(tile) => state.awaits_result(tile.key())
+    // If it can't be opened, its try will say why.
+    :tile(tile) => (access.work_for(state, tile) is not none) catch _ { true }
     :mosaic(mosaic) => state.drafts.has(mosaic.key())
   }
 }
@@ -279,9 +280,12 @@ fn compute_piece(work: Reprojection, edit done: Size) -> List<u8>? {
 }
 
 fn keep_result(edit state: State, job: Assignment, file: attachments.File) {
-  claim state.tiles.row(job.key()) is none or state.results.row(job.key()) is not none
+  claim if succeeds { not access.is_unfinished(state, job) }
 
-  if not state.awaits_result(job.key()) { return }
+  // A deleted tile's result never goes to a later tile of that name.
+  claim if not access.is_unfinished(old state, job) { identical(state, old state) }
+
+  if access.work_for(state, job) is none { return }
   state.results.insert(job.key(), Private(job.crew, file))
   state.owed.remove(job.key())
 }

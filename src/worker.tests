@@ -281,3 +281,72 @@ test "a flight that's deleted while its tiles arrive and are reprojected leaves 
     expect not since.was_logged("reprojections")
   })
 }
+
+test "a tile never gets the result of a deleted one that had its name" {
+  set_time_limit(5m)
+  delay = 50ms * each(0..8)
+  with_server(() => {
+    ann = start_survey("ann")
+    (layout, text) = ("width=4&height=1&transform=100,1,0,200,0,-1", "sixteen bytes :)")
+    set_disk_fault(:slow(100ms))
+
+    // The second is on its way already, so it can be stored while the first is being reprojected.
+    (_, second) = tasks.all(
+      () => {
+        path = "{ann.path}/tiles/t1?{layout}"
+        expect ann.drone.call_with_bytes("PUT", path, text).status() == 201
+        expect ann.delete_tile("t1").status() == 204
+      },
+      () => {
+        wait(50ms + delay)
+        ann.upload("t1").status()
+      },
+    )
+
+    expect second == 201 or (second == 409 and ann.upload("t1").status() == 201)
+    expect ann.result_of("t1") == reprojected_strip and ann.tiles_done() == 1
+    wait(1m)
+    since = checkpoint()
+    wait(30m)
+    expect count_files_containing(text) == 0 and not since.was_logged("reprojections")
+  })
+}
+
+// Otherwise a crew would be charged for a small tile's work, and have a large one done.
+test "a tile doesn't take the turn of a deleted one that had its name" {
+  with_server(() => {
+    ann = start_survey("ann")
+    set_disk_fault(:slow(100ms))
+    upload_backlog(ann, 10)
+    expect ann.upload("again").status() == 201
+    tasks.each_index(10, i => { expect ann.upload("later{i}").status() == 201 })
+    expect ann.delete_tile("again").status() == 204 and ann.upload("again").status() == 201
+    expect ann.tiles_done() < 10
+    expect ann.result_of("again") == reprojected_strip and ann.tiles_done() == 21
+  })
+}
+
+test "whatever fails, a deleted tile stays deleted, and the others get their own results" {
+  set_time_limit(5m)
+  with_server(() => {
+    ann = start_survey("ann")
+    expect ann.upload("other").status() == 201 and ann.upload_row("t1", 100.0, [7.0])
+    layout = "width=1&height=1&transform=100,1,0,200,0,-1"
+    (deleted, sent) = simulate(() => {
+      replies = (ann.delete_tile("t1"), ann.upload("t1", layout, [8.0]))
+      wait(2s)
+      replies
+    })
+
+    original = ann.crew.get("{ann.path}/tiles/t1/original")
+    if original.status() == 404 {
+      expect sent.end is not :status(201)
+    } else {
+      kept = pixels.decode(original.bytes())
+      expect ann.result_of("t1") == kept
+      expect kept == [8.0] or (deleted.end is not :status(204) and sent.end is not :status(201))
+    }
+
+    expect ann.result_of("other") == reprojected_strip
+  })
+}
