@@ -60,16 +60,14 @@ fn view(state: State, crew: Str, id: Str, mosaic: Mosaic) -> MosaicView {
 
 fn create(caller: SignedIn<Text>, request: Request, new: NewMosaic) -> Response {
   // A change can't measure the room, so the tiles are picked before it.
-  (mosaic, draft, _hold) = prepare(caller, request, new) catch error.Error(refusal) {
+  (planned, _hold) = prepare(caller, request, new) catch error.Error(refusal) {
     // A repeat under an idempotency key gets its first answer instead.
     return database.write(request, caller, (_, _) => fail refusal)
   }
 
   database.write(request, caller, (state, tx) => {
     crew = access.writer_for(tx)
-
-    // One may have been deleted meanwhile.
-    for flight in new.flights { _ = crew.flight(state, flight) }
+    Plan { mosaic, draft, .. } = revise(planned, state, crew, new)
     id = tx.new_id()
     state.mosaics.insert((crew.id(), id), Private(crew.id(), mosaic))
     state.drafts.insert((crew.id(), id), Private(crew.id(), draft))
@@ -78,25 +76,43 @@ fn create(caller: SignedIn<Text>, request: Request, new: NewMosaic) -> Response 
   })
 }
 
-fn prepare(caller: SignedIn<Text>, request: Request, new: NewMosaic) -> (Mosaic, Draft, room.Hold) {
-  (mosaic, draft) = database.read(request, state => plan(state, access.crew_for(caller), new))
+// `deleted` is how many tiles its flights had lost by then.
+data Plan { mosaic: Mosaic, draft: Draft, deleted: Int }
+
+fn prepare(caller: SignedIn<Text>, request: Request, new: NewMosaic) -> (Plan, room.Hold) {
+  planned = database.read(request, state => {
+    crew = access.crew_for(caller)
+    picks = new.flights.map(id => Pick { flight: id, tiles: state.tiles_accepted((crew.id(), id)) })
+    plan(state, crew, new, Selection { picks, prefix: new.prefix else "" })
+  })
+
   need = Need {
-    memory_bytes: draft.memory_bytes,
-    disk_bytes: draft.bytes_to_write(),
-    parts: draft.cells_left(),
+    memory_bytes: planned.draft.memory_bytes,
+    disk_bytes: planned.draft.bytes_to_write(),
+    parts: planned.draft.cells_left(),
   }
 
-  (mosaic, draft, room.hold(need))
+  (planned, room.hold(need))
 }
 
-fn plan(state: State, crew: access.Crew, new: NewMosaic) -> (Mosaic, Draft) {
+// Allows for what's been deleted since the plan was made. It picks no new tile, so the mosaic can
+// only shrink, and the room that's held for it will do.
+fn revise(earlier: Plan, state: State, crew: access.Crew, new: NewMosaic) -> Plan {
+  for flight in new.flights { _ = crew.flight(state, flight) }
+  if count_deleted(state, crew, new.flights) == earlier.deleted { return earlier }
+  plan(state, crew, new, earlier.draft.selection)
+}
+
+fn count_deleted(state: State, crew: access.Crew, flights: [Text]) -> Int {
+  flights.sum(id => state.tiles_deleted((crew.id(), id)))
+}
+
+fn plan(state: State, crew: access.Crew, new: NewMosaic, selection: Selection) -> Plan {
   flights = new.flights.map(id => crew.flight(state, id))
   if flights.any(flight => flight.project != flights[0].project) {
     fail error.new(422, "the flights are on different projects", "mixed_projects")
   }
 
-  picks = new.flights.map(id => Pick { flight: id, tiles: state.tiles_accepted((crew.id(), id)) })
-  selection = Selection { picks, prefix: new.prefix else "" }
   var tiles = 0, tile_bytes = 0, around: Rect? = none
   _ = crew.each_picked(state, selection, tile => {
     tiles += 1
@@ -115,7 +131,8 @@ fn plan(state: State, crew: access.Crew, new: NewMosaic) -> (Mosaic, Draft) {
   )
 
   mosaic = Mosaic { name: new.name, project: flights[0].project, tiles, area, transform }
-  (mosaic, Draft { selection, area, memory_bytes: drafting.memory_for(area, tiles, tile_bytes) })
+  draft = Draft { selection, area, memory_bytes: drafting.memory_for(area, tiles, tile_bytes) }
+  Plan { mosaic, draft, deleted: count_deleted(state, crew, new.flights) }
 }
 
 // Returns a window's pixels, and the project's transform moved to their corner.

@@ -1,4 +1,5 @@
-import server/scenarios { set_disk_fault }
+import tasks
+import server/scenarios { set_disk_fault, wait }
 import ./helpers { post_mosaic, start_survey, Survey, with_server }
 
 with scenarios
@@ -131,5 +132,49 @@ test "a mosaic is made in the background, and then outlives its flight" {
     expect ann.crew.delete(ann.path).status() == 204
     expect ann.crew.get(path).text_at("status") == "done"
     expect ann.crew.delete(path).status() == 204
+  })
+}
+
+// The deletion is still being saved when the mosaic's tiles are picked.
+fn post_while_deleting(survey: Survey, name: Str) -> scenarios.Reply {
+  set_disk_fault(:slow(1s))
+  (deleted, asked) = tasks.all(
+    () => survey.delete_tile(name),
+    () => {
+      wait(100ms)
+      survey.post_mosaic()
+    },
+  )
+
+  expect deleted.status() == 204
+  asked
+}
+
+test "a tile that's deleted just before a mosaic is saved isn't in its count or its rectangle" {
+  with_server(() => {
+    ann = start_survey("ann")
+    expect ann.upload_row("a", 100.0, [1.0]) and ann.upload_row("b", 98.0, [2.0])
+    reply = post_while_deleting(ann, "b")
+    expect reply.int_at("tiles") == 1 and area_of(reply) == [0, 0, 1, 1]
+    expect ann.pixels_of(reply) == [1.0]
+    expect post_while_deleting(ann, "a").status() == 422
+  })
+}
+
+test "a mosaic that's asked for as a tile is deleted has either all of that tile or none" {
+  set_time_limit(5m)
+  with_server(() => {
+    ann = start_survey("ann")
+    expect ann.upload_row("a", 100.0, [1.0]) and ann.upload_row("b", 101.0, [2.0])
+    (asked, deleted) = simulate(
+      only: [],
+      () => tasks.all(() => ann.post_mosaic(), () => ann.delete_tile("b").status()),
+    )
+
+    if asked.int_at("tiles") == 2 {
+      expect deleted is 204 | 409 and ann.pixels_of(asked) == [1.0, 2.0]
+    } else {
+      expect deleted == 204 and ann.pixels_of(asked) == [1.0]
+    }
   })
 }
