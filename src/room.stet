@@ -10,7 +10,7 @@ import tasks
 import unix { DiskSpace, FileInfo }
 import server/config
 import server/rules
-import ./state { database, max_tiles_per_flight, State }
+import ./state { database, max_tiles_per_flight, State, Tile }
 import ./under_way { Need, ResultKey, UnderWay, Writing }
 
 pub locked port Pending = UnderWay {
@@ -57,14 +57,14 @@ pub fn hold(need: Need) -> Hold {
 }
 
 // A result that's being written. What's on the disk already is no longer owed.
-pub unique type Progress { key: ResultKey, need: Need } cleanup end_result(key)
+pub unique type Progress { key: ResultKey, tile: Tile?, need: Need } cleanup end_result(key)
 
 const result_ended = tasks.Notify.new()
 
 // Memory is kept for only one tile or block to be loaded. So this waits for those that were begun
 // before it, unless there's enough for them all.
-pub fn begin_result(key: ResultKey, need: Need) -> Progress {
-  progress = Progress { key, need }
+pub fn begin_result(key: ResultKey, need: Need, tile: Tile? = none) -> Progress {
+  progress = Progress { key, tile, need }
   progress.record(0)
   if not result_ended.wait_until(() => may_load(key, need)) {
     fail error.unavailable("the wait for memory was interrupted")
@@ -91,7 +91,7 @@ fn end_result(key: ResultKey) {
 }
 
 pub fn Progress.record(self, written_bytes: Size) {
-  Pending.set_result(@key, Writing { need: @need, written_bytes }, stored_bytes())
+  Pending.set_result(@key, Writing { tile: @tile, need: @need, written_bytes }, stored_bytes())
 }
 
 fn stored_bytes() -> Int { runtime.read(:memory_long_lived) else 0 }
@@ -167,7 +167,7 @@ fn owed_by(state: State, under_way: UnderWay) -> Owed {
   for key, writing in under_way.results {
     // A result is written to its end even if its tile or mosaic has been deleted.
     is_counted = match key {
-      :tile(tile) => state.owed.has(tile)
+      :tile(name) => writing.tile is some(tile) and state.is_owed(name, tile)
       :mosaic(mosaic) => state.drafts.has(mosaic)
     }
 

@@ -1,9 +1,13 @@
 import runtime
 import tasks
+import server/attachments
+import server/private_rows { Private }
 import server/scenarios {
   anonymous, becomes_true, checkpoint, kill, main_host, Reply, served_routes, set_disk_fault, start,
   wait,
 }
+import ./grid { Transform, Window }
+import ./state { Layout, TileKey }
 import ./helpers {
   post_flight, post_project, reprojected_strip, start_survey, strip, strip_layout, Survey,
   with_server,
@@ -41,6 +45,64 @@ test "a tile is refused if the disk can't hold its result too, until there's roo
     for survey in [ann, bo] { expect survey.crew.delete(survey.path).status() == 204 }
     wait(1m)
     expect upload_square(cy, "t1", 2895).status() == 201
+  })
+}
+
+// The disk is a sixteenth of 0.75 GiB, beside the 21 MiB that the server leaves free.
+test "a waiting tile's room comes back when it's deleted" {
+  set_time_limit(5m)
+  with_server(() => {
+    ann = start_survey("ann").on_grid("1")
+    set_free_bytes((48 + 21) << 20)
+    set_disk_fault(:slow(1s))
+    expect upload_square(ann, "t1", 2895).status() == 201
+    expect upload_square(ann, "t2", 2895).status() == 507
+    expect ann.tiles_done() == 0 and ann.delete_tile("t1").status() == 204
+    expect becomes_true(1m, () => upload_square(ann, "t2", 2895).status() == 201)
+    expect becomes_true(5m, () => ann.tiles_done() == 1)
+    expect ann.crew.get(ann.path).int_at("tiles") == 1
+  })
+}
+
+// One pixel, whose result is 400 bytes.
+fn tile_at(position: Size) -> Tile {
+  transform: Transform = [0.0, 1.0, 0.0, 0.0, 0.0, -1.0]
+  Tile {
+    layout: Layout { width: 1, height: 1, transform, nodata: none },
+    window: Window { column: 0, row: 0, width: 10, height: 10, transform },
+    original: attachments.fake_file("abcd"),
+    uploaded_at: Moment.epoch(),
+    position,
+  }
+}
+
+test "what's written for a deleted tile isn't taken off the room of a later one of its name" {
+  (position, expected) = each((0, 100), (1, 500))
+  key: TileKey = ("ann", "dawn", "t1")
+  var stored = State {}, begun = UnderWay()
+  need = Need { memory_bytes: 4, disk_bytes: 400 }
+  begun.set_result(:tile(key), Writing { tile: tile_at(0), need, written_bytes: 300 }, 0)
+  stored.owed.put(key, Private("ann", tile_at(position)))
+  expect owed_by(stored, begun).bytes_to_write == expected
+}
+
+test "a repeat whose tile is deleted as it arrives is a new tile, which needs room" {
+  (free_bytes, status, tiles) = each((1 << 30, 201, 1), (10 << 20, 507, 0))
+  with_server(() => {
+    ann = start_survey("ann")
+    expect ann.upload("t1").status() == 201
+    set_free_bytes(free_bytes)
+    slow = Survey { ..ann, drone: ann.drone.with_slow_body(10s) }
+    (upload, deleted) = tasks.all(
+      () => slow.upload("t1"),
+      () => {
+        wait(5s)
+        ann.delete_tile("t1")
+      },
+    )
+
+    expect deleted.status() == 204 and upload.status() == status
+    expect ann.crew.get(ann.path).int_at("tiles") == tiles
   })
 }
 

@@ -208,6 +208,10 @@ fn State.bytes_stored_by(self, crew: Str) -> Int {
   @tiles.sum_by(it => it.bytes_by_crew, crew) + @mosaics.sum_by(it => it.bytes_by_crew, crew)
 }
 
+pub fn State.is_owed(self, key: TileKey, tile: Tile) -> Bool {
+  @owed.get(key) == Private(key.0, tile)
+}
+
 // Returns the size of the largest tile that has no result yet, or 0.
 pub fn State.largest_owed_tile(self) -> Int {
   @owed.all_by(it => it.tile_bytes).reversed().limit(1).map(row => row.walk_key()).first() else 0

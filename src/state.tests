@@ -207,6 +207,20 @@ test "a crew's 100 GiB includes the results that it's waiting for" {
   expect broken_rule("", state => add_tiles(edit state, 1, 201, half_a_gib)) == storage_is_full
 }
 
+test "a deleted tile counts toward neither its flight's 10,000 tiles nor its crew's 100 GiB" {
+  small = tile_of("bo").read(private_rows.read_as("bo")) else panic("it's Bo's")
+  half_a_gib = Tile { ..small, window: Window { ..small.window, width: (1 << 27) - 1 } }
+  (count, tile, refusal) =
+    each((10_000, copy small, "The flight has too many tiles."), (200, half_a_gib, storage_is_full))
+  stored = Private("bo", tile)
+  var full = sample_state()
+  add_tiles(edit full, 1, count, stored)
+  full.remove_tile(("bo", "0", "7"))
+  expect broken_rule("", full, state => state.tiles.put(("bo", "0", "a"), stored)) == needs_a_drone
+  full.tiles.put(("bo", "0", "a"), stored)
+  expect broken_rule("", full, state => state.tiles.put(("bo", "0", "b"), stored)) == refusal
+}
+
 const map: MosaicKey = ("ann", "map")
 
 fn area_of(width: Size) -> Rect { Rect { column: 0, row: 0, width, height: 1 } }

@@ -4,14 +4,15 @@
 // All cores share these, so a panic in one of the methods would end the server.
 must only panic explicitly
 
-import ./state { MosaicKey, TileKey }
+import ./state { MosaicKey, Tile, TileKey }
 
 // `parts` is one for a tile, and a mosaic's count of cells.
 pub data Need { memory_bytes: Size, disk_bytes: Size, parts: Size = 1 }
 
 pub type ResultKey = tile(TileKey) | mosaic(MosaicKey)
 
-pub data Writing { need: Need, written_bytes: Size = 0 }
+// `tile` tells a deleted tile from a later one of its name, and is none for a mosaic.
+pub data Writing { tile: Tile?, need: Need, written_bytes: Size = 0 }
 
 // `results` are in the order that they were begun. `admitted` counts the uploads so far.
 // `stored_bytes` is the long-lived memory as the worker last measured it, or 0 between turns.

@@ -98,7 +98,8 @@ fn upload(
 
   _hold = room.hold(need) catch full {
     if sender.tile(database.state(), id, name) is none { fail full }
-    return answer_repeat(caller, edit out, request, id, name, layout)
+    response = answer_repeat(caller, edit out, request, id, name, layout) else fail full
+    return out.send(response)
   }
 
   attachments.receive(
@@ -121,6 +122,7 @@ fn upload(
 }
 
 // Answers for a name that's in use without writing the body to disk, since there's no room for it.
+// Returns none if the tile of that name is deleted meanwhile.
 fn answer_repeat(
   caller: SignedIn<Text>,
   edit out: http.Stream,
@@ -128,7 +130,7 @@ fn answer_repeat(
   id: Str,
   name: Str,
   layout: Layout,
-) {
+) -> http.Response? {
   var hash = sha256.Sha256()
   out.reduce_body_limit(layout.byte_count())
   out.each_chunk(request, chunk => hash.add(chunk))
@@ -136,13 +138,11 @@ fn answer_repeat(
 
   // This change edits nothing. It checks the drone's key again, as it would for any other upload.
   digest = codec.hex(hash.digest())
-  response = database.change(caller, (state, tx) => {
+  database.change(caller, (state, tx) => {
     drone = access.drone_for(tx.members, caller)
-    earlier = error.found(drone.tile(state, id, name))
-    repeat_of(state, (drone.crew_id(), id, name), earlier, layout, digest)
+    earlier = try drone.tile(state, id, name)
+    some(repeat_of(state, (drone.crew_id(), id, name), earlier, layout, digest))
   })
-
-  out.send(response)
 }
 
 fn check_size(layout: Layout, size: Int) {

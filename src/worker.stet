@@ -222,7 +222,7 @@ fn reproject(job: Assignment) {
 
   (tile, project) = access.work_for(database.state(), job) else return
   need = Need { memory_bytes: tile.layout.byte_count(), disk_bytes: result_bytes(tile.window) }
-  progress = room.begin_result(:tile(job.key()), need)
+  progress = room.begin_result(:tile(job.key()), need, tile)
   if access.work_for(database.state(), job) is none { return }  // It was deleted during that wait.
 
   work = Reprojection {

@@ -35,6 +35,7 @@ with limited_to("128M"):
     assert first.download("medium", "reprojected").read() == MEDIUM
     assert first.upload("medium", 2000, 2000, MEDIUM, metres=0.5)["status"] == "done"
 
+    assert request("DELETE", f"{first.flight}/tiles/small", first.crew).status == 204
     for survey in others:
         survey.wait_until_done()
         assert request("DELETE", survey.flight, survey.crew).status == 204
