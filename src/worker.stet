@@ -249,12 +249,13 @@ fn load(tile: Tile) -> Raster {
 fn save(job: Assignment, work: Reprojection, progress: room.Progress) {
   claim if succeeds { attachments.create returned _ }
 
+  // A file waits until its owner's deleted ones have been freed. If that were the crew or the
+  // flight, deleting many tiles would stall its next, and every crew that's behind it in the line.
+  owner = "{job.flight}/{database.state().tiles_deleted((job.crew, job.flight))}"
   var done: Size = 0
   attachments.create(
     rules.no_caller(),
-    // A file waits until its owner's deleted ones have been freed. If that were the crew, deleting
-    // a long flight would stall its next tile, and with it every crew that's behind it in the line.
-    job.flight,
+    owner,
     database.upload_folder(),
     work.pixel_count() * bytes_per_pixel,
     () => {

@@ -350,3 +350,23 @@ test "whatever fails, a deleted tile stays deleted, and the others get their own
     expect ann.result_of("other") == reprojected_strip
   })
 }
+
+test "other crews don't wait while the files of a busy flight's deleted tiles are freed" {
+  set_time_limit(5m)
+  with_server(() => {
+    (ann, bo) = (start_survey("ann"), start_survey("bo"))
+    tasks.each_index(20, lane => {
+      for i in lane..1000 by 20 { expect ann.upload("bad{i}").status() == 201 }
+    })
+
+    expect becomes_true(5m, () => ann.tiles_done() == 1000)
+    set_disk_fault(:slow(100ms))
+    _ = tasks.all(() => upload_backlog(ann, 30), () => upload_backlog(bo, 30))
+    tasks.each_index(1000, i => { expect ann.delete_tile("bad{i}").status() == 204 })
+    for _ in 0..5 {
+      before = bo.tiles_done()
+      wait(1s)
+      expect bo.tiles_done() > before
+    }
+  })
+}
