@@ -327,7 +327,9 @@ pub State is saved_state.Stored {
     proved require kept_are_unused
 
     are_unpicked = are_removed_unpicked(before, after, access.writer_for(tx))
-    tx.guard_rule("a tile is kept while a waiting mosaic has picked it", are_unpicked)
+    kept_are_unpicked =
+      tx.keeps_rule("a tile is kept while a waiting mosaic has picked it", are_unpicked)
+    proved require kept_are_unpicked
 
     are_counted = are_deletions_counted(before, after)
     kept_are_counted = tx.keeps_rule("a flight's count of accepted tiles never falls", are_counted)
