@@ -13,20 +13,28 @@ from client import Survey, call, floats, request, start_server
 
 TILES = 10_000
 
+
+def check_is_full(survey, name):
+    try:
+        survey.upload(name, 1, 1, floats([0]))
+        raise AssertionError("the flight took a tile too many")
+    except urllib.error.HTTPError as refusal:
+        assert refusal.code == 409
+
+
 server = start_server()
 try:
     survey = Survey("long")
     with ThreadPoolExecutor(16) as pool:
         list(pool.map(lambda i: survey.upload(i, 1, 1, floats([i])), range(TILES)))
 
-    try:
-        survey.upload("extra", 1, 1, floats([0]))
-        raise AssertionError("the flight took a tile too many")
-    except urllib.error.HTTPError as refusal:
-        assert refusal.code == 409
+    check_is_full(survey, TILES)
+    assert request("DELETE", f"{survey.flight}/tiles/0", survey.crew).status == 204
+    survey.upload(TILES, 1, 1, floats([TILES]))
+    check_is_full(survey, "extra")
 
     survey.wait_until_done()
-    for i in range(TILES):
+    for i in range(1, TILES + 1):
         assert survey.download(i, "reprojected").read() == floats([i] * 4), f"tile {i} is wrong"
 
     assert request("DELETE", survey.flight, survey.crew).status == 204
