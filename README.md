@@ -69,7 +69,10 @@ With curl and Python, in another shell:
 
 If a tile's file is lost or damaged on the server, its download gets 503, and if it has no result yet, it
 stays `waiting` and only the log says why. Sending it again under its name gets 200, and doesn't mend it.
-Send it in a new flight, or have the data restored from a backup.
+Delete it first, or have the data restored from a backup.
+
+A crew can delete one bad tile, done or not. Its room comes back as a deleted flight's does, new mosaics leave
+it out, and the flight's drone may send a new tile under its name. The flight stays, even with no tiles.
 
 ## Mosaics
 
@@ -90,7 +93,8 @@ tiles, over 10,000 tiles or over 2^29 pixels get 422.
 - The mosaic's pixel is the mean of the valid samples, or NaN if there are none.
 - The download is an uncompressed GeoTIFF with one band of 32-bit floats. It states its transform, and NaN as
   nodata, but no coordinate system. Unlike a tile's download, it can't be resumed.
-- A flight can't be deleted while a waiting mosaic names it. A done mosaic outlives its flights.
+- A flight can't be deleted while a waiting mosaic names it, nor a tile while one has picked it. Wait for the
+  mosaic, or delete it. A done mosaic outlives its flights and tiles.
 
 A mosaic is made and stored in cells of up to 2^20 pixels, and the largest has 512 to about 1,000. After a
 crash it goes on from the last one that was saved. If a picked tile's file is lost or damaged, the mosaic stays
@@ -133,10 +137,10 @@ mosaic. Joining, and adding a project, a drone or a flight, get 507 if they coul
 says only that the server is full, and the log says whether of memory or disk. It takes a tenth of a second,
 since the server looks twice.
 
-Crews can still log in, download, revoke drones and delete flights and mosaics, and a repeat of a stored tile
-still gets 200. Room comes back as work is done and as those are deleted, though files take some seconds to go.
-What's owed still counts after a restart. The server doesn't foresee other programs' filling the disk, or a
-restart with less memory.
+Crews can still log in, download, revoke drones and delete tiles, flights and mosaics, and a repeat of a stored
+tile still gets 200. Room comes back as work is done and as those are deleted, though files take some seconds
+to go. What's owed still counts after a restart. The server doesn't foresee other programs' filling the disk,
+or a restart with less memory.
 
 - **Memory.** All of this has to fit in 70% of the limit: what's stored, the largest tile that has no result
   yet, 1 KB for each such tile, 6 KB for each of up to 10,000 tiles so that a flight can be deleted, and 8 MiB.
@@ -168,6 +172,7 @@ Send the crew's token or the drone's key as a bearer token.
 | `GET /flights/:id/tiles`, `…/tiles/:name` | crew | Shows tiles, with a `status` of `waiting` or `done` |
 | `GET …/tiles/:name/original` | crew | Downloads the tile as it was sent |
 | `GET …/tiles/:name/reprojected` | crew | Downloads its result, or gets 409 while it's waiting |
+| `DELETE /flights/:id/tiles/:name` | crew | Deletes a tile with its result, or gets 409 while a waiting mosaic has picked it |
 | `POST /mosaics` | crew | Asks for a mosaic, as above: 201, or 507 if there's no room |
 | `GET /mosaics`, `GET /mosaics/:id` | crew | Shows mosaics, with the newest first |
 | `DELETE /mosaics/:id` | crew | Deletes a mosaic, done or not |
@@ -226,16 +231,22 @@ tests read that file with a reader of their own.
 **Proved** for every route and job, and also checked at every change:
 
 - No stored project, flight, tile, result or mosaic is altered, and a project is never removed.
-- Only a crew removes its flights, tiles and results. A tile stays for just as long as its flight, and a
-  result goes only with its tile.
+- Only a crew removes its flights, tiles and results. No tile outlasts its flight, and a result goes just when
+  its tile does.
+- A flight's count of the tiles that it has accepted never falls.
 - A flight or a tile is added only by a caller whose key the change has just found among that crew's.
 - Only a crew adds or removes its mosaics. A mosaic's cells change only while it's waiting and go only with
   it, and one that's done never waits again.
 - No flight is removed while the index of waiting mosaics has it. That they're indexed by their flights, and
   that those are still there when one is accepted, is only tested.
+- No tile is removed if the search of waiting mosaics finds one that picked it. That search is only tested.
 
 These trust the store and server/api_keys. Two rest on each earlier row's being under its own crew, with
 its flight or tile, which is proved from an empty store on. No change may skip the proofs.
+
+**Proved** of the function that removes one tile: that tile and its result are gone, and every other tile's row
+and result's row is as it was. **Only tested:** that the route gives it the right tile, that the files are
+freed, and that a new mosaic leaves the tile out.
 
 **Only checked at run time:** the limits on a crew's projects, flights, tiles, mosaics and bytes, and that a tile's
 bytes are as many as its size says. **Only tested:** that valid requests are accepted, and that files
@@ -276,6 +287,8 @@ that passes just for a code with the same SHA-256. **Only tested:** reading the 
 - The worker lines up each waiting tile that it's given, and tries each one that it starts, unless that
   is done or deleted. A try that fails is put aside for later, unless the server is stopping. What's put
   aside is never lost, and goes back in line when it's taken out.
+- A result isn't kept if its tile has been deleted, nor given to one of that name that's numbered as a later
+  arrival. That each upload gets the next number, which the worker also needs to find it, is only tested.
 - Mosaics' turns go through the same line and are put aside in the same way. The search at a start finds
   each waiting mosaic, and a turn that succeeds lines up the next, unless the mosaic is done or deleted.
 - Neither the line nor the tiles that are put aside can panic, which would end the server. That doesn't

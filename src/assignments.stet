@@ -31,6 +31,7 @@ pub fn for_job(state: State, job: jobs.Job<TileJob>) -> Assignment {
   claim result.crew == job.value.crew
     and result.flight == job.value.flight
     and result.name == job.value.name
+    and result.accepted == state.tiles_accepted((result.crew, result.flight))
 
   TileJob { crew, flight, name } = job.value
   Assignment { crew, flight, name, accepted: state.tiles_accepted((crew, flight)) }
@@ -42,6 +43,8 @@ pub fn left_waiting(state: State, flight: (Text, Text)) -> List<Assignment> {
   claim every tile in result {
     (tile.crew, tile.flight) == flight and is_waiting(state, tile.key())
   }
+
+  claim every tile in result { tile.accepted == state.tiles_accepted(flight) }
 
   claim if state.tiles.count_in(:under(flight)) != state.results.count_in(:under(flight)) {
     every name: Text {
