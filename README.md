@@ -188,6 +188,8 @@ mosaics.
 
 ## What's proved, and what isn't
 
+The proofs trust Stet's libraries for the store, files, sign-in and drones' keys.
+
 ### Pixels
 
 **Proved,** for every tile, threshold and grid:
@@ -201,14 +203,14 @@ mosaics.
 - The pixel is valid exactly when the weight of the neighbours that aren't nodata reaches the threshold.
 - Its value is between the smallest and the largest of those neighbours. It's their weighted sum divided
   by their weight, in floats, unless rounding would take that out of their range. Nodata is in neither.
-- An accepted tile's rectangle has every pixel whose source point, before it's rounded, is in the tile.
-  That covers the pixels within 2^36 of the project's corner, and allows for the floats' own error. It
-  rests on a check at each upload, which refuses a tile if that error could be over a fifth of a pixel.
+- A result's rectangle leaves out no pixel whose source point, before it's rounded, is in the tile. That
+  covers the pixels within 2^36 of the project's corner. It rests on a check at each upload, which refuses a
+  tile that floats can't place to a fifth of a pixel.
 
 **Only tested:** reading the marker from the query, the formula that turns two transforms into a source point
 (against a plain model), that a rectangle is no larger than it needs to be and has the right `transform`,
-that likely tiles pass the check, and that the worker gives the proved code the right tile, marker, grid and
-threshold, and saves its pieces.
+that likely tiles pass the check, and that the proved code is given the right tile, marker, grid, rectangle
+and threshold, and its answer is saved.
 
 ### Mosaics' pixels
 
@@ -220,98 +222,97 @@ threshold, and saves its pieces.
 - A borrowed neighbour is nodata exactly when no tile lends a valid pixel, and otherwise within those pixels'
   range.
 
-**Only tested,** against a plain model: that a pixel is the mean, which tiles hold a point and which line up,
-that the right parts of the right tiles are loaded, and that a picture's mosaic is the same however it's cut.
-So is passing each pixel through the code above, which is proved to leave out nodata and apply the threshold.
-Picking the tiles, putting the cells together and the GeoTIFF are only tested too. No GIS was at hand, so the
-tests read that file with a reader of their own.
+**Only tested,** against a plain model:
+
+- That a pixel is the mean of its samples, and that a picture's mosaic is the same however it's cut.
+- Which tiles hold a point, which line up, and which pixel each one lends.
+- That a sample leaves out nodata and meets the threshold. It uses the proved code under "Pixels", but that
+  it does so isn't proved.
+- That the right parts of the right tiles are loaded, and each pixel is written in its place.
+
+Picking the tiles and writing the GeoTIFF are only tested too. No GIS was at hand, so the tests read that file
+with a reader of their own.
 
 ### Stored data
 
-**Proved** for every route and job, and also checked at every change:
+These proofs are about the server's records, and not the bytes in the files that those name.
 
-- No stored project, flight, tile, result or mosaic is altered, and a project is never removed.
-- Only a crew removes its flights, tiles and results. No tile outlasts its flight, and a result goes just when
-  its tile does.
-- A flight's count of the tiles that it has accepted never falls.
-- A flight or a tile is added only by a caller whose key the change has just found among that crew's.
-- Only a crew adds or removes its mosaics. A mosaic's cells change only while it's waiting and go only with
-  it, and one that's done never waits again.
-- No flight is removed while the index of waiting mosaics has it. That they're indexed by their flights, and
-  that those are still there when one is accepted, is only tested.
-- No tile is removed if the search of waiting mosaics finds one that picked it. That search is only tested.
+**Proved** for every route and all background work, from an empty store on, and also checked at every change:
 
-These trust the store and server/api_keys. Two rest on each earlier row's being under its own crew, with
-its flight or tile, which is proved from an empty store on. No change may skip the proofs.
+- A project, flight, tile, result or mosaic is never altered once it's stored, and a project is never removed.
+- Only your crew can delete its flights, tiles and results, or ask for and delete its mosaics.
+- Only a drone with one of your crew's keys can add a flight or a tile for it.
+- No tile outlasts its flight, and a result goes just when its tile does.
+- A done mosaic stays done and keeps the same cells until it's deleted, and then they all go.
+- A flight or a tile isn't deleted if a waiting mosaic is found to need it. Finding those mosaics is only tested.
+- Deleting a tile never lowers the count that a flight numbers its new tiles by.
 
-**Proved** of the function that removes one tile: that tile and its result are gone, and every other tile's row
-and result's row is as it was. **Only tested:** that the route gives it the right tile, that the files are
-freed, and that a new mosaic leaves the tile out.
+**Proved** of the step that deletes a tile: it removes that tile and its result, and changes no other tile or
+result.
 
 **Only checked at run time:** the limits on a crew's projects, flights, tiles, mosaics and bytes, and that a tile's
-bytes are as many as its size says. **Only tested:** that valid requests are accepted, and that files
-outlast crashes and disk faults.
+bytes are as many as its size says.
+
+**Only tested:** that valid requests are accepted, and that files outlast crashes and disk faults. So is that a
+deletion is given the tile that you named, that its files are freed, that a new mosaic leaves it out, and that
+a mosaic's flights are still there when it's accepted.
 
 ### Keeping crews apart
 
-**Proved,** if the sign-in is right:
+**Proved:**
 
-- A stored flight, tile or mosaic is opened only for the crew that's signed in, the crew of the drone that's
-  signed in, or the crew whose tile or mosaic the worker is assigned. That leaves out the indexes that add up
-  sizes, for the quota and for the room that's owed, and the one of the flights that waiting mosaics name.
-- The worker opens a tile by `access.work_for`, which takes an `Assignment`. That can come only from a job
-  that the queue handed out, or from the worker's search for waiting tiles as it starts. The compiler
-  checks that nothing but the worker's background task reaches the search or `work_for`. The search needs
-  no job, so it rests on that check alone, and the worker's own code is trusted with every waiting tile.
-  It opens a mosaic and its tiles by `access.crew_of`, which is kept to it in the same way.
-- What a crew is told about one flight, tile or mosaic, and which files it downloads, doesn't depend on any
-  other crew's, even in a refusal. That trusts each handler to call the functions that
-  src/privacy.stet does. It says nothing of timing, and a crew can tell from its waits that others are busy.
+- A request can look inside only its own crew's flights, tiles and mosaics. A drone's request counts as its
+  crew's. The server's totals of sizes, and its list of the flights that waiting mosaics need, cover all crews.
+- Only the background worker can look inside every crew's, and no request can use that right. The worker's own
+  code is trusted with it.
+- Looking up one flight, tile, mosaic or download gives the same answer, or the same refusal, whatever other
+  crews have stored. That says nothing of timing, and a crew can tell from its waits that others are busy.
 
-**Only tested:** that the lists and the writes give nothing away but that the server is full, and that each route keeps crews apart.
+**Only tested:** that each route answers with those lookups and keeps crews apart, and that the lists and the
+writes give nothing away but that the server is full.
 
 ### Joining
 
-**Proved:** with a join code set, `POST /join` signs a crew up only after the check of a code has passed, and
-that passes just for a code with the same SHA-256. **Only tested:** reading the setting and the request's
-`code`, and that no reply, log or file shows it.
+**Proved:** with a join code set, `POST /join` signs a crew up only if its code matches, as compared by SHA-256.
+
+**Only tested:** reading the setting and the request's `code`, and that no reply, log or file shows it.
 
 ### Getting a result
 
-**Proved,** a step at a time:
+Every accepted tile and mosaic is to be finished, even after a crash. As a whole, that's **only tested**.
+These steps of it are **proved**:
 
-- An upload that stores a tile adds its job in the same change. The search at a start finds each of a
-  flight's tiles that has no result, unless the flight has as many results as tiles.
-- The line gives each crew's tiles back once each and in order, with one of a crew's running at a time. If
-  a tile is waiting and none is running, it starts one.
-- The worker lines up each waiting tile that it's given, and tries each one that it starts, unless that
-  is done or deleted. A try that fails is put aside for later, unless the server is stopping. What's put
-  aside is never lost, and goes back in line when it's taken out.
-- A result isn't kept if its tile has been deleted, nor given to one of that name that's numbered as a later
-  arrival. That each upload gets the next number, which the worker also needs to find it, is only tested.
-- Mosaics' turns go through the same line and are put aside in the same way. The search at a start finds
-  each waiting mosaic, and a turn that succeeds lines up the next, unless the mosaic is done or deleted.
-- Neither the line nor the tiles that are put aside can panic, which would end the server. That doesn't
-  cover running out of memory.
+- A new tile and the job of reprojecting it are saved together.
+- After a restart, the search of a flight finds each tile that has no result. It skips a flight with as many
+  results as tiles. The search for mosaics finds each one that's waiting.
+- A waiting tile that reaches the worker is put in line.
+- The line gives out each crew's tiles and mosaics once each, in order, and one at a time. If any is in line
+  and none is running, it gives one out.
+- Each one that's given out is tried, unless it's judged to be done or deleted. Under the same condition, a
+  mosaic goes back in line after each turn that succeeds. That judgement is only tested.
+- A try that fails is put aside for later, unless the server is stopping. What's put aside is never lost, and
+  goes back in line when it's taken out.
+- The step that keeps a result drops it if its tile has been deleted, even if a later tile has taken the name.
+  Tiles are told apart by number, and that each upload gets the next number is only tested.
+- Keeping the line and what's put aside can't crash the server, unless it runs out of memory.
 
-**Only tested:** that those steps add up to a result in the end. That takes the queue's handing out each
-job, a start's searching every flight, the worker's waking up, and each crew's getting its turn. The crews'
-shares and waits are only tested too. test/largest.py runs the largest tile through the built server,
-test/memory.py several of those in limited memory, slow/longest_flight.py the longest flight, and
-slow/shares.py small flights beside large ones. test/busy_core.py checks that the pixels aren't worked out on
-the thread that serves uploads.
+**Only tested:** that each job reaches the worker, that a restart searches every flight and lines up the mosaics
+that it finds, that the worker wakes up, and that each crew gets its turn. So are the crews' shares and waits,
+that asking for a mosaic adds its job, that each of its turns gets further, and how long one can be.
 
-For mosaics, it's also only tested that asking for one adds its job, that each turn gets further, and how long a
-turn can be. test/largest_mosaic.py runs the largest through the built server with a kill, and slow/mosaics.py
-times a small flight beside the largest, deepest, finest and thinnest.
+test/largest.py runs the largest tile through the built server, test/memory.py several of those in limited
+memory, slow/longest_flight.py the longest flight, and slow/shares.py small flights beside large ones.
+test/busy_core.py checks that the pixels aren't worked out on the thread that serves uploads.
+test/largest_mosaic.py runs the largest mosaic with a kill, and slow/mosaics.py times a small flight beside the
+largest, deepest, finest and thinnest.
 
 ### Keeping room
 
-**Proved:** an upload's body is stored only after a check for room has passed, for the sizes that it holds.
+**Proved:** an upload is stored only after a check for room has passed.
 
-**Only checked at run time:** that every change keeps a tile counted as owed for just as long as it has no result.
+**Only checked at run time:** that a tile is counted as needing room for just as long as it has no result.
 
-**Only tested:** the check itself, that it's given the tile's sizes, and that the other routes make it. The
+**Only tested:** that the check is right, that it's given the tile's sizes, and that the other routes make it. The
 figures for memory were measured. src/room.tests fills a simulated disk, and test/full.py and
 test/mosaic_memory.py the built server's memory. Nothing is set aside for logins and for requests under way but
 the other 30% of memory. If a flood of those took it all, a try would fail, and be made again later.
