@@ -48,3 +48,49 @@ These are known or deliberate, but could hurt a user.
   again, and stores nothing. A drone has to use a new key, which README.md doesn't say.
 - **`curl -C -` can't resume a tile's download,** though README.md implies that it can be resumed. `Range`
   alone gets the whole file, and works only with the ETag in `If-Range` or `If-Match`.
+
+## 2027-01-08, at 85b9570
+
+One more small bug. No lost data, panic or leak between crews was seen. The code is the same as in the review
+above, whose findings still stand and weren't tried again.
+
+### Tried, on the built server
+
+- Data from three earlier builds, upgraded with tiles and a mosaic waiting. Then old tiles were deleted, and
+  their names used again. Going back a release is refused, and so is a second server on the same data.
+- Writes, syncs, reads, opens and removals made to fail under load, as on a full or failing disk. Every tile that
+  got 201 was kept and got its result. Also SIGTERM while busy. A really full disk and a GIS still weren't at hand.
+- Deleting a flight or revoking a drone during an upload, a tile during its download, and long flights and a
+  large mosaic during their work. Another crew's small tile was always accepted and done within a second.
+- Chunked, compressed, partial and overlong bodies, reused idempotency keys, odd mosaic names in downloads, odd
+  crew names and join codes, 1,000 drones, floods of logins, and 2,000 stalled downloads in 512 MB.
+- GeoTIFFs whose sizes just cross a cell's edge, checked with a new reader, and the largest in four shapes.
+  Also surveys of 225 tiles with 80% overlap, straight and turned, whose mosaics took under 20 s.
+
+### Bugs
+
+1. **Deleting tiles that were sent with an `Idempotency-Key` doesn't give all of their room back.** It's minor,
+   since it takes tens of thousands of uploads and loses nothing. But it's other crews that get 507.
+   - Input: `STET_MEMORY=128M`. One drone sends 1,000 one-pixel tiles, each with a new UUID as its key. Once
+     they're done, the crew deletes the flight. They repeat that, and another crew offers a tile now and then.
+   - Right answer: the other crew's 4000 × 3000 tile is let in each time, since no tile is stored. README.md says
+     that room comes back as flights are deleted, and that 128 MB takes a tile of about 65 MiB. Without the
+     keys, it's still let in after 100 flights.
+   - Seen: it got 507 from the 30th flight on, and a 2000 × 2000 tile did from the 90th. After the 100th, both
+     still did a minute later, and after a restart. With 512 MB, which README.md says is enough for the largest
+     tile, that tile got 507 after 330,000 such uploads had been deleted, until a restart.
+
+### For the owner to decide
+
+- **Touching tiles leave a seam where another flight overlaps them and lines up.** With the project
+  `0,1,0,0,0,-1` and threshold 1, two flights each have a row of four pixels at `0.5,1,0,0,0,-1`, one all 10
+  and the other all 30. Their mosaic is NaN, 20, 20, 20, NaN. With the first cut into two tiles of two, the
+  middle pixel is 22.5. That follows the rule for borrowing, which the mosaics' ticket gave. But README.md says
+  that "touching tiles leave no seam", and rule 10 in NOTES.md that a cut changes nothing.
+- **Logins take room, and aren't checked for it.** In 128 MB, 140,000 logins and logouts, half with idempotency
+  keys, brought the largest tile that's let in from 68 MiB down to 41. A restart undid that. In two such floods,
+  a try at an accepted tile ran out of memory, as README.md warns, and the next succeeded. No tile was
+  stranded, even by 227,000 logins.
+- **A crew's uploads wait while its deleted files are freed,** which README.md doesn't say. After it deleted
+  90,000 tiles, its next one-pixel upload took 10 s. Stet's documentation has that end in 503 after 20 s, so a
+  slower disk could turn a drone away.
