@@ -1,7 +1,7 @@
 import tasks
 import server/scenarios { count_files_containing, becomes_true, wait }
 import ./helpers {
-  new_drone, reprojected_strip, start_survey, strip, strip_layout, Survey, with_server,
+  new_drone, post_flight, reprojected_strip, start_survey, strip, strip_layout, Survey, with_server,
 }
 import ./pixels
 
@@ -178,5 +178,34 @@ test "deleting a flight deletes its tiles' files" {
     expect ann.crew.delete(ann.path).status() == 204
     expect ann.crew.get("{ann.path}/tiles/t1/original").status() == 404
     expect becomes_true(5m, () => count_files_containing("sixteen bytes") == 0)
+  })
+}
+
+fn under_key(survey: Survey, key: Str) -> Survey {
+  Survey { ..survey, drone: survey.drone.with_header("idempotency-key", key) }
+}
+
+const pair = "width=2&height=1&transform=100.5,1,0,200,0,-1"
+
+test "an upload's idempotency key is ignored, and a new flight's isn't" {
+  with_server(() => {
+    ann = under_key(start_survey("ann").on_grid("1"), "k1")
+    expect ann.upload("a", pair, [10.0, 20.0]).status() == 201
+    expect ann.upload("a", pair, [10.0, 20.0]).status() == 200
+    expect ann.crew.get(ann.path).int_at("tiles") == 1
+
+    expect ann.delete_tile("a").status() == 204
+    expect ann.upload("a", pair, [10.0, 20.0]).status() == 201
+    expect ann.crew.get(ann.path).int_at("tiles") == 1 and ann.result_of("a") == [none, 15.0, none]
+
+    expect ann.delete_tile("a").status() == 204
+    expect ann.upload("a", pair, [30.0, 40.0]).status() == 201
+    expect ann.result_of("a") == [none, 35.0, none]
+    expect ann.upload("b", pair, [10.0, 20.0]).status() == 201
+
+    flights = ann.crew.get("/flights").int_at("flights.size")
+    drone = under_key(ann, "k2").drone
+    expect post_flight(drone, ann.project).body == post_flight(drone, ann.project).body
+    expect ann.crew.get("/flights").int_at("flights.size") == flights + 1
   })
 }

@@ -40,8 +40,10 @@ def check_no_try_failed():
     assert not failures, failures[0]
 
 
-def request(method, path, token=None, body=None):
+def request(method, path, token=None, body=None, key=None):
     headers = {"Authorization": f"Bearer {token}"} if token else {}
+    if key:
+        headers["Idempotency-Key"] = key
     if isinstance(body, dict):
         body, headers["Content-Type"] = json.dumps(body).encode(), "application/json"
     call = urllib.request.Request(os.environ["URL"] + path, body, headers, method=method)
@@ -82,9 +84,9 @@ class Survey:
         flight = call("POST", "/flights", self.drone, {"name": name, "project": self.project})["id"]
         self.flight = f"/flights/{flight}"
 
-    def upload(self, name, width, height, pixels, metres=1):
+    def upload(self, name, width, height, pixels, metres=1, key=None):
         layout = f"width={width}&height={height}&transform=500000,{metres},0,4100000,0,-{metres}&nodata={NODATA}"
-        return call("PUT", f"{self.flight}/tiles/{name}?{layout}", self.drone, pixels)
+        return call("PUT", f"{self.flight}/tiles/{name}?{layout}", self.drone, pixels, key)
 
     def upload_at(self, name, width, height, pixels, column, row, size=1, turn=0):
         """The tile's corner and its pixels' size are in the grid's pixels, and `turn` is in degrees."""
