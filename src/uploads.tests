@@ -1,5 +1,5 @@
 import tasks
-import server/scenarios { count_files_containing, becomes_true, wait }
+import server/scenarios { count_files_containing, becomes_true, kill, start, stored_rows, wait }
 import ./helpers {
   new_drone, post_flight, reprojected_strip, start_survey, strip, strip_layout, Survey, with_server,
 }
@@ -207,5 +207,77 @@ test "an upload's idempotency key is ignored, and a new flight's isn't" {
     drone = under_key(ann, "k2").drone
     expect post_flight(drone, ann.project).body == post_flight(drone, ann.project).body
     expect ann.crew.get("/flights").int_at("flights.size") == flights + 1
+  })
+}
+
+// There are few names, pixels and keys, so that steps often meet.
+type Few = Int where 0 <= it <= 1
+type Key = none_sent | first | second | empty | overlong
+type Step = send(name: Few, pixel: Few, key: Key) | delete(name: Few) | restart
+
+fn Key.on(self, survey: Survey) -> Survey {
+  match self {
+    :none_sent => survey
+    :first | :second => under_key(survey, @name)
+    :empty => under_key(survey, "")
+    :overlong => under_key(survey, "k".repeat(2000))
+  }
+}
+
+fn values_of(name: Few, pixel: Few) -> List<F32> { [F32(name) + 0.5, F32(pixel) + 0.5] }
+
+// The model is just the pixel that's stored under each name.
+fn expect_true_answers(survey: Survey, steps: [Step]) {
+  var stored: [Few?; 2] = [none, none]
+  for step in steps {
+    match step {
+      :send(name, pixel, key) => {
+        reply = key.on(survey).upload("t{name}", pair, values_of(name, pixel))
+        if stored[name] is some(earlier) and earlier != pixel {
+          expect reply.status() == 409 and reply.text_at("error") == "name_in_use"
+        } else {
+          expect reply.status() == if stored[name] is none { 201 } else { 200 }
+          expect survey.crew.get("{survey.path}/tiles/t{name}/original").bytes()
+            == pixels.encode(values_of(name, pixel))
+          stored[name] = pixel
+        }
+      }
+      :delete(name) => {
+        expect survey.delete_tile("t{name}").status()
+          == if stored[name] is none { 404 } else { 204 }
+        stored[name] = none
+      }
+      :restart => {
+        kill()
+        start([])
+      }
+    }
+
+    expect survey.crew.get(survey.path).int_at("tiles") == stored.count(pixel => pixel is not none)
+  }
+}
+
+test "an upload's answer goes by what's stored, and a 200 or 201 means that its tile is" (
+  steps: [Step; 16],
+) {
+  set_time_limit(5m)
+  with_server(() => expect_true_answers(start_survey("ann"), steps))
+}
+
+test "whatever was sent to a flight, deleting it leaves no row to take up room" (
+  sent: [(Few, Few, Key); 4],
+) {
+  set_time_limit(5m)
+  with_server(() => {
+    ann = start_survey("ann")
+    before = stored_rows().map(row => row.table).sorted()
+    next = ann.next_flight()
+    for (name, pixel, key) in sent {
+      _ = key.on(next).upload("t{name}", pair, values_of(name, pixel))
+    }
+
+    expect ann.crew.delete(next.path).status() == 204
+    wait(1m)
+    expect stored_rows().map(row => row.table).sorted() == before
   })
 }
