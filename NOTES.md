@@ -32,6 +32,7 @@
     than the largest tile would.
 15. A mosaic that I ask for after deleting a tile has nothing of that tile in it.
 16. Deleting a tile changes no other tile or its result, not even a later one under the same name.
+17. When my drone gets 200 or 201 for a tile, the server has that tile, whole.
 
 ## Other rules
 

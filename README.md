@@ -182,6 +182,11 @@ Send the crew's token or the drone's key as a bearer token.
 Projects, flights, tiles and mosaics are listed in pages: pass `limit`, and the last page's `next` as `from`.
 A tile's name is up to 100 letters, digits, dots, dashes or underscores.
 
+That name makes an upload safe to repeat, so an upload ignores any `Idempotency-Key` header. `POST /projects`,
+`/drones`, `/flights` and `/mosaics`, and every `DELETE`, go by it. For a day, a repeat under the same key changes
+nothing and gets the first reply, even if what it shows has been deleted. A drone's `key` isn't shown twice, so that
+repeat gets 409. Any key but an upload's takes about 1 KB of room for that day, and deleting doesn't give it back.
+
 A tile may have 2^25 pixels (128 MiB), its result 2^27, and a flight 10,000 tiles. A crew may have 1,000
 projects, 1,000 drones, 100,000 flights, 100,000 tiles, 1,000 mosaics, and 100 GiB of tiles, results and
 mosaics.

@@ -104,7 +104,8 @@ fn upload(
 
   attachments.receive(
     request,
-    rules.caller(caller),
+    // A tile's name makes it safe to repeat, and a key's stored reply would outlive the tile.
+    rules.caller(caller).ignore_idempotency_key(),
     database.upload_folder(),
     layout.byte_count(),
     edit out,
