@@ -1,5 +1,7 @@
 import tasks
-import server/scenarios { count_files_containing, becomes_true, kill, start, stored_rows, wait }
+import server/scenarios {
+  count_files_containing, becomes_true, kill, main_host, Reply, start, stored_rows, wait,
+}
 import ./helpers {
   new_drone, post_flight, reprojected_strip, start_survey, strip, strip_layout, Survey, with_server,
 }
@@ -207,6 +209,104 @@ test "an upload's idempotency key is ignored, and a new flight's isn't" {
     drone = under_key(ann, "k2").drone
     expect post_flight(drone, ann.project).body == post_flight(drone, ann.project).body
     expect ann.crew.get("/flights").int_at("flights.size") == flights + 1
+  })
+}
+
+// A changed byte is `at` that many from the file's start, and may be among the library's own.
+type Damage = removed | cut_short(to: u8) | changed(at: Size, bits: Bits) | lengthened
+type Bits = u8 where it > 0
+
+// Finds a tile's file by the pixels that it starts with.
+fn damage_file(values: [F32], damage: Damage) {
+  main_host().edit_disk(disk => {
+    for path in disk.files.keys() {
+      edit bytes = disk.files.get(path) else panic("it was just listed")
+      if not bytes.starts_with(pixels.encode(values)) { continue }
+      match damage {
+        :removed => _ = disk.files.swap_remove(path)
+        :cut_short(to) => bytes.truncate(Int(to) % bytes.size)
+        :changed(at, bits) => bytes[at % bytes.size] ^= bits
+        :lengthened => bytes.push(0)
+      }
+    }
+  })
+}
+
+// The server is full with 10 MiB free, but can still save a deletion.
+fn set_full(is_full: Bool) {
+  main_host().edit_disk(disk => {
+    disk.free_bytes = if is_full { 10 << 20 } else { 1 << 30 }
+  })
+}
+
+fn is_conflict(reply: Reply, error: Str) -> Bool {
+  reply.status() == 409 and reply.text_at("error") == error
+}
+
+const ramp: List<F32> = [10.0, 20.0, 30.0, 40.0]
+
+test "a repeat of a tile whose file is lost or damaged is refused, until the tile is deleted" {
+  // The last of these makes the 40 a 41.
+  damage = each(Damage.removed, :cut_short(12), :changed(14, 4))
+  with_server(() => {
+    ann = start_survey("ann").on_grid("1")
+    expect ann.upload("t1", unmarked, ramp).status() == 201
+    _ = ann.result_of("t1")
+    wait(1m)
+    damage_file(ramp, damage)
+
+    before = stored_rows()
+    again = ann.upload("t1", unmarked, ramp)
+    expect is_conflict(again, "damaged") and again.contains("delete the tile and send it again")
+    expect is_conflict(ann.upload("t1", unmarked, [10.0, 20.0, 30.0, 41.0]), "name_in_use")
+    expect ann.result_of("t1") == [none, 15.0, 25.0, 35.0, none] and stored_rows() == before
+
+    expect ann.delete_tile("t1").status() == 204
+    expect ann.upload("t1", unmarked, ramp).status() == 201
+    expect ann.crew.get("{ann.path}/tiles/t1/original").bytes() == pixels.encode(ramp)
+  })
+}
+
+test "one changed byte in the middle of a large tile is noticed, even on a full server" {
+  set_time_limit(120s)
+  with_server(() => {
+    ann = start_survey("ann")
+    layout = "width=2000&height=2000&transform=100,0.01,0,200,0,-0.01"
+    (first, second) = (List.filled(4_000_000, F32(1.0)), List.filled(4_000_000, F32(2.0)))
+    expect ann.upload("first", layout, first).status() == 201
+    expect ann.upload("second", layout, second).status() == 201
+    expect becomes_true(1m, () => ann.tiles_done() == 2)
+    damage_file(second[..1000], :changed(8_000_000, 1))
+
+    for is_full in [false, true] {
+      set_full(is_full)
+      expect ann.upload("new").status() == if is_full { 507 } else { 201 }
+      expect ann.upload("first", layout, first).status() == 200
+      expect is_conflict(ann.upload("second", layout, second), "damaged")
+      expect ann.delete_tile("new").status() == if is_full { 404 } else { 204 }
+    }
+  })
+}
+
+test "a file that's lost while a repeat arrives is noticed, even if its tile came after that began" {
+  first_delay = each(0s, 3s)
+  with_server(() => {
+    ann = start_survey("ann")
+    slow = Survey { ..ann, drone: ann.drone.with_slow_body(10s) }
+    (again, _) = tasks.all(
+      () => {
+        wait(1s)
+        slow.upload("t1")
+      },
+      () => {
+        wait(first_delay)
+        expect ann.upload("t1").status() == 201
+        wait(3s)
+        damage_file(strip, :removed)
+      },
+    )
+
+    expect is_conflict(again, "damaged")
   })
 }
 
