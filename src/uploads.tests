@@ -313,7 +313,13 @@ test "a file that's lost while a repeat arrives is noticed, even if its tile cam
 // There are few names, pixels and keys, so that steps often meet.
 type Few = Int where 0 <= it <= 1
 type Key = none_sent | first | second | empty | overlong
-type Step = send(name: Few, pixel: Few, key: Key) | delete(name: Few) | restart
+
+type Step =
+  | send(name: Few, pixel: Few, key: Key)
+  | delete(name: Few)
+  | damage(name: Few, damage: Damage)
+  | set_full(Bool)
+  | restart
 
 fn Key.on(self, survey: Survey) -> Survey {
   match self {
@@ -324,22 +330,29 @@ fn Key.on(self, survey: Survey) -> Survey {
   }
 }
 
-fn values_of(name: Few, pixel: Few) -> List<F32> { [F32(name) + 0.5, F32(pixel) + 0.5] }
+// No result starts with the same pixels, so `damage_file` finds just the original.
+fn values_of(name: Few, pixel: Few) -> List<F32> { [F32(name) + 0.5, F32(pixel) + 10.5] }
 
-// The model is just the pixel that's stored under each name.
+// The model is just what's stored under each name.
+data Kept { pixel: Few, is_whole: Bool = true }
+
 fn expect_true_answers(survey: Survey, steps: [Step]) {
-  var stored: [Few?; 2] = [none, none]
+  var stored: [Kept?; 2] = [none, none], is_full = false
   for step in steps {
     match step {
       :send(name, pixel, key) => {
         reply = key.on(survey).upload("t{name}", pair, values_of(name, pixel))
-        if stored[name] is some(earlier) and earlier != pixel {
-          expect reply.status() == 409 and reply.text_at("error") == "name_in_use"
-        } else {
-          expect reply.status() == if stored[name] is none { 201 } else { 200 }
+        match stored[name] {
+          none => expect reply.status() == if is_full { 507 } else { 201 }
+          some(kept) if kept.pixel != pixel => expect is_conflict(reply, "name_in_use")
+          some(kept) if not kept.is_whole => expect is_conflict(reply, "damaged")
+          some(_) => expect reply.status() == 200
+        }
+
+        if reply.status() is 200 | 201 {
           expect survey.crew.get("{survey.path}/tiles/t{name}/original").bytes()
             == pixels.encode(values_of(name, pixel))
-          stored[name] = pixel
+          stored[name] = Kept { pixel }
         }
       }
       :delete(name) => {
@@ -347,20 +360,40 @@ fn expect_true_answers(survey: Survey, steps: [Step]) {
           == if stored[name] is none { 404 } else { 204 }
         stored[name] = none
       }
+      :damage(name, damage) => if edit stored[name] is some(kept) and kept.is_whole {
+        damage_file(values_of(name, kept.pixel), damage)
+        kept.is_whole = false
+      }
+      :set_full(now) => {
+        set_full(now)
+        is_full = now
+      }
       :restart => {
         kill()
         start([])
       }
     }
 
-    expect survey.crew.get(survey.path).int_at("tiles") == stored.count(pixel => pixel is not none)
+    expect survey.crew.get(survey.path).int_at("tiles") == stored.count(kept => kept is not none)
   }
 }
 
 test "an upload's answer goes by what's stored, and a 200 or 201 means that its tile is" (
-  steps: [Step; 16],
+  steps: [Step; 24],
 ) {
   set_time_limit(5m)
+  with_server(() => expect_true_answers(start_survey("ann"), steps))
+}
+
+test "wherever a file is damaged, a repeat is refused, on a full server too" (
+  damages: [(Damage, Bool); 8],
+) {
+  set_time_limit(5m)
+  send = Step.send(0, 0, :none_sent)
+  steps = damages.flat_map(((damage, is_full)) => {
+    [send, :set_full(is_full), send, :damage(0, damage), send, :delete(0), :set_full(false)]
+  })
+
   with_server(() => expect_true_answers(start_survey("ann"), steps))
 }
 
