@@ -51,6 +51,25 @@ test "a tile that doesn't make sense is refused, and nothing is kept" {
   })
 }
 
+test "a body that's partial or encoded is refused, even if it's the right size" {
+  with_server(() => {
+    ann = start_survey("ann")
+    for (name, value, status) in [
+      ("content-range", "bytes 0-15/32", 400),
+      ("upload-complete", "?0", 400),
+      ("content-encoding", "gzip", 415),
+      ("content-encoding", "identity, gzip", 415),
+      ("content-type", "Multipart/Form-Data; boundary=x", 415),
+      ("content-encoding", "Identity", 201),
+      ("content-encoding", "", 200),
+      ("upload-complete", "?1", 200),
+    ] {
+      reply = Survey { ..ann, drone: ann.drone.with_header(name, value) }.upload("t1")
+      expect (value, reply.status()) == (value, status)
+    }
+  })
+}
+
 const unmarked = "width=4&height=1&transform=100.5,1,0,200,0,-1"
 
 test "a marker that's misspelled or empty is refused by name, and nothing is kept" {
