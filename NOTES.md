@@ -52,6 +52,8 @@
   `prefix` left out, or that came later, can be deleted.
 - A tile that's deleted while a mosaic is being asked for is either left out of it, or kept with 409.
 - A repeat that's still arriving when its tile is deleted is a new tile, and gets 201, or 507 on a full server.
+  One that had all arrived counts as coming first, but gets 503 if the deleted tile's file is already gone.
+- A repeat checks only the original's file. It gets 200 even if the tile's result is lost.
 - A drone uploads only to flights that it started. A new key is a new drone, and starts a new flight.
 - Revoking a drone keeps its flights, and refuses an upload that's under way.
 - Every tile is reprojected in the background, however small its flight. One that fails, as on a full

@@ -68,8 +68,9 @@ With curl and Python, in another shell:
   `row`, `width`, `height` and `transform` under `reprojected`, so results stitch by whole pixels.
 
 If a tile's file is lost or damaged on the server, its download gets 503, and if it has no result yet, it
-stays `waiting` and only the log says why. Sending it again under its name gets 200, and doesn't mend it.
-Delete it first, or have the data restored from a backup.
+stays `waiting` and only the log says why. Sending it again under its name changes nothing, and gets 409
+with the error `damaged`. Delete it first, or have the data restored from a backup. To tell, the server reads the
+whole stored file at every repeat, and answers 503 if it can't just then.
 
 A crew can delete one bad tile, done or not. Its room comes back as a deleted flight's does, new mosaics leave
 it out, and the flight's drone may send a new tile under its name. The flight stays, even with no tiles.
@@ -138,9 +139,9 @@ says only that the server is full, and the log says whether of memory or disk. I
 since the server looks twice.
 
 Crews can still log in, download, revoke drones and delete tiles, flights and mosaics, and a repeat of a stored
-tile still gets 200. Room comes back as work is done and as those are deleted, though files take some seconds
-to go. What's owed still counts after a restart. The server doesn't foresee other programs' filling the disk,
-or a restart with less memory.
+tile still gets 200, or 409 if that's damaged. Room comes back as work is done and as those are deleted,
+though files take some seconds to go. What's owed still counts after a restart. The server doesn't foresee other
+programs' filling the disk, or a restart with less memory.
 
 - **Memory.** All of this has to fit in 70% of the limit: what's stored, the largest tile that has no result
   yet, 1 KB for each such tile, 6 KB for each of up to 10,000 tiles so that a flight can be deleted, and 8 MiB.
@@ -166,7 +167,7 @@ Send the crew's token or the drone's key as a bearer token.
 | `POST /drones` | crew | Takes `name`, and shows the drone's `key` once. Ten minutes after logging in, it needs `password` too |
 | `GET /drones`, `DELETE /drones/:id` | crew | Lists its drones, or revokes one |
 | `POST /flights` | drone | Starts a flight from `name` and `project` |
-| `PUT /flights/:id/tiles/:name` | drone | Uploads a tile, as above: 201, or 200 if it's a repeat, 409 if another has that name, or 507 if there's no room |
+| `PUT /flights/:id/tiles/:name` | drone | Uploads a tile, as above: 201, or 200 if it's a repeat, 409 if another has that name (`name_in_use`) or the stored one is `damaged`, or 507 if there's no room |
 | `GET /flights`, `GET /flights/:id` | crew | Shows flights, with counts of `tiles` and `tiles_done` |
 | `DELETE /flights/:id` | crew | Deletes a flight with its tiles and results, or gets 409 while a waiting mosaic names it |
 | `GET /flights/:id/tiles`, `…/tiles/:name` | crew | Shows tiles, with a `status` of `waiting` or `done` |
@@ -261,6 +262,14 @@ bytes are as many as its size says.
 **Only tested:** that valid requests are accepted, and that files outlast crashes and disk faults. So is that a
 deletion is given the tile that you named, that its files are freed, that a new mosaic leaves it out, and that
 a mosaic's flights are still there when it's accepted.
+
+### Answering an upload
+
+**Proved:** the step that saves an upload calls it new exactly when its name is free, and has then added its row.
+The step that answers gives a repeat 200 only after the check of the stored file has passed.
+
+**Only tested:** that the check notices any loss or damage, that a repeat is told from a different tile, and that an
+`Idempotency-Key` changes no answer and leaves no row. slow/keyed_uploads.py sends 50,000 tiles with keys.
 
 ### Keeping crews apart
 

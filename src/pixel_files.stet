@@ -1,6 +1,10 @@
 // Reads pixels back from a tile's file, or a mosaic's.
 //
 // server/attachments keeps its files in server/blobs, and has no call of its own to read one back.
+import codec
+import error
+import sha256
+import tasks
 import server/attachments
 import server/blobs
 import ./raster { bytes_per_pixel }
@@ -43,6 +47,20 @@ fn add_cropped(edit bytes: List<u8>, chunk: [u8], at: Int, kept: Int, stride: In
 
     row += stride
   }
+}
+
+// Reads a file to its end, and returns false if it's lost or isn't as it was saved. Fails if it
+// can't be read just now, which says nothing about the file.
+pub fn is_whole(file: attachments.File) -> Bool {
+  var hash = sha256.Sha256()
+  blobs.read(database.upload_folder(), file.blob, 0, file.blob.size, chunk => {
+    if not tasks.yield_now() { fail error.unavailable("the file's check was interrupted") }
+    hash.add(chunk)
+  }) catch error.Error { cause: :missing | :damaged, .. } {
+    return false
+  }
+
+  codec.hex(hash.digest()) == file.sha256
 }
 
 // As measured, starting a read takes about as long as loading this many pixels.

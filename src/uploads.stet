@@ -12,15 +12,22 @@ import server/verbs { Verbs }
 import ./access
 import ./bilinear { Value }
 import ./grid { Transform }
+import ./pixel_files
 import ./raster { bytes_per_pixel, max_pixels, Side }
 import ./room
 import ./state { database, Layout, result_bytes, State, Tile, TileJob, TileKey, TileName }
-import ./tiles
+import ./tiles { TileView }
 import ./under_way { Need }
 import ./worker
 
 pub fn add_routes(edit router: http.Router<Text>) {
-  large_bodies = http.Options { max_body: max_pixels * bytes_per_pixel, stream_body: true }
+  // Checking a repeat's stored file can take more than the usual 250 ms, and lets others run.
+  large_bodies = http.Options {
+    max_body: max_pixels * bytes_per_pixel,
+    stream_body: true,
+    cpu: 10s,
+  }
+
   router.with(access.for_drones, drones => {
     drones.with(large_bodies, group => group.write_stream("PUT /flights/:id/tiles/:name", upload))
   })
@@ -38,6 +45,19 @@ fn refuse_unknown_parameters(request: Request) {
       refusal = error.bad_request("an upload takes only width, height, transform and nodata")
       fail error.with_field(refusal, parameter.name)
     }
+  }
+}
+
+// Such a body isn't the tile's pixels, even if it's the right size.
+fn refuse_partial_or_encoded(request: Request) {
+  if request.header("content-range") is not none or request.header("upload-complete") == "?0" {
+    fail error.bad_request("partial uploads aren't supported")
+  }
+
+  encoding = request.header("content-encoding") else ""
+  if encoding.lower_ascii() is not "" | "identity"
+      or request.media_type() == "multipart/form-data" {
+    fail error.new(415, "send the unencoded file as the whole body", "bad_type")
   }
 }
 
@@ -77,7 +97,8 @@ fn upload(
   name: Str,
   query: http.Later<SentLayout>,
 ) {
-  claim before attachments.receive { room.hold returned _ }
+  claim before attachments.create { room.hold returned _ }
+  claim before http.Stream.send { answer returned _ }
 
   refuse_unknown_parameters(request)
   sent = query.read()
@@ -96,21 +117,23 @@ fn upload(
     disk_bytes: layout.byte_count() + result_bytes(planned),
   }
 
+  out.reduce_body_limit(layout.byte_count())
   _hold = room.hold(need) catch full {
     if sender.tile(database.state(), id, name) is none { fail full }
-    response = answer_repeat(caller, edit out, request, id, name, layout) else fail full
-    return out.send(response)
+    repeat = find_repeat(caller, edit out, request, id, name, layout) else fail full
+    return out.send(answer(sender, id, repeat))
   }
 
-  attachments.receive(
-    request,
-    // A tile's name makes it safe to repeat, and a key's stored reply would outlive the tile.
-    rules.caller(caller).ignore_idempotency_key(),
+  // `attachments.receive` would answer before a repeat's file could be checked. It would also go by
+  // an idempotency key, whose stored reply outlives the tile.
+  refuse_partial_or_encoded(request)
+  outcome = attachments.create(
+    rules.caller(caller),
+    sender.crew_id(),
     database.upload_folder(),
     layout.byte_count(),
-    edit out,
+    () => out.next_chunk(request),
     database,
-    (_, tx) => access.drone_for(tx.members, caller).crew_id(),
     (state, tx, file) => {
       check_size(layout, file.blob.size)
       drone = access.uploader_for(tx, caller)
@@ -120,20 +143,46 @@ fn upload(
       save(edit state, edit tx, drone, id, tile_name, tile)
     },
   )
+
+  out.send(answer(sender, id, outcome))
 }
 
-// Answers for a name that's in use without writing the body to disk, since there's no room for it.
+// What the store says of an upload, once it has all arrived.
+type Outcome = added(TileView) | repeat(TileView, earlier: Tile)
+
+// The drone may drop its own copy after either answer, so a repeat's row isn't enough to go by.
+fn answer(drone: access.Drone, flight_id: Str, outcome: Outcome) -> http.Response {
+  claim if succeeds and outcome is :repeat(_, earlier) {
+    pixel_files.is_whole(earlier.original) returned true
+  }
+
+  match outcome {
+    :added(view) => http.json_of(201, view)
+    :repeat(view, earlier) => {
+      if pixel_files.is_whole(earlier.original) { return http.json_of(200, view) }
+      if drone.tile(database.state(), flight_id, view.name) != earlier {
+        fail error.unavailable("the tile was deleted as its file was being checked")
+      }
+
+      fail error.conflict(
+        "the stored file is damaged, so delete the tile and send it again",
+        "damaged",
+      )
+    }
+  }
+}
+
+// For a name that's in use. This doesn't write the body to disk, since there's no room for it.
 // Returns none if the tile of that name is deleted meanwhile.
-fn answer_repeat(
+fn find_repeat(
   caller: SignedIn<Text>,
   edit out: http.Stream,
   request: Request,
   id: Str,
   name: Str,
   layout: Layout,
-) -> http.Response? {
+) -> Outcome? {
   var hash = sha256.Sha256()
-  out.reduce_body_limit(layout.byte_count())
   out.each_chunk(request, chunk => hash.add(chunk))
   check_size(layout, hash.size())
 
@@ -170,13 +219,17 @@ fn save(
   flight_id: Str,
   name: TileName,
   tile: Tile,
-) -> http.Response {
+) -> Outcome {
   spec key = TileJob { crew: drone.crew_id(), flight: flight_id, name }.key()
 
   // A tile whose name is new is stored, with its job. Nothing else is.
   claim if succeeds and (old state).tiles.row(key) is none {
     identical(state.tiles.row(key), some(Private(key.0, tile)))
       and any worker.add_job(_, job) returned _ { job.key() == key }
+  }
+
+  claim if succeeds {
+    (result is :added(_)) == ((old state).tiles.row(key) is none)
   }
 
   claim state.tiles.differs_only_at(old state.tiles, key)
@@ -189,20 +242,14 @@ fn save(
   state.tiles.insert(job.key(), Private(job.crew, tile))
   state.owed.insert(job.key(), Private(job.crew, tile))
   worker.add_job(edit tx, job)
-  http.json_of(201, tiles.view(state, job.key(), tile))
+  :added(tiles.view(state, job.key(), tile))
 }
 
 // A drone that got no answer sends the same tile again, which changes nothing.
-fn repeat_of(
-  state: State,
-  key: TileKey,
-  earlier: Tile,
-  layout: Layout,
-  hash: Str,
-) -> http.Response {
+fn repeat_of(state: State, key: TileKey, earlier: Tile, layout: Layout, hash: Str) -> Outcome {
   if earlier.layout != layout or earlier.original.sha256 != hash {
     fail error.conflict("the flight has a different tile of that name", "name_in_use")
   }
 
-  http.json_of(200, tiles.view(state, key, earlier))
+  :repeat(tiles.view(state, key, earlier), earlier)
 }

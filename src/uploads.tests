@@ -1,3 +1,4 @@
+import system { FakeDisk }
 import tasks
 import server/scenarios {
   count_files_containing, becomes_true, kill, main_host, Reply, start, stored_rows, wait,
@@ -236,11 +237,19 @@ type Damage = removed | cut_short(to: u8) | changed(at: Size, bits: Bits) | leng
 type Bits = u8 where it > 0
 
 // Finds a tile's file by the pixels that it starts with.
+fn files_of(disk: FakeDisk, values: [F32]) -> List<Text> {
+  start_bytes = pixels.encode(values)
+  disk.files.filter_map((path, bytes) => if bytes.starts_with(start_bytes) {
+    some(copy path)
+  } else {
+    none
+  })
+}
+
 fn damage_file(values: [F32], damage: Damage) {
   main_host().edit_disk(disk => {
-    for path in disk.files.keys() {
+    for path in files_of(disk, values) {
       edit bytes = disk.files.get(path) else panic("it was just listed")
-      if not bytes.starts_with(pixels.encode(values)) { continue }
       match damage {
         :removed => _ = disk.files.swap_remove(path)
         :cut_short(to) => bytes.truncate(Int(to) % bytes.size)
@@ -326,6 +335,48 @@ test "a file that's lost while a repeat arrives is noticed, even if its tile cam
     )
 
     expect is_conflict(again, "damaged")
+  })
+}
+
+test "a file that can't be opened just now isn't called damaged, or whole" {
+  with_server(() => {
+    ann = start_survey("ann")
+    expect ann.upload("t1").status() == 201
+    _ = ann.result_of("t1")
+    main_host().edit_disk(disk => { disk.denied = files_of(disk, strip) })
+    expect ann.upload("t1").status() == 503
+    main_host().edit_disk(disk => { disk.denied = [] })
+    expect ann.upload("t1").status() == 200
+  })
+}
+
+// Returns the repeat's status, and how many tiles that leaves.
+fn repeat_while_deleting(survey: Survey) -> (Int, Int) {
+  (again, deleted) = simulate(
+    only: [],
+    () => tasks.all(() => survey.upload("t1").status(), () => survey.delete_tile("t1").status()),
+  )
+
+  expect deleted == 204
+  (again, survey.crew.get(survey.path).int_at("tiles"))
+}
+
+test "a repeat that races with its tile's deletion comes either before it or after" {
+  set_time_limit(5m)
+  with_server(() => {
+    ann = start_survey("ann")
+    expect ann.upload("t1").status() == 201
+    expect repeat_while_deleting(ann) is (200, 0) | (201, 1)
+  })
+}
+
+test "a repeat that races with a lost tile's deletion is either refused or stored" {
+  set_time_limit(5m)
+  with_server(() => {
+    ann = start_survey("ann")
+    expect ann.upload("t1").status() == 201
+    damage_file(strip, :removed)
+    expect repeat_while_deleting(ann) is (409 | 503, 0) | (201, 1)
   })
 }
 

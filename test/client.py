@@ -65,6 +65,23 @@ def has_room(send, *args, **options):
         return False
 
 
+def refusal_of(send, *args, **options):
+    """Returns the status and the error that the server refuses what `send` sends with, or None."""
+    try:
+        send(*args, **options)
+    except urllib.error.HTTPError as refusal:
+        return refusal.code, json.load(refusal)["error"]
+
+
+def damage(pixels, at):
+    """Changes one byte of the one stored file that starts with these pixels."""
+    large = [path for path in pathlib.Path("data/blobs").glob("[!-]*") if path.stat().st_size >= len(pixels)]
+    [path] = [path for path in large if path.read_bytes().startswith(pixels)]
+    with path.open("r+b") as file:
+        file.seek(at)
+        file.write(bytes([pixels[at] ^ 1]))
+
+
 def fill_with_flights(survey):
     while has_room(survey.start_flight, "\N{HELICOPTER}" * 100):
         pass

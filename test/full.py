@@ -4,10 +4,13 @@ import copy
 import itertools
 from concurrent.futures import ThreadPoolExecutor
 
-from client import NODATA, Survey, call, check_no_try_failed, fill_with_flights, floats, has_room, limited_to, request
+from client import (
+    NODATA, Survey, call, check_no_try_failed, damage, fill_with_flights, floats, has_room, limited_to, refusal_of, request,
+)
 
 LARGEST = floats([7.5]) * (8192 * 4096)
 MEDIUM = floats([7.5]) * (2000 * 2000)
+SPOILED = floats([8.5]) * (2000 * 2000)
 
 
 def fill(survey, lane):
@@ -22,7 +25,9 @@ with limited_to("128M"):
     assert not has_room(first.upload, "largest", 8192, 4096, LARGEST, metres=0.5), "the largest tile was accepted"
     assert call("GET", f"{first.flight}/tiles", first.crew)["tiles"] == []
     first.upload("small", 4, 1, floats([10, 20, NODATA, 40]), metres=0.5)
+    first.upload("spoiled", 2000, 2000, SPOILED, metres=0.01)
     first.wait_until_done()
+    damage(SPOILED, len(SPOILED) // 2)
 
     others = [Survey(f"other{i}") for i in range(2)]
     first.upload("medium", 2000, 2000, MEDIUM, metres=0.5)
@@ -34,6 +39,7 @@ with limited_to("128M"):
     first.wait_until_done()
     assert first.download("medium", "reprojected").read() == MEDIUM
     assert first.upload("medium", 2000, 2000, MEDIUM, metres=0.5)["status"] == "done"
+    assert refusal_of(first.upload, "spoiled", 2000, 2000, SPOILED, metres=0.01) == (409, "damaged")
 
     assert request("DELETE", f"{first.flight}/tiles/small", first.crew).status == 204
     for survey in others:

@@ -4,7 +4,7 @@ import math
 import struct
 import time
 
-from client import NODATA, Survey, floats, start_server
+from client import NODATA, Survey, damage, floats, refusal_of, start_server
 
 WIDTH, HEIGHT = 8192, 4096
 
@@ -44,6 +44,10 @@ try:
     check_result(large.download("tile", "reprojected"))
     original = large.download("tile", "original").read()
     assert original == pixels, "the original has changed"
+
+    assert refusal_of(large.upload, "tile", WIDTH, HEIGHT, pixels) is None
+    damage(pixels, len(pixels) - 1)
+    assert refusal_of(large.upload, "tile", WIDTH, HEIGHT, pixels) == (409, "damaged")
 
     server.terminate()
     assert server.wait(30) == 0, "the server didn't stop cleanly"
