@@ -4,7 +4,13 @@ import ./pixels
 
 pub const metres: Transform = [100.0, 1.0, 0.0, 200.0, 0.0, -1.0]
 
-pub data TestTile { transform: Transform, width: Int, values: List<F32>, nodata: F32? = none }
+pub data TestTile {
+  transform: Transform,
+  width: Int,
+  values: List<F32>,
+  nodata: F32? = none,
+  flight: Int = 0,
+}
 
 pub fn TestTile.height(self) -> Int { @values.size / @width }
 
@@ -129,6 +135,7 @@ table Slip | by: F64 {
 
 // A tile that's on one of two grids, or nearly. Each tile's marker is another's data.
 pub data Drawn {
+  flight: Length,
   is_on_second: Bool,
   column: Near,
   row: Near,
@@ -143,7 +150,13 @@ pub fn Drawn.tile(self, poses: [Pose; 2]) -> TestTile {
   pose = poses[if @is_on_second { 1 } else { 0 }]
   transform = pose.moved(F64(@column) + @slips[0].by, F64(@row) + @slips[1].by)
   values = @values[..@width * @height].map(value => F32(value))
-  TestTile { transform, width: @width, values, nodata: @nodata.map(marker => F32(marker)) }
+  TestTile {
+    transform,
+    width: @width,
+    values,
+    nodata: @nodata.map(marker => F32(marker)),
+    flight: @flight,
+  }
 }
 
 // The model works from the ticket's words, through map coordinates, and asks every tile each time.
@@ -169,12 +182,22 @@ fn model_mean(values: [F64]) -> F64? {
 
 fn model_neighbour(tiles: [TestTile], tile: TestTile, x: F64, y: F64) -> F64? {
   if tile.has(x, y) { return tile.valid_at(x, y) }
-  model_mean(tiles.filter_map(other => {
+
+  // Each tile that lines up and has a pixel there, as its flight and that pixel.
+  offers = tiles.filter_map(other => {
     (across, down) = tile.position_of(other.transform[0], other.transform[3])
     lines_up = [1, 2, 4, 5].all(i => tile.transform[i] == other.transform[i])
       and [across, down].all(apart => (apart - apart.round()).abs() <= 0.01)
-    if lines_up { other.valid_at(x - across.round(), y - down.round()) } else { none }
-  }))
+    (column, row) = (x - across.round(), y - down.round())
+    if lines_up and other.has(column, row) {
+      some((other.flight, other.valid_at(column, row)))
+    } else {
+      none
+    }
+  })
+
+  own = offers.filter(offer => offer.0 == tile.flight)
+  model_mean((if own.is_empty() { offers } else { own }).filter_map(offer => offer.1))
 }
 
 fn model_pixel(tiles: [TestTile], column: Int, row: Int, threshold: F64) -> F64? {
@@ -249,6 +272,37 @@ test "however a picture is cut into touching tiles, its mosaic is the same" (
   for i, actual in stitch(cut_up(picture, pose, rows, columns), metres, block, threshold) {
     expect_alike(actual, whole[i].map(value => F64(value)), 1e-4)
   }
+}
+
+// The other flights' tiles are on the picture's grid, or nearly, or on another.
+test "a cut changes nothing, however other flights overlap the picture" (
+  picture: [i8?; 16],
+  poses: [Pose; 2],
+  rows: [Bool; 3],
+  columns: [[Bool; 3]; 4],
+  drawn: [Drawn; 8],
+  percent: Percent,
+) {
+  (block, threshold) = (Rect { column: -18, row: -18, width: 36, height: 36 }, F64(percent) / 100.0)
+  others = drawn.map(tile => tile.tile(poses))
+  uncut = cut_up(picture, poses[0], [false; 3], [[false; 3]; 4])
+  whole = stitch(uncut + others, metres, block, threshold)
+  for i, actual in stitch(
+    cut_up(picture, poses[0], rows, columns) + others,
+    metres,
+    block,
+    threshold,
+  ) {
+    expect_alike(actual, whole[i].map(value => F64(value)), 1e-4)
+  }
+}
+
+// The source point is one step before the cut, where the other flight's first tile has just ended.
+test "another flight's cut doesn't make two touching tiles both take a point" {
+  x = 100.5 + 1.0 / 65_536.0
+  others = [100.495, 102.495].map(left => TestTile { ..at(left, [30.0, 30.0]), flight: 1 })
+  expect row_of(others + [at(x, [10.0, 10.0, 10.0, 10.0])], 1.0)[2] == 20.0
+  expect row_of(others + [at(x, [10.0, 10.0]), at(x + 2.0, [10.0, 10.0])], 1.0)[2] == 20.0
 }
 
 // The source point is half a step before the cut, so each tile rounds it to its own outside.
