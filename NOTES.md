@@ -21,7 +21,8 @@
 8. Crews that have tiles waiting get about equal shares of the work. A crew earns no more by having
    been idle, or by spreading its tiles over more flights or drones.
 9. With a join code set, nobody becomes a crew without it.
-10. However I cut a picture into touching tiles, its mosaic is the same, apart from rounding.
+10. However I cut a flight's picture into touching tiles, the mosaic has the same rectangle and, apart from
+    rounding, the same pixels, even where other flights overlap it.
 11. A mosaic's pixel is the mean of its tiles' valid samples, and never outside their range. Samples that
     miss the threshold don't add up to a valid one.
 12. Once my mosaic is accepted, it's finished from just the tiles that were accepted by then, even if the

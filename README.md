@@ -88,7 +88,10 @@ tiles, over 10,000 tiles or over 2^29 pixels get 422.
 
 - Each tile that holds a pixel's source point is sampled as for its own result, except that a neighbour past
   its edge is borrowed. That's the mean of the valid pixels at that place in the picked tiles that line up
-  with it, even those outside the window. So touching tiles leave no seam.
+  with it, even those outside the window. If one of those that has a pixel there, valid or not, is of the
+  tile's own flight, then only that flight's tiles lend.
+- So cutting a flight's picture into touching tiles leaves no seam, even where other flights overlap it. A cut
+  can still show where a picture is spread over several flights, or where its own flight overlaps it.
 - Two tiles line up if their t1, t2, t4 and t5 are equal, and their corners are a whole number of their
   pixels apart both ways, to within 0.01.
 - The mosaic's pixel is the mean of the valid samples, or NaN if there are none.
@@ -230,8 +233,9 @@ and threshold, and its answer is saved.
 
 **Only tested,** against a plain model:
 
-- That a pixel is the mean of its samples, and that a picture's mosaic is the same however it's cut.
-- Which tiles hold a point, which line up, and which pixel each one lends.
+- That a pixel is the mean of its samples, and that a picture's mosaic is the same however it's cut, even
+  under other flights.
+- Which tiles hold a point, which line up, which of those lend, and which pixel each one lends.
 - That a sample leaves out nodata and meets the threshold. It uses the proved code under "Pixels", but that
   it does so isn't proved.
 - That the right parts of the right tiles are loaded, and each pixel is written in its place.

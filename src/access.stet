@@ -61,18 +61,19 @@ pub fn Crew.cell_of(self, state: State, id: Str, number: Int) -> attachments.Fil
   error.found(@read(error.found(state.cells.get((@id(), id, number)))))
 }
 
-// Returns how many tiles it looked through, which includes those that came too late to be picked.
+// Visits each tile with its flight's number in the selection. Returns how many tiles it looked
+// through, which includes those that came too late to be picked.
 pub fn Crew.each_picked(
   self,
   state: State,
   selection: Selection,
-  visit: fn(Tile) fails error.Error,
+  visit: fn(Size, Tile) fails error.Error,
 ) -> Size {
   var count = 0
-  for pick in selection.picks {
+  for number, pick in selection.picks {
     for row in state.tiles.all().with_prefix((@id(), pick.flight, selection.prefix)) {
       tile = error.found(@read(row.value()))
-      if tile.position < pick.tiles { visit(tile) }
+      if tile.position < pick.tiles { visit(number, tile) }
       count += 1
     }
   }
@@ -172,7 +173,7 @@ pub fn draft_for(state: State, job: MosaicAssignment) -> (Draft, Project)? {
 pub fn each_tile_for(
   state: State,
   job: MosaicAssignment,
-  visit: fn(Tile) fails error.Error,
+  visit: fn(Size, Tile) fails error.Error,
 ) -> Size {
   (draft, _) = error.found(draft_for(state, job))
   crew_of(job).each_picked(state, draft.selection, visit)

@@ -38,7 +38,7 @@ pub fn memory_for(area: Rect, tiles: Size, tile_bytes: Size) -> Size {
 pub data Stitched { bytes: List<u8>, left: List<Rect>, work: Size }
 
 // A picked tile that the cell needs.
-data Source { tile: Footprint, file: attachments.File, nodata: F32? }
+data Source { flight: Size, tile: Footprint, file: attachments.File, nodata: F32? }
 
 pub fn stitch_block(job: MosaicAssignment, draft: Draft, project: Project) -> Stitched {
   cell = draft.next_cell()
@@ -80,11 +80,11 @@ fn find_sources(
 ) -> (List<Source>, Size) {
   cell = draft.next_cell()
   var sources = List<Source>()
-  looked_up = access.each_tile_for(state, job, stored => {
+  looked_up = access.each_tile_for(state, job, (flight, stored) => {
     layout = stored.layout
     tile = Footprint(layout.transform, layout.width, layout.height, project.transform)
     if tile.crop(cell) is not none {
-      sources.push(Source { tile, file: stored.original, nodata: layout.nodata })
+      sources.push(Source { flight, tile, file: stored.original, nodata: layout.nodata })
     }
   })
 
@@ -98,7 +98,7 @@ fn load(sources: [Source], block: Rect) -> List<Patch> {
     if not tasks.yield_now() { fail error.unavailable("the mosaic was interrupted") }
     bytes = pixel_files.read(source.file, source.tile.bounds, crop)
     pixels = Raster { width: crop.width, height: crop.height, nodata: source.nodata, bytes }
-    patches.push(Patch { tile: source.tile, crop, pixels })
+    patches.push(Patch { flight: source.flight, tile: source.tile, crop, pixels })
   }
 
   patches

@@ -114,7 +114,7 @@ fn plan(state: State, crew: access.Crew, new: NewMosaic, selection: Selection) -
   }
 
   var tiles = 0, tile_bytes = 0, around: Rect? = none
-  _ = crew.each_picked(state, selection, tile => {
+  _ = crew.each_picked(state, selection, (_, tile) => {
     tiles += 1
     tile_bytes += tile.layout.byte_count()
     if tiles > max_tiles {

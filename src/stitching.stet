@@ -1,5 +1,5 @@
 // Works out a mosaic's pixels. Each tile is sampled as for its own result, except that a neighbour
-// past its edge is borrowed from the tiles that line up with it.
+// past its edge is borrowed from the tiles that line up with it, and from its own flight's first.
 import ./bilinear { Neighbour, Threshold, Value }
 import ./footprint { Footprint }
 import ./grid
@@ -8,8 +8,9 @@ import ./raster { bytes_per_pixel, Point, Raster, steps_per_pixel }
 import ./rect { Rect }
 import ./reprojection
 
-// The part of a tile that a block of the mosaic needs. `pixels` are those in `crop`.
-pub data Patch { tile: Footprint, crop: Rect, pixels: Raster }
+// The part of a tile that a block of the mosaic needs. `pixels` are those in `crop`, and
+// `flight` tells the mosaic's flights apart.
+pub data Patch { flight: Size, tile: Footprint, crop: Rect, pixels: Raster }
 
 // Effort counts the times that a patch is looked at, and a sample takes about as long as this many.
 pub const effort_per_sample = 4
@@ -156,42 +157,66 @@ fn Patch.holds(self, point: Point) -> Bool {
   @tile.bounds.has(x, y)
 }
 
-// Whether this tile puts a pixel's source point in one that lines up, by whose own rounding it's
-// not.
+// Whether this tile puts a pixel's source point in one that would lend to it there, by whose own
+// rounding it's not.
 fn Patch.is_in_seam(self, near: [read Patch], point: Point, column: Int, row: Int) -> Bool {
   (x, y) = point.pixel()
+  lenders = @lenders(near, x, y)
   near.any(other => {
-    grid.pixels_apart(@tile.transform, other.tile.transform) is some((across, down))
-      and other.tile.bounds.has(x - across, y - down)
+    other.is_among(lenders, self)
+      and other.covers(self, x, y)
       and reprojection.source_point(other.tile.to_source, column, row) is some(its_own)
       and not other.holds(its_own)
   })
 }
 
-// Returns the mean of the valid pixels that the tiles which line up with this one have at a place.
+type Lenders = own_flight | other_flights
+
+// Where a tile's own flight has a pixel, even of nodata, no other flight lends. The tile would have
+// had just that pixel if its picture hadn't been cut.
+fn Patch.lenders(self, near: [read Patch], x: Int, y: Int) -> Lenders {
+  has_own = near.any(other => other.flight == @flight and other.covers(self, x, y))
+  if has_own { :own_flight } else { :other_flights }
+}
+
+fn Patch.is_among(self, lenders: Lenders, borrower: Patch) -> Bool {
+  (@flight == borrower.flight) == (lenders is :own_flight)
+}
+
+// Whether this tile lines up with the borrower, and has a pixel where that counts `x` and `y`.
+fn Patch.covers(self, borrower: Patch, x: Int, y: Int) -> Bool {
+  grid.pixels_apart(borrower.tile.transform, @tile.transform) is some((across, down))
+    and @tile.bounds.has(x - across, y - down)
+}
+
+// Returns the mean of the valid pixels that this tile's lenders have at a place.
 fn Patch.borrowed(self, near: [read Patch], x: Int, y: Int) -> Value? {
-  claim (result is none) == near.all(other => other.lent_to(self, x, y) is none)
+  spec from = @lenders(near, x, y)
+  claim (result is none) == near.all(other => other.lent_to(self, from, x, y) is none)
   claim if result is some(value) {
-    near.any(other => other.lent_to(self, x, y) is some(low) and low <= value)
-      and near.any(other => other.lent_to(self, x, y) is some(high) and high >= value)
+    near.any(other => other.lent_to(self, from, x, y) is some(low) and low <= value)
+      and near.any(other => other.lent_to(self, from, x, y) is some(high) and high >= value)
   }
 
+  lenders = @lenders(near, x, y)
   var mean = Mean()
   for at, other in near {
-    invariant (mean.count == 0) == near[..at].all(done => done.lent_to(self, x, y) is none)
+    invariant (mean.count == 0) == near[..at].all(done => done.lent_to(self, lenders, x, y) is none)
     invariant if mean.count > 0 {
-      near[..at].any(done => done.lent_to(self, x, y) == mean.smallest)
-        and near[..at].any(done => done.lent_to(self, x, y) == mean.largest)
+      near[..at].any(done => done.lent_to(self, lenders, x, y) == mean.smallest)
+        and near[..at].any(done => done.lent_to(self, lenders, x, y) == mean.largest)
     }
 
-    if other.lent_to(self, x, y) is some(value) { mean.add(value) }
+    if other.lent_to(self, lenders, x, y) is some(value) { mean.add(value) }
   }
 
   mean.value()
 }
 
-// `x` and `y` count the borrower's pixels. Returns none if this tile has no valid pixel there.
-fn Patch.lent_to(self, borrower: Patch, x: Int, y: Int) -> Value? {
+// `x` and `y` count the borrower's pixels. Returns none unless this tile is a lender, and has a
+// valid pixel there.
+fn Patch.lent_to(self, borrower: Patch, lenders: Lenders, x: Int, y: Int) -> Value? {
+  if not @is_among(lenders, borrower) { return none }
   (across, down) = try grid.pixels_apart(borrower.tile.transform, @tile.transform)
   @pixels.pixel(x - across - @crop.column, y - down - @crop.row)
 }

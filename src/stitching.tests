@@ -9,7 +9,7 @@ pub data TestTile {
   width: Int,
   values: List<F32>,
   nodata: F32? = none,
-  flight: Int = 0,
+  flight: Size = 0,
 }
 
 pub fn TestTile.height(self) -> Int { @values.size / @width }
@@ -27,6 +27,7 @@ pub fn TestTile.patch(self, project: Transform, block: Rect) -> Patch? {
 
   bytes = pixels.encode(values)
   Patch {
+    flight: @flight,
     tile,
     crop,
     pixels: Raster { width: crop.width, height: crop.height, nodata: @nodata, bytes },
