@@ -223,3 +223,65 @@ test "other flights lend where a tile's own has no pixel, and all of its own til
     expect ann.pixels_of(post_mosaic(ann.crew, [all])) == [none, 20.0, 22.5, 20.0, none]
   })
 }
+
+// Fives, in pixels of a tenth of the project's, with their corner at `x` and `y`.
+data Fine { width: Int, height: Int, x: F64, y: F64 = 200.0 }
+
+// Returns the rectangles of a new flight's results, and the reply to asking for its mosaic.
+fn fly_fine(survey: Survey, tiles: [Fine]) -> (List<List<Int>>, scenarios.Reply) {
+  flight = survey.next_flight()
+  var results = List<List<Int>>()
+  for i, tile in tiles {
+    layout = "width={tile.width}&height={tile.height}&transform={tile.x},0.1,0,{tile.y},0,-0.1"
+    reply = flight.upload("t{i}", layout, List.filled(tile.width * tile.height, F32(5.0)))
+    results.push(
+      ["column", "row", "width", "height"].map(field => reply.int_at("reprojected.{field}"))
+    )
+  }
+
+  (results, flight.post_mosaic())
+}
+
+test "a narrow tile's result is the pixel that holds its middle" {
+  with_server(() => {
+    ann = start_survey("ann")
+    cases: List<List<Fine>> = [
+      [Fine { width: 9, height: 10, x: 100.0 }],
+      [Fine { width: 8, height: 10, x: 100.0 }, Fine { width: 1, height: 10, x: 100.8 }],
+      [Fine { width: 10, height: 8, x: 100.0 }, Fine { width: 10, height: 1, x: 100.0, y: 199.2 }],
+    ]
+
+    for tiles in cases {
+      (results, mosaic) = fly_fine(ann, tiles)
+      expect results.all(result => result == [0, 0, 1, 1])
+      expect area_of(mosaic) == [0, 0, 1, 1] and ann.pixels_of(mosaic) == [5.0]
+    }
+
+    (results, mosaic) = fly_fine(ann, [Fine { width: 1, height: 1, x: 99.8, y: 200.2 }])
+    expect results == [[-1, -1, 1, 1]]
+    expect area_of(mosaic) == [-1, -1, 1, 1] and ann.pixels_of(mosaic) == [none]
+  })
+}
+
+test "a mosaic's rectangle goes by its tiles' corners, and may leave out a narrow one's result" {
+  with_server(() => {
+    ann = start_survey("ann")
+    cases: List<(Int, F64, List<F32?>)> = [(10, 101.0, [5.0]), (12, 101.2, [5.0, none])]
+    for (width, cut_at, expected) in cases {
+      (_, whole) = fly_fine(ann, [Fine { width: width + 1, height: 10, x: 100.0 }])
+      (results, cut) = fly_fine(ann, [
+        Fine { width, height: 10, x: 100.0 },
+        Fine { width: 1, height: 10, x: cut_at },
+      ])
+      expect results[1] == [1, 0, 1, 1]
+      for mosaic in [whole, cut] {
+        expect area_of(mosaic) == [0, 0, expected.size, 1] and ann.pixels_of(mosaic) == expected
+      }
+    }
+
+    expect ann.upload("narrow", "width=1&height=10&transform=101,0.1,0,200,0,-0.1", [5.0; 10])
+        .status()
+      == 201
+    expect ann.result_of("narrow") == [none]
+  })
+}
