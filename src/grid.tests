@@ -101,3 +101,33 @@ test "a turned tile is accepted right up to the limit of 2^36 pixels" {
     Shape { turn: each(u8(0), 13, 32), stretch: 0, shear: 0 }.at(far, -far, each(1e-6, 0.3, 7.0))
   expect window_around(tile, 4, 3, [0.0, 1.0, 0.0, 0.0, 0.0, -1.0]) succeeds
 }
+
+// These count twentieths of a project's pixel, so that many fall just on a quarter or an edge.
+pub type Place = Int where -30 <= it <= 30
+pub type Stride = Int where 1 <= it <= 5
+pub type Count = Int where 1 <= it <= 8
+
+// The model works from the ticket's words, in whole numbers. It returns the first pixel between two
+// corners, and how many there are.
+pub fn model_span(one: Int, other: Int) -> (Int, Int) {
+  (low, high) = (min(one, other), max(one, other))
+  var (first, last) = (low.floor_div(20), high.floor_div(20))
+  if 20 * (first + 1) - low <= 5 { first += 1 }
+  if high - 20 * last <= 5 { last -= 1 }
+  if first <= last { (first, last - first + 1) } else { ((low + high).floor_div(40), 1) }
+}
+
+test "a window matches a plain model, however its corners are rounded" (
+  corner: [Place; 2],
+  stride: [Stride; 2],
+  count: [Count; 2],
+  is_flipped: Bool,
+) {
+  (across, down) = (if is_flipped { -stride[0] } else { stride[0] }, stride[1])
+  project: Transform = [500_000.0, 0.02, 0.0, 9_100_000.0, 0.0, -0.02]
+  (x, y) = (500_000.0 + F64(corner[0]) / 1000.0, 9_100_000.0 - F64(corner[1]) / 1000.0)
+  tile: Transform = [x, F64(across) / 1000.0, 0.0, y, 0.0, -F64(down) / 1000.0]
+  window = window_around(tile, count[0], count[1], project)
+  expect (window.column, window.width) == model_span(corner[0], corner[0] + across * count[0])
+  expect (window.row, window.height) == model_span(corner[1], corner[1] + down * count[1])
+}

@@ -1,5 +1,6 @@
 import tasks
 import server/scenarios { set_disk_fault, wait }
+import ./grid { Count, model_span, Place, Stride }
 import ./helpers { post_mosaic, start_survey, Survey, with_server }
 
 with scenarios
@@ -283,5 +284,48 @@ test "a mosaic's rectangle goes by its tiles' corners, and may leave out a narro
         .status()
       == 201
     expect ann.result_of("narrow") == [none]
+  })
+}
+
+// Along one axis, a picture starts at `start`, and is cut once into pieces of these `sizes`.
+data Cut { start: Place, stride: Stride, sizes: [Count; 2] }
+
+fn Cut.edge(self, pieces: Int) -> Int { @start + @stride * @sizes[..pieces].sum() }
+
+fn expect_uncut_rectangle(survey: Survey, across: Cut, down: Cut) {
+  flight = survey.next_flight()
+  for i in 0..4 {
+    (width, height) = (across.sizes[i % 2], down.sizes[i / 2])
+    (x, y) = (100.0 + F64(across.edge(i % 2)) / 20.0, 200.0 - F64(down.edge(i / 2)) / 20.0)
+    transform = "{x},{F64(across.stride) / 20.0},0,{y},0,{-F64(down.stride) / 20.0}"
+    layout = "width={width}&height={height}&transform={transform}"
+    expect flight.upload("t{i}", layout, List.filled(width * height, F32(5.0))).status() == 201
+  }
+
+  (column, width) = model_span(across.start, across.edge(2))
+  (row, height) = model_span(down.start, down.edge(2))
+  mosaic = flight.post_mosaic()
+  expect area_of(mosaic) == [column, row, width, height]
+
+  wider = flight.post_mosaic(`,"window":[-3,-3,10,10]`)
+  expect survey.pixels_of(mosaic).filter_map(pixel => pixel)
+    == survey.pixels_of(wider).filter_map(pixel => pixel)
+}
+
+test "a cut picture's mosaic has the whole one's rectangle, and leaves out no valid pixel" (
+  cuts: [(Cut, Cut); 8],
+) {
+  set_time_limit(5m)
+  with_server(() => {
+    ann = start_survey("ann")
+    for (across, down) in cuts { expect_uncut_rectangle(ann, across, down) }
+  })
+}
+
+// In floats, the last piece ends just past the quarter, and the whole picture just on it.
+test "rounding doesn't widen a cut picture that ends a quarter of a pixel into a column" {
+  with_server(() => {
+    cut = Cut { start: 10, stride: 1, sizes: [8, 7] }
+    expect_uncut_rectangle(start_survey("ann"), cut, cut)
   })
 }
