@@ -71,6 +71,9 @@
   different tile under a stored name its 409. A mosaic that's wrong gets its 400, 404 or 422 too. A wrong
   join code gets 403, and any other sign-up 507.
 - A source point on a tile's top or left edge is inside it, and one on its bottom or right edge isn't.
+- A corner that's within a millionth of a pixel of a quarter counts as on it, so that rounding doesn't let a cut
+  change a rectangle. A middle that's on an edge, or as close, is in the column or row after that edge.
+- A stored tile or mosaic keeps the rectangle that it was given, even by an earlier release's rule.
 - A tile that's smaller than a project's pixel still gets a result of at least one pixel, which may be
   nodata. Nothing is averaged beyond the four neighbours, however coarse the project's grid is.
 - A tile more than 2^36 pixels from its project's corner is refused with 422. So is a nearer one that

@@ -66,6 +66,8 @@ With curl and Python, in another shell:
   that close to the threshold may fall on either side of it.
 - A result is the rectangle of the project's grid around the tile. The tile's JSON gives its `column`,
   `row`, `width`, `height` and `transform` under `reprojected`, so results stitch by whole pixels.
+- It runs between the tile's outermost corners, and leaves out an edge column or row that they reach into by a
+  quarter of a pixel or less. Where that leaves no column or no row, it's the one that holds the tile's middle.
 
 If a tile's file is lost or damaged on the server, its download gets 503, and if it has no result yet, it
 stays `waiting` and only the log says why. Sending it again under its name changes nothing, and gets 409
@@ -79,9 +81,10 @@ it out, and the flight's drone may send a new tile under its name. The flight st
 
 `POST /mosaics` takes a `name` and `flights`, the ids of 1 to 100 different flights on one project. It picks
 the tiles that they have by then, done or not, or with `prefix` just those whose names start with it. The
-mosaic covers the smallest rectangle around their results, or an optional `window` of the project's grid, as
-`[column, row, width, height]`. The reply has its `id`, `name`, `project`, `status` (`waiting` or `done`), count
-of `tiles`, `column`, `row`, `width`, `height` and `transform`.
+mosaic covers an optional `window` of the project's grid, as `[column, row, width, height]`. Without one, its
+rectangle follows the rule for a result's, from the outermost corners of all its tiles. So it may leave out a
+narrow tile's result, but never a valid pixel. The reply has its `id`, `name`, `project`, `status` (`waiting` or
+`done`), count of `tiles`, `column`, `row`, `width`, `height` and `transform`.
 
 A malformed request or an unknown field gets 400, and a flight that isn't the crew's 404. Mixed projects, no
 tiles, over 10,000 tiles or over 2^29 pixels get 422.
@@ -217,9 +220,9 @@ The proofs trust Stet's libraries for the store, files, sign-in and drones' keys
   tile that floats can't place to a fifth of a pixel.
 
 **Only tested:** reading the marker from the query, the formula that turns two transforms into a source point
-(against a plain model), that a rectangle is no larger than it needs to be and has the right `transform`,
-that likely tiles pass the check, and that the proved code is given the right tile, marker, grid, rectangle
-and threshold, and its answer is saved.
+(against a plain model), that a rectangle is no larger than it needs to be, lies on its tile and has the right
+`transform`, that likely tiles pass the check, and that the proved code is given the right tile, marker, grid,
+rectangle and threshold, and its answer is saved.
 
 ### Mosaics' pixels
 
@@ -239,6 +242,11 @@ and threshold, and its answer is saved.
 - That a sample leaves out nodata and meets the threshold. It uses the proved code under "Pixels", but that
   it does so isn't proved.
 - That the right parts of the right tiles are loaded, and each pixel is written in its place.
+
+**Proved** of the steps that find a mosaic's rectangle: joining two tiles' corners loses no point between them, and
+the rectangle has each pixel whose centre is between the outermost. It's **only tested** that those are the picked
+tiles' corners, that no valid pixel is left out, and that the rectangle is no larger than the rule says, however a
+picture is cut.
 
 Picking the tiles and writing the GeoTIFF are only tested too. No GIS was at hand, so the tests read that file
 with a reader of their own.

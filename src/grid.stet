@@ -92,10 +92,6 @@ pub type Span = Int where 1 <= it <= max_window_pixels
 pub data Window { column: Offset, row: Offset, width: Span, height: Span, transform: Transform }
   where width * height <= max_window_pixels
 
-pub fn Window.rect(self) -> Rect {
-  Rect { column: @column, row: @row, width: @width, height: @height }
-}
-
 pub type Misfit = too_far | too_large
 
 // Returns a window that has every pixel of `project` whose centre is in the tile.
@@ -131,36 +127,97 @@ pub fn moved(transform: Transform, column: Offset, row: Offset) -> Transform? {
   Transform.of([x, transform[1], transform[2], y, transform[4], transform[5]])
 }
 
-// Along one axis, returns the first pixel that the corners reach into and how many they do, which
-// is at least one. Less than a quarter of a pixel doesn't count: that is well short of its centre,
-// and so rounding doesn't give a tile that lines up with the grid a border of nodata.
+// Returns the first of a window's pixels along one axis, and how many it has.
 fn pixels_across(axis: Axis, width: F64, height: F64) -> (Offset, Span) {
   claim if succeeds { has_corners(axis, width, height, result.0, result.1) }
 
-  (a, b) = (axis.at(0.0, 0.0), axis.at(width, 0.0))
-  (c, d) = (axis.at(0.0, height), axis.at(width, height))
-  first = min(min(edge_before(a), edge_before(b)), min(edge_before(c), edge_before(d)))
-  end = max(max(edge_after(a), edge_after(b)), max(edge_after(c), edge_after(d)))
-  count = Span.of(max(end - first, 1)) else fail Misfit.too_large
+  (first, end) = Extent(axis, width, height).edges()
+  (first, Span.of(end - first) else fail Misfit.too_large)
+}
 
-  // Each corner is between its own two edges, and the span has both of those.
-  proof span_has_corner(a, edge_before(a), edge_after(a), first, count)
-  proof span_has_corner(b, edge_before(b), edge_after(b), first, count)
-  proof span_has_corner(c, edge_before(c), edge_after(c), first, count)
-  proof span_has_corner(d, edge_before(d), edge_after(d), first, count)
-  (first, count)
+// The outermost corners of one tile or of several, on a project's grid.
+pub type Outline { x: Extent, y: Extent }
+
+pub fn Outline.new(tile: Transform, width: Side, height: Side, project: Transform) -> Outline {
+  mapping = Mapping(tile, project)
+  Outline {
+    x: Extent(mapping.x, F64(width), F64(height)),
+    y: Extent(mapping.y, F64(width), F64(height)),
+  }
+}
+
+pub fn Outline.joined(self, other: Outline) -> Outline {
+  claim every x: F64, y: F64 {
+    if @has(x, y) or other.has(x, y) { result.has(x, y) }
+  }
+
+  Outline { x: @x.joined(other.x), y: @y.joined(other.y) }
+}
+
+// For one tile, this is its window's.
+pub fn Outline.rect(self) -> Rect {
+  claim if succeeds {
+    every column: Offset, row: Offset {
+      if @has(F64(column) + 0.5, F64(row) + 0.5) { result.has(column, row) }
+    }
+  } by {
+    edges_have_pixel(@x, column)
+    edges_have_pixel(@y, row)
+  }
+
+  (column, end_column) = @x.edges()
+  (row, end_row) = @y.edges()
+  Rect { column, row, width: end_column - column, height: end_row - row }
+}
+
+// The outermost corners along one axis.
+data Extent { least: Position, most: Position }
+
+type Position = F64 where it.abs() <= round_trip.furthest
+
+fn Extent.new(axis: Axis, width: F64, height: F64) -> Extent {
+  (a, b) = (position_of(axis.at(0.0, 0.0)), position_of(axis.at(width, 0.0)))
+  (c, d) = (position_of(axis.at(0.0, height)), position_of(axis.at(width, height)))
+  Extent { least: min(min(a, b), min(c, d)), most: max(max(a, b), max(c, d)) }
+}
+
+fn position_of(corner: F64) -> Position { Position.of(corner) else fail Misfit.too_far }
+
+fn Extent.joined(self, other: Extent) -> Extent {
+  Extent { least: min(@least, other.least), most: max(@most, other.most) }
+}
+
+// A picture and its pieces round the same corner differently. So a corner that's this close to a
+// quarter of a pixel is taken to be on it, and likewise a middle that's this close to an edge.
+const slack = 1e-6
+
+// Returns the first pixel that the corners reach into, and the one after the last. A quarter of a
+// pixel or less doesn't count: that is well short of its centre, and so rounding doesn't give a
+// tile that lines up with the grid a border of nodata.
+fn Extent.edges(self) -> (Offset, Offset) {
+  claim if succeeds {
+    result.0 < result.1 and F64(result.0) - 0.26 <= @least and @most <= F64(result.1) + 0.26
+  }
+
+  (first, end) = (edge_before(@least), edge_after(@most))
+  if first < end { return (first, end) }
+
+  // The corners are all beside one edge, so their middle is in the pixel before it or after it.
+  is_before = (@least + @most) / 2.0 + slack < F64(first)
+  pixel = if is_before { first - 1 } else { first }
+  (Offset.of(pixel) else fail Misfit.too_far, Offset.of(pixel + 1) else fail Misfit.too_far)
 }
 
 fn edge_before(corner: F64) -> Offset {
   claim if succeeds { F64(result) - 0.26 <= corner }
 
-  offset_of((corner + 0.25).floor())
+  offset_of((corner + (0.25 + slack)).floor())
 }
 
 fn edge_after(corner: F64) -> Offset {
   claim if succeeds { corner <= F64(result) + 0.26 }
 
-  offset_of((corner - 0.25).ceil())
+  offset_of((corner - (0.25 + slack)).ceil())
 }
 
 fn offset_of(position: F64) -> Offset {
@@ -183,6 +240,10 @@ spec fn is_in_tile(
 
 spec fn Window.has(self, column: Int, row: Int) -> Bool {
   @column <= column < @column + @width and @row <= row < @row + @height
+}
+
+spec fn Outline.has(self, x: F64, y: F64) -> Bool {
+  @x.least <= x <= @x.most and @y.least <= y <= @y.most
 }
 
 spec fn has_corners(axis: Axis, width: F64, height: F64, first: Offset, count: Span) -> Bool {

@@ -131,3 +131,27 @@ test "a window matches a plain model, however its corners are rounded" (
   expect (window.column, window.width) == model_span(corner[0], corner[0] + across * count[0])
   expect (window.row, window.height) == model_span(corner[1], corner[1] + down * count[1])
 }
+
+test "one tile's outline gives its window, and so do its pieces' at any angle" (
+  tile_shape: Shape,
+  project_shape: Shape,
+  corner: [Place; 2],
+  stride: Stride,
+  sizes: [Count; 3],
+) {
+  project = project_shape.at(0.0, 0.0, 1.0)
+  tile = tile_shape.at(F64(corner[0]) / 20.0, F64(corner[1]) / 20.0, F64(stride) / 20.0)
+  [left, right, height] = sizes
+  window = window_around(tile, left + right, height, project)
+  expected = Rect {
+    column: window.column,
+    row: window.row,
+    width: window.width,
+    height: window.height,
+  }
+
+  expect Outline(tile, left + right, height, project).rect() == expected
+
+  rest = Outline(moved(tile, left, 0) else panic("it's near"), right, height, project)
+  expect Outline(tile, left, height, project).joined(rest).rect() == expected
+}

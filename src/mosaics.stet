@@ -7,11 +7,11 @@ import server/verbs { Verbs }
 import ./access
 import ./drafting
 import ./geotiff
-import ./grid { Offset, Transform }
+import ./grid { Offset, Outline, Transform }
 import ./paging { Paging }
 import ./rect { Rect }
 import ./room
-import ./state { database, Draft, Mosaic, MosaicJob, Name, Pick, Selection, State }
+import ./state { database, Draft, Layout, Mosaic, MosaicJob, Name, Pick, Selection, State }
 import ./under_way { Need }
 import ./worker
 
@@ -113,7 +113,8 @@ fn plan(state: State, crew: access.Crew, new: NewMosaic, selection: Selection) -
     fail error.new(422, "the flights are on different projects", "mixed_projects")
   }
 
-  var tiles = 0, tile_bytes = 0, around: Rect? = none
+  project = state.project(flights[0].project).transform
+  var tiles = 0, tile_bytes = 0, around: Outline? = none
   _ = crew.each_picked(state, selection, (_, tile) => {
     tiles += 1
     tile_bytes += tile.layout.byte_count()
@@ -121,18 +122,25 @@ fn plan(state: State, crew: access.Crew, new: NewMosaic, selection: Selection) -
       fail error.new(422, "a mosaic has at most 10,000 tiles", "too_many_tiles")
     }
 
-    around = tile.window.rect().joined(around else tile.window.rect())
+    Layout { transform, width, height, .. } = tile.layout
+    outline = Outline(transform, width, height, project) catch _ { fail too_far() }
+    around = outline.joined(around else outline)
   })
 
-  covered = around else fail error.new(422, "no tile was picked", "no_tiles")
-  (area, transform) = place(
-    new.window else [covered.column, covered.row, covered.width, covered.height],
-    state.project(flights[0].project).transform,
-  )
-
+  corners = around else fail error.new(422, "no tile was picked", "no_tiles")
+  (area, transform) = place(new.window else window_around(corners), project)
   mosaic = Mosaic { name: new.name, project: flights[0].project, tiles, area, transform }
   draft = Draft { selection, area, memory_bytes: drafting.memory_for(area, tiles, tile_bytes) }
   Plan { mosaic, draft, deleted: count_deleted(state, crew, new.flights) }
+}
+
+fn window_around(corners: Outline) -> SentWindow {
+  Rect { column, row, width, height } = corners.rect() catch _ { fail too_far() }
+  [column, row, width, height]
+}
+
+fn too_far() -> error.Error {
+  error.new(422, "the window is too far from the project's grid", "too_far")
 }
 
 // Returns a window's pixels, and the project's transform moved to their corner.
@@ -142,9 +150,8 @@ fn place(window: SentWindow, project: Transform) -> (Rect, Transform) {
     fail error.new(422, "a mosaic has at most 536,870,912 pixels", "too_large")
   }
 
-  too_far = error.new(422, "the window is too far from the project's grid", "too_far")
-  (some(left), some(top)) = (Offset.of(column), Offset.of(row)) else fail too_far
-  (Rect { column, row, width, height }, grid.moved(project, left, top) else fail too_far)
+  (some(left), some(top)) = (Offset.of(column), Offset.of(row)) else fail too_far()
+  (Rect { column, row, width, height }, grid.moved(project, left, top) else fail too_far())
 }
 
 // The newest is first.

@@ -31,13 +31,6 @@ pub fn Rect.overlap(self, other: Rect) -> Rect? {
   )
 }
 
-// Returns the smallest rectangle around both.
-pub fn Rect.joined(self, other: Rect) -> Rect {
-  (column, row) = (min(@column, other.column), min(@row, other.row))
-  width = max(@end_column(), other.end_column()) - column
-  Rect { column, row, width, height: max(@end_row(), other.end_row()) - row }
-}
-
 // Returns where a pixel starts among this rectangle's bytes.
 pub fn Rect.offset_of(self, column: Int, row: Int) -> Size {
   require @has(column, row)

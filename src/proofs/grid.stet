@@ -112,7 +112,10 @@ proof fn span_has_pixel(position: F64, first: Offset, count: Span, pixel: Offset
   claim if (position - (F64(pixel) + 0.5)).abs() <= 0.2 { first <= pixel < first + count }
 }
 
-proof fn span_has_corner(corner: F64, before: Offset, after: Offset, first: Offset, count: Span) {
-  require F64(before) - 0.26 <= corner <= F64(after) + 0.26, first <= before, after <= first + count
-  claim is_near_span(corner, first, count)
+proof fn edges_have_pixel(extent: Extent, pixel: Offset) {
+  claim every first: Offset, end: Offset {
+    if F64(first) - 0.26 <= extent.least <= F64(pixel) + 0.5 <= extent.most <= F64(end) + 0.26 {
+      first <= pixel < end
+    }
+  }
 }
