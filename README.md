@@ -349,5 +349,6 @@ test/steady_memory.py asks for room over and over while large tiles are loaded a
 The server reads a stored tile or cell with `blobs.read`, from server/blobs, which this copy of Stet has no
 documentation for, and `grade notes` says isn't part of it. server/attachments keeps its files there and
 says to read one by its `blob`, but its own calls only send a file to a client. The only other way is to
-guess the files' names on disk. package.stet keeps the module to src/pixel_files.stet, where `read` has the one
-call, so check that when you upgrade Stet.
+guess the files' names on disk. package.stet keeps the module to src/pixel_files.stet, where `read` and `is_whole`
+each call it, so check those when you upgrade Stet. `is_whole` goes by the causes `missing` and `damaged` in its
+failures, which src/uploads.tests checks.
