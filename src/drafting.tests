@@ -3,7 +3,7 @@ import server/scenarios {
   becomes_true, checkpoint, count_files_containing, day, kill, set_disk_fault, wait,
 }
 
-import ./helpers { start_survey, Survey, with_server }
+import ./helpers { reprojected_strip, start_survey, Survey, traceable, with_server }
 import ./pixels
 
 with scenarios
@@ -55,7 +55,7 @@ test "whatever fails, an accepted mosaic of one small cell is finished" {
     })
 
     accepted = if reply.end is :status(201) { reply } else { ann.post_mosaic() }
-    expect ann.pixels_of(accepted) == [10.0, 15.0, 20.0, 40.0, none]
+    expect ann.pixels_of(accepted) == reprojected_strip
   })
 }
 
@@ -92,7 +92,7 @@ test "a mosaic outlasts a disk that's full for a day" {
 
     set_disk_fault(:ok)
     _ = expect_strip(ann, ann.post_mosaic(two_cells).text_at("id"))
-    expect ann.pixels_of(reply) == [10.0, 15.0, 20.0, 40.0, none]
+    expect ann.pixels_of(reply) == reprojected_strip
   })
 }
 
@@ -107,7 +107,7 @@ test "a mosaic that's asked for as its flight is deleted is either finished or r
     )
 
     if asked.status() == 201 {
-      expect deleted is 204 | 409 and ann.pixels_of(asked) == [10.0, 15.0, 20.0, 40.0, none]
+      expect deleted is 204 | 409 and ann.pixels_of(asked) == reprojected_strip
     } else {
       expect asked.status() == 404 and deleted == 204
     }
@@ -115,11 +115,10 @@ test "a mosaic that's asked for as its flight is deleted is either finished or r
 }
 
 test "a mosaic that's deleted at any point, and then its flight, leaves nothing behind" {
-  (text, delay) = ("sixteen bytes :)", each(0ms, 300ms, 600ms, 900ms, 5s))
+  delay = each(0ms, 300ms, 600ms, 900ms, 5s)
   with_server(() => {
     ann = start_survey("ann")
-    layout = "width=4&height=1&transform=100,1,0,200,0,-1"
-    expect ann.drone.call_with_bytes("PUT", "{ann.path}/tiles/t1?{layout}", text).status() == 201
+    expect ann.upload_traceable("t1").status() == 201
     _ = ann.result_of("t1")
     set_disk_fault(:slow(100ms))
     since = checkpoint()
@@ -128,7 +127,7 @@ test "a mosaic that's deleted at any point, and then its flight, leaves nothing 
     for path in ["/mosaics/{id}", ann.path] { expect ann.crew.delete(path).status() == 204 }
 
     wait(30m)
-    expect count_files_containing(text) == 0 and not since.was_logged("will be tried again")
+    expect count_files_containing(traceable) == 0 and not since.was_logged("will be tried again")
   })
 }
 
@@ -171,7 +170,7 @@ test "a small flight doesn't wait for other crews' large mosaics, however many t
       })
     }
 
-    tasks.each_index(12, i => { expect late.upload("t{i}").status() == 201 })
+    late.upload_backlog(12)
     expect becomes_true(5m, () => late.tiles_done() == 12)
     for survey in busy { expect not survey.crew.get("/mosaics").contains("done") }
     expect becomes_true(
@@ -188,9 +187,8 @@ test "a mosaic gets about the same share as other crews' tiles" {
     (busy, cy) = (["ann", "bo"].map(name => start_survey(name)), start_survey("cy"))
     expect cy.upload("t1").status() == 201
     set_disk_fault(:slow(100ms))
-    layout = "width=1&height=1&transform=100,1024,0,200,0,-1024"
     tasks.each_index(40, i => {
-      expect busy[i % 2].upload("t{i}", layout, [7.5]).status() == 201
+      expect busy[i % 2].upload_square("t{i}", 1024).status() == 201
     })
 
     reply = cy.post_mosaic(`,"window":[0,0,4096,2048]`)

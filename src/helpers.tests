@@ -1,11 +1,20 @@
 // Steps that the scenes share. A scene runs the real server on a simulated network, disk and clock.
 import json
-import server/scenarios { Reply, TestClient, anonymous, as_user, becomes_true }
+import tasks
+import server/scenarios { Reply, TestClient, anonymous, as_user, becomes_true, main_host }
 import ./geotiff
 import ./main
 import ./pixels
 
 pub fn with_server(scene: fn()) { scenarios.run(main.main, scene) }
+
+pub fn set_free_bytes(count: Int) {
+  main_host().edit_disk(disk => { disk.free_bytes = count })
+}
+
+// With this much free, the server is full, but can still save a deletion or a revocation.
+pub const full_disk = 10 << 20
+pub const roomy_disk = 1 << 30
 
 pub fn sign_up(name: Str) -> TestClient { enter("/join", name) }
 
@@ -57,10 +66,42 @@ pub const strip_layout = "width=4&height=1&transform=100.5,1,0,200,0,-1&nodata=-
 pub const strip: List<F32> = [10.0, 20.0, -9999.0, 40.0]
 
 pub fn Survey.upload(self, name: Str, layout: Str = strip_layout, values: [F32] = strip) -> Reply {
-  @drone.call_with_bytes("PUT", "{@path}/tiles/{name}?{layout}", pixels.encode(values))
+  @upload_bytes(name, layout, pixels.encode(values))
+}
+
+fn Survey.upload_bytes(self, name: Str, layout: Str, bytes: [u8]) -> Reply {
+  @drone.call_with_bytes("PUT", "{@path}/tiles/{name}?{layout}", bytes)
 }
 
 pub const reprojected_strip: List<F32?> = [10.0, 15.0, 20.0, 40.0, none]
+
+// Uploads this many strips, all at once.
+pub fn Survey.upload_backlog(self, count: Int) {
+  tasks.each_index(count, i => { expect @upload("t{i}").status() == 201 })
+}
+
+// Uploads one pixel, whose result is `side` pixels square.
+pub fn Survey.upload_square(self, name: Str, side: Int) -> Reply {
+  @upload(name, "width=1&height=1&transform=100,{side},0,200,0,-{side}", [7.5])
+}
+
+// Uploads this many squares, all at once.
+pub fn Survey.upload_squares(self, count: Int, side: Int) {
+  tasks.each_index(count, i => { expect @upload_square("t{i}", side).status() == 201 })
+}
+
+// Four pixels whose bytes a scene can search the disk for.
+pub const traceable = "sixteen bytes :)"
+
+// The tile lines up with the default project's grid, so its result has the same bytes.
+pub fn Survey.upload_traceable(self, name: Str) -> Reply {
+  @upload_bytes(name, "width=4&height=1&transform=100,1,0,200,0,-1", traceable)
+}
+
+// Returns the same flight, with a drone that takes this long to send each body.
+pub fn Survey.slowed(self, duration: Duration) -> Survey {
+  Survey { ..self, drone: @drone.with_slow_body(duration) }
+}
 
 // Waits for a tile to be reprojected, and returns its pixels.
 pub fn Survey.result_of(self, name: Str) -> List<F32?> {

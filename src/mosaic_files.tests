@@ -1,4 +1,3 @@
-import tasks
 import server/scenarios { set_disk_fault }
 import ./helpers { new_drone, post_mosaic, start_survey, Survey, with_server }
 
@@ -37,8 +36,7 @@ test "a turned mosaic of one band says where it is, and has no tile that came af
 
     // These keep the crew busy, so that the mosaic is still waiting when the later tiles come.
     set_disk_fault(:slow(100ms))
-    backlog = ann.next_flight()
-    tasks.each_index(10, i => { expect backlog.upload("t{i}").status() == 201 })
+    ann.next_flight().upload_backlog(10)
     reply = post_mosaic(ann.crew, [ann.id(), empty.id()], `,"prefix":"red"`)
     expect reply.int_at("tiles") == 1 and reply.json_at("transform") == "[106,3,4,208,4,-3]"
     for late in [ann, empty] {

@@ -1,7 +1,7 @@
-import ./assignments { fake_tile }
+import ./assignments { fake_tile_job }
 
 fn turn_for(name: Str, failures: Int = 0) -> Turn {
-  Turn { job: fake_tile("ann", name), work: 1, failures }
+  Turn { job: fake_tile_job("ann", name), work: 1, failures }
 }
 
 test "a tile's wait doubles from a second to ten minutes" {
@@ -22,6 +22,6 @@ test "a tile that keeps failing doesn't delay another's retry" {
   now = Clock.monotonic()
   retries.add(turn_for("hopeless", failures: 1_000_000), now)
   retries.add(turn_for("unlucky"), now)
-  expect retries.take_due(now + 1s)?.job == fake_tile("ann", "unlucky")
+  expect retries.take_due(now + 1s)?.job == fake_tile_job("ann", "unlucky")
   expect retries.take_due(now + 1s) is none and retries.time_to_next(now) == 10m
 }

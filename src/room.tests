@@ -1,28 +1,16 @@
 import runtime
 import tasks
-import server/attachments
 import server/private_rows { Private }
 import server/scenarios {
-  anonymous, becomes_true, checkpoint, kill, main_host, Reply, served_routes, set_disk_fault, start,
-  wait,
+  anonymous, becomes_true, checkpoint, kill, served_routes, set_disk_fault, start, wait,
 }
-import ./grid { Transform, Window }
-import ./state { Layout, TileKey }
+import ./state { fake_tile, TileKey }
 import ./helpers {
-  post_flight, post_project, reprojected_strip, start_survey, strip, strip_layout, Survey,
-  with_server,
+  full_disk, post_flight, post_project, reprojected_strip, roomy_disk, set_free_bytes, start_survey,
+  strip, strip_layout, Survey, with_server,
 }
 
 with scenarios
-
-fn set_free_bytes(count: Int) {
-  main_host().edit_disk(disk => { disk.free_bytes = count })
-}
-
-// Uploads one pixel, whose result is `side` pixels square.
-fn upload_square(survey: Survey, name: Str, side: Int) -> Reply {
-  survey.upload(name, "width=1&height=1&transform=100,{side},0,200,0,-{side}", [7.5])
-}
 
 // The disk is a sixteenth of 1.25 GiB, and each result is just under 32 MiB.
 test "a tile is refused if the disk can't hold its result too, until there's room" {
@@ -31,20 +19,20 @@ test "a tile is refused if the disk can't hold its result too, until there's roo
     (ann, bo, cy) = (start_survey("ann"), start_survey("bo"), start_survey("cy"))
     set_free_bytes(80 << 20)
     set_disk_fault(:slow(100ms))
-    expect upload_square(ann, "t1", 2895).status() == 201
-    second = upload_square(bo, "t1", 2895).status()
-    expect upload_square(cy, "t1", 2895).status() == 507
+    expect ann.upload_square("t1", 2895).status() == 201
+    second = bo.upload_square("t1", 2895).status()
+    expect cy.upload_square("t1", 2895).status() == 507
 
     kill()
     start([])
-    expect upload_square(cy, "t1", 2895).status() == 507
+    expect cy.upload_square("t1", 2895).status() == 507
     expect cy.crew.get(cy.path).int_at("tiles") == 0
     expect becomes_true(5m, () => ann.tiles_done() == 1)
     expect second == 507 or becomes_true(5m, () => bo.tiles_done() == 1)
 
     for survey in [ann, bo] { expect survey.crew.delete(survey.path).status() == 204 }
     wait(1m)
-    expect upload_square(cy, "t1", 2895).status() == 201
+    expect cy.upload_square("t1", 2895).status() == 201
   })
 }
 
@@ -55,26 +43,17 @@ test "a waiting tile's room comes back when it's deleted" {
     ann = start_survey("ann").on_grid("1")
     set_free_bytes((48 + 21) << 20)
     set_disk_fault(:slow(1s))
-    expect upload_square(ann, "t1", 2895).status() == 201
-    expect upload_square(ann, "t2", 2895).status() == 507
+    expect ann.upload_square("t1", 2895).status() == 201
+    expect ann.upload_square("t2", 2895).status() == 507
     expect ann.tiles_done() == 0 and ann.delete_tile("t1").status() == 204
-    expect becomes_true(1m, () => upload_square(ann, "t2", 2895).status() == 201)
+    expect becomes_true(1m, () => ann.upload_square("t2", 2895).status() == 201)
     expect becomes_true(5m, () => ann.tiles_done() == 1)
     expect ann.crew.get(ann.path).int_at("tiles") == 1
   })
 }
 
 // One pixel, whose result is 400 bytes.
-fn tile_at(position: Size) -> Tile {
-  transform: Transform = [0.0, 1.0, 0.0, 0.0, 0.0, -1.0]
-  Tile {
-    layout: Layout { width: 1, height: 1, transform, nodata: none },
-    window: Window { column: 0, row: 0, width: 10, height: 10, transform },
-    original: attachments.fake_file("abcd"),
-    uploaded_at: Moment.epoch(),
-    position,
-  }
-}
+fn tile_at(position: Size) -> Tile { Tile { ..fake_tile(result_size: (10, 10)), position } }
 
 test "what's written for a deleted tile isn't taken off the room of a later one of its name" {
   (position, expected) = each((0, 100), (1, 500))
@@ -87,12 +66,12 @@ test "what's written for a deleted tile isn't taken off the room of a later one 
 }
 
 test "a repeat whose tile is deleted as it arrives is a new tile, which needs room" {
-  (free_bytes, status, tiles) = each((1 << 30, 201, 1), (10 << 20, 507, 0))
+  (free_bytes, status, tiles) = each((roomy_disk, 201, 1), (full_disk, 507, 0))
   with_server(() => {
     ann = start_survey("ann")
     expect ann.upload("t1").status() == 201
     set_free_bytes(free_bytes)
-    slow = Survey { ..ann, drone: ann.drone.with_slow_body(10s) }
+    slow = ann.slowed(10s)
     (upload, deleted) = tasks.all(
       () => slow.upload("t1"),
       () => {
@@ -120,8 +99,8 @@ type Step = send([Sent; 3]) | restart | delete(by_bo: Bool) | pause
 fn Sent.bytes(self) -> Int { 4 * (@square.side * @square.side + 1) }
 
 fn Sent.upload(self, survey: Survey, name: Str) -> Int {
-  sender = Survey { ..survey, drone: survey.drone.with_slow_body(if @is_slow { 5s } else { 0s }) }
-  if not @shrinks { return upload_square(sender, name, @square.side).status() }
+  sender = survey.slowed(if @is_slow { 5s } else { 0s })
+  if not @shrinks { return sender.upload_square(name, @square.side).status() }
   layout = "width={@square.side}&height={@square.side}&transform=100,0.001,0,200,0,-0.001"
   sender.upload(name, layout, List.filled(@square.side * @square.side, F32(7.5))).status()
 }
@@ -170,7 +149,7 @@ fn expect_room_is_kept(steps: [Step]) {
           edit survey = surveys[crew]
           expect survey.crew.delete(survey.path).status() == 204
           wait(10s)
-          survey.path = "/flights/{post_flight(survey.drone, survey.project).text_at("id")}"
+          survey = survey.next_flight()
           tiles[crew] = 0
           bytes[crew] = 0
         }
@@ -213,14 +192,14 @@ test "a tile that fits is accepted while another's result is being written, even
     (ann, bo) = (start_survey("ann"), start_survey("bo"))
     set_free_bytes(drawn_disk)
     set_disk_fault(:slow(1s))
-    expect upload_square(ann, "t1", Square.large.side).status() == 201
+    expect ann.upload_square("t1", Square.large.side).status() == 201
     if is_restarted {
       kill()
       start([])
     }
 
     wait(delay)
-    expect upload_square(bo, "t1", Square.medium.side).status() == 201
+    expect bo.upload_square("t1", Square.medium.side).status() == 201
   })
 }
 
@@ -230,17 +209,17 @@ test "an upload holds its room while it arrives, and gives it up if it's dropped
     set_free_bytes(drawn_disk)
     slow = Survey { ..ann, drone: ann.drone.with_slow_body(20s).with_timeout(10s) }
     (dropped, meanwhile) = tasks.all(
-      () => upload_square(slow, "t1", 900),
+      () => slow.upload_square("t1", 900),
       () => {
         wait(2s)
-        upload_square(bo, "t1", 900)
+        bo.upload_square("t1", 900)
       },
     )
 
     expect dropped.end is not :status(201) and meanwhile.status() == 507
     expect meanwhile.body == `{"error":"full","message":"the server is full"}`
     wait(2m)
-    expect upload_square(bo, "t1", 900).status() == 201
+    expect bo.upload_square("t1", 900).status() == 201
   })
 }
 
@@ -248,8 +227,7 @@ test "a start with no memory to count the waiting tiles takes nothing until they
   with_server(() => {
     ann = start_survey("ann")
     set_disk_fault(:slow(1s))
-    replies = tasks.map_index(6, i => ann.upload("t{i}"))
-    expect replies.all(reply => reply.status() == 201)
+    ann.upload_backlog(6)
 
     kill()
     runtime.simulate_memory_shortage(true)
@@ -275,8 +253,8 @@ test "a repeat on a full disk is checked like any other, and writes nothing" {
     expect Survey { ..ann, drone: bo.drone }.upload("t1").status() == 404
 
     set_disk_fault(:ok)
-    set_free_bytes(10 << 20)  // That's still full, but a revocation can be saved.
-    slow = Survey { ..ann, drone: ann.drone.with_slow_body(10s) }
+    set_free_bytes(full_disk)
+    slow = ann.slowed(10s)
     (upload, revoked) = tasks.all(
       () => slow.upload("t1"),
       () => {
@@ -310,10 +288,10 @@ test "a mosaic is refused unless the disk can hold it beside all that's accepted
     (winner, loser) = if replies[0].status() == 201 { (0, 1) } else { (1, 0) }
 
     // Its room is kept, through a restart, until it's deleted.
-    expect upload_square(bo, "t2", 2000).status() == 507
+    expect bo.upload_square("t2", 2000).status() == 507
     kill()
     start([])
-    expect upload_square(bo, "t2", 2000).status() == 507
+    expect bo.upload_square("t2", 2000).status() == 507
     expect surveys[loser].post_mosaic(large_window).status() == 507
     path = "/mosaics/{replies[winner].text_at("id")}"
     expect surveys[winner].crew.get(path).text_at("status") == "waiting"
@@ -324,7 +302,7 @@ test "a mosaic is refused unless the disk can hold it beside all that's accepted
     next = surveys[loser].post_mosaic(large_window)
     expect next.status() == 201
     wait(5s)
-    expect upload_square(bo, "t2", 500).status() == 201
+    expect bo.upload_square("t2", 500).status() == 201
     _ = surveys[loser].wait_for(next)
     expect not since.was_logged("will be tried again")
   })
@@ -335,7 +313,7 @@ test "a mosaic doesn't take the room that a tile is owed" {
     ann = start_survey("ann")
     set_free_bytes(112 << 20)
     set_disk_fault(:slow(1s))
-    expect upload_square(ann, "t1", 2000).status() == 201
+    expect ann.upload_square("t1", 2000).status() == 201
     expect ann.post_mosaic(large_window).status() == 507
   })
 }
@@ -346,7 +324,7 @@ test "a mosaic that's asked for again under its key is answered as before, even 
     expect ann.upload("t1").status() == 201
     keyed = Survey { ..ann, crew: ann.crew.with_header("idempotency-key", "a key for the map") }
     first = keyed.post_mosaic()
-    set_free_bytes(10 << 20)
+    set_free_bytes(full_disk)
     expect first.status() == 201 and keyed.post_mosaic().body == first.body
   })
 }
@@ -358,7 +336,7 @@ test "a full server refuses each route that adds data, and serves the others" {
     expect ann.upload("t1").status() == 201
     _ = ann.result_of("t1")
     mosaic = "/mosaics/{ann.post_mosaic().text_at("id")}"
-    set_free_bytes(10 << 20)
+    set_free_bytes(full_disk)
 
     login = "name=ann&password=ann+password"
     writes = [

@@ -1,5 +1,6 @@
 // These tests break each rule in `State.rules` on purpose. The routes never do, so nothing else
 // would notice if a rule were weakened or removed.
+import ./grid { Span }
 
 // Returns the rule, if any, that stops `user_id` from making this edit to `before`.
 fn broken_rule(user_id: Str, before: State = sample_state(), make_edit: fn(edit State)) -> Text? {
@@ -30,14 +31,19 @@ fn project_of(crew: Str) -> Project {
   Project { crew, name: "Quarry", transform: [0.0, 1.0, 0.0, 0.0, 0.0, -1.0], threshold: 0.5 }
 }
 
-fn tile_of(crew: Str, contents: Str = "abcd") -> Private<Tile> {
-  transform = project_of(crew).transform
-  Private(crew, Tile {
-    layout: Layout { width: 1, height: 1, transform, nodata: none },
-    window: Window { column: 0, row: 0, width: 1, height: 1, transform },
-    original: attachments.fake_file(contents),
+// Each size is a width and a height.
+pub fn fake_tile(size: (Side, Side) = (1, 1), result_size: (Span, Span) = (1, 1)) -> Tile {
+  transform: Transform = [0.0, 1.0, 0.0, 0.0, 0.0, -1.0]
+  Tile {
+    layout: Layout { width: size.0, height: size.1, transform, nodata: none },
+    window: Window { column: 0, row: 0, width: result_size.0, height: result_size.1, transform },
+    original: attachments.fake_file(),
     uploaded_at: Moment.epoch(),
-  })
+  }
+}
+
+fn tile_of(crew: Str, contents: Str = "abcd") -> Private<Tile> {
+  Private(crew, Tile { ..fake_tile(), original: attachments.fake_file(contents) })
 }
 
 fn result_of(crew: Str, contents: Str = "efgh") -> Private<attachments.File> {
@@ -163,11 +169,9 @@ test "a tile is owed its room for just as long as it has no result" {
 }
 
 test "what's owed is every crew's waiting results, and the largest of their tiles" {
-  small = tile_of("bo").read(private_rows.read_as("bo")) else panic("it's Bo's")
   var state = sample_state()
   for (crew, width) in [("bo", 300), ("cy", 2)] {
-    layout = Layout { ..small.layout, width: Side.of(width) else panic("it's in range") }
-    tile = Tile { ..small, layout, window: Window { ..small.window, width: 5 } }
+    tile = fake_tile(size: (width, 1), result_size: (5, 1))
     state.tiles.put((crew, "dawn", "t1"), Private(crew, tile))
   }
 
@@ -196,22 +200,17 @@ test "a flight has at most 10,000 tiles, and a crew 100,000" {
 }
 
 test "a crew's 100 GiB includes the results that it's waiting for" {
-  small = tile_of("bo").read(private_rows.read_as("bo")) else panic("it's Bo's")
-  half_a_gib = Private("bo", Tile {
-    ..small,
-    layout: Layout { ..small.layout, width: 1 << 25 },
-    window: Window { ..small.window, width: 3 << 25 },
-  })
-
+  half_a_gib = Private("bo", fake_tile(size: (1 << 25, 1), result_size: (3 << 25, 1)))
   expect broken_rule("", state => add_tiles(edit state, 1, 200, half_a_gib)) == needs_a_drone
   expect broken_rule("", state => add_tiles(edit state, 1, 201, half_a_gib)) == storage_is_full
 }
 
 test "a deleted tile counts toward neither its flight's 10,000 tiles nor its crew's 100 GiB" {
-  small = tile_of("bo").read(private_rows.read_as("bo")) else panic("it's Bo's")
-  half_a_gib = Tile { ..small, window: Window { ..small.window, width: (1 << 27) - 1 } }
-  (count, tile, refusal) =
-    each((10_000, copy small, "The flight has too many tiles."), (200, half_a_gib, storage_is_full))
+  half_a_gib = fake_tile(result_size: ((1 << 27) - 1, 1))
+  (count, tile, refusal) = each(
+    (10_000, fake_tile(), "The flight has too many tiles."),
+    (200, half_a_gib, storage_is_full),
+  )
   stored = Private("bo", tile)
   var full = sample_state()
   add_tiles(edit full, 1, count, stored)

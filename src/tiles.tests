@@ -1,5 +1,5 @@
 import server/scenarios { anonymous, becomes_true, kill, set_disk_fault }
-import ./helpers { post_flight, start_survey, Survey, with_server }
+import ./helpers { start_survey, Survey, with_server }
 import ./pixels
 
 with scenarios
@@ -23,7 +23,7 @@ test "a tile waits and then is done, and its flight counts it" {
 test "a flight's tiles are listed by name, a page at a time, and only for its crew" {
   with_server(() => {
     (ann, bo) = (start_survey("ann"), start_survey("bo"))
-    other = Survey { ..ann, path: "/flights/{post_flight(ann.drone, ann.project).text_at("id")}" }
+    other = ann.next_flight()
     for name in ["c", "a", "b"] { _ = ann.upload(name) }
     _ = other.upload("d")
 

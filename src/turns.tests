@@ -1,13 +1,11 @@
-import server/attachments
-import ./assignments { fake_mosaic, fake_tile }
-import ./grid { Transform, Window }
-import ./state { Layout }
+import ./assignments { fake_mosaic_job, fake_tile_job }
+import ./state { fake_tile }
 
 const large = 36_000_000
 const small = 400_000
 
 fn Line.add_tiles(edit self, crew: Str, count: Int, work: Work) {
-  for i in 0..count { @add(Turn { job: fake_tile(crew, "t{i}"), work }) }
+  for i in 0..count { @add(Turn { job: fake_tile_job(crew, "t{i}"), work }) }
 }
 
 // Does `count` tiles, one at a time, and returns their crews' names, which are a letter each.
@@ -23,14 +21,7 @@ fn Line.run(edit self, count: Int) -> Text {
 }
 
 test "a tile's work is its result's pixels, a sixteenth of its own, and 65,536 for saving it" {
-  transform: Transform = [0.0, 1.0, 0.0, 0.0, 0.0, -1.0]
-  tile = Tile {
-    layout: Layout { width: 8192, height: 4096, transform, nodata: none },
-    window: Window { column: 0, row: 0, width: 300, height: 20, transform },
-    original: attachments.fake_file(),
-    uploaded_at: Moment.epoch(),
-  }
-
+  tile = fake_tile(size: (8192, 4096), result_size: (300, 20))
   expect work_of(tile) == 6000 + 2_097_152 + 65_536
 }
 
@@ -44,11 +35,11 @@ test "a crew gets as much work in small tiles as another does in large ones" {
 test "a crew that's alone leaves room for another to start at once" {
   var line = Line()
   line.add_tiles("a", 2, large)
-  expect line.start()?.job == fake_tile("a", "t0") and line.start() is none
+  expect line.start()?.job == fake_tile_job("a", "t0") and line.start() is none
   line.add_tiles("b", 3, small)
   expect line.run(20) == "bbb"
   line.finish("a")
-  expect line.start()?.job == fake_tile("a", "t1")
+  expect line.start()?.job == fake_tile_job("a", "t1")
 }
 
 test "a crew earns nothing by being idle, and loses nothing by having been alone" {
@@ -123,7 +114,7 @@ test "a turn that takes more than it was lined up with counts in full" {
 test "a mosaic's small turns get their share beside two crews' large tiles" {
   var line = Line(), running = List<(Int, Turn)>(), blocks = 0
   for crew in ["a", "b"] { line.add_tiles(crew, 100, 50) }
-  line.add(Turn { job: fake_mosaic("m"), work: 2 })
+  line.add(Turn { job: fake_mosaic_job("m"), work: 2 })
   for tick in 0..3000 {
     for (end, turn) in running {
       if end != tick { continue }

@@ -4,7 +4,8 @@ import server/scenarios {
   count_files_containing, becomes_true, kill, main_host, Reply, start, stored_rows, wait,
 }
 import ./helpers {
-  new_drone, post_flight, reprojected_strip, start_survey, strip, strip_layout, Survey, with_server,
+  full_disk, new_drone, post_flight, reprojected_strip, roomy_disk, set_free_bytes, start_survey,
+  strip, strip_layout, Survey, traceable, with_server,
 }
 import ./pixels
 
@@ -175,7 +176,7 @@ test "only the drone that started a flight uploads to it, until it's revoked" {
 test "a drone that's revoked in the middle of an upload stores nothing" {
   with_server(() => {
     ann = start_survey("ann")
-    slow = Survey { ..ann, drone: ann.drone.with_slow_body(10s) }
+    slow = ann.slowed(10s)
     (upload, revoked) = tasks.all(
       () => slow.upload("t1"),
       () => {
@@ -192,14 +193,13 @@ test "a drone that's revoked in the middle of an upload stores nothing" {
 test "deleting a flight deletes its tiles' files" {
   with_server(() => {
     ann = start_survey("ann")
-    path = "{ann.path}/tiles/t1?width=4&height=1&transform=100,1,0,200,0,-1"
-    expect ann.drone.call_with_bytes("PUT", path, "sixteen bytes :)").status() == 201
+    expect ann.upload_traceable("t1").status() == 201
     _ = ann.result_of("t1")
-    expect count_files_containing("sixteen bytes") == 2  // It lines up, so its result is the same.
+    expect count_files_containing(traceable) == 2
 
     expect ann.crew.delete(ann.path).status() == 204
     expect ann.crew.get("{ann.path}/tiles/t1/original").status() == 404
-    expect becomes_true(5m, () => count_files_containing("sixteen bytes") == 0)
+    expect becomes_true(5m, () => count_files_containing(traceable) == 0)
   })
 }
 
@@ -260,13 +260,6 @@ fn damage_file(values: [F32], damage: Damage) {
   })
 }
 
-// The server is full with 10 MiB free, but can still save a deletion.
-fn set_full(is_full: Bool) {
-  main_host().edit_disk(disk => {
-    disk.free_bytes = if is_full { 10 << 20 } else { 1 << 30 }
-  })
-}
-
 fn is_conflict(reply: Reply, error: Str) -> Bool {
   reply.status() == 409 and reply.text_at("error") == error
 }
@@ -307,7 +300,7 @@ test "one changed byte in the middle of a large tile is noticed, even on a full 
     damage_file(second[..1000], :changed(8_000_000, 1))
 
     for is_full in [false, true] {
-      set_full(is_full)
+      set_free_bytes(if is_full { full_disk } else { roomy_disk })
       expect ann.upload("new").status() == if is_full { 507 } else { 201 }
       expect ann.upload("first", layout, first).status() == 200
       expect is_conflict(ann.upload("second", layout, second), "damaged")
@@ -320,7 +313,7 @@ test "a file that's lost while a repeat arrives is noticed, even if its tile cam
   first_delay = each(0s, 3s)
   with_server(() => {
     ann = start_survey("ann")
-    slow = Survey { ..ann, drone: ann.drone.with_slow_body(10s) }
+    slow = ann.slowed(10s)
     (again, _) = tasks.all(
       () => {
         wait(1s)
@@ -435,7 +428,7 @@ fn expect_true_answers(survey: Survey, steps: [Step]) {
         kept.is_whole = false
       }
       :set_full(now) => {
-        set_full(now)
+        set_free_bytes(if now { full_disk } else { roomy_disk })
         is_full = now
       }
       :restart => {

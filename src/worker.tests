@@ -4,7 +4,7 @@ import server/scenarios {
 }
 import ./pixels
 import ./helpers {
-  new_drone, post_flight, post_project, reprojected_strip, start_survey, strip, Survey, with_server,
+  new_drone, post_project, reprojected_strip, start_survey, strip, Survey, traceable, with_server,
 }
 
 with scenarios
@@ -25,7 +25,7 @@ test "a tile is reprojected with the grid and threshold of its flight's project"
   with_server(() => {
     (ann, bo) = (start_survey("ann"), start_survey("bo"))
     strict = post_project(bo.crew, "100.25,1,0,200,0,-1", threshold: "0.8").text_at("id")
-    flight = Survey { ..ann, path: "/flights/{post_flight(ann.drone, strict).text_at("id")}" }
+    flight = Survey { ..ann, project: strict }.next_flight()
     expect flight.upload("t1").status() == 201
     expect flight.result_of("t1") == [none, 17.5, none, none]
   })
@@ -78,17 +78,12 @@ test "a tile outlasts a disk that's full for a week" {
   })
 }
 
-fn upload_backlog(survey: Survey, count: Int) {
-  replies = tasks.map_index(count, i => survey.upload("t{i}"))
-  expect replies.all(reply => reply.status() == 201)
-}
-
 test "a server that's told to stop in the middle of a tile does, and finishes it after a start" {
   set_time_limit(120s)
   with_server(() => {
     ann = start_survey("ann")
     set_disk_fault(:slow(100ms))
-    upload_squares(ann, 20, 1000)
+    ann.upload_squares(20, 1000)
     since = checkpoint()
     scenarios.send_sigterm()
     expect becomes_true(1m, () => since.exit_codes() == [0])
@@ -106,8 +101,8 @@ test "a small flight doesn't wait for other crews' large ones, even after a rest
     busy = ["ann", "bo", "cy"].map(name => start_survey(name))
     late = start_survey("di")
     set_disk_fault(:slow(100ms))  // so that tiles arrive much faster than they're reprojected
-    tasks.each_index(busy.size, i => upload_backlog(busy[i], 30))
-    upload_backlog(late, 3)
+    tasks.each_index(busy.size, i => busy[i].upload_backlog(30))
+    late.upload_backlog(3)
     if is_restarted {
       power_loss()
       scenarios.start([])
@@ -117,13 +112,6 @@ test "a small flight doesn't wait for other crews' large ones, even after a rest
     for survey in busy { expect 2 <= survey.tiles_done() <= 10 }
     expect becomes_true(5m, () => busy.all(survey => survey.tiles_done() == 30))
   })
-}
-
-// Uploads tiles of one pixel, all at once, whose results are `side` pixels square.
-fn upload_squares(survey: Survey, count: Int, side: Int) {
-  layout = "width=1&height=1&transform=100,{side},0,200,0,-{side}"
-  replies = tasks.map_index(count, i => survey.upload("t{i}", layout, [7.5]))
-  expect replies.all(reply => reply.status() == 201)
 }
 
 // Expects all of a crew's tiles to be done while the busy crews, which still have over half of
@@ -143,8 +131,8 @@ test "a flight of small tiles doesn't wait for one of each busy crew's large til
     busy = List.filled_by(crew_count, i => start_survey("busy{i}"))
     late = start_survey("di")
     set_disk_fault(:slow(100ms))
-    tasks.each_index(busy.size, i => upload_squares(busy[i], 20, 1000))
-    upload_squares(late, 12, 1)
+    tasks.each_index(busy.size, i => busy[i].upload_squares(20, 1000))
+    late.upload_squares(12, 1)
     if is_restarted {
       scenarios.kill()
       scenarios.start([])
@@ -161,8 +149,8 @@ test "a large tile doesn't wait for other crews' many small ones" {
     busy = ["ann", "bo"].map(name => start_survey(name))
     late = start_survey("di")
     set_disk_fault(:slow(100ms))
-    tasks.each_index(busy.size, i => upload_squares(busy[i], 60, 1))
-    upload_squares(late, 1, 1000)
+    tasks.each_index(busy.size, i => busy[i].upload_squares(60, 1))
+    late.upload_squares(1, 1000)
     expect_done_beside(late, 1, busy, backlog: 60, most: 4)
   })
 }
@@ -172,12 +160,12 @@ test "the others go on when a busy crew deletes its flight, and its next one isn
   with_server(() => {
     (ann, bo, di) = (start_survey("ann"), start_survey("bo"), start_survey("di"))
     set_disk_fault(:slow(100ms))
-    _ = tasks.all(() => upload_squares(ann, 20, 1000), () => upload_squares(bo, 20, 512))
-    upload_squares(di, 12, 1)
+    _ = tasks.all(() => ann.upload_squares(20, 1000), () => bo.upload_squares(20, 512))
+    di.upload_squares(12, 1)
     expect ann.crew.delete(ann.path).status() == 204
 
-    next = Survey { ..ann, path: "/flights/{post_flight(ann.drone, ann.project).text_at("id")}" }
-    upload_squares(next, 1, 1)
+    next = ann.next_flight()
+    next.upload_squares(1, 1)
     expect_done_beside(next, 1, [bo], backlog: 20, most: 4)
     expect becomes_true(5m, () => bo.tiles_done() == 20 and di.tiles_done() == 12)
   })
@@ -199,13 +187,11 @@ const max_lead = 3 * Square.large.work
 fn upload_spread(survey: Survey, backlog: Backlog) {
   var flights: List<Survey> = [survey]
   if backlog.has_two_drones {
-    drone = new_drone(survey.crew).client
-    path = "/flights/{post_flight(drone, survey.project).text_at("id")}"
-    flights.push(Survey { ..survey, drone, path })
+    flights.push(Survey { ..survey, drone: new_drone(survey.crew).client }.next_flight())
   }
 
   count = work_per_backlog / backlog.square.work / flights.size
-  tasks.each_index(flights.size, i => upload_squares(flights[i], count, backlog.square.side))
+  tasks.each_index(flights.size, i => flights[i].upload_squares(count, backlog.square.side))
 }
 
 fn work_done(survey: Survey, backlog: Backlog) -> Int {
@@ -255,15 +241,12 @@ test "a flight that's deleted while its tiles arrive and are reprojected leaves 
   set_time_limit(5m)
   with_server(() => {
     ann = start_survey("ann")
-    (layout, text) = ("width=4&height=1&transform=100,1,0,200,0,-1", "sixteen bytes :)")
     delay = each(0ms, 250ms, 450ms, 650ms, 850ms)
     set_disk_fault(:slow(100ms))
     (statuses, deleted) = simulate(
       only: [],
       () => tasks.all(
-        () => tasks.map_index(2, i => {
-          ann.drone.call_with_bytes("PUT", "{ann.path}/tiles/t{i}?{layout}", text).status()
-        }),
+        () => tasks.map_index(2, i => ann.upload_traceable("t{i}").status()),
         () => {
           wait(delay)
           ann.crew.delete(ann.path).status()
@@ -273,7 +256,7 @@ test "a flight that's deleted while its tiles arrive and are reprojected leaves 
 
     expect deleted == 204 and statuses.all(status => status is 201 | 404)
     wait(1m)
-    expect count_files_containing(text) == 0
+    expect count_files_containing(traceable) == 0
 
     // No job is left to fail again and again.
     since = checkpoint()
@@ -287,14 +270,12 @@ test "a tile never gets the result of a deleted one that had its name" {
   delay = 50ms * each(0..8)
   with_server(() => {
     ann = start_survey("ann")
-    (layout, text) = ("width=4&height=1&transform=100,1,0,200,0,-1", "sixteen bytes :)")
     set_disk_fault(:slow(100ms))
 
     // The second is on its way already, so it can be stored while the first is being reprojected.
     (_, second) = tasks.all(
       () => {
-        path = "{ann.path}/tiles/t1?{layout}"
-        expect ann.drone.call_with_bytes("PUT", path, text).status() == 201
+        expect ann.upload_traceable("t1").status() == 201
         expect ann.delete_tile("t1").status() == 204
       },
       () => {
@@ -308,7 +289,7 @@ test "a tile never gets the result of a deleted one that had its name" {
     wait(1m)
     since = checkpoint()
     wait(30m)
-    expect count_files_containing(text) == 0 and not since.was_logged("reprojections")
+    expect count_files_containing(traceable) == 0 and not since.was_logged("reprojections")
   })
 }
 
@@ -317,7 +298,7 @@ test "a tile doesn't take the turn of a deleted one that had its name" {
   with_server(() => {
     ann = start_survey("ann")
     set_disk_fault(:slow(100ms))
-    upload_backlog(ann, 10)
+    ann.upload_backlog(10)
     expect ann.upload("again").status() == 201
     tasks.each_index(10, i => { expect ann.upload("later{i}").status() == 201 })
     expect ann.delete_tile("again").status() == 204 and ann.upload("again").status() == 201
@@ -361,7 +342,7 @@ test "other crews don't wait while the files of a busy flight's deleted tiles ar
 
     expect becomes_true(5m, () => ann.tiles_done() == 1000)
     set_disk_fault(:slow(100ms))
-    _ = tasks.all(() => upload_backlog(ann, 30), () => upload_backlog(bo, 30))
+    _ = tasks.all(() => ann.upload_backlog(30), () => bo.upload_backlog(30))
     tasks.each_index(1000, i => { expect ann.delete_tile("bad{i}").status() == 204 })
     for _ in 0..5 {
       before = bo.tiles_done()
