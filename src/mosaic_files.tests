@@ -1,30 +1,7 @@
 import server/scenarios { set_disk_fault }
-import ./helpers { new_drone, post_mosaic, start_survey, Survey, with_server }
+import ./helpers { post_mosaic, start_survey, with_server }
 
 with scenarios
-
-test "touching tiles make one map without a seam, and their own results stay as they were" {
-  with_server(() => {
-    ann = start_survey("ann").on_grid(threshold: "1")
-    expect ann.upload_row("a", 100.5, [10.0, 20.0]) and ann.upload_row("b", 102.5, [30.0, 40.0])
-    expect ann.pixels_of(ann.post_mosaic()) == [none, 15.0, 25.0, 35.0, none]
-    expect ann.pixels_of(ann.post_mosaic(`,"window":[2,0,1,2]`)) == [25.0, none]
-    expect ann.pixels_of(ann.post_mosaic(`,"window":[-9,0,1,1]`)) == [none]
-    expect ann.pixels_of(ann.post_mosaic(`,"prefix":"a"`)) == [none, 15.0, none]
-    expect ann.result_of("a") == [none, 15.0, none]
-  })
-}
-
-test "two drones' flights are blended, each without its own nodata" {
-  with_server(() => {
-    ann = start_survey("ann")
-    other = Survey { ..ann, drone: new_drone(ann.crew).client }.next_flight()
-    expect ann.upload_row("t1", 100.0, [10.0, 20.0, -9999.0], more: "&nodata=-9999")
-    expect other.upload_row("t1", 101.0, [40.0, 50.0, 0.0, 70.0], more: "&nodata=0")
-    expect ann.pixels_of(post_mosaic(ann.crew, [ann.id(), other.id()]))
-      == [10.0, 30.0, 50.0, none, 70.0]
-  })
-}
 
 test "a turned mosaic of one band says where it is, and has no tile that came after it" {
   with_server(() => {

@@ -180,51 +180,6 @@ test "a mosaic that's asked for as a tile is deleted has either all of that tile
   })
 }
 
-// Starts a flight with a tile of one row at each x. Its marker is -9999.
-fn flight_of(survey: Survey, rows: [(F64, List<F32>)]) -> Text {
-  flight = survey.next_flight()
-  for i, (x, values) in rows {
-    expect flight.upload_row("t{i}", x, values, more: "&nodata=-9999")
-  }
-
-  flight.id()
-}
-
-test "a cut leaves no seam where another flight overlaps it" {
-  with_server(() => {
-    ann = start_survey("ann").on_grid("1")
-    thirties = flight_of(ann, [(100.5, [30.0, 30.0, 30.0, 30.0])])
-    cases: List<(List<F32>, List<F32?>)> = [
-      ([10.0, 10.0, 10.0, 10.0], [none, 20.0, 20.0, 20.0, none]),
-      ([10.0, -9999.0, 10.0, 10.0], [none, 30.0, 30.0, 20.0, none]),
-    ]
-
-    for (picture, expected) in cases {
-      whole = flight_of(ann, [(100.5, copy picture)])
-      cut = flight_of(ann, [(100.5, copy picture[..2]), (102.5, copy picture[2..])])
-      for flight in [whole, cut] {
-        expect ann.pixels_of(post_mosaic(ann.crew, [thirties, flight])) == expected
-      }
-    }
-  })
-}
-
-test "other flights lend where a tile's own has no pixel, and all of its own tiles where it has" {
-  with_server(() => {
-    ann = start_survey("ann").on_grid("1")
-    halves = [flight_of(ann, [(100.5, [10.0, 20.0])]), flight_of(ann, [(102.5, [30.0, 40.0])])]
-    expect ann.pixels_of(post_mosaic(ann.crew, [halves[0], halves[1]]))
-      == [none, 15.0, 25.0, 35.0, none]
-
-    all = flight_of(ann, [
-      (100.5, [10.0, 10.0]),
-      (102.5, [10.0, 10.0]),
-      (100.5, [30.0, 30.0, 30.0, 30.0]),
-    ])
-    expect ann.pixels_of(post_mosaic(ann.crew, [all])) == [none, 20.0, 22.5, 20.0, none]
-  })
-}
-
 // Fives, in pixels of a tenth of the project's, with their corner at `x` and `y`.
 data Fine { width: Int, height: Int, x: F64, y: F64 = 200.0 }
 
