@@ -107,8 +107,8 @@ pub type Place = Int where -30 <= it <= 30
 pub type Stride = Int where 1 <= it <= 5
 pub type Count = Int where 1 <= it <= 8
 
-// The model works from the ticket's words, in whole numbers. It returns the first pixel between two
-// corners, and how many there are.
+// The model follows README.md's rule for a result's rectangle, in whole numbers. It returns the
+// first pixel between two corners, and how many there are.
 pub fn model_span(one: Int, other: Int) -> (Int, Int) {
   (low, high) = (min(one, other), max(one, other))
   var (first, last) = (low.floor_div(20), high.floor_div(20))

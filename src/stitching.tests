@@ -160,7 +160,8 @@ pub fn Drawn.tile(self, poses: [Pose; 2]) -> TestTile {
   }
 }
 
-// The model works from the ticket's words, through map coordinates, and asks every tile each time.
+// The model follows README.md's rules for a mosaic's pixels, through map coordinates, and asks
+// every tile each time.
 fn TestTile.position_of(self, x: F64, y: F64) -> (F64, F64) {
   [t0, t1, t2, t3, t4, t5] = @transform
   determinant = t1 * t5 - t2 * t4
