@@ -1,6 +1,6 @@
 import json
 import server/scenarios { anonymous, checkpoint, count_writes_containing, Reply, start }
-import ./helpers { sign_up, with_server }
+import ./helpers { full_disk, set_free_bytes, sign_up, with_server }
 import ./main
 
 with scenarios
@@ -37,6 +37,15 @@ test "with a join code set, only those who have it become crews, and it's never 
     expect joined.status() == 200 and not joined.contains(code)
     expect helpers.log_in("south").get("/flights").status() == 200
     expect since.places_reached("quarrie") == [] and count_writes_containing("quarrie") == 0
+  })
+}
+
+test "a full server checks the join code before its room" {
+  with_server(() => {
+    start(["JOIN_CODE={code}"])
+    set_free_bytes(full_disk)
+    expect post_form("/join", "north", "&code=wrong").status() == 403
+    expect post_form("/join", "north", "&code={code}").status() == 507
   })
 }
 

@@ -16,6 +16,18 @@ test "each drone gets a key of its own, which is shown once and never stored" {
   })
 }
 
+test "a drone that's registered again under its idempotency key gets 409, and is added once" {
+  with_server(() => {
+    ann = sign_up("ann")
+    keyed = ann.with_header("idempotency-key", "k2")
+    for status in [201, 409] {
+      expect keyed.post("/drones", `{"name":"hawk"}`).status() == status
+    }
+
+    expect ann.get("/drones").int_at("drones.size") == 1
+  })
+}
+
 test "an old session needs the password to register a drone" {
   with_server(() => {
     ann = sign_up("ann")

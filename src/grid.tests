@@ -54,6 +54,11 @@ test "a window can't be too large or too far away" {
   expect window_around([each(1e12, -1e308), 1.0, 0.0, 0.0, 0.0, -1.0], 1, 1, metres) fails :too_far
 }
 
+test "a tile that's both too large and too far away is refused for what's wrong with its columns" {
+  expect window_around([0.0, 1e9, 0.0, each(8e10, 1e12), 0.0, -1.0], 1, 1, metres) fails :too_large
+  expect window_around([each(8e10, 1e12), 1.0, 0.0, 0.0, 0.0, -1e9], 1, 1, metres) fails :too_far
+}
+
 test "any two grids give a window or a misfit" (tile: [F64; 6], project: [F64; 6], width: u16) {
   if not (is_invertible(tile) and is_invertible(project)) { return }
   _ = window_around(tile, Int(width) + 1, 3, project) catch _ { return }

@@ -64,6 +64,7 @@ pub fn start_survey(name: Str) -> Survey {
 // Four pixels in a row, half a pixel east of the default project's corner.
 pub const strip_layout = "width=4&height=1&transform=100.5,1,0,200,0,-1&nodata=-9999"
 pub const strip: List<F32> = [10.0, 20.0, -9999.0, 40.0]
+pub const ramp: List<F32> = [10.0, 20.0, 30.0, 40.0]
 
 pub fn Survey.upload(self, name: Str, layout: Str = strip_layout, values: [F32] = strip) -> Reply {
   @upload_bytes(name, layout, pixels.encode(values))

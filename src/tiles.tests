@@ -1,5 +1,5 @@
 import server/scenarios { anonymous, becomes_true, kill, set_disk_fault }
-import ./helpers { start_survey, Survey, with_server }
+import ./helpers { ramp, set_free_bytes, start_survey, Survey, with_server }
 import ./pixels
 
 with scenarios
@@ -36,6 +36,18 @@ test "a flight's tiles are listed by name, a page at a time, and only for its cr
       expect bo.crew.get("{ann.path}/{path}").status() == 404
       expect ann.drone.get("{ann.path}/{path}").status() == 401
     }
+  })
+}
+
+test "a download is resumed only with its ETag" {
+  with_server(() => {
+    ann = start_survey("ann")
+    expect ann.upload_row("t1", 100.5, ramp)
+    (path, resuming) = ("{ann.path}/tiles/t1/original", ann.crew.with_header("range", "bytes=8-"))
+    whole = resuming.get(path)
+    expect whole.status() == 200 and whole.bytes() == pixels.encode(ramp)
+    rest = resuming.with_header("if-range", whole.header("etag")).get(path)
+    expect rest.status() == 206 and rest.bytes() == pixels.encode([30.0, 40.0])
   })
 }
 
@@ -89,6 +101,18 @@ test "a deleted tile is gone from its flight and from new mosaics, and its name 
     kill()
     scenarios.start([])
     expect_tiles(ann, ["a", "b"])
+  })
+}
+
+test "a deletion that's repeated under its key leaves a later tile of that name" {
+  with_server(() => {
+    ann = start_survey("ann")
+    keyed = Survey { ..ann, crew: ann.crew.with_header("idempotency-key", "k1") }
+    for _ in 0..2 {
+      expect ann.upload_row("t1", 100.5, ramp) and keyed.delete_tile("t1").status() == 204
+    }
+
+    expect_tiles(ann, ["t1"])
   })
 }
 
@@ -149,5 +173,21 @@ test "a waiting mosaic keeps just the tiles that it picked, and gains none that 
     set_disk_fault(:ok)
     expect pixels.decode(ann.geotiff_of(reply).last_items(16)) == [none, 1.0, none, 3.0]
     expect ann.delete_tile("red-1").status() == 204
+  })
+}
+
+test "a waiting mosaic keeps a tile that's outside its window, until it's deleted" {
+  with_server(() => {
+    ann = start_survey("ann")
+    expect ann.upload_row("inside", 100.0, [1.0]) and ann.upload_row("outside", 90.0, [2.0])
+    set_free_bytes(2 << 30)  // The mosaic is 1 GiB.
+    set_disk_fault(:slow(100ms))
+    mosaic = ann.post_mosaic(`,"window":[0,0,16384,16384]`)
+    expect mosaic.int_at("tiles") == 2
+
+    refused = ann.delete_tile("outside")
+    expect refused.status() == 409 and refused.text_at("error") == "in_use"
+    expect ann.crew.delete("/mosaics/{mosaic.text_at("id")}").status() == 204
+    expect ann.delete_tile("outside").status() == 204
   })
 }

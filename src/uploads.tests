@@ -4,8 +4,8 @@ import server/scenarios {
   count_files_containing, becomes_true, kill, main_host, Reply, start, stored_rows, wait,
 }
 import ./helpers {
-  full_disk, new_drone, post_flight, reprojected_strip, roomy_disk, set_free_bytes, start_survey,
-  strip, strip_layout, Survey, traceable, with_server,
+  full_disk, new_drone, post_flight, ramp, reprojected_strip, roomy_disk, set_free_bytes,
+  start_survey, strip, strip_layout, Survey, traceable, with_server,
 }
 import ./pixels
 
@@ -53,6 +53,10 @@ test "a tile that doesn't make sense is refused, and nothing is kept" {
   })
 }
 
+fn with_header(survey: Survey, name: Str, value: Str) -> Survey {
+  Survey { ..survey, drone: survey.drone.with_header(name, value) }
+}
+
 test "a body that's partial or encoded is refused, even if it's the right size" {
   with_server(() => {
     ann = start_survey("ann")
@@ -66,9 +70,26 @@ test "a body that's partial or encoded is refused, even if it's the right size" 
       ("content-encoding", "", 200),
       ("upload-complete", "?1", 200),
     ] {
-      reply = Survey { ..ann, drone: ann.drone.with_header(name, value) }.upload("t1")
-      expect (value, reply.status()) == (value, status)
+      expect (value, with_header(ann, name, value).upload("t1").status()) == (value, status)
     }
+  })
+}
+
+test "a full server refuses a wrong query, flight or place as usual, but looks at no encoding" {
+  with_server(() => {
+    ann = start_survey("ann")
+    encoded = with_header(ann, "content-encoding", "gzip")
+    expect ann.upload("old").status() == 201
+    for name in ["new", "old"] { expect encoded.upload(name).status() == 415 }
+
+    set_free_bytes(full_disk)
+    for survey in [ann, encoded] {
+      expect survey.upload("new").status() == 507 and survey.upload("old").status() == 200
+    }
+
+    expect ann.upload("new", "{unmarked}&no_data=0").status() == 400
+    expect Survey { ..ann, path: "/flights/unknown" }.upload("new").status() == 404
+    expect ann.upload("new", unmarked.replace("100.5", "1000000000000")).status() == 422
   })
 }
 
@@ -132,6 +153,18 @@ test "a marker of NaN is the same as none, even for a repeat" {
     for marker in ["", "&nodata=nan", "&nodata=NAN"] {
       expect ann.upload("t1", "{unmarked}{marker}", values).status() == 200
     }
+  })
+}
+
+test "a repeat needs the same number as its marker, even if another stands for the same pixels" {
+  with_server(() => {
+    ann = start_survey("ann")
+    values: List<F32> = [10.0, 20.0, F32.min_value(), 40.0]
+    for (marker, status) in [("-3.4e38", 201), ("-3.4e%2B38", 200), ("-3.4e+38", 400)] {
+      expect ann.upload("t1", "{unmarked}&nodata={marker}", values).status() == status
+    }
+
+    expect is_conflict(ann.upload("t1", "{unmarked}&nodata=-3.40282e38", values), "name_in_use")
   })
 }
 
@@ -203,9 +236,7 @@ test "deleting a flight deletes its tiles' files" {
   })
 }
 
-fn under_key(survey: Survey, key: Str) -> Survey {
-  Survey { ..survey, drone: survey.drone.with_header("idempotency-key", key) }
-}
+fn under_key(survey: Survey, key: Str) -> Survey { with_header(survey, "idempotency-key", key) }
 
 const pair = "width=2&height=1&transform=100.5,1,0,200,0,-1"
 
@@ -264,8 +295,6 @@ fn is_conflict(reply: Reply, error: Str) -> Bool {
   reply.status() == 409 and reply.text_at("error") == error
 }
 
-const ramp: List<F32> = [10.0, 20.0, 30.0, 40.0]
-
 test "a repeat of a tile whose file is lost or damaged is refused, until the tile is deleted" {
   // The last of these makes the 40 a 41.
   damage = each(Damage.removed, :cut_short(12), :changed(14, 4))
@@ -285,6 +314,21 @@ test "a repeat of a tile whose file is lost or damaged is refused, until the til
     expect ann.delete_tile("t1").status() == 204
     expect ann.upload("t1", unmarked, ramp).status() == 201
     expect ann.crew.get("{ann.path}/tiles/t1/original").bytes() == pixels.encode(ramp)
+  })
+}
+
+test "a lost result isn't noticed or mended by a repeat, and a mosaic doesn't need it" {
+  with_server(() => {
+    ann = start_survey("ann")
+    expect ann.upload("t1", unmarked, ramp).status() == 201
+    _ = ann.result_of("t1")
+    damage_file([10.0, 15.0, 25.0, 35.0], :removed)
+
+    download = "{ann.path}/tiles/t1/reprojected"
+    expect ann.crew.get(download).status() == 503
+    expect ann.upload("t1", unmarked, ramp).status() == 200
+    expect ann.crew.get(download).status() == 503
+    expect ann.pixels_of(ann.post_mosaic()) == [10.0, 15.0, 25.0, 35.0, none]
   })
 }
 
