@@ -16,9 +16,9 @@ with limited_to("128M"):
     for flight in range(50):
         busy.start_flight(f"flight {flight}")
         with ThreadPoolExecutor(8) as pool:
-            list(pool.map(lambda i: busy.upload(i, 1, 1, floats([i]), metres=0.5, key=str(uuid.uuid4())), range(1000)))
+            list(pool.map(lambda i: busy.upload(i, 1, 1, floats([i]), key=str(uuid.uuid4())), range(1000)))
         busy.wait_until_done()
         assert request("DELETE", busy.flight, busy.crew).status == 204
 
-    assert has_room(other.upload, "large", 4000, 3000, floats([7.5]) * (4000 * 3000), metres=0.5), "the room was kept"
+    assert has_room(other.upload, "large", 4000, 3000, floats([7.5]) * (4000 * 3000)), "the room was kept"
     other.wait_until_done()

@@ -5,32 +5,27 @@ Run it in an empty folder, with the built server in PROGRAM, a free port in PORT
 """
 import pathlib
 import sys
-import urllib.error
 from concurrent.futures import ThreadPoolExecutor
 
 sys.path.insert(0, str(pathlib.Path(__file__).resolve().parent.parent / "test"))
-from client import Survey, call, floats, request, start_server
+from client import Survey, call, floats, refusal_of, request, start_server
 
 TILES = 10_000
 
 
 def check_is_full(survey, name):
-    try:
-        survey.upload(name, 1, 1, floats([0]))
-        raise AssertionError("the flight took a tile too many")
-    except urllib.error.HTTPError as refusal:
-        assert refusal.code == 409
+    assert refusal_of(survey.upload, name, 1, 1, floats([0])) == (409, "conflict"), "the flight took a tile too many"
 
 
 server = start_server()
 try:
     survey = Survey("long")
     with ThreadPoolExecutor(16) as pool:
-        list(pool.map(lambda i: survey.upload(i, 1, 1, floats([i])), range(TILES)))
+        list(pool.map(lambda i: survey.upload(i, 1, 1, floats([i]), size=2), range(TILES)))
 
     check_is_full(survey, TILES)
     assert request("DELETE", f"{survey.flight}/tiles/0", survey.crew).status == 204
-    survey.upload(TILES, 1, 1, floats([TILES]))
+    survey.upload(TILES, 1, 1, floats([TILES]), size=2)
     check_is_full(survey, "extra")
 
     survey.wait_until_done()

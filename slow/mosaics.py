@@ -9,11 +9,10 @@ import pathlib
 import struct
 import sys
 import time
-import urllib.error
 from concurrent.futures import ThreadPoolExecutor
 
 sys.path.insert(0, str(pathlib.Path(__file__).resolve().parent.parent / "test"))
-from client import Mosaic, Survey, check_no_try_failed, floats, limited_to
+from client import Mosaic, Survey, check_no_try_failed, floats, limited_to, refusal_of
 
 WIDTH, HEIGHT = 8192, 4096
 LEVEL = floats([7.5])
@@ -30,7 +29,7 @@ def longest_wait(late, is_done):
     started, waits = time.monotonic(), []
     while not waits or not is_done():
         sent = time.monotonic()
-        late.upload(len(waits), 1, 1, LEVEL)
+        late.upload(len(waits), 1, 1, LEVEL, size=2)
         late.wait_until_done()
         waits.append(time.monotonic() - sent)
         time.sleep(0.2)
@@ -41,7 +40,7 @@ def longest_wait(late, is_done):
 def make(upload, scale=2, **fields):
     """Two crews each make a mosaic. That holds a third up no longer than tiles do which grow by `scale`."""
     late, busy = Survey("late"), [Survey("ann"), Survey("bo")]
-    in_parallel(lambda i: busy[i].upload_at("tile", WIDTH, HEIGHT, LEVEL * (WIDTH * HEIGHT), 0, 0, scale), 2)
+    in_parallel(lambda i: busy[i].upload("tile", WIDTH, HEIGHT, LEVEL * (WIDTH * HEIGHT), size=scale), 2)
     beside_tiles = longest_wait(late, lambda: all(survey.is_done() for survey in busy))
 
     for survey in busy:
@@ -67,7 +66,7 @@ def largest():
     def upload(survey):
         for i in range(16):
             pixels = floats(range(i * WIDTH, (i + 1) * WIDTH)) * HEIGHT
-            survey.upload_at(i, WIDTH, HEIGHT, pixels, i % 4 * WIDTH, i // 4 * HEIGHT)
+            survey.upload(i, WIDTH, HEIGHT, pixels, column=i % 4 * WIDTH, row=i // 4 * HEIGHT)
 
     _, mosaic = make(upload, scale=1)
     started, download = time.monotonic(), mosaic.pixels()
@@ -80,7 +79,7 @@ def largest():
 
 def most_tiles():
     def upload(survey):
-        in_parallel(lambda i: survey.upload_at(i, 1, 1, floats([i]), i % 100 + 0.5, i // 100), 10_000)
+        in_parallel(lambda i: survey.upload(i, 1, 1, floats([i]), column=i % 100 + 0.5, row=i // 100), 10_000)
 
     survey, mosaic = make(upload)
     rows = list(struct.iter_unpack("<101f", mosaic.pixels().read()))
@@ -88,18 +87,15 @@ def most_tiles():
 
     full = survey.flight
     survey.start_flight("one more")
-    survey.upload("extra", 1, 1, LEVEL)
-    try:
-        Mosaic(survey, flights=[flight.split("/")[2] for flight in (full, survey.flight)])
-        raise AssertionError("the mosaic took a tile too many")
-    except urllib.error.HTTPError as refusal:
-        assert refusal.code == 422
+    survey.upload("extra", 1, 1, LEVEL, size=2)
+    flights = [flight.split("/")[2] for flight in (full, survey.flight)]
+    assert refusal_of(Mosaic, survey, flights=flights) == (422, "too_many_tiles"), "the mosaic took a tile too many"
 
 
 def deepest():
     """At the edges, each of the tiles asks all the others for a neighbour."""
     def upload(survey):
-        in_parallel(lambda i: survey.upload_at(i, 4, 4, LEVEL * 16, 0.5, 0.5), 10_000)
+        in_parallel(lambda i: survey.upload(i, 4, 4, LEVEL * 16, column=0.5, row=0.5), 10_000)
 
     check_level(make(upload)[1], 15)
 
@@ -108,7 +104,7 @@ def turned():
     """Large tiles overlap by three quarters each way, as a survey's do."""
     def upload(survey):
         for i in range(16):
-            survey.upload_at(i, 4000, 3000, LEVEL * (4000 * 3000), i % 4 * 1000, i // 4 * 750, turn=30 + i)
+            survey.upload(i, 4000, 3000, LEVEL * (4000 * 3000), column=i % 4 * 1000, row=i // 4 * 750, turn=30 + i)
 
     check_level(make(upload)[1], 4000 * 3000)
 
@@ -117,14 +113,14 @@ def finest():
     """Each of the largest tiles is all needed for a few pixels."""
     def upload(survey):
         for i in range(8):
-            survey.upload_at(i, WIDTH, HEIGHT, LEVEL * (WIDTH * HEIGHT), 0, 0, size=1 / 64)
+            survey.upload(i, WIDTH, HEIGHT, LEVEL * (WIDTH * HEIGHT), size=1 / 64)
 
     check_level(make(upload)[1], 128 * 64)
 
 
 def thinnest(width, height):
     def upload(survey):
-        survey.upload_at("tile", width >> 4 or 1, height >> 4 or 1, LEVEL * (1 << 25), 0, 0)
+        survey.upload("tile", width >> 4 or 1, height >> 4 or 1, LEVEL * (1 << 25))
 
     check_level(make(upload, window=[0, 0, width, height])[1], 1 << 25)
 

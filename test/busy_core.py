@@ -35,9 +35,9 @@ try:
     late, busy = Survey("late"), [Survey("ann"), Survey("bo")]
     for i in range(BUSY_TILES):
         for survey in busy:
-            survey.upload(i, SIDE, SIDE, PIXELS, metres=1.5)
+            survey.upload(i, SIDE, SIDE, PIXELS, size=3)
     for i in range(UPLOADS):
-        late.upload(i, SIDE, SIDE, PIXELS, metres=0.005)
+        late.upload(i, SIDE, SIDE, PIXELS, size=0.01)
     for survey in busy:
         survey.wait_until_done()
 

@@ -12,6 +12,10 @@ import urllib.error
 import urllib.request
 
 NODATA = -9999
+
+# The grid of every survey's project.
+WEST, NORTH, METRES_PER_PIXEL = 500000, 4100000, 0.5
+
 LOG = pathlib.Path("log")
 opener = urllib.request.build_opener(urllib.request.ProxyHandler({}))
 
@@ -73,6 +77,13 @@ def refusal_of(send, *args, **options):
         return refusal.code, json.load(refusal)["error"]
 
 
+def wait_until(is_true, seconds, failure):
+    deadline = time.monotonic() + seconds
+    while not is_true():
+        assert time.monotonic() < deadline, failure
+        time.sleep(0.02)
+
+
 def damage(pixels, at):
     """Changes one byte of the one stored file that starts with these pixels."""
     large = [path for path in pathlib.Path("data/blobs").glob("[!-]*") if path.stat().st_size >= len(pixels)]
@@ -87,13 +98,25 @@ def fill_with_flights(survey):
         pass
 
 
+def layout_of(width, height, column=0, row=0, size=1, turn=0, nodata=None):
+    """Returns an upload's query. The corner and a pixel's `size` are in the grid's pixels, and `turn` is in degrees."""
+    cos, sin = (size * METRES_PER_PIXEL * part(math.radians(turn)) for part in (math.cos, math.sin))
+    transform = [WEST + column * METRES_PER_PIXEL, cos, sin, NORTH - row * METRES_PER_PIXEL, sin, -cos]
+    marker = "" if nodata is None else f"&nodata={nodata}"
+    return f"width={width}&height={height}&transform={','.join(map(repr, transform))}{marker}"
+
+
 class Survey:
-    """A new crew, whose drone has started a flight for a grid of half-metre pixels."""
+    """A new crew, whose drone has started a flight."""
 
     def __init__(self, name):
         self.crew = call("POST", "/join", None, {"name": name, "password": "a long password"})["token"]
-        grid = {"name": name, "transform": [500000, 0.5, 0, 4100000, 0, -0.5], "threshold": 0.5}
-        self.project = call("POST", "/projects", self.crew, grid)["id"]
+        transform = [WEST, METRES_PER_PIXEL, 0, NORTH, 0, -METRES_PER_PIXEL]
+        project = {"name": name, "transform": transform, "threshold": 0.5}
+        self.project = call("POST", "/projects", self.crew, project)["id"]
+        self.launch_drone(name)
+
+    def launch_drone(self, name):
         self.drone = call("POST", "/drones", self.crew, {"name": name})["key"]
         self.start_flight(name)
 
@@ -101,16 +124,13 @@ class Survey:
         flight = call("POST", "/flights", self.drone, {"name": name, "project": self.project})["id"]
         self.flight = f"/flights/{flight}"
 
-    def upload(self, name, width, height, pixels, metres=1, key=None):
-        layout = f"width={width}&height={height}&transform=500000,{metres},0,4100000,0,-{metres}&nodata={NODATA}"
-        return call("PUT", f"{self.flight}/tiles/{name}?{layout}", self.drone, pixels, key)
+    def upload(self, name, width, height, pixels, *, key=None, **layout):
+        """`layout` is as for `layout_of`, and `key` is an idempotency key."""
+        return call("PUT", f"{self.flight}/tiles/{name}?{layout_of(width, height, **layout)}", self.drone, pixels, key)
 
-    def upload_at(self, name, width, height, pixels, column, row, size=1, turn=0):
-        """The tile's corner and its pixels' size are in the grid's pixels, and `turn` is in degrees."""
-        cos, sin = (size / 2 * part(math.radians(turn)) for part in (math.cos, math.sin))
-        transform = ",".join(map(repr, [500000 + column / 2, cos, sin, 4100000 - row / 2, sin, -cos]))
-        layout = f"width={width}&height={height}&transform={transform}"
-        return call("PUT", f"{self.flight}/tiles/{name}?{layout}", self.drone, pixels)
+    def tiles_done(self):
+        """Counts those of all the crew's flights."""
+        return sum(flight["tiles_done"] for flight in call("GET", "/flights", self.crew)["flights"])
 
     def is_done(self):
         flight = call("GET", self.flight, self.crew)
@@ -120,10 +140,7 @@ class Survey:
         return request("GET", f"{self.flight}/tiles/{name}/{which}", self.crew)
 
     def wait_until_done(self):
-        deadline = time.monotonic() + 300
-        while not self.is_done():
-            assert time.monotonic() < deadline, "the flight wasn't reprojected"
-            time.sleep(0.02)
+        wait_until(self.is_done, 300, "the flight wasn't reprojected")
 
 
 class Mosaic:
@@ -139,10 +156,7 @@ class Mosaic:
         return call("GET", self.path, self.crew)["status"] == "done"
 
     def wait_until_done(self):
-        deadline = time.monotonic() + 900
-        while not self.is_done():
-            assert time.monotonic() < deadline, "the mosaic wasn't made"
-            time.sleep(0.02)
+        wait_until(self.is_done, 900, "the mosaic wasn't made")
 
     def pixels(self):
         """Returns the download, read as far as its first pixel."""

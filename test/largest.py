@@ -26,7 +26,7 @@ server = start_server()
 try:
     large, small = Survey("large"), Survey("small")
     pixels = floats(range(WIDTH)) * (HEIGHT - 1) + floats([NODATA] * WIDTH)
-    window = large.upload("tile", WIDTH, HEIGHT, pixels)["reprojected"]
+    window = large.upload("tile", WIDTH, HEIGHT, pixels, size=2, nodata=NODATA)["reprojected"]
     assert window["width"] * window["height"] == 1 << 27
 
     server.kill()
@@ -34,7 +34,7 @@ try:
     server = start_server()
     started = time.monotonic()
 
-    small.upload("tile", 1, 1, floats([7]))
+    small.upload("tile", 1, 1, floats([7]), size=2)
     small.wait_until_done()
     assert not large.is_done(), "the small tile waited for the large one"
     assert small.download("tile", "reprojected").read() == floats([7] * 4)
@@ -45,9 +45,9 @@ try:
     original = large.download("tile", "original").read()
     assert original == pixels, "the original has changed"
 
-    assert refusal_of(large.upload, "tile", WIDTH, HEIGHT, pixels) is None
+    assert refusal_of(large.upload, "tile", WIDTH, HEIGHT, pixels, size=2, nodata=NODATA) is None
     damage(pixels, len(pixels) - 1)
-    assert refusal_of(large.upload, "tile", WIDTH, HEIGHT, pixels) == (409, "damaged")
+    assert refusal_of(large.upload, "tile", WIDTH, HEIGHT, pixels, size=2, nodata=NODATA) == (409, "damaged")
 
     server.terminate()
     assert server.wait(30) == 0, "the server didn't stop cleanly"

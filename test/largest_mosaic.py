@@ -16,15 +16,15 @@ with limited_to("512M", keeps_data=True):
 
     # Two halves of a ramp, half a pixel off the grid. The largest tile is shrunk onto 64 by 32 pixels below them.
     for left in 0, 3000:
-        large.upload_at(left, 3000, 600, floats(range(left, left + 3000)) * 600, left + 0.5, 0)
-    large.upload_at("fine", 8192, 4096, floats([7.5]) * (8192 * 4096), 0, 600, size=1 / 128)
+        large.upload(left, 3000, 600, floats(range(left, left + 3000)) * 600, column=left + 0.5)
+    large.upload("fine", 8192, 4096, floats([7.5]) * (8192 * 4096), row=600, size=1 / 128)
     large.wait_until_done()
     mosaic = Mosaic(large, window=[0, 0, WIDTH, HEIGHT])
     time.sleep(1)
     check_no_try_failed()
 
 with limited_to("512M"):
-    small.upload("tile", 1, 1, floats([7]))
+    small.upload("tile", 1, 1, floats([7]), size=2)
     small.wait_until_done()
     assert not mosaic.is_done(), "the small tile waited for the mosaic"
     mosaic.wait_until_done()

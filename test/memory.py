@@ -14,14 +14,14 @@ RESULT = floats([2 * column + 0.5 for column in range(WIDTH // 2)]) * (HEIGHT //
 def upload_largest(survey):
     """The grid's pixels are twice the size. A result is never in memory whole, so that only saves time."""
     for name in "a", "b":
-        survey.upload(name, WIDTH, HEIGHT, PIXELS, metres=0.25)
+        survey.upload(name, WIDTH, HEIGHT, PIXELS, size=0.5)
 
 
 def check_results(surveys):
     """Each tile is done at its first try, while other crews sign up and upload small ones."""
     deadline = time.monotonic() + 300
     for i in itertools.count():
-        Survey(f"small{i}").upload("tile", 1, 1, floats([7]))
+        Survey(f"small{i}").upload("tile", 1, 1, floats([7]), size=2)
         are_done = all(survey.is_done() for survey in surveys)
         check_no_try_failed()
         if are_done:

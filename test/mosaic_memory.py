@@ -13,7 +13,7 @@ with limited_to("128M", keeps_data=True):
     crews, other = [Survey("first"), Survey("second")], Survey("other")
     for survey in crews:
         for i in range(3):
-            survey.upload_at(i, 2000, 2000, MEDIUM, 0, 0, size=0.25)
+            survey.upload(i, 2000, 2000, MEDIUM, size=0.25)
         survey.wait_until_done()
 with limited_to("64M", keeps_data=True):
     assert not has_room(Mosaic, crews[0]), "a mosaic was accepted with no memory for its turns"

@@ -6,7 +6,7 @@ import os
 import threading
 from concurrent.futures import ThreadPoolExecutor
 
-from client import Survey, check_no_try_failed, floats, limited_to
+from client import Survey, check_no_try_failed, floats, layout_of, limited_to
 
 WIDTH, ROWS_PER_MIB, TILES, ASKERS = 8192, 32, 16, 32
 
@@ -23,7 +23,7 @@ def status_of(connection, method, path, headers, body):
 
 
 def short_upload(survey, mib):
-    layout = f"width={WIDTH}&height={mib * ROWS_PER_MIB}&transform=500000,0.001,0,4100000,0,-0.001"
+    layout = layout_of(WIDTH, mib * ROWS_PER_MIB, size=0.002)
     return "PUT", f"{survey.flight}/tiles/a?{layout}", {"Authorization": f"Bearer {survey.drone}"}, b"x"
 
 
@@ -43,7 +43,7 @@ def statuses_beside_large_tiles(busy, mib, request):
         askers = [pool.submit(ask) for _ in range(ASKERS)]
         try:
             for i in range(TILES):
-                busy.upload(i, WIDTH, height, pixels, metres=0.001)
+                busy.upload(i, WIDTH, height, pixels, size=0.002)
             busy.wait_until_done()
         finally:
             is_over.set()
