@@ -102,9 +102,14 @@ def freeing():
         upload(crew, 200, MEDIUM)
     assert request("DELETE", longest, leaving.crew).status == 204
     for _ in range(8):
+        # A fast machine runs out of tiles, and a hold-up shows only while some are waiting.
+        if staying.is_done():
+            staying.start_flight("more")
+            upload(staying, 200, MEDIUM)
         before = staying.tiles_done()
+        was_waiting = not staying.is_done()
         time.sleep(1)
-        assert staying.tiles_done() > before, "the other crew was held up"
+        assert not was_waiting or staying.tiles_done() > before, "the other crew was held up"
 
 
 def uploading():
