@@ -158,9 +158,12 @@ class Mosaic:
     def wait_until_done(self):
         wait_until(self.is_done, 900, "the mosaic wasn't made")
 
+    def download(self):
+        return request("GET", f"{self.path}/geotiff", self.crew)
+
     def pixels(self):
         """Returns the download, read as far as its first pixel."""
-        download = request("GET", f"{self.path}/geotiff", self.crew)
+        download = self.download()
         download.read(int(download.headers["Content-Length"]) - 4 * self.reply["width"] * self.reply["height"])
         return download
 
