@@ -104,16 +104,12 @@ pub fn drone_for(accounts: Members, caller: SignedIn<Text>) -> Drone {
   Drone { id: caller.id.trim_prefix("key:"), crew: Crew { reader: private_rows.read_as(crew) } }
 }
 
-// For a change that stores something. The rules go by `tx.user_id`, and a proof doesn't know that
-// it's the caller's, so this checks it too.
-pub fn uploader_for(tx: Tx, caller: SignedIn<Text>) -> Drone {
-  claim if succeeds {
-    is_drone_of(tx.members, tx.user_id, result.crew.reader.owner)
-  }
+// Call this in a change that's made for the drone. The rules go by `tx.user_id`, and a proof
+// doesn't know that it's the caller's, so this fails unless that's one of the crew's keys.
+pub fn Drone.confirm(self, tx: Tx) {
+  claim if succeeds { is_drone_of(tx.members, tx.user_id, @crew.reader.owner) }
 
-  drone = drone_for(tx.members, caller)
-  if not is_drone_of(tx.members, tx.user_id, drone.crew_id()) { fail error.forbidden() }
-  drone
+  if not is_drone_of(tx.members, tx.user_id, @crew_id()) { fail error.forbidden() }
 }
 
 pub fn Drone.crew_id(self) -> Str { @crew.id() }

@@ -43,7 +43,8 @@ fn view(state: State, crew: Str, id: Str, flight: Flight) -> FlightView {
 fn start(caller: SignedIn<Text>, request: Request, new: NewFlight) -> Response {
   refusal = room.refusal()
   database.write(request, caller, (state, tx) => {
-    drone = access.uploader_for(tx, caller)
+    drone = access.drone_for(tx.members, caller)
+    drone.confirm(tx)
     if not state.projects.has(new.project) { fail error.not_found("there is no such project") }
     if refusal is some(full) { fail full }
 

@@ -74,11 +74,16 @@ pub OwedIndexes is store.Indexes<TileKey, Private<Tile>> {
   }
 }
 
-// The job of reprojecting one tile.
+// The job of reprojecting one tile. It's the tile's key, as the queue saves it.
 pub data TileJob { crew: Text, flight: Text, name: Text }
 pub TileJob is Json { is_saved = true }
 
-pub fn TileJob.key(self) -> TileKey { (@crew, @flight, @name) }
+pub fn TileJob.new(key: TileKey) -> TileJob {
+  claim (result.crew, result.flight, result.name) == key
+
+  (crew, flight, name) = key
+  TileJob { crew, flight, name }
+}
 
 // `area` is the part of the project's grid that it covers, and `transform` is moved to that corner.
 pub data Mosaic { name: Name, project: Text, tiles: Int, area: Rect, transform: Transform }

@@ -387,6 +387,14 @@ test "a file that can't be opened just now isn't called damaged, or whole" {
   })
 }
 
+test "a new tile gets 503 while the data folder can't be read" {
+  with_server(() => {
+    ann = start_survey("ann")
+    main_host().edit_disk(disk => { disk.denied = ["data"] })
+    expect ann.upload("t1").status() == 503
+  })
+}
+
 // Returns the repeat's status, and how many tiles that leaves.
 fn repeat_while_deleting(survey: Survey) -> (Int, Int) {
   (again, deleted) = simulate(

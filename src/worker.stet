@@ -26,7 +26,7 @@ import ./rect { Rect }
 import ./reprojection { Reprojection }
 import ./retries
 import ./room
-import ./state { State, database, MosaicJob, result_bytes, Tile, TileJob }
+import ./state { State, database, MosaicJob, result_bytes, Tile, TileJob, TileKey }
 import ./turns { Turn, Work }
 import ./under_way { Need }
 
@@ -38,7 +38,10 @@ Reprojections is jobs.Queue {
 }
 
 // Call this in the change that adds the tile.
-pub fn add_job(edit tx: Tx, job: TileJob) { Reprojections {}.add(edit tx, job.crew, job) }
+pub fn add_job(edit tx: Tx, key: TileKey) {
+  job = TileJob(key)
+  Reprojections {}.add(edit tx, job.crew, job)
+}
 
 data Mosaics {}
 
