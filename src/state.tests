@@ -10,6 +10,15 @@ fn broken_rule(user_id: Str, before: State = sample_state(), make_edit: fn(edit 
   tx.broken_rule.map(rule => "{rule.text()}")
 }
 
+// Returns the message of the quota, if any, that this edit goes over. A test's change can't have a
+// drone's key, so `broken_rule` would refuse every new flight or tile.
+fn broken_quota(before: State = sample_state(), make_edit: fn(edit State)) -> Text? {
+  var after = copy before, tx = saved_state.fake_tx("", Moment.epoch())
+  make_edit(edit after)
+  guard_quotas(before, after, edit tx)
+  tx.broken_rule.map(rule => "{rule.text()}")
+}
+
 fn sample_state() -> State {
   var state = State {}
   state.projects.put("quarry", project_of("ann"))
@@ -19,8 +28,6 @@ fn sample_state() -> State {
   state
 }
 
-// These changes have no drone's key, and the rule about that comes after the quotas. So this is the
-// answer for an edit that a drone may make.
 const needs_a_drone = "only a crew's drones upload for it"
 
 fn flight_of(crew: Str, name: Name = "Dawn") -> Private<Flight> {
@@ -104,8 +111,8 @@ fn add_flights(edit state: State, count: Int) {
 
 test "a crew has at most 100,000 flights" {
   set_time_limit(120s)
-  expect broken_rule("", state => add_flights(edit state, 100_000)) == needs_a_drone
-  expect broken_rule("", state => add_flights(edit state, 100_001))
+  expect broken_quota(state => add_flights(edit state, 100_000)) is none
+  expect broken_quota(state => add_flights(edit state, 100_001))
     == "Your crew has too many flights."
 }
 
@@ -193,16 +200,16 @@ const storage_is_full = "Your crew's storage is full. Delete a flight to make ro
 test "a flight has at most 10,000 tiles, and a crew 100,000" {
   set_time_limit(120s)
   tile = tile_of("bo")
-  expect broken_rule("", state => add_tiles(edit state, 10, 10_000, tile)) == needs_a_drone
-  expect broken_rule("", state => add_tiles(edit state, 1, 10_001, tile))
+  expect broken_quota(state => add_tiles(edit state, 10, 10_000, tile)) is none
+  expect broken_quota(state => add_tiles(edit state, 1, 10_001, tile))
     == "The flight has too many tiles."
-  expect broken_rule("", state => add_tiles(edit state, 11, 9091, tile)) == storage_is_full
+  expect broken_quota(state => add_tiles(edit state, 11, 9091, tile)) == storage_is_full
 }
 
 test "a crew's 100 GiB includes the results that it's waiting for" {
   half_a_gib = Private("bo", fake_tile(size: (1 << 25, 1), result_size: (3 << 25, 1)))
-  expect broken_rule("", state => add_tiles(edit state, 1, 200, half_a_gib)) == needs_a_drone
-  expect broken_rule("", state => add_tiles(edit state, 1, 201, half_a_gib)) == storage_is_full
+  expect broken_quota(state => add_tiles(edit state, 1, 200, half_a_gib)) is none
+  expect broken_quota(state => add_tiles(edit state, 1, 201, half_a_gib)) == storage_is_full
 }
 
 test "a deleted tile counts toward neither its flight's 10,000 tiles nor its crew's 100 GiB" {
@@ -215,9 +222,9 @@ test "a deleted tile counts toward neither its flight's 10,000 tiles nor its cre
   var full = sample_state()
   add_tiles(edit full, 1, count, stored)
   full.remove_tile(("bo", "0", "7"))
-  expect broken_rule("", full, state => state.tiles.put(("bo", "0", "a"), stored)) == needs_a_drone
+  expect broken_quota(full, state => state.tiles.put(("bo", "0", "a"), stored)) is none
   full.tiles.put(("bo", "0", "a"), stored)
-  expect broken_rule("", full, state => state.tiles.put(("bo", "0", "b"), stored)) == refusal
+  expect broken_quota(full, state => state.tiles.put(("bo", "0", "b"), stored)) == refusal
 }
 
 const map: MosaicKey = ("ann", "map")
@@ -304,8 +311,7 @@ test "a crew's mosaics and its tiles share its 100 GiB" {
   add_mosaics(edit full, 50, 1 << 29)
   add_tiles(edit with_tile, 1, 1, tile_of("bo"))
   expect broken_rule("bo", state => add_mosaics(edit state, 50, 1 << 29)) is none
-  expect broken_rule("", full, state => add_tiles(edit state, 1, 1, tile_of("bo")))
-    == storage_is_full
+  expect broken_quota(full, state => add_tiles(edit state, 1, 1, tile_of("bo"))) == storage_is_full
   expect broken_rule("bo", with_tile, state => add_mosaics(edit state, 50, 1 << 29))
     == "Your crew's storage is full. Delete a flight or a mosaic to make room."
 }

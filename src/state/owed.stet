@@ -69,3 +69,14 @@ pub fn State.refill_owed(edit self, flight: (Text, Text)) {
     }
   }
 }
+
+fn guard_owed_room(before: State, after: State, edit tx: Tx) {
+  is_counted = after.tiles.all_changes(before.tiles, (key, _, _) => is_owed_if_waiting(after, key))
+    and after.results.all_changes(before.results, (key, _, _) => is_owed_if_waiting(after, key))
+    and after.owed.all_changes(before.owed, (key, _, _) => is_owed_if_waiting(after, key))
+  tx.guard_rule("a tile is owed its room for just as long as it has no result", is_counted)
+}
+
+fn is_owed_if_waiting(state: State, key: TileKey) -> Bool {
+  state.owed.has(key) == state.awaits_result(key)
+}
