@@ -7,6 +7,6 @@ limits src/main.stet
   // `including` lets an operator link a subfolder to another disk, which they name in MORE_DATA.
   may edit ($DATA or data) including $MORE_DATA
   nobody may use saved_state.Tx.skip_proof, saved_state.Tx.act_for
-  only src/worker may use src/access.work_for
+  only src/worker, src/tile_work may use src/access.tile_for
   only src/pixel_files may use server/blobs
-  only src/worker, src/drafting, src/mosaic_files may use src/pixel_files.read
+  only src/tile_work, src/mosaic_work, src/mosaic_files may use src/pixel_files.read

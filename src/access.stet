@@ -9,7 +9,7 @@ import server/http { SignedIn }
 import server/members { Members }
 import server/private_rows { Private, Reader }
 import server/saved_state { Tx }
-import ./assignments { Assignment, MosaicAssignment }
+import ./assignments { MosaicAssignment, TileAssignment }
 import ./state { Draft, Flight, is_drone_of, Mosaic, Project, Selection, State, Tile }
 
 // The routes that take these options accept a drone's key and nothing else. No other route does.
@@ -130,10 +130,10 @@ pub fn Drone.tile(self, state: State, flight_id: Str, name: Str) -> Tile? {
 }
 
 // Returns the one tile that's assigned, with its project, or none if there's nothing left to do.
-pub fn work_for(state: State, job: Assignment) -> (Tile, Project)? {
+pub fn tile_for(state: State, job: TileAssignment) -> (Tile, Project)? {
   claim before private_rows.read_as(owner) { owner == job.crew }
   claim before Crew.tile(_, _, flight_id, name) { flight_id == job.flight and name == job.name }
-  claim if succeeds { (result is not none) == is_unfinished(state, job) }
+  claim if succeeds { (result is not none) == is_tile_unfinished(state, job) }
 
   if not state.awaits_result(job.key()) { return none }
   crew = Crew { reader: private_rows.read_as(job.crew) }
@@ -144,7 +144,7 @@ pub fn work_for(state: State, job: Assignment) -> (Tile, Project)? {
 }
 
 // The tile that was assigned is still stored, and has no result.
-pub spec fn is_unfinished(state: State, job: Assignment) -> Bool {
+pub spec fn is_tile_unfinished(state: State, job: TileAssignment) -> Bool {
   state.results.row(job.key()) is none
     and state.tiles.row(job.key()) is some(stored)
     and stored.read(private_rows.read_as(job.crew)) is some(tile)

@@ -5,20 +5,20 @@ import server/jobs
 import ./state { MosaicJob, MosaicKey, State, TileJob, TileKey }
 
 // The tile is among the first `accepted` of its flight, unlike any that takes its name later.
-pub type Assignment {
+pub type TileAssignment {
   pub readonly crew: Text,
   pub readonly flight: Text,
   pub readonly name: Text,
   pub readonly accepted: Size,
 }
 
-pub fn Assignment.key(self) -> TileKey { (@crew, @flight, @name) }
+pub fn TileAssignment.key(self) -> TileKey { (@crew, @flight, @name) }
 
 pub type MosaicAssignment { pub readonly crew: Text, pub readonly id: Text }
 
 pub fn MosaicAssignment.key(self) -> MosaicKey { (@crew, @id) }
 
-pub type Job = tile(Assignment) | mosaic(MosaicAssignment)
+pub type Job = tile(TileAssignment) | mosaic(MosaicAssignment)
 
 pub fn Job.crew(self) -> Str {
   match self {
@@ -27,19 +27,19 @@ pub fn Job.crew(self) -> Str {
   }
 }
 
-pub fn for_job(state: State, job: jobs.Job<TileJob>) -> Assignment {
+pub fn for_tile_job(state: State, job: jobs.Job<TileJob>) -> TileAssignment {
   claim result.crew == job.value.crew
     and result.flight == job.value.flight
     and result.name == job.value.name
     and result.accepted == state.tiles_accepted((result.crew, result.flight))
 
   TileJob { crew, flight, name } = job.value
-  Assignment { crew, flight, name, accepted: state.tiles_accepted((crew, flight)) }
+  TileAssignment { crew, flight, name, accepted: state.tiles_accepted((crew, flight)) }
 }
 
 // Returns one for each of a flight's tiles that has no result. Their jobs may have ended before a
 // restart, so this needs none, and a claim in main.stet keeps it to the worker's start.
-pub fn left_waiting(state: State, flight: (Text, Text)) -> List<Assignment> {
+pub fn tiles_left_waiting(state: State, flight: (Text, Text)) -> List<TileAssignment> {
   claim every tile in result {
     (tile.crew, tile.flight) == flight and is_waiting(state, tile.key())
   }
@@ -64,7 +64,7 @@ pub fn left_waiting(state: State, flight: (Text, Text)) -> List<Assignment> {
 
   keys = stored.filter(key => state.awaits_result(key))
   accepted = state.tiles_accepted(flight)
-  keys.map(((crew, id, name)) => Assignment { crew, flight: id, name, accepted })
+  keys.map(((crew, id, name)) => TileAssignment { crew, flight: id, name, accepted })
 }
 
 pub fn for_mosaic_job(job: jobs.Job<MosaicJob>) -> MosaicAssignment {
@@ -73,7 +73,8 @@ pub fn for_mosaic_job(job: jobs.Job<MosaicJob>) -> MosaicAssignment {
   MosaicAssignment { crew: job.value.crew, id: job.value.id }
 }
 
-// Returns one for each mosaic that's waiting. Like `left_waiting`, it's kept to the worker's start.
+// Returns one for each mosaic that's waiting. Like `tiles_left_waiting`, it's kept to the worker's
+// start.
 pub fn mosaics_left_waiting(state: State) -> List<MosaicAssignment> {
   claim every key: MosaicKey {
     (state.drafts.row(key) is not none) == result.any(job => job.key() == key)

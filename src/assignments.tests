@@ -1,5 +1,5 @@
 pub fn fake_tile_job(crew: Str, name: Str) -> Job {
-  :tile(Assignment { crew, flight: "dawn", name, accepted: 1 })
+  :tile(TileAssignment { crew, flight: "dawn", name, accepted: 1 })
 }
 
 pub fn fake_mosaic_job(crew: Str) -> Job { :mosaic(MosaicAssignment { crew, id: "map" }) }

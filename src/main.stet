@@ -31,14 +31,14 @@ claim never uses private_rows.read_as except [
   access.crew_for,
   access.writer_for,
   access.drone_for,
-  access.work_for,
+  access.tile_for,
   access.crew_of,
 ]
 
-// No route reaches `work_for`, even through the worker's module. It also takes an Assignment, and
+// No route reaches `tile_for`, even through the worker's module. It also takes an assignment, and
 // only the worker's start gets those without a job from the queue.
-claim never uses access.work_for except [worker.run]
-claim never uses assignments.left_waiting except [worker.line_up_stored_tiles]
+claim never uses access.tile_for except [worker.run]
+claim never uses assignments.tiles_left_waiting except [worker.line_up_stored_tiles]
 
 // The same goes for a mosaic.
 claim never uses access.crew_of except [worker.run]

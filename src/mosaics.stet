@@ -5,9 +5,9 @@ import server/http { Created, Reply, Request, Response, SignedIn }
 import server/private_rows { Private }
 import server/verbs { Verbs }
 import ./access
-import ./drafting
 import ./geotiff
 import ./grid { Offset, Outline, Transform }
+import ./mosaic_work
 import ./paging { Paging }
 import ./rect { Rect }
 import ./room
@@ -130,7 +130,7 @@ fn plan(state: State, crew: access.Crew, new: NewMosaic, selection: Selection) -
   corners = around else fail error.new(422, "no tile was picked", "no_tiles")
   (area, transform) = place(new.window else window_around(corners), project)
   mosaic = Mosaic { name: new.name, project: flights[0].project, tiles, area, transform }
-  draft = Draft { selection, area, memory_bytes: drafting.memory_for(area, tiles, tile_bytes) }
+  draft = Draft { selection, area, memory_bytes: mosaic_work.memory_for(area, tiles, tile_bytes) }
   Plan { mosaic, draft, deleted: count_deleted(state, crew, new.flights) }
 }
 

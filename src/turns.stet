@@ -23,7 +23,7 @@ const max_work = max_window_pixels + max_pixels / loaded_per_work + work_to_save
 
 pub type Work = Int where 0 <= it <= max_work
 
-pub fn work_of(tile: Tile) -> Work {
+pub fn work_of_tile(tile: Tile) -> Work {
   // Each start calls this for every waiting tile, so a panic would keep all crews waiting.
   claim never panics
 
@@ -33,7 +33,7 @@ pub fn work_of(tile: Tile) -> Work {
 }
 
 // A mosaic's turn is lined up as if its cell were a tile's result, and charged for any more later.
-pub fn least_work_on(cell_pixels: CellPixels) -> Work { cell_pixels + work_to_save }
+pub fn least_work_of_cell(cell_pixels: CellPixels) -> Work { cell_pixels + work_to_save }
 
 // A tile or a mosaic in the line. `failures` counts the tries at it that have failed.
 pub data Turn { job: Job, work: Work, failures: Int = 0 }

@@ -22,7 +22,7 @@ fn Line.run(edit self, count: Int) -> Text {
 
 test "a tile's work is its result's pixels, a sixteenth of its own, and 65,536 for saving it" {
   tile = fake_tile(size: (8192, 4096), result_size: (300, 20))
-  expect work_of(tile) == 6000 + 2_097_152 + 65_536
+  expect work_of_tile(tile) == 6000 + 2_097_152 + 65_536
 }
 
 test "a crew gets as much work in small tiles as another does in large ones" {

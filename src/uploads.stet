@@ -151,7 +151,7 @@ fn save(edit state: State, edit tx: Tx, upload: Upload, tile: Tile) -> Outcome {
   // A tile whose name is new is stored, with its job. Nothing else is.
   claim if succeeds and (old state).tiles.row(upload.key()) is none {
     identical(state.tiles.row(upload.key()), some(Private(upload.drone.crew_id(), tile)))
-      and worker.add_job(_, upload.key()) returned _
+      and worker.add_tile_job(_, upload.key()) returned _
   }
 
   claim if succeeds {
@@ -166,7 +166,7 @@ fn save(edit state: State, edit tx: Tx, upload: Upload, tile: Tile) -> Outcome {
   row = Private(upload.drone.crew_id(), tile)
   state.tiles.insert(key, row)
   state.owed.insert(key, row)
-  worker.add_job(edit tx, key)
+  worker.add_tile_job(edit tx, key)
   :added(tiles.view(state, key, tile))
 }
 

@@ -1,34 +1,23 @@
-// Reprojects tiles and makes mosaics in the background, in the order that turns.stet gives.
+// Runs the line of tiles and mosaics in the background, in the order that turns.stet gives. A
+// turn's work is in tile_work.stet or mosaic_work.stet. A tile takes one turn. A mosaic takes one
+// for each block, and each lines up the next.
 //
-// The line is in memory. A stored tile without a result is one that's waiting, so every start puts
-// those back in line, and after that each upload's job brings its tile. The jobs don't do the work
-// themselves: server/jobs would give crews a tile each, whatever its size, and a job that waited
-// for a fairer turn would take memory for every busy crew.
-//
-// A mosaic gets in line in the same ways. It takes a turn for each block, and each lines up the
-// next.
-import cores
-import error
+// The line is in memory. Every start fills it with what the store says is waiting, and after that
+// each new tile or mosaic is brought by its job. The jobs don't do the work themselves: server/jobs
+// would give crews a tile each, whatever its size, and a job that waited for a fairer turn would
+// take memory for every busy crew.
 import tasks
-import server/attachments
 import server/http
 import server/jobs
-import server/private_rows { Private }
-import server/rules
 import server/saved_state { Tx }
 import ./access
-import ./assignments { Assignment, Job, MosaicAssignment }
-import ./drafting
-import ./grid { Mapping }
-import ./pixel_files
-import ./raster { bytes_per_pixel, Raster }
-import ./rect { Rect }
-import ./reprojection { Reprojection }
+import ./assignments { Job, MosaicAssignment, TileAssignment }
+import ./mosaic_work
 import ./retries
 import ./room
-import ./state { State, database, MosaicJob, result_bytes, Tile, TileJob, TileKey }
-import ./turns { Turn, Work }
-import ./under_way { Need }
+import ./state { database, MosaicJob, State, TileJob, TileKey }
+import ./tile_work
+import ./turns { Turn }
 
 data Reprojections {}
 
@@ -38,7 +27,7 @@ Reprojections is jobs.Queue {
 }
 
 // Call this in the change that adds the tile.
-pub fn add_job(edit tx: Tx, key: TileKey) {
+pub fn add_tile_job(edit tx: Tx, key: TileKey) {
   job = TileJob(key)
   Reprojections {}.add(edit tx, job.crew, job)
 }
@@ -74,7 +63,7 @@ fn run() {
       () => Reprojections {}.run_calls(
         database,
         :exact,
-        job => line_up(assignments.for_job(database.state(), job)),
+        job => line_up_tile(assignments.for_tile_job(database.state(), job)),
         options,
       ),
       () => Mosaics {}.run_calls(
@@ -92,26 +81,26 @@ fn run() {
 fn line_up_stored_tiles() {
   for flight in database.state().flights.all().keys() {
     if not tasks.yield_now() { return }
-    line_up_all(assignments.left_waiting(database.state(), flight))
+    line_up_tiles(assignments.tiles_left_waiting(database.state(), flight))
   }
 }
 
-fn line_up_all(waiting: [Assignment]) {
+fn line_up_tiles(waiting: [TileAssignment]) {
   claim if succeeds {
-    every job in waiting { line_up(job) called }
+    every job in waiting { line_up_tile(job) called }
   }
 
-  for job in waiting { line_up(job) }
+  for job in waiting { line_up_tile(job) }
 }
 
-fn line_up(job: Assignment) {
+fn line_up_tile(job: TileAssignment) {
   claim if succeeds {
-    access.work_for(_, job) returned none
+    access.tile_for(_, job) returned none
       or any Line.add(turn) returned _ { turn.job == :tile(job) }
   }
 
-  (tile, _) = access.work_for(database.state(), job) else return
-  Line.add(Turn { job: :tile(job), work: turns.work_of(tile) })
+  (tile, _) = access.tile_for(database.state(), job) else return
+  Line.add(Turn { job: :tile(job), work: turns.work_of_tile(tile) })
   line_moved.wake_all()
 }
 
@@ -129,7 +118,11 @@ fn line_up_mosaic(job: MosaicAssignment) {
   }
 
   (draft, _) = access.draft_for(database.state(), job) else return
-  Line.add(Turn { job: :mosaic(job), work: turns.least_work_on(draft.next_cell().pixel_count()) })
+  Line.add(Turn {
+    job: :mosaic(job),
+    work: turns.least_work_of_cell(draft.next_cell().pixel_count()),
+  })
+
   line_moved.wake_all()
 }
 
@@ -172,7 +165,7 @@ fn take_turn(turn: Turn) {
 fn is_waiting(state: State, job: Job) -> Bool {
   match job {
     // If it can't be opened, its try will say why.
-    :tile(tile) => (access.work_for(state, tile) is not none) catch _ { true }
+    :tile(tile) => (access.tile_for(state, tile) is not none) catch _ { true }
     :mosaic(mosaic) => state.drafts.has(mosaic.key())
   }
 }
@@ -201,15 +194,15 @@ fn try_turn(turn: Turn) {
 fn work_on(turn: Turn) {
   claim if succeeds {
     match turn.job {
-      :tile(job) => reproject(job) returned _
+      :tile(job) => tile_work.reproject(job) returned _
       :mosaic(job) => line_up_mosaic(job) returned _
     }
   }
 
   match turn.job {
-    :tile(job) => reproject(job)
+    :tile(job) => tile_work.reproject(job)
     :mosaic(job) => {
-      advance(job, turn.work)
+      mosaic_work.advance(job, charge: work => Line.charge(job.crew, max(work - turn.work, 0)))
       line_up_mosaic(job)
     }
   }
@@ -217,89 +210,3 @@ fn work_on(turn: Turn) {
 
 // The next start lines up whatever is left.
 fn is_stopping() -> Bool { tasks.is_canceled() }
-
-fn reproject(job: Assignment) {
-  claim if succeeds {
-    access.work_for(_, job) returned none or save(job, _, _) returned _
-  }
-
-  (tile, project) = access.work_for(database.state(), job) else return
-  need = Need { memory_bytes: tile.layout.byte_count(), disk_bytes: result_bytes(tile.window) }
-  progress = room.begin_result(:tile(job.key()), need, tile)
-  if access.work_for(database.state(), job) is none { return }  // It was deleted during that wait.
-
-  work = Reprojection {
-    source: load(tile),
-    to_source: Mapping(from: project.transform, to: tile.layout.transform),
-    window: tile.window,
-    threshold: project.threshold,
-  }
-
-  // A task can call the store only if there's room for a copy of all that it owns. So the one that
-  // saves the result just borrows the tile.
-  tasks.isolated(() => save(job, work, progress)) catch tasks.StopReport(stop) {
-    fail error.other("{stop}")
-  }
-}
-
-fn load(tile: Tile) -> Raster {
-  layout = tile.layout
-  whole = Rect { column: 0, row: 0, width: layout.width, height: layout.height }
-  bytes = pixel_files.read(tile.original, whole, whole)
-  Raster { width: layout.width, height: layout.height, nodata: layout.nodata, bytes }
-}
-
-fn save(job: Assignment, work: Reprojection, progress: room.Progress) {
-  claim if succeeds { attachments.create returned _ }
-
-  // A file waits until its owner's deleted ones have been freed. If that were the crew or the
-  // flight, deleting many tiles would stall its next, and every crew that's behind it in the line.
-  owner = "{job.flight}/{database.state().tiles_deleted((job.crew, job.flight))}"
-  var done: Size = 0
-  attachments.create(
-    rules.no_caller(),
-    owner,
-    database.upload_folder(),
-    work.pixel_count() * bytes_per_pixel,
-    () => {
-      progress.record(done * bytes_per_pixel)
-      compute_piece(work, edit done)
-    },
-    database,
-    (state, _, file) => keep_result(edit state, job, file),
-  )
-}
-
-// This uses a helper thread. The worker's own core serves requests too, and there each read of an
-// upload would wait for a whole piece.
-fn compute_piece(work: Reprojection, edit done: Size) -> List<u8>? {
-  (piece, end) = cores.compute(() => {
-    var end = done
-    piece = work.next_piece(edit end)
-    (piece, end)
-  }) else fail error.unavailable("the reprojection was interrupted")
-
-  done = end
-  piece
-}
-
-fn keep_result(edit state: State, job: Assignment, file: attachments.File) {
-  claim if succeeds { not access.is_unfinished(state, job) }
-
-  // A deleted tile's result never goes to a later tile of that name.
-  claim if not access.is_unfinished(old state, job) { identical(state, old state) }
-
-  if access.work_for(state, job) is none { return }
-  state.results.insert(job.key(), Private(job.crew, file))
-  state.owed.remove(job.key())
-}
-
-// Adds a block to a mosaic. Its crew has been charged for `work` so far.
-fn advance(job: MosaicAssignment, work: Work) {
-  (draft, project) = access.draft_for(database.state(), job) else return
-  need = Need { memory_bytes: draft.memory_bytes, disk_bytes: draft.next_cell().byte_count() }
-  _progress = room.begin_result(:mosaic(job.key()), need)
-  stitched = drafting.stitch_block(job, draft, project)
-  Line.charge(job.crew, max(stitched.work - work, 0))
-  drafting.save(job, draft, stitched)
-}

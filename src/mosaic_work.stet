@@ -17,9 +17,11 @@ import ./footprint { Footprint }
 import ./pixel_files
 import ./raster { bytes_per_pixel, Raster }
 import ./rect { Rect }
+import ./room
 import ./state { database, Draft, Project, State }
 import ./stitching { effort_per_sample, Patch }
 import ./turns { loaded_per_work }
+import ./under_way { Need }
 
 // That's an eighth of the largest tile's work. Reading the block, and its last pixel, come on top.
 const max_effort = effort_per_sample << 24
@@ -34,13 +36,23 @@ pub fn memory_for(area: Rect, tiles: Size, tile_bytes: Size) -> Size {
   crops + 4 * cells.at(area, 0).byte_count() + tiles * (2 << 10)
 }
 
+// Adds a block to a mosaic. `charge` is told the work that it took, even if saving it then fails.
+pub fn advance(job: MosaicAssignment, charge: fn(Size)) {
+  (draft, project) = access.draft_for(database.state(), job) else return
+  need = Need { memory_bytes: draft.memory_bytes, disk_bytes: draft.next_cell().byte_count() }
+  _progress = room.begin_result(:mosaic(job.key()), need)
+  stitched = stitch_block(job, draft, project)
+  charge(stitched.work)
+  save(job, draft, stitched)
+}
+
 // The cell's `bytes` with one more block in them, what's `left` of it, and the `work` that it took.
-pub data Stitched { bytes: List<u8>, left: List<Rect>, work: Size }
+data Stitched { bytes: List<u8>, left: List<Rect>, work: Size }
 
 // A picked tile that the cell needs.
 data Source { flight: Size, tile: Footprint, file: attachments.File, nodata: F32? }
 
-pub fn stitch_block(job: MosaicAssignment, draft: Draft, project: Project) -> Stitched {
+fn stitch_block(job: MosaicAssignment, draft: Draft, project: Project) -> Stitched {
   cell = draft.next_cell()
   state = database.state()
   (sources, looked_up) = compute(() => find_sources(state, job, draft, project))
@@ -105,7 +117,7 @@ fn load(sources: [Source], block: Rect) -> List<Patch> {
 }
 
 // `draft` is the one that the block was stitched from.
-pub fn save(job: MosaicAssignment, draft: Draft, stitched: Stitched) {
+fn save(job: MosaicAssignment, draft: Draft, stitched: Stitched) {
   var at: Size = 0
   attachments.create(
     rules.no_caller(),
