@@ -10,14 +10,15 @@ import tasks
 import unix { DiskSpace, FileInfo }
 import server/config
 import server/rules
-import ./state { database, max_tiles_per_flight, State, Tile }
-import ./under_way { Need, ResultKey, UnderWay, Writing }
+import ./state { database, max_tiles_per_flight, State }
+import ./under_way { Need, Subject, UnderWay, Writing }
 
 pub locked port Pending = UnderWay {
   view,
   add_upload,
   end_upload,
-  set_result,
+  add_result,
+  record_progress,
   end_result,
   end_turn,
 }
@@ -57,27 +58,26 @@ pub fn hold(need: Need) -> Hold {
 }
 
 // A result that's being written. What's on the disk already is no longer owed.
-pub unique type Progress { key: ResultKey, tile: Tile?, need: Need } cleanup end_result(key)
+pub unique type Progress { number: Int } cleanup end_result(number)
 
 const result_ended = tasks.Notify.new()
 
 // Memory is kept for only one tile or block to be loaded. So this waits for those that were begun
 // before it, unless there's enough for them all.
-pub fn begin_result(key: ResultKey, need: Need, tile: Tile? = none) -> Progress {
-  progress = Progress { key, tile, need }
-  progress.record(0)
-  if not result_ended.wait_until(() => may_load(key, need)) {
+pub fn begin_result(subject: Subject, need: Need) -> Progress {
+  progress = Progress { number: Pending.add_result(Writing { subject, need }, stored_bytes()) }
+  if not result_ended.wait_until(() => may_load(progress.number, need)) {
     fail error.unavailable("the wait for memory was interrupted")
   }
 
   progress
 }
 
-fn may_load(key: ResultKey, need: Need) -> Bool {
+fn may_load(number: Int, need: Need) -> Bool {
   under_way = Pending.view()
   var ahead = 0
   for other, writing in under_way.results {
-    if other == key { break }
+    if other == number { break }
     ahead += writing.need.memory_bytes
   }
 
@@ -85,13 +85,13 @@ fn may_load(key: ResultKey, need: Need) -> Bool {
   ahead == 0 or has_memory(state, owed_by(state, under_way).parts, ahead + need.memory_bytes)
 }
 
-fn end_result(key: ResultKey) {
-  Pending.end_result(key)
+fn end_result(number: Int) {
+  Pending.end_result(number)
   result_ended.wake_all()
 }
 
 pub fn Progress.record(self, written_bytes: Size) {
-  Pending.set_result(@key, Writing { tile: @tile, need: @need, written_bytes }, stored_bytes())
+  Pending.record_progress(@number, written_bytes, stored_bytes())
 }
 
 fn stored_bytes() -> Int { runtime.read(:memory_long_lived) else 0 }
@@ -164,11 +164,11 @@ fn owed_by(state: State, under_way: UnderWay) -> Owed {
   }
 
   for _, need in under_way.uploads { owed.add_upload(need) }
-  for key, writing in under_way.results {
+  for _, writing in under_way.results {
     // A result is written to its end even if its tile or mosaic has been deleted.
-    is_counted = match key {
-      :tile(name) => writing.tile is some(tile) and state.is_owed(name, tile)
-      :mosaic(mosaic) => state.drafts.has(mosaic)
+    is_counted = match writing.subject {
+      :tile(key, tile) => state.is_owed(key, tile)
+      :mosaic(key) => state.drafts.has(key)
     }
 
     if not is_counted { owed.bytes_to_write += writing.need.disk_bytes }

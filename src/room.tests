@@ -4,7 +4,7 @@ import server/private_rows { Private }
 import server/scenarios {
   anonymous, becomes_true, checkpoint, kill, served_routes, set_disk_fault, start, wait,
 }
-import ./state { fake_tile, TileKey }
+import ./state { Tile, fake_tile, TileKey }
 import ./helpers {
   full_disk, post_flight, post_project, reprojected_strip, roomy_disk, set_free_bytes, start_survey,
   strip, strip_layout, Survey, with_server,
@@ -60,7 +60,7 @@ test "what's written for a deleted tile isn't taken off the room of a later one 
   key: TileKey = ("ann", "dawn", "t1")
   var stored = State {}, begun = UnderWay()
   need = Need { memory_bytes: 4, disk_bytes: 400 }
-  begun.set_result(:tile(key), Writing { tile: tile_at(0), need, written_bytes: 300 }, 0)
+  _ = begun.add_result(Writing { subject: :tile(key, tile_at(0)), need, written_bytes: 300 }, 0)
   stored.owed.put(key, Private("ann", tile_at(position)))
   expect owed_by(stored, begun).bytes_to_write == expected
 }

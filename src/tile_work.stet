@@ -23,7 +23,7 @@ pub fn reproject(job: TileAssignment) {
 
   (tile, project) = access.tile_for(database.state(), job) else return
   need = Need { memory_bytes: tile.layout.byte_count(), disk_bytes: result_bytes(tile.window) }
-  progress = room.begin_result(:tile(job.key()), need, tile)
+  progress = room.begin_result(:tile(job.key(), tile), need)
   if access.tile_for(database.state(), job) is none { return }  // It was deleted during that wait.
 
   work = Reprojection {

@@ -9,17 +9,18 @@ import ./state { MosaicKey, Tile, TileKey }
 // `parts` is one for a tile, and a mosaic's count of cells.
 pub data Need { memory_bytes: Size, disk_bytes: Size, parts: Size = 1 }
 
-pub type ResultKey = tile(TileKey) | mosaic(MosaicKey)
+// What a result is for. The Tile tells a deleted tile from a later one of its name.
+pub type Subject = tile(TileKey, Tile) | mosaic(MosaicKey)
 
-// `tile` tells a deleted tile from a later one of its name, and is none for a mosaic.
-pub data Writing { tile: Tile?, need: Need, written_bytes: Size = 0 }
+pub data Writing { subject: Subject, need: Need, written_bytes: Size = 0 }
 
-// `results` are in the order that they were begun. `admitted` counts the uploads so far.
+// Uploads are numbered by `admitted`, and results by `begun`, which is also the order they're in.
 // `stored_bytes` is the long-lived memory as the worker last measured it, or 0 between turns.
 pub type UnderWay {
   pub readonly uploads: Map<Int, Need> = Map(),
-  pub readonly results: Map<ResultKey, Writing> = Map(),
+  pub readonly results: Map<Int, Writing> = Map(),
   pub readonly admitted: Int = 0,
+  pub readonly begun: Int = 0,
   pub readonly stored_bytes: Int = 0,
 }
 
@@ -37,13 +38,21 @@ pub fn UnderWay.add_upload(edit self, seen: Int, need: Need) -> Bool {
 
 pub fn UnderWay.end_upload(edit self, number: Int) { _ = @uploads.swap_remove(number) }
 
-pub fn UnderWay.set_result(edit self, key: ResultKey, writing: Writing, stored_bytes: Int) {
-  @results[key] = writing
+// Returns the result's number.
+pub fn UnderWay.add_result(edit self, writing: Writing, stored_bytes: Int) -> Int {
+  @begun +%= 1  // It only tells results apart, so it may wrap.
+  @results[@begun] = writing
+  @stored_bytes = stored_bytes
+  @begun
+}
+
+pub fn UnderWay.record_progress(edit self, number: Int, written_bytes: Size, stored_bytes: Int) {
+  if edit @results.get(number) is some(writing) { writing.written_bytes = written_bytes }
   @stored_bytes = stored_bytes
 }
 
-pub fn UnderWay.end_result(edit self, key: ResultKey) {
-  @results.retain((other, _) => other != key)
+pub fn UnderWay.end_result(edit self, number: Int) {
+  @results.retain((other, _) => other != number)
 }
 
 pub fn UnderWay.end_turn(edit self) {
