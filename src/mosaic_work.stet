@@ -2,7 +2,6 @@
 //
 // The draft says where the next turn starts, so nothing is kept in memory between turns, and a
 // crash loses only the one that's under way.
-import cores
 import error
 import streams
 import tasks
@@ -14,6 +13,7 @@ import ./assignments { MosaicAssignment }
 import ./blocks
 import ./cells
 import ./footprint { Footprint }
+import ./helper_thread
 import ./pixel_files
 import ./raster { bytes_per_pixel, Raster }
 import ./rect { Rect }
@@ -55,9 +55,9 @@ data Source { flight: Size, tile: Footprint, file: attachments.File, nodata: F32
 fn stitch_block(job: MosaicAssignment, draft: Draft, project: Project) -> Stitched {
   cell = draft.next_cell()
   state = database.state()
-  (sources, looked_up) = compute(() => find_sources(state, job, draft, project))
+  (sources, looked_up) = helper_thread.compute(() => find_sources(state, job, draft, project))
   footprints = sources.map(source => source.tile)
-  (block, rest, reading) = compute(() => {
+  (block, rest, reading) = helper_thread.compute(() => {
     var left: List<Rect> = if draft.left.is_empty() { [cell] } else { draft.left }
     block = blocks.take_next(edit left, footprints)
     (block, left, blocks.load_of(footprints, block).reading)
@@ -65,7 +65,8 @@ fn stitch_block(job: MosaicAssignment, draft: Draft, project: Project) -> Stitch
 
   patches = load(sources, block)
   threshold = project.threshold
-  (pixels, effort) = compute(() => stitching.render(patches, block, threshold, max_effort))
+  (pixels, effort) =
+    helper_thread.compute(() => stitching.render(patches, block, threshold, max_effort))
 
   var bytes = if draft.left.is_empty() {
     List.filled(cell.byte_count(), u8(0))
@@ -76,11 +77,6 @@ fn stitch_block(job: MosaicAssignment, draft: Draft, project: Project) -> Stitch
   cell.paste(edit bytes, block, pixels)
   work = looked_up * work_per_tile + reading / loaded_per_work + effort / effort_per_sample
   Stitched { bytes, left: rest + block.after(pixels.size / bytes_per_pixel), work }
-}
-
-// This leaves the worker's own core free to serve requests.
-fn compute<R: Copy + Owned>(work: pure fn() -> R fails error.Error allowing tasks.Pauses) -> R {
-  cores.compute(work) else fail error.unavailable("the mosaic was interrupted")
 }
 
 // Also returns how many tiles there were to look through.

@@ -11,7 +11,7 @@ import ./mosaic_work
 import ./paging { Paging }
 import ./rect { Rect }
 import ./room
-import ./state { database, Draft, Layout, Mosaic, MosaicJob, Name, Pick, Selection, State }
+import ./state { database, Draft, Layout, Mosaic, MosaicJob, Name, Pick, Selection, State, Status }
 import ./under_way { Need }
 import ./worker
 
@@ -33,8 +33,6 @@ type SentWindow = [Int; 4]
   where it[2] >= 1 and it[3] >= 1, "must be a column, a row, and a width and height of at least 1"
 
 data NewMosaic is Json { name: Name, flights: FlightIds, prefix: Text?, window: SentWindow? }
-
-type Status = waiting | done
 
 pub data MosaicView is Json {
   id: Text,

@@ -1,5 +1,4 @@
 // One turn's work on a tile: loading it, reprojecting it and saving its result.
-import cores
 import error
 import tasks
 import server/attachments
@@ -8,6 +7,7 @@ import server/rules
 import ./access
 import ./assignments { TileAssignment }
 import ./grid { Mapping }
+import ./helper_thread
 import ./pixel_files
 import ./raster { bytes_per_pixel, Raster }
 import ./rect { Rect }
@@ -61,24 +61,20 @@ fn save(job: TileAssignment, work: Reprojection, progress: room.Progress) {
     work.pixel_count() * bytes_per_pixel,
     () => {
       progress.record(done * bytes_per_pixel)
-      compute_piece(work, edit done)
+      (piece, end) = helper_thread.compute(() => piece_after(work, done))
+      done = end
+      piece
     },
     database,
     (state, _, file) => keep_result(edit state, job, file),
   )
 }
 
-// This uses a helper thread. The worker's own core serves requests too, and there each read of an
-// upload would wait for a whole piece.
-fn compute_piece(work: Reprojection, edit done: Size) -> List<u8>? {
-  (piece, end) = cores.compute(() => {
-    var end = done
-    piece = work.next_piece(edit end)
-    (piece, end)
-  }) else fail error.unavailable("the reprojection was interrupted")
-
-  done = end
-  piece
+// Also returns where the piece ends, since a helper thread can't edit its caller's count.
+fn piece_after(work: Reprojection, done: Size) -> (List<u8>?, Size) {
+  var end = done
+  piece = work.next_piece(edit end)
+  (piece, end)
 }
 
 fn keep_result(edit state: State, job: TileAssignment, file: attachments.File) {

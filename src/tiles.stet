@@ -7,7 +7,7 @@ import server/verbs { Verbs }
 import ./access
 import ./grid { Transform, Window }
 import ./paging { Paging }
-import ./state { database, State, Tile, TileKey }
+import ./state { database, State, Status, Tile, TileKey }
 
 pub fn add_routes(edit router: http.Router<Text>) {
   router.read("GET /flights/:id/tiles", list)
@@ -16,8 +16,6 @@ pub fn add_routes(edit router: http.Router<Text>) {
   router.stream("GET /flights/:id/tiles/:name/reprojected", download_result)
   router.write("DELETE /flights/:id/tiles/:name", delete)
 }
-
-type Status = waiting | done
 
 data OriginalView { width: Int, height: Int, transform: Transform, nodata: F32?, sha256: Text }
 data ResultView { column: Int, row: Int, width: Int, height: Int, transform: Transform }

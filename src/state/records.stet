@@ -3,6 +3,9 @@ part of state
 
 pub type Name = Text where 1 <= it.char_count() <= 100
 
+// What a crew is shown of the work on a tile or a mosaic. It's worked out, and not stored.
+pub type Status = waiting | done
+
 // A common grid. `crew` created it, and any crew that is given its id may fly for it.
 pub data Project { crew: Text, name: Name, transform: Transform, threshold: Threshold }
 
