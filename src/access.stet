@@ -10,7 +10,7 @@ import server/members { Members }
 import server/private_rows { Private, Reader }
 import server/saved_state { Tx }
 import ./assignments { MosaicAssignment, TileAssignment }
-import ./state { Draft, Flight, is_drone_of, Mosaic, Project, Selection, State, Tile }
+import ./state { Draft, Flight, is_drone_of, Mosaic, Project, Selection, State, Tile, TileKey }
 
 // The routes that take these options accept a drone's key and nothing else. No other route does.
 pub const for_drones = http.Options { caller_kinds: ["team_key"] }
@@ -71,9 +71,10 @@ pub fn Crew.each_picked(
 ) -> Size {
   var count = 0
   for number, pick in selection.picks {
+    // The range only saves looking at tiles that can't be picked.
     for row in state.tiles.all().with_prefix((@id(), pick.flight, selection.prefix)) {
       tile = error.found(@read(row.value()))
-      if tile.position < pick.tiles { visit(number, tile) }
+      if selection.takes(pick, row.key(), tile) { visit(number, tile) }
       count += 1
     }
   }
@@ -83,11 +84,12 @@ pub fn Crew.each_picked(
 
 // Whether a mosaic that's waiting has picked this tile.
 pub fn Crew.is_picked(self, state: State, flight_id: Str, name: Str) -> Bool {
-  stored = state.tiles.get((@id(), flight_id, name)) else return false
+  key: TileKey = (@id(), flight_id, name)
+  stored = state.tiles.get(key) else return false
   tile = @read(stored) else panic("a row is under the crew that owns it")
   for row in state.drafts.all_with_key(it => it.flight, (@id(), flight_id)) {
     draft = @read(row.value()) else panic("a row is under the crew that owns it")
-    if draft.selection.has(flight_id, name, tile) { return true }
+    if draft.selection.picks.any(pick => draft.selection.takes(pick, key, tile)) { return true }
   }
 
   false

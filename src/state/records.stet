@@ -65,9 +65,10 @@ pub data Pick { flight: Text, tiles: Size }
 // The tiles in `picks` whose names start with `prefix`.
 pub data Selection { picks: List<Pick>, prefix: Text }
 
-pub fn Selection.has(self, flight: Str, name: Str, tile: Tile) -> Bool {
-  name.starts_with(@prefix)
-    and @picks.any(pick => pick.flight == flight and tile.position < pick.tiles)
+// Whether one of this selection's picks takes a tile.
+pub fn Selection.takes(self, pick: Pick, key: TileKey, tile: Tile) -> Bool {
+  (_, flight, name) = key
+  flight == pick.flight and tile.position < pick.tiles and name.starts_with(@prefix)
 }
 
 // What it takes to finish a mosaic, which has one of these for as long as it's waiting. `left` is
