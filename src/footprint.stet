@@ -1,5 +1,5 @@
 // Where a tile lies on a project's grid, and which of its pixels a part of a mosaic needs.
-import ./grid { Axis, Mapping, Transform }
+import ./grid { Axis, Corners, Mapping, Transform }
 import ./raster { Side }
 import ./rect { Rect }
 
@@ -36,9 +36,6 @@ pub fn Footprint.crop(self, block: Rect) -> Rect? {
   pixels_around(@to_source, Corners { left, top, right, bottom }, margin).overlap(@bounds)
 }
 
-// A box between positions in a grid's pixels.
-data Corners { left: F64, top: F64, right: F64, bottom: F64 }
-
 // Returns the pixels that are within `spare` of where `mapping` takes a box.
 fn pixels_around(mapping: Mapping, box: Corners, spare: F64) -> Rect {
   (column, end_column) = pixels_along(mapping.x, box, spare)
@@ -47,9 +44,7 @@ fn pixels_around(mapping: Mapping, box: Corners, spare: F64) -> Rect {
 }
 
 fn pixels_along(axis: Axis, box: Corners, spare: F64) -> (Int, Int) {
-  (a, b) = (axis.at(box.left, box.top), axis.at(box.right, box.top))
-  (c, d) = (axis.at(box.left, box.bottom), axis.at(box.right, box.bottom))
-  (least, most) = (min(min(a, b), min(c, d)), max(max(a, b), max(c, d)))
+  (least, most) = axis.range_over(box)
   (pixel_at(least - spare), pixel_at(most + spare) + 1)
 }
 

@@ -29,6 +29,16 @@ pub fn Axis.at(self, column: F64, row: F64) -> F64 {
   @start + column * @per_column + row * @per_row
 }
 
+// A box between positions in a grid's pixels.
+pub data Corners { left: F64, top: F64, right: F64, bottom: F64 }
+
+// Returns the least and the most that the coordinate is at a box's corners.
+pub fn Axis.range_over(self, box: Corners) -> (F64, F64) {
+  (a, b) = (@at(box.left, box.top), @at(box.right, box.top))
+  (c, d) = (@at(box.left, box.bottom), @at(box.right, box.bottom))
+  (min(min(a, b), min(c, d)), max(max(a, b), max(c, d)))
+}
+
 // Takes a position in one grid's pixels to the same place in another's.
 pub type Mapping { pub readonly x: Axis, pub readonly y: Axis }
 
@@ -87,8 +97,8 @@ const max_offset = 1 << 36
 pub type Offset = Int where -max_offset <= it <= max_offset
 pub type Span = Int where 1 <= it <= max_window_pixels
 
-// A rectangle of a project's pixels, whose top left one is at `column` and `row`. `transform` is
-// the project's, moved to that corner.
+// A result's Rect as it's saved with its tile, within the limits on a result. `transform` is the
+// project's, moved to its corner.
 pub data Window { column: Offset, row: Offset, width: Span, height: Span, transform: Transform }
   where width * height <= max_window_pixels
 
@@ -96,6 +106,12 @@ pub type Misfit = too_far | too_large
 
 // Returns a window that has every pixel of `project` whose centre is in the tile.
 pub fn window_around(tile: Transform, width: Side, height: Side, project: Transform) -> Window {
+  claim if succeeds {
+    spec to_project = Mapping(tile, project)
+    has_corners(to_project.x, F64(width), F64(height), result.column, result.width)
+      and has_corners(to_project.y, F64(width), F64(height), result.row, result.height)
+  }
+
   // No pixel whose source point is in the tile is left out.
   claim if succeeds {
     every column: Offset, row: Offset {
@@ -106,33 +122,31 @@ pub fn window_around(tile: Transform, width: Side, height: Side, project: Transf
   }
 
   mapping = Mapping(tile, project)
-  (column, columns) = pixels_across(mapping.x, F64(width), F64(height))
-  (row, rows) = pixels_across(mapping.y, F64(width), F64(height))
-  if columns * rows > max_window_pixels { fail Misfit.too_large }
+  refuse_too_wide(Extent(mapping.x, F64(width), F64(height)))
+  area = Outline(tile, width, height, project).rect()
+  if area.is_larger_than(max_window_pixels) { fail Misfit.too_large }
 
   // The window comes from one mapping, and its pixels from the opposite one. Far out on a grid
   // whose axes are nearly parallel, rounding can make the two disagree by many pixels.
-  (across, down) = (F64(column.abs() + columns), F64(row.abs() + rows))
+  (across, down) = (F64(area.column.abs() + area.width), F64(area.row.abs() + area.height))
   if not round_trip.is_precise(Mapping(project, tile), mapping, across, down) {
     fail Misfit.too_far
   }
 
-  transform = moved(project, column, row) else fail Misfit.too_far
-  Window { column, row, width: columns, height: rows, transform }
+  transform = moved(project, area.column, area.row) else fail Misfit.too_far
+  Window { column: area.column, row: area.row, width: area.width, height: area.height, transform }
+}
+
+// A tile that's too wide is refused for that, even if its rows are too far away as well.
+fn refuse_too_wide(columns: Extent) {
+  (first, end) = columns.edges()
+  if end - first > max_window_pixels { fail Misfit.too_large }
 }
 
 // Returns the same grid with its corner at one of its pixels, or none if floats can't say where.
-pub fn moved(transform: Transform, column: Offset, row: Offset) -> Transform? {
-  (x, y) = locate(transform, F64(column), F64(row))
+pub fn moved(transform: Transform, column: Int, row: Int) -> Transform? {
+  (x, y) = locate(transform, F64(try Offset.of(column)), F64(try Offset.of(row)))
   Transform.of([x, transform[1], transform[2], y, transform[4], transform[5]])
-}
-
-// Returns the first of a window's pixels along one axis, and how many it has.
-fn pixels_across(axis: Axis, width: F64, height: F64) -> (Offset, Span) {
-  claim if succeeds { has_corners(axis, width, height, result.0, result.1) }
-
-  (first, end) = Extent(axis, width, height).edges()
-  (first, Span.of(end - first) else fail Misfit.too_large)
 }
 
 // The outermost corners of one tile or of several, on a project's grid.
@@ -154,7 +168,7 @@ pub fn Outline.joined(self, other: Outline) -> Outline {
   Outline { x: @x.joined(other.x), y: @y.joined(other.y) }
 }
 
-// For one tile, this is its window's.
+// Returns the rectangle of a tile's result, or of a mosaic that was asked for without a window.
 pub fn Outline.rect(self) -> Rect {
   claim if succeeds {
     every column: Offset, row: Offset {
@@ -176,9 +190,8 @@ data Extent { least: Position, most: Position }
 type Position = F64 where it.abs() <= round_trip.furthest
 
 fn Extent.new(axis: Axis, width: F64, height: F64) -> Extent {
-  (a, b) = (position_of(axis.at(0.0, 0.0)), position_of(axis.at(width, 0.0)))
-  (c, d) = (position_of(axis.at(0.0, height)), position_of(axis.at(width, height)))
-  Extent { least: min(min(a, b), min(c, d)), most: max(max(a, b), max(c, d)) }
+  (least, most) = axis.range_over(Corners { left: 0.0, top: 0.0, right: width, bottom: height })
+  Extent { least: position_of(least), most: position_of(most) }
 }
 
 fn position_of(corner: F64) -> Position { Position.of(corner) else fail Misfit.too_far }
@@ -191,12 +204,17 @@ fn Extent.joined(self, other: Extent) -> Extent {
 // quarter of a pixel is taken to be on it, and likewise a middle that's this close to an edge.
 const slack = 1e-6
 
+// The claims let a corner be this far outside its rectangle. That's a quarter of a pixel, and a
+// hundredth for `slack` and for rounding. The proofs need it to be under half a pixel, even with
+// the fifth that round_trip.stet allows, so that no pixel's centre is left out.
+const overhang = 0.26
+
 // Returns the first pixel that the corners reach into, and the one after the last. A quarter of a
 // pixel or less doesn't count: that is well short of its centre, and so rounding doesn't give a
 // tile that lines up with the grid a border of nodata.
 fn Extent.edges(self) -> (Offset, Offset) {
   claim if succeeds {
-    result.0 < result.1 and F64(result.0) - 0.26 <= @least and @most <= F64(result.1) + 0.26
+    result.0 < result.1 and F64(result.0) - overhang <= @least and @most <= F64(result.1) + overhang
   }
 
   (first, end) = (edge_before(@least), edge_after(@most))
@@ -209,13 +227,13 @@ fn Extent.edges(self) -> (Offset, Offset) {
 }
 
 fn edge_before(corner: F64) -> Offset {
-  claim if succeeds { F64(result) - 0.26 <= corner }
+  claim if succeeds { F64(result) - overhang <= corner }
 
   offset_of((corner + (0.25 + slack)).floor())
 }
 
 fn edge_after(corner: F64) -> Offset {
-  claim if succeeds { corner <= F64(result) + 0.26 }
+  claim if succeeds { corner <= F64(result) + overhang }
 
   offset_of((corner - (0.25 + slack)).ceil())
 }
@@ -254,5 +272,5 @@ spec fn has_corners(axis: Axis, width: F64, height: F64, first: Offset, count: S
 }
 
 spec fn is_near_span(position: F64, first: Offset, count: Span) -> Bool {
-  F64(first) - 0.26 <= position <= F64(first + count) + 0.26
+  F64(first) - overhang <= position <= F64(first + count) + overhang
 }

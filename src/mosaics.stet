@@ -6,7 +6,7 @@ import server/private_rows { Private }
 import server/verbs { Verbs }
 import ./access
 import ./geotiff
-import ./grid { Offset, Outline, Transform }
+import ./grid { Outline, Transform }
 import ./mosaic_work
 import ./paging { Paging }
 import ./rect { Rect }
@@ -126,30 +126,30 @@ fn plan(state: State, crew: access.Crew, new: NewMosaic, selection: Selection) -
   })
 
   corners = around else fail error.new(422, "no tile was picked", "no_tiles")
-  (area, transform) = place(new.window else window_around(corners), project)
+  area = match new.window {
+    some(window) => rect_of(window)
+    none => corners.rect() catch _ { fail too_far() }
+  }
+
+  if area.is_larger_than(geotiff.max_pixels) { fail too_large() }
+  transform = grid.moved(project, area.column, area.row) else fail too_far()
   mosaic = Mosaic { name: new.name, project: flights[0].project, tiles, area, transform }
   draft = Draft { selection, area, memory_bytes: mosaic_work.memory_for(area, tiles, tile_bytes) }
   Plan { mosaic, draft, deleted: count_deleted(state, crew, new.flights) }
 }
 
-fn window_around(corners: Outline) -> SentWindow {
-  Rect { column, row, width, height } = corners.rect() catch _ { fail too_far() }
-  [column, row, width, height]
+fn rect_of(window: SentWindow) -> Rect {
+  [column, row, width, height] = window
+  if max(width, height) > geotiff.max_pixels { fail too_large() }  // It might not fit in a Rect.
+  Rect { column, row, width, height }
+}
+
+fn too_large() -> error.Error {
+  error.new(422, "a mosaic has at most 536,870,912 pixels", "too_large")
 }
 
 fn too_far() -> error.Error {
   error.new(422, "the window is too far from the project's grid", "too_far")
-}
-
-// Returns a window's pixels, and the project's transform moved to their corner.
-fn place(window: SentWindow, project: Transform) -> (Rect, Transform) {
-  [column, row, width, height] = window
-  if width > geotiff.max_pixels / height {
-    fail error.new(422, "a mosaic has at most 536,870,912 pixels", "too_large")
-  }
-
-  (some(left), some(top)) = (Offset.of(column), Offset.of(row)) else fail too_far()
-  (Rect { column, row, width, height }, grid.moved(project, left, top) else fail too_far())
 }
 
 // The newest is first.

@@ -16,6 +16,9 @@ pub fn Rect.end_row(self) -> Int { @row + @height }
 
 pub fn Rect.pixel_count(self) -> Size { @width * @height }
 
+// This works even if `pixel_count` would overflow.
+pub fn Rect.is_larger_than(self, pixels: Size) -> Bool { @width > pixels / @height }
+
 pub fn Rect.byte_count(self) -> Size { @pixel_count() * bytes_per_pixel }
 
 pub fn Rect.has(self, column: Int, row: Int) -> Bool {

@@ -46,8 +46,8 @@ proof fn has_pixel(
     F64(height),
     x,
     y,
-    F64(window.column) - 0.26,
-    F64(window.column + window.width) + 0.26,
+    F64(window.column) - overhang,
+    F64(window.column + window.width) + overhang,
   )
   is_between_corners(
     back.y,
@@ -55,8 +55,8 @@ proof fn has_pixel(
     F64(height),
     x,
     y,
-    F64(window.row) - 0.26,
-    F64(window.row + window.height) + 0.26,
+    F64(window.row) - overhang,
+    F64(window.row + window.height) + overhang,
   )
   span_has_pixel(back.x.at(x, y), window.column, window.width, column)
   span_has_pixel(back.y.at(x, y), window.row, window.height, row)
@@ -114,7 +114,11 @@ proof fn span_has_pixel(position: F64, first: Offset, count: Span, pixel: Offset
 
 proof fn edges_have_pixel(extent: Extent, pixel: Offset) {
   claim every first: Offset, end: Offset {
-    if F64(first) - 0.26 <= extent.least <= F64(pixel) + 0.5 <= extent.most <= F64(end) + 0.26 {
+    if F64(first) - overhang
+        <= extent.least
+        <= F64(pixel) + 0.5
+        <= extent.most
+        <= F64(end) + overhang {
       first <= pixel < end
     }
   }
