@@ -71,10 +71,9 @@ pub fn Crew.each_picked(
 ) -> Size {
   var count = 0
   for number, pick in selection.picks {
-    // The range only saves looking at tiles that can't be picked.
-    for row in state.tiles.all().with_prefix((@id(), pick.flight, selection.prefix)) {
+    for row in selection.candidates(state, @id(), pick) {
       tile = error.found(@read(row.value()))
-      if selection.takes(pick, row.key(), tile) { visit(number, tile) }
+      if pick.has(tile) { visit(number, tile) }
       count += 1
     }
   }
@@ -89,7 +88,11 @@ pub fn Crew.is_picked(self, state: State, flight_id: Str, name: Str) -> Bool {
   tile = @read(stored) else panic("a row is under the crew that owns it")
   for row in state.drafts.all_with_key(it => it.flight, (@id(), flight_id)) {
     draft = @read(row.value()) else panic("a row is under the crew that owns it")
-    if draft.selection.picks.any(pick => draft.selection.takes(pick, key, tile)) { return true }
+    for pick in draft.selection.picks {
+      if pick.flight != flight_id or not pick.has(tile) { continue }
+      candidates = draft.selection.candidates(state, @id(), pick)
+      if candidates.from(key).through(key).count() > 0 { return true }
+    }
   }
 
   false

@@ -176,6 +176,16 @@ test "a waiting mosaic keeps just the tiles that it picked, and gains none that 
   })
 }
 
+test "a waiting mosaic keeps a tile whose name is its prefix, but not one whose name is shorter" {
+  with_server(() => {
+    ann = start_survey("ann")
+    for name in ["re", "red", "red-1"] { expect ann.upload(name).status() == 201 }
+    set_disk_fault(:slow(100ms))
+    expect ann.post_mosaic(`,"prefix":"red","window":[0,0,4096,4096]`).int_at("tiles") == 2
+    expect ann.delete_tile("re").status() == 204 and ann.delete_tile("red").status() == 409
+  })
+}
+
 test "a waiting mosaic keeps a tile that's outside its window, until it's deleted" {
   with_server(() => {
     ann = start_survey("ann")

@@ -62,13 +62,20 @@ pub type MosaicKey = (Text, Text)
 // Those that are left of the first `tiles` that a flight accepted. No later tile joins them.
 pub data Pick { flight: Text, tiles: Size }
 
+pub fn Pick.has(self, tile: Tile) -> Bool { tile.position < @tiles }
+
 // The tiles in `picks` whose names start with `prefix`.
 pub data Selection { picks: List<Pick>, prefix: Text }
 
-// Whether one of this selection's picks takes a tile.
-pub fn Selection.takes(self, pick: Pick, key: TileKey, tile: Tile) -> Bool {
-  (_, flight, name) = key
-  flight == pick.flight and tile.position < pick.tiles and name.starts_with(@prefix)
+// Returns the rows of a pick's flight that have the prefix. `Pick.has` says which of those it
+// takes. This is a range, since testing each row's key made picking a quarter slower.
+pub fn Selection.candidates(
+  self,
+  state: State,
+  crew: Str,
+  pick: Pick,
+) -> store.Iter<TileKey, Private<Tile>> {
+  state.tiles.all().with_prefix((crew, pick.flight, @prefix))
 }
 
 // What it takes to finish a mosaic, which has one of these for as long as it's waiting. `left` is
