@@ -80,8 +80,7 @@
 - Every tile is reprojected in the background, however small its flight. One that fails, as on a full
   disk, stays `waiting` and is tried again for as long as it takes. Each try counts toward its crew's
   share, and a tile that's deleted before its turn doesn't.
-- Room is first come, first served, up to each crew's quota. So one crew can fill a small server, even with
-  slow uploads that it never finishes.
+- Room is first come, first served, up to each crew's quota. So one crew can fill a small server.
 - A tile or a mosaic that can't be finished, as when a tile's file is lost, keeps the room that it's owed until
   it's deleted. If it no longer fits, as after a restart with less memory, all crews get 507 until there's more
   memory or it's deleted.

@@ -1,52 +1,106 @@
 # Drone tile reprojection
 
-An HTTP service that puts drones' raster tiles on a project's common grid. A crew gives each drone a
-key, and the drone uploads its tiles as it lands. They're resampled bilinearly in the background, with
-equal shares for crews, and the crew downloads each result beside its original. It can also have its
-flights stitched into one map, a mosaic, which it downloads as a GeoTIFF.
+This HTTP service turns a survey crew's drone pictures into one map. Each drone uploads its raster tiles as it
+lands, in its own georeferenced grid. The service resamples them bilinearly onto the project's common grid,
+and leaves out the pixels that are marked as nodata. The crew can download each result beside its original, or
+have its flights stitched into one map, called a mosaic, which it downloads as a GeoTIFF. Several crews can use
+one server, where they get equal shares of the work and can't see each other's tiles.
 
-## Running it
+## From tiles to a map
+
+Build the server and start it. It listens on 127.0.0.1:8080, and keeps its data in the folder data/.
 
     stet build
     tmp/main
 
-It listens on `HOST` and `PORT` (127.0.0.1:8080), and keeps its data in the folder `DATA` (data/).
-Allow it 512 MB of memory, however many crews are busy, and 4 KB more for each tile, flight or project that's
-stored. A mosaic takes 4 KB for each of its cells (see "Mosaics"), and up to 25 KB more while it waits.
-That's the container's limit, or `STET_MEMORY`, and is enough to accept the largest tile and the largest
-mosaic. With less, it takes those that fit (see "When the server is full").
+Then run this in another shell. It needs Python 3, and curl 7.82 or later.
 
-**Set `JOIN_CODE` before strangers can reach the server,** or anyone can sign up and take its room. A crew
-then needs that code to join, but not to log in. With a code of under 16 characters, even an empty one, the
-server refuses to start.
+```sh
+URL=http://127.0.0.1:8080
+field() { python3 -c "import json, sys; print(json.load(sys.stdin)['$1'])"; }
+wait_for() { while [ "$(curl -s $URL$1 --oauth2-bearer $CREW | field status)" = waiting ]; do sleep 1; done; }
 
-With curl and Python, in another shell:
+# A crew signs up, creates a project whose pixels are a metre across, and registers a drone.
+CREW=$(curl -s $URL/join --json '{"name": "north", "password": "a long password"}' | field token)
+PROJECT=$(curl -s $URL/projects --oauth2-bearer $CREW \
+  --json '{"name": "Quarry", "transform": [100, 1, 0, 200, 0, -1], "threshold": 0.5}' | field id)
+DRONE=$(curl -s $URL/drones --oauth2-bearer $CREW --json '{"name": "Hawk"}' | field key)
 
-    URL=127.0.0.1:8080
-    field() { python3 -c "import json, sys; print(json.load(sys.stdin)['$1'])"; }
+# The drone starts a flight, and uploads four pixels that are half a pixel off the grid. One is nodata.
+FLIGHT=$(curl -s $URL/flights --oauth2-bearer $DRONE \
+  --json "{\"name\": \"Dawn\", \"project\": \"$PROJECT\"}" | field id)
+python3 -c "import struct; open('t1.f32', 'wb').write(struct.pack('<4f', 10, 20, -9999, 40))"
+curl -s -T t1.f32 -o /dev/null --oauth2-bearer $DRONE \
+  "$URL/flights/$FLIGHT/tiles/t1?width=4&height=1&transform=100.5,1,0,200,0,-1&nodata=-9999"
 
-    # A crew signs up, creates a project and registers a drone.
-    CREW=$(curl -s $URL/join --json '{"name": "north", "password": "a long password"}' | field token)
-    PROJECT=$(curl -s $URL/projects --oauth2-bearer $CREW \
-      --json '{"name": "Quarry", "transform": [100, 1, 0, 200, 0, -1], "threshold": 0.5}' | field id)
-    DRONE=$(curl -s $URL/drones --oauth2-bearer $CREW --json '{"name": "Hawk"}' | field key)
+# The crew looks at the tile on the project's grid.
+wait_for /flights/$FLIGHT/tiles/t1
+curl -s $URL/flights/$FLIGHT/tiles/t1/reprojected --oauth2-bearer $CREW | od -An -f
 
-    # The drone starts a flight, and uploads four pixels that are half a pixel off the grid.
-    FLIGHT=$(curl -s $URL/flights --oauth2-bearer $DRONE \
-      --json "{\"name\": \"Dawn\", \"project\": \"$PROJECT\"}" | field id)
-    python3 -c "import struct; open('t1.f32', 'wb').write(struct.pack('<4f', 10, 20, -9999, 40))"
-    curl -s -T t1.f32 --oauth2-bearer $DRONE \
-      "$URL/flights/$FLIGHT/tiles/t1?width=4&height=1&transform=100.5,1,0,200,0,-1&nodata=-9999"
+# The crew has the flight made into a map, and downloads it.
+MOSAIC=$(curl -s $URL/mosaics --oauth2-bearer $CREW \
+  --json "{\"name\": \"Quarry\", \"flights\": [\"$FLIGHT\"]}" | field id)
+wait_for /mosaics/$MOSAIC
+curl -s $URL/mosaics/$MOSAIC/geotiff --oauth2-bearer $CREW -o quarry.tif
+```
 
-    # A moment later, this prints 10 15 20 40 nan.
-    sleep 1
-    curl -s $URL/flights/$FLIGHT/tiles/t1/reprojected --oauth2-bearer $CREW | od -An -f -w20
+It prints the pixels `10 15 20 40 nan`, and saves the map as quarry.tif. To run it again on the same server, change
+`/join` to `/login`. Before strangers can reach your server, read [Running a server](#running-a-server).
 
-    # The crew has the flight made into a map.
-    MOSAIC=$(curl -s $URL/mosaics --oauth2-bearer $CREW \
-      --json "{\"name\": \"Quarry\", \"flights\": [\"$FLIGHT\"]}" | field id)
-    sleep 1
-    curl -s $URL/mosaics/$MOSAIC/geotiff --oauth2-bearer $CREW -o quarry.tif
+## What's proved, and what's only tested
+
+Stet's prover shows that the main rules hold for every input. The tests try the rest on many inputs.
+
+- **A result's pixels are proved.** Nodata never contributes, a pixel is valid only if its valid neighbours' weight
+  reaches the threshold, and its value lies between theirs. The formula that finds its source point is only tested.
+- **A mosaic's pixel is proved** to lie between its tiles' valid samples. That it's their mean, and that touching
+  tiles leave no seam, is only tested.
+- **It's proved that a stored tile's record is never altered,** and that no other crew can read or delete it. That
+  its files outlast crashes and disk faults is only tested.
+- **It's only tested** that every accepted tile and mosaic is finished, that crews get equal shares, and that the
+  server keeps enough room for what it has accepted.
+
+[The proofs in detail](#the-proofs-in-detail) says exactly how far each proof goes.
+
+## Routes
+
+Send the crew's token or the drone's key as a bearer token. A request that adds data gets 507 if
+[the server is full](#when-the-server-is-full).
+
+| Route | Caller | What it does |
+|-|-|-|
+| `POST /join`, `POST /login` | anyone | Takes `name` and `password`, and returns the crew's `token`. With `JOIN_CODE` set, joining also needs that as `code`, or gets 403 |
+| `POST /logout` | crew | Ends the session |
+| `POST /projects` | crew | Creates a project from `name`, `transform` and `threshold`. It can't be changed or deleted |
+| `GET /projects` | crew | Lists the projects that it created |
+| `GET /projects/:id` | any crew | Shows a project. Give other crews its id, and they can fly for it too |
+| `POST /drones` | crew | Takes `name`, and shows the drone's `key` once. Ten minutes after logging in, it needs `password` too |
+| `GET /drones`, `DELETE /drones/:id` | crew | Lists its drones, or revokes one |
+| `POST /flights` | drone | Starts a flight from `name` and `project` |
+| `PUT /flights/:id/tiles/:name` | drone | Uploads [a tile](#tiles-and-grids): 201, or 200 if it's a repeat, 409 if another has that name (`name_in_use`) or the stored one is `damaged`, or 507 if there's no room |
+| `GET /flights`, `GET /flights/:id` | crew | Shows flights, with counts of `tiles` and `tiles_done` |
+| `DELETE /flights/:id` | crew | Deletes a flight with its tiles and results, or gets 409 while a waiting mosaic names it |
+| `GET /flights/:id/tiles`, `…/tiles/:name` | crew | Shows tiles, with a `status` of `waiting` or `done` |
+| `GET …/tiles/:name/original` | crew | Downloads the tile as it was sent |
+| `GET …/tiles/:name/reprojected` | crew | Downloads its result, or gets 409 while it's waiting |
+| `DELETE /flights/:id/tiles/:name` | crew | Deletes a tile with its result, or gets 409 while a waiting mosaic has picked it |
+| `POST /mosaics` | crew | Asks for [a mosaic](#mosaics): 201, or 507 if there's no room |
+| `GET /mosaics`, `GET /mosaics/:id` | crew | Shows mosaics, with the newest first |
+| `DELETE /mosaics/:id` | crew | Deletes a mosaic, done or not |
+| `GET /mosaics/:id/geotiff` | crew | Downloads it, or gets 409 while it's waiting |
+| `GET /healthz` | anyone | Says that the server is up |
+
+Projects, flights, tiles and mosaics are listed in pages: pass `limit`, and the last page's `next` as `from`.
+A tile's name is up to 100 letters, digits, dots, dashes or underscores.
+
+A tile's name makes its upload safe to repeat, so an upload ignores any `Idempotency-Key`. `POST /projects`,
+`/drones`, `/flights` and `/mosaics`, and every `DELETE`, obey it. For a day, a repeat under the same key changes
+nothing and gets the first reply, even if what it shows has been deleted. A drone's `key` isn't shown twice, so that
+repeat gets 409. Any key but an upload's takes about 1 KB of room for that day, and deleting doesn't give it back.
+
+A tile may have 2^25 pixels (128 MiB), its result 2^27, and a flight 10,000 tiles. A crew may have 1,000
+projects, 1,000 drones, 100,000 flights, 100,000 tiles, 1,000 mosaics, and 100 GiB of tiles, results and
+mosaics.
 
 ## Tiles and grids
 
@@ -74,8 +128,8 @@ stays `waiting` and only the log says why. Sending it again under its name chang
 with the error `damaged`. Delete it first, or have the data restored from a backup. To tell, the server reads the
 whole stored file at every repeat, and answers 503 if it can't just then.
 
-A crew can delete one bad tile, done or not. Its room comes back as a deleted flight's does, new mosaics leave
-it out, and the flight's drone may send a new tile under its name. The flight stays, even with no tiles.
+A tile can't be replaced in one step, but a crew can delete a bad one, done or not. Its room comes back, new
+mosaics leave it out, and the flight's drone may send a new tile under its name. The flight stays, even with no tiles.
 
 ## Mosaics
 
@@ -99,7 +153,7 @@ tiles, over 10,000 tiles or over 2^29 pixels get 422.
   pixels apart both ways, to within 0.01.
 - The mosaic's pixel is the mean of the valid samples, or NaN if there are none.
 - The download is an uncompressed GeoTIFF with one band of 32-bit floats. It states its transform, and NaN as
-  nodata, but no coordinate system. Unlike a tile's download, it can't be resumed.
+  nodata, but no coordinate system.
 - A flight can't be deleted while a waiting mosaic names it, nor a tile while one has picked it. Wait for the
   mosaic, or delete it. A done mosaic outlives its flights and tiles.
 
@@ -107,155 +161,106 @@ A mosaic is made and stored in cells of up to 2^20 pixels, and the largest has 5
 crash it goes on from the last one that was saved. If a picked tile's file is lost or damaged, the mosaic stays
 `waiting`. If one of its own is, its download gets 503 or breaks off short of its `Content-Length`.
 
-## How long a crew waits
+## Known limits
 
-Crews that have tiles waiting get about equal shares of the work, however many flights or drones they
-have. A tile's work is its result's pixels, plus a sixteenth of its own, plus 65,536 for saving it. On our
-test machine, a million of those take about 50 ms, and the largest tile 5 to 7 s. A large tile that's
-at right angles to the grid takes twice as long, and doesn't count for more. Two tiles are worked on at a
-time if there's memory for both, and never two of one crew's.
+- A tile's download resumes only with both `Range` and its ETag in `If-Range`. `Range` alone gets the whole file,
+  so `curl -C -` fails. A mosaic's download can't be resumed.
+- Uploads that never finish can fill even a large server for about a minute.
+- A crew's uploads wait while its deleted files are freed.
+- A flood of logins takes room, which a restart gives back.
+- Corners should be sent with all their digits. Touching, turned tiles of 5 cm pixels, with corners rounded to the
+  millimetre, left 6,518 holes in 4 million pixels at threshold 1.
+
+## Running a server
+
+The server listens on `HOST` and `PORT`, and keeps its data in the folder that `DATA` names.
+
+**Set `JOIN_CODE` before strangers can reach the server,** or anyone can sign up and take its room. A crew
+then needs that code to join, but not to log in. With a code of under 16 characters, even an empty one, the
+server refuses to start.
+
+Allow it 512 MB of memory, as the container's limit or `STET_MEMORY`. That's enough for the largest tile and the
+largest mosaic, however many crews are busy. With less, it accepts those that fit. Add 4 KB for each tile, flight,
+project or mosaic's cell that's stored, and up to 25 KB more for a mosaic while it waits.
+
+### When the server is full
+
+A new tile or mosaic is accepted only if there's the memory and disk to finish it and all that's been accepted, even
+before a restart. Otherwise it gets 507 and nothing is stored, so a drone has to keep its tile. Joining, and adding
+a project, a drone or a flight, get 507 if they could take that room. A refusal takes a tenth of a second, and only
+the log says whether memory or disk is short.
+
+Crews can still log in, download, revoke drones and delete, and a repeat of a stored tile is answered as usual. Room
+comes back as work is done and data is deleted, though files take some seconds to go. The server doesn't foresee
+other programs' filling the disk, or a restart with less memory.
+
+- **Memory.** All of this has to fit in 70% of the limit: what's stored, the largest waiting tile, 1 KB for each
+  waiting tile, 6 KB for each of up to 10,000 tiles so that a flight can be deleted, and 8 MiB. So 128 MB takes one
+  tile of about 65 MiB, or about 7,000 tiny ones, and the largest needs about 220 MB.
+- **Disk.** The free space has to hold the new tile, every unwritten result, and 16 KiB and two inodes for each of
+  those tiles. It also has to leave 16 MiB, plus four times the store's own files.
+- **An upload counts from its first byte,** with its result, until it's accepted or dropped.
+- **A mosaic counts** as a tile for each cell. In place of a tile's size, it needs memory for its tiles up to 32 MiB,
+  2 KB for each, and four cells, which is at most 68 MiB. It needs disk for its unfinished cells and five more.
+
+### How long a crew waits
+
+Crews with tiles waiting get about equal shares of the work. A tile's work is its result's pixels, plus a sixteenth
+of its own, plus 65,536 for saving it. On our test machine, a million of those take about 50 ms, and the largest tile
+5 to 7 s. A large tile at right angles to the grid takes twice as long, and doesn't count for more. Two tiles are
+worked on at a time if there's memory for both, and never two of one crew's.
 
 - **Your first tile** waits for the two that are under way, and for at most one more of each other crew's.
   If only one other crew is busy, it starts at once.
 - **Each later tile** waits while each other crew does at most as much work as your last tile was, and one
   tile more. That holds even if you paused in between, until the others have caught up or run out of tiles.
-- **So a whole flight** waits while each other crew does about as much work as the flight is, and two tiles
-  more. Beside five busy crews, a flight that takes a second alone takes at most about six, plus the time of
-  two tiles for each of them.
+- **So a whole flight** waits while each other crew does about as much work as the flight is, and two tiles more.
 
 Crews that arrive while you wait may go ahead of you too, but only until their first tiles add up to about
 a minute's work. After that, your next tile waits like a first one. After a restart, every crew's does.
 
-A mosaic takes a turn for each cell, which counts as a tile does here. Where tiles lie deep or are much finer
-than the grid, a cell takes several turns, and each counts for the samples, borrowing and reading that it
-took. A turn is usually a tenth of a second's work, seldom over a second's, and less than the largest tile's
-even with 10,000 tiles in one place. After each, the mosaic goes behind its own crew's other tiles and
-mosaics. The largest takes about as long as its pixels would as results. Borrowing grows with the square of
-the tiles' depth, so thousands in one place take seconds for each pixel at their edges.
+A mosaic takes a turn for each cell, or several where tiles lie deep or are much finer than the grid. Each turn counts
+for the work that it took, and then the mosaic goes behind its crew's other work. A turn usually takes a tenth of a
+second, seldom over one, and less than the largest tile does. Borrowing grows with the square of the tiles' depth, so
+thousands in one place take seconds for each pixel at their edges.
 
-Pixels are worked out on helper threads, so busy crews barely slow an upload, even with `STET_CORES=1`. That
-takes a second CPU. On a machine with only one, uploads beside two busy crews take about five times as long.
+Given a second CPU, busy crews barely slow an upload, even with `STET_CORES=1`. With only one, uploads beside two
+busy crews take about five times as long.
 
-## When the server is full
+## The proofs in detail
 
-A new tile is accepted only if there's the memory and disk to finish it and every crew's accepted tiles
-and mosaics. Otherwise it gets 507 and nothing is stored, so the drone has to keep it. The same goes for a new
-mosaic. Joining, and adding a project, a drone or a flight, get 507 if they could take that room. The reply
-says only that the server is full, and the log says whether of memory or disk. It takes a tenth of a second,
-since the server looks twice.
+The proofs trust Stet's libraries for the store, files, sign-in and drones' keys. Whatever isn't called proved or
+checked here is only tested.
 
-Crews can still log in, download, revoke drones and delete tiles, flights and mosaics, and a repeat of a stored
-tile still gets 200, or 409 if that's damaged. Room comes back as work is done and as those are deleted,
-though files take some seconds to go. What's owed still counts after a restart. The server doesn't foresee other
-programs' filling the disk, or a restart with less memory.
+### Results
 
-- **Memory.** All of this has to fit in 70% of the limit: what's stored, the largest tile that has no result
-  yet, 1 KB for each such tile, 6 KB for each of up to 10,000 tiles so that a flight can be deleted, and 8 MiB.
-  So 128 MB takes one tile of about 65 MiB, or about 7,000 tiny ones, and the largest needs about 220 MB.
-- **Disk.** The free space has to hold the new tile, every result that isn't written yet, and 16 KiB and two
-  inodes for each of those tiles. It also has to leave 16 MiB, plus four times the store's own files.
-- **An upload counts from its first byte,** with its result, until it's accepted or dropped.
-- **A mosaic counts** as a tile for each of its cells. In place of a tile's own size, it needs the memory for a
-  turn: its tiles up to 32 MiB, 2 KB for each, and four cells, which is at most 68 MiB. On disk, it needs the
-  cells that aren't done yet and five more, which is at most 20 MiB more.
+It's **proved** that a result's bytes are its rectangle's pixels in reading order, with NaN just for nodata. Each is
+sampled at its centre's rounded source point, from the four pixels around that with their bilinear weights, and is
+nodata if the point is outside the tile. A neighbour is nodata exactly when it's past the edge, isn't finite, or is
+one that the marker stands for. The pixel is valid exactly when the others' weight reaches the threshold. Its value
+is within their range, and is their weighted mean unless rounding would take that outside.
 
-## Routes
+It's also proved that the rectangle leaves out no pixel within 2^36 of the project's corner whose unrounded source
+point is in the tile. That rests on a check at each upload, which refuses a tile that floats can't place precisely.
 
-Send the crew's token or the drone's key as a bearer token.
-
-| Route | Caller | What it does |
-|-|-|-|
-| `POST /join`, `POST /login` | anyone | Takes `name` and `password`, and returns the crew's `token`. With `JOIN_CODE` set, joining also needs that as `code`, or gets 403 |
-| `POST /logout` | crew | Ends the session |
-| `POST /projects` | crew | Creates a project from `name`, `transform` and `threshold` |
-| `GET /projects` | crew | Lists the projects that it created |
-| `GET /projects/:id` | any crew | Shows a project. Give other crews its id, and they can fly for it too |
-| `POST /drones` | crew | Takes `name`, and shows the drone's `key` once. Ten minutes after logging in, it needs `password` too |
-| `GET /drones`, `DELETE /drones/:id` | crew | Lists its drones, or revokes one |
-| `POST /flights` | drone | Starts a flight from `name` and `project` |
-| `PUT /flights/:id/tiles/:name` | drone | Uploads a tile, as above: 201, or 200 if it's a repeat, 409 if another has that name (`name_in_use`) or the stored one is `damaged`, or 507 if there's no room |
-| `GET /flights`, `GET /flights/:id` | crew | Shows flights, with counts of `tiles` and `tiles_done` |
-| `DELETE /flights/:id` | crew | Deletes a flight with its tiles and results, or gets 409 while a waiting mosaic names it |
-| `GET /flights/:id/tiles`, `…/tiles/:name` | crew | Shows tiles, with a `status` of `waiting` or `done` |
-| `GET …/tiles/:name/original` | crew | Downloads the tile as it was sent |
-| `GET …/tiles/:name/reprojected` | crew | Downloads its result, or gets 409 while it's waiting |
-| `DELETE /flights/:id/tiles/:name` | crew | Deletes a tile with its result, or gets 409 while a waiting mosaic has picked it |
-| `POST /mosaics` | crew | Asks for a mosaic, as above: 201, or 507 if there's no room |
-| `GET /mosaics`, `GET /mosaics/:id` | crew | Shows mosaics, with the newest first |
-| `DELETE /mosaics/:id` | crew | Deletes a mosaic, done or not |
-| `GET /mosaics/:id/geotiff` | crew | Downloads it, or gets 409 while it's waiting |
-| `GET /healthz` | anyone | Says that the server is up |
-
-Projects, flights, tiles and mosaics are listed in pages: pass `limit`, and the last page's `next` as `from`.
-A tile's name is up to 100 letters, digits, dots, dashes or underscores.
-
-That name makes an upload safe to repeat, so an upload ignores any `Idempotency-Key` header. `POST /projects`,
-`/drones`, `/flights` and `/mosaics`, and every `DELETE`, go by it. For a day, a repeat under the same key changes
-nothing and gets the first reply, even if what it shows has been deleted. A drone's `key` isn't shown twice, so that
-repeat gets 409. Any key but an upload's takes about 1 KB of room for that day, and deleting doesn't give it back.
-
-A tile may have 2^25 pixels (128 MiB), its result 2^27, and a flight 10,000 tiles. A crew may have 1,000
-projects, 1,000 drones, 100,000 flights, 100,000 tiles, 1,000 mosaics, and 100 GiB of tiles, results and
-mosaics.
-
-## What's proved, and what isn't
-
-The proofs trust Stet's libraries for the store, files, sign-in and drones' keys.
-
-### Pixels
-
-**Proved,** for every tile, threshold and grid:
-
-- A result's bytes are its rectangle's pixels in reading order, in pieces that follow one another to the
-  end. Nodata is NaN, and a valid pixel never is.
-- Each pixel is sampled at its centre's source point, rounded to the nearest 1/65,536 of a pixel. If that
-  is outside the tile, it's nodata.
-- Inside it, the neighbours are the four pixels around the point, with their bilinear weights.
-- A neighbour is nodata exactly when it's past the edge, isn't finite, or is one that the marker stands for.
-- The pixel is valid exactly when the weight of the neighbours that aren't nodata reaches the threshold.
-- Its value is between the smallest and the largest of those neighbours. It's their weighted sum divided
-  by their weight, in floats, unless rounding would take that out of their range. Nodata is in neither.
-- A result's rectangle leaves out no pixel whose source point, before it's rounded, is in the tile. That
-  covers the pixels within 2^36 of the project's corner. It rests on a check at each upload, which refuses a
-  tile that floats can't place to a fifth of a pixel.
-
-**Only tested:** reading the marker from the query, the formula that turns two transforms into a source point
-(against a plain model), that a rectangle is no larger than it needs to be, lies on its tile and has the right
-`transform`, that likely tiles pass the check, and that the proved code is given the right tile, marker, grid,
-rectangle and threshold, and its answer is saved.
+It's **only tested** that the marker is read correctly, that the formula for a source point is right, that a rectangle
+is no larger than it needs to be and has the right `transform`, and that likely tiles pass the check. So is that the
+proved code gets the right inputs, and that its answer is saved.
 
 ### Mosaics' pixels
 
-**Proved,** for any tiles that are loaded for a pixel:
+It's **proved,** for the tiles that are loaded, that a pixel is nodata exactly when none has a valid sample, and is
+otherwise within those samples' range. A neighbour inside a tile is its own, and one past its edge is borrowed,
+unless it has no weight. A borrowed one is nodata exactly when no tile lends a valid pixel, and is otherwise within
+those pixels' range. A rectangle has each pixel whose centre is between the outermost corners that it's given.
 
-- It's nodata exactly when none of them has a valid sample, and otherwise between the smallest and the largest
-  of those samples.
-- A neighbour inside a tile is that tile's own, and one past its edge is borrowed, unless it has no weight.
-- A borrowed neighbour is nodata exactly when no tile lends a valid pixel, and otherwise within those pixels'
-  range.
+It's **only tested** that a pixel is the mean of its samples, that a cut changes neither the pixels nor the
+rectangle, and that a sample leaves out nodata and meets the threshold. So are which tiles are picked, loaded, sampled
+and borrowed from, and where each pixel is written. The tests read the GeoTIFF with their own reader, and not a GIS.
 
-**Only tested,** against a plain model:
+### Stored records
 
-- That a pixel is the mean of its samples, and that a picture's mosaic is the same however it's cut, even
-  under other flights.
-- Which tiles hold a point, which line up, which of those lend, and which pixel each one lends.
-- That a sample leaves out nodata and meets the threshold. It uses the proved code under "Pixels", but that
-  it does so isn't proved.
-- That the right parts of the right tiles are loaded, and each pixel is written in its place.
-
-**Proved** of the steps that find a mosaic's rectangle: joining two tiles' corners loses no point between them, and
-the rectangle has each pixel whose centre is between the outermost. It's **only tested** that those are the picked
-tiles' corners, that no valid pixel is left out, and that the rectangle is no larger than the rule says, however a
-picture is cut.
-
-Picking the tiles and writing the GeoTIFF are only tested too. No GIS was at hand, so the tests read that file
-with a reader of their own.
-
-### Stored data
-
-These proofs are about the server's records, and not the bytes in the files that those name.
-
-**Proved** for every route and all background work, from an empty store on, and also checked at every change:
+These are **proved** for every route and all background work, from an empty store on, and checked at every change:
 
 - A project, flight, tile, result or mosaic is never altered once it's stored, and a project is never removed.
 - Only your crew can delete its flights, tiles and results, or ask for and delete its mosaics.
@@ -265,90 +270,48 @@ These proofs are about the server's records, and not the bytes in the files that
 - A flight or a tile isn't deleted if a waiting mosaic is found to need it. Finding those mosaics is only tested.
 - Deleting a tile never lowers the count that a flight numbers its new tiles by.
 
-**Proved** of the step that deletes a tile: it removes that tile and its result, and changes no other tile or
-result.
+It's also proved that the step which deletes a tile changes no other tile or result, and that the one which saves an
+upload calls it new exactly when its name is free, and has then added its row. A repeat gets 200 only after the check
+of its stored file has passed.
 
-**Only checked at run time:** the limits on a crew's projects, flights, tiles, mosaics and bytes, and that a tile's
-bytes are as many as its size says.
-
-**Only tested:** that valid requests are accepted, and that files outlast crashes and disk faults. So is that a
-deletion is given the tile that you named, that its files are freed, that a new mosaic leaves it out, and that
-a mosaic's flights are still there when it's accepted.
-
-### Answering an upload
-
-**Proved:** the step that saves an upload calls it new exactly when its name is free, and has then added its row.
-The step that answers gives a repeat 200 only after the check of the stored file has passed.
-
-**Only tested:** that the check notices any loss or damage, that a repeat is told from a different tile, and that an
-`Idempotency-Key` changes no answer and leaves no row. slow/keyed_uploads.py sends 50,000 tiles with keys.
+A crew's quotas and an upload's size are **only checked at run time.** It's **only tested** that valid requests are
+accepted, that files outlast crashes and disk faults, that damage is noticed, and that deleted files are freed. So are
+telling a repeat from a different tile, and the handling of idempotency keys.
 
 ### Keeping crews apart
 
-**Proved:**
+It's **proved** that a request can look inside only its own crew's flights, tiles and mosaics, and that looking one up
+gives the same answer whatever other crews have stored. The background worker is trusted with every crew's, and
+the server's totals cover them all. With a join code set, it's proved that joining needs a code of the same SHA-256.
 
-- A request can look inside only its own crew's flights, tiles and mosaics. A drone's request counts as its
-  crew's. The server's totals of sizes, and its list of the flights that waiting mosaics need, cover all crews.
-- Only the background worker can look inside every crew's, and no request can use that right. The worker's own
-  code is trusted with it.
-- Looking up one flight, tile, mosaic or download gives the same answer, or the same refusal, whatever other
-  crews have stored. That says nothing of timing, and a crew can tell from its waits that others are busy.
+It's **only tested** that each route answers with those lookups, that lists and writes give nothing away but that the
+server is full, and that the join code is read correctly and never shown. A crew can tell from its waits that others
+are busy.
 
-**Only tested:** that each route answers with those lookups and keeps crews apart, and that the lists and the
-writes give nothing away but that the server is full.
+### Finishing the work
 
-### Joining
+These steps are **proved:**
 
-**Proved:** with a join code set, `POST /join` signs a crew up only if its code matches, as compared by SHA-256.
+- An upload is stored only after a check for room has passed, and a new tile is saved together with its job.
+- After a restart, the search finds each waiting mosaic, and each waiting tile of a flight that it looks at. It skips
+  a flight with as many results as tiles.
+- A waiting tile that reaches the worker is put in line. The line gives out each crew's work once, in order and one
+  at a time, and never stands idle with work in it.
+- What's given out is tried, and a mosaic goes back in line after its turn, unless it's judged to be done or deleted.
+- A try that fails is put aside, unless the server is stopping, and goes back in line when it's taken out. Keeping
+  those and the line can't crash the server, unless it runs out of memory.
+- A deleted tile's result is dropped, even if a tile with a later number has taken its name.
 
-**Only tested:** reading the setting and the request's `code`, and that no reply, log or file shows it.
+It's **only checked at run time** that a tile is owed room for just as long as it has no result. It's **only tested**
+that those steps add up to finishing everything, that tiles are numbered in order, that shares are fair, and that the
+check for room is right and is made by each route. The figures for memory were measured. Logins and requests under
+way have only the other 30%, and if a flood took it all, a try would fail and be made again later.
 
-### Getting a result
+## Changing the code
 
-Every accepted tile and mosaic is to be finished, even after a crash. As a whole, that's **only tested**.
-These steps of it are **proved**:
+AGENTS.md says where things are and how to test them, and NOTES.md lists the rules that must always hold.
 
-- A new tile and the job of reprojecting it are saved together.
-- After a restart, the search of a flight finds each tile that has no result. It skips a flight with as many
-  results as tiles. The search for mosaics finds each one that's waiting.
-- A waiting tile that reaches the worker is put in line.
-- The line gives out each crew's tiles and mosaics once each, in order, and one at a time. If any is in line
-  and none is running, it gives one out.
-- Each one that's given out is tried, unless it's judged to be done or deleted. Under the same condition, a
-  mosaic goes back in line after each turn that succeeds. That judgement is only tested.
-- A try that fails is put aside for later, unless the server is stopping. What's put aside is never lost, and
-  goes back in line when it's taken out.
-- The step that keeps a result drops it if its tile has been deleted, even if a later tile has taken the name.
-  Tiles are told apart by number, and that each upload gets the next number is only tested.
-- Keeping the line and what's put aside can't crash the server, unless it runs out of memory.
-
-**Only tested:** that each job reaches the worker, that a restart searches every flight and lines up the mosaics
-that it finds, that the worker wakes up, and that each crew gets its turn. So are the crews' shares and waits,
-that asking for a mosaic adds its job, that each of its turns gets further, and how long one can be.
-
-test/largest.py runs the largest tile through the built server, test/memory.py several of those in limited
-memory, slow/longest_flight.py the longest flight, and slow/shares.py small flights beside large ones.
-test/busy_core.py checks that the pixels aren't worked out on the thread that serves uploads.
-test/largest_mosaic.py runs the largest mosaic with a kill, and slow/mosaics.py times a small flight beside the
-largest, deepest, finest and thinnest.
-
-### Keeping room
-
-**Proved:** an upload is stored only after a check for room has passed.
-
-**Only checked at run time:** that a tile is counted as needing room for just as long as it has no result.
-
-**Only tested:** that the check is right, that it's given the tile's sizes, and that the other routes make it. The
-figures for memory were measured. src/room.tests fills a simulated disk, and test/full.py and
-test/mosaic_memory.py the built server's memory. Nothing is set aside for logins and for requests under way but
-the other 30% of memory. If a flood of those took it all, a try would fail, and be made again later.
-test/steady_memory.py asks for room over and over while large tiles are loaded and freed.
-
-## One module from outside the kit
-
-The server reads a stored tile or cell with `blobs.read`, from server/blobs, which this copy of Stet has no
-documentation for, and `grade notes` says isn't part of it. server/attachments keeps its files there and
-says to read one by its `blob`, but its own calls only send a file to a client. The only other way is to
-guess the files' names on disk. package.stet keeps the module to src/pixel_files.stet, where `read` and `is_whole`
-each call it, so check those when you upgrade Stet. `is_whole` goes by the causes `missing` and `damaged` in its
-failures, which src/uploads.tests checks.
+One module comes from outside the kit, as `grade notes` remarks. The server reads its stored files with
+server/blobs, since server/attachments keeps them there and has no call of its own to read one back. Only `read`
+and `is_whole` in src/pixel_files.stet call it, so check those when you upgrade Stet. `is_whole` goes by the causes
+`missing` and `damaged` in its failures, which src/uploads.tests checks.
