@@ -185,10 +185,10 @@ project or mosaic's cell that's stored, and up to 25 KB more for a mosaic while 
 
 ### When the server is full
 
-A new tile or mosaic is accepted only if there's the memory and disk to finish it and all that's been accepted, even
-before a restart. Otherwise it gets 507 and nothing is stored, so a drone has to keep its tile. Joining, and adding
-a project, a drone or a flight, get 507 if they could take that room. A refusal takes a tenth of a second, and only
-the log says whether memory or disk is short.
+A new tile or mosaic is accepted only if there's the memory and disk to finish it and all that's waiting, which a
+restart doesn't forget. Otherwise it gets 507 and nothing is stored, so a drone has to keep its tile. Joining, and
+adding a project, a drone or a flight, get 507 if they could take that room. A refusal takes a tenth of a second, and
+only the log says whether memory or disk is short.
 
 Crews can still log in, download, revoke drones and delete, and a repeat of a stored tile is answered as usual. Room
 comes back as work is done and data is deleted, though files take some seconds to go. The server doesn't foresee
@@ -296,7 +296,7 @@ These steps are **proved:**
 - After a restart, the search finds each waiting mosaic, and each waiting tile of a flight that it looks at. It skips
   a flight with as many results as tiles.
 - A waiting tile that reaches the worker is put in line. The line gives out each crew's work once, in order and one
-  at a time, and never stands idle with work in it.
+  at a time. If any is in line and none is running, it gives one out.
 - What's given out is tried, and a mosaic goes back in line after its turn, unless it's judged to be done or deleted.
 - A try that fails is put aside, unless the server is stopping, and goes back in line when it's taken out. Keeping
   those and the line can't crash the server, unless it runs out of memory.
